@@ -1,0 +1,117 @@
+// How the allowed error is shared out. Errors add as squares, so these are shares of its square.
+import json { Json }
+import ./apportion { apportion }
+import ./measurement { Measurement, measurement_count }
+
+// Shares are counted in tenths of a percent, just as they're shown, so none is ever rounded.
+pub const whole = 1000
+
+// There's a part for each measurement, and then one for a reserve that none of them may use.
+pub const reserve = measurement_count
+pub const part_count = measurement_count + 1
+
+pub type Part = Int where 0 <= it < part_count
+
+pub fn part_label(part: Part) -> Str {
+  if part == reserve { "Reserve" } else { Measurement.all[part].label }
+}
+
+// A share that's locked stays as it is while the others are moved.
+pub type Split { pub readonly shares: List<Int>, pub readonly locked: List<Bool> }
+  claim @shares.size == part_count and @locked.size == part_count
+  claim every share in @shares { 0 <= share <= whole }
+  claim @shares.sum() == whole
+
+pub Split is Json
+
+pub fn Split.new(take shares: List<Int>) -> Split {
+  require shares.size == part_count, shares.sum() == whole
+  require every share in shares { 0 <= share <= whole }
+
+  Split { shares, locked: List.filled(part_count, false) }
+}
+
+pub fn Split.set_locked(edit self, part: Part, is_locked: Bool) { @locked[part] = is_locked }
+
+// Whether `other` gives and takes when `part` is moved.
+fn Split.yields(self, other: Part, part: Part) -> Bool { other != part and not @locked[other] }
+
+pub fn Split.can_move(self, part: Part) -> Bool {
+  not @locked[part] and part_count.any_below(other => @yields(other, part))
+}
+
+// The shares that would give way to `part`, with zero for the rest.
+fn Split.yielding_shares(self, part: Part) -> List<Int> {
+  List.filled_by(part_count, other => if @yields(other, part) { @shares[other] } else { 0 })
+}
+
+// The most that a part could have, by taking all that isn't locked.
+pub fn Split.most_for(self, part: Part) -> Int { @shares[part] + @yielding_shares(part).sum() }
+
+// Gives a part as much of `wanted` as it can have. The other unlocked parts make up the difference,
+// and keep their proportions to each other.
+pub fn Split.moved(self, part: Part, wanted: Int) -> Split {
+  claim if @can_move(part) { result.shares[part] == min(max(wanted, 0), @most_for(part)) }
+  claim result.locked == @locked
+  claim every other in 0..part_count {
+    if @locked[other] { result.shares[other] == @shares[other] }
+  }
+
+  // Giving one part more never gives another more, and giving it less never takes from another.
+  claim every other in 0..part_count {
+    if other != part and wanted >= @shares[part] { result.shares[other] <= @shares[other] }
+  }
+
+  claim every other in 0..part_count {
+    if other != part and wanted <= @shares[part] { result.shares[other] >= @shares[other] }
+  }
+
+  if not @can_move(part) { return self }
+  share = wanted.clamp(0, @most_for(part))
+  var weights = @yielding_shares(part)
+  if weights.sum() == 0 {
+    weights = List.filled_by(part_count, other => if @yields(other, part) { 1 } else { 0 })
+  }
+
+  var kept = List.filled_by(part_count, other => if @locked[other] { @shares[other] } else { 0 })
+  kept[part] = share
+  prove whole - kept.sum() == @most_for(part) - share
+  Split { shares: topped_up(kept, weights), locked: @locked }
+}
+
+// Gives every unlocked measurement the same share, and leaves the reserve as it is.
+pub fn Split.evened(self) -> Split {
+  claim every part in 0..part_count {
+    if @locked[part] or part == reserve { result.shares[part] == @shares[part] }
+  }
+
+  weights = List.filled_by(part_count, part => if @yields(part, reserve) { 1 } else { 0 })
+  if weights.sum() == 0 { return self }
+  kept = List.filled_by(part_count, part => if @yields(part, reserve) { 0 } else { @shares[part] })
+  Split { shares: topped_up(kept, weights), locked: @locked }
+}
+
+// Adds whatever `kept` lacks of the whole, in proportion to the weights.
+pub fn topped_up(kept: [Int], weights: [Int]) -> List<Int> {
+  require kept.size == part_count, weights.size == part_count
+  require kept.sum() <= whole, weights.sum() > 0
+  require every part in 0..part_count { kept[part] >= 0 and weights[part] >= 0 }
+
+  spec spare = whole - kept.sum()
+  claim result.size == part_count and result.sum() == whole
+  claim every part, share in result { kept[part] <= share <= whole }
+  claim every part, share in result {
+    if spare <= weights.sum() { share <= kept[part] + weights[part] }
+  }
+
+  claim every part, share in result {
+    if spare >= weights.sum() { share >= kept[part] + weights[part] }
+  }
+
+  claim every part, share in result {
+    if weights[part] == 0 { share == kept[part] }
+  }
+
+  extras = apportion(whole - kept.sum(), weights)
+  List.filled_by(part_count, part => kept[part] + extras[part])
+}
