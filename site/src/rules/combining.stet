@@ -1,0 +1,107 @@
+// How the measurements' errors add up. Each is the error that it causes in the answer, in ppm.
+import json { Json }
+import ./measurement { measurement_count }
+import ./ppm { max_error, ppm_per_unit }
+
+pub table Source | label: Str {
+  independent    | "Independent"
+  a              | "Common source A"
+  b              | "Common source B"
+  c              | "Common source C"
+}
+
+pub Source is Json
+
+pub type Sources = List<Source> where it.size == measurement_count
+
+// The total of the first `count` values, taking only those that have the given source.
+pub spec fn source_total(values: [Int], sources: Sources, source: Source, count: Int) -> Int {
+  require count <= measurement_count <= values.size
+
+  if count <= 0 { return 0 }
+  last = if sources[count - 1] == source { values[count - 1] } else { 0 }
+  source_total(values, sources, source, count - 1) + last
+}
+
+spec fn independent_squares(errors: [Int], sources: Sources, count: Int) -> Int {
+  require count <= measurement_count <= errors.size
+
+  if count <= 0 { return 0 }
+  last = if sources[count - 1] == :independent { errors[count - 1] * errors[count - 1] } else { 0 }
+  independent_squares(errors, sources, count - 1) + last
+}
+
+// This is the rule. Errors that have a common source are added first, and each such total is then
+// squared and added to the squares of the independent errors. A data sheet gives only a ± limit, so
+// errors with a common source are never trusted to cancel.
+pub spec fn combined_square(errors: [Int], sources: Sources) -> Int {
+  a = source_total(errors, sources, :a, measurement_count)
+  b = source_total(errors, sources, :b, measurement_count)
+  c = source_total(errors, sources, :c, measurement_count)
+  a * a + b * b + c * c + independent_squares(errors, sources, measurement_count)
+}
+
+pub spec fn pooled(values: [Int], sources: Sources, at: Int) -> Int {
+  if sources[at] == :independent { return values[at] }
+  source_total(values, sources, sources[at], measurement_count)
+}
+
+// The total of a measurement's value and those of the others that have its source.
+pub fn linked_total(values: [Int], sources: Sources, at: Int) -> Int {
+  require values.size >= measurement_count, 0 <= at < measurement_count
+  require every value in values { 0 <= value <= max_error }
+
+  claim result == pooled(values, sources, at)
+  claim values[at] <= result <= measurement_count * max_error
+
+  if sources[at] == :independent { return values[at] }
+  var total = 0
+  for other in 0..measurement_count {
+    invariant total == source_total(values, sources, sources[at], other)
+    invariant 0 <= total <= other * max_error and (other <= at or values[at] <= total)
+
+    if sources[other] == sources[at] { total += values[other] }
+  }
+
+  total
+}
+
+pub spec fn are_errors(errors: [Int]) -> Bool {
+  errors.size == measurement_count and every error in errors { 0 <= error <= max_error }
+}
+
+// What each measurement adds to the square of the combined error.
+pub fn contributions(errors: [Int], sources: Sources) -> List<Int> {
+  proved require are_errors(errors)
+
+  claim result.size == measurement_count and result.sum() == combined_square(errors, sources)
+  claim every i, part in result { part >= 0 and part == errors[i] * pooled(errors, sources, i) }
+
+  spec a = source_total(errors, sources, :a, measurement_count)
+  spec b = source_total(errors, sources, :b, measurement_count)
+  spec c = source_total(errors, sources, :c, measurement_count)
+  var parts = List<Int>()
+  for at, error in errors {
+    invariant parts.size == at
+    invariant every i, part in parts {
+      part >= 0 and part == errors[i] * pooled(errors, sources, i)
+    }
+
+    invariant parts.sum()
+      == independent_squares(errors, sources, at)
+        + a * source_total(errors, sources, :a, at)
+        + b * source_total(errors, sources, :b, at)
+        + c * source_total(errors, sources, :c, at)
+
+    parts.push(error * linked_total(errors, sources, at))
+  }
+
+  parts
+}
+
+// The error in the answer, as a fraction of it.
+pub fn combined_error(errors: [Int], sources: Sources) -> F64 {
+  proved require are_errors(errors)
+
+  F64(contributions(errors, sources).sum()).sqrt() / F64(ppm_per_unit)
+}

@@ -1,0 +1,62 @@
+// An instrument that the group could buy or borrow, as its data sheet describes it.
+import json { Json }
+import ./measurement { Kind }
+import ./ppm { Ppm, ppm_rounded_up }
+import ./readings { Reading }
+
+pub type Dollars = Decimal(2)
+
+pub type Name = Text where not it.is_blank(), "Give it a name."
+pub type Price = Dollars where 0 <= it <= 100_000_000, "Enter a cost from $0 to $100,000,000."
+pub type Limit = F64 where -1e9 <= it <= 1e9, "Enter a number between minus and plus a billion."
+pub type Percent = F64 where 0.0 <= it <= 100.0, "Enter a percentage from 0 to 100."
+pub type Offset = F64 where 0.0 <= it <= 1e9, "Enter an error from 0 to a billion."
+
+pub table Terms | label: Str {
+  buy           | "Buy"
+  borrow        | "Borrow"
+}
+
+// The range and the fixed error are in the unit of the instrument's kind.
+pub data Instrument {
+  key id: Int,
+  name: Name,
+  kind: Kind,
+  low: Limit,
+  high: Limit,
+  percent_of_reading: Percent = 0.0,
+  percent_of_scale: Percent = 0.0,
+  fixed_error: Offset = 0.0,
+  terms: Terms = :buy,
+  cost: Price,
+  is_available: Bool = true,
+} where low < high, "The top of the range has to be above the bottom."
+
+pub Instrument is Json
+
+pub fn Instrument.covers(self, reading: Reading) -> Bool {
+  @low <= reading.lowest and reading.highest <= @high
+}
+
+// How far off it may be, in its own unit. Full scale is the end of the range that's further from 0.
+pub fn Instrument.uncertainty(self, value: F64) -> F64 {
+  full_scale = max(@low.abs(), @high.abs())
+  (@percent_of_reading * value.abs() + @percent_of_scale * full_scale) / 100.0 + @fixed_error
+}
+
+// The error that it would cause in the answer.
+pub fn Instrument.error(self, reading: Reading) -> Ppm {
+  ppm_rounded_up(@uncertainty(reading.lowest) * reading.effect_per_unit)
+}
+
+// An instrument that takes two of the readings is paid for once.
+pub fn total_cost(instruments: [Instrument]) -> Dollars {
+  var total: Dollars = 0
+  for at, instrument in instruments {
+    if not instruments[..at].any(earlier => earlier.id == instrument.id) {
+      total += instrument.cost
+    }
+  }
+
+  total
+}

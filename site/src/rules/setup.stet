@@ -1,0 +1,60 @@
+// What's to be measured and what there is to measure it with, and the choice of one instrument.
+import json { Json }
+import ./combining { Sources }
+import ./instrument { Instrument }
+import ./measurement { Measurement }
+import ./ppm { Ppm, ppm_rounded_down }
+import ./readings { Readings }
+
+pub data Setup { readings: Readings, sources: Sources, instruments: List<Instrument> }
+
+pub Setup is Json
+
+pub fn Setup.allowed(self) -> Ppm { ppm_rounded_down(@readings.allowed_error()) }
+
+// Whether an instrument is on offer and can take a reading at all, however roughly.
+pub fn Setup.can_read(self, instrument: Instrument, measurement: Measurement) -> Bool {
+  instrument.kind == measurement.kind
+    and instrument.is_available
+    and instrument.covers(@readings.reading(measurement))
+}
+
+pub fn Setup.error(self, instrument: Instrument, measurement: Measurement) -> Ppm {
+  instrument.error(@readings.reading(measurement))
+}
+
+pub spec fn meets(
+  setup: Setup,
+  instrument: Instrument,
+  measurement: Measurement,
+  allowance: Int,
+) -> Bool {
+  setup.can_read(instrument, measurement) and setup.error(instrument, measurement) <= allowance
+}
+
+// The choice is one of the instruments that meet the allowance, and none of those costs less.
+// There's no choice only if none of them meets it.
+pub spec fn is_right_choice(
+  setup: Setup,
+  measurement: Measurement,
+  allowance: Int,
+  choice: Instrument?,
+) -> Bool {
+  match choice {
+    some(chosen) => setup.instruments.has(chosen)
+      and meets(setup, chosen, measurement, allowance)
+      and every other in setup.instruments {
+        if meets(setup, other, measurement, allowance) { chosen.cost <= other.cost }
+      }
+    none => every other in setup.instruments { not meets(setup, other, measurement, allowance) }
+  }
+}
+
+// Of two that cost the same, it takes the more accurate, and then the one that's listed first.
+pub fn Setup.cheapest(self, measurement: Measurement, allowance: Int) -> Instrument? {
+  claim is_right_choice(self, measurement, allowance, result)
+
+  good_enough =
+    @instruments.filter(it => @can_read(it, measurement) and @error(it, measurement) <= allowance)
+  good_enough.min_by(it => (it.cost, @error(it, measurement)))
+}
