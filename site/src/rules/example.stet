@@ -7,8 +7,8 @@ import ./setup { Setup }
 import ./split { Split, reserve }
 
 const first_run = Readings {
-  drag_a: 1.53,
-  drag_b: 1.47,
+  drag_a: 1.525,
+  drag_b: 1.475,
   dynamic_pressure: 540.0,
   air_pressure: 101.0,
   temperature: 20.0,
@@ -65,7 +65,7 @@ pub fn example_setup() -> Setup {
 }
 
 pub fn example_split() -> Split {
-  var split = Split([250, 400, 40, 60, 120, 80, 50])
+  var split = Split([300, 300, 40, 60, 170, 80, 50])
   split.set_locked(reserve, true)
   split
 }

@@ -7,9 +7,9 @@ fn chosen(setup: Setup, measurement: Measurement, allowance: Int) -> Text {
 test "a tighter allowance takes a dearer instrument, until there's none" {
   setup = example_setup()
 
-  // The hobby cell is off by 0.017 N in 1.47 N, which is 11,564.6 ppm.
-  expect chosen(setup, :drag, 11_565) == "Hobby load cell"
-  expect chosen(setup, :drag, 11_564) == "Bending beam cell"
+  // The hobby cell is off by 0.017 N in 1.475 N, which is 11,525.4 ppm.
+  expect chosen(setup, :drag, 11_526) == "Hobby load cell"
+  expect chosen(setup, :drag, 11_525) == "Bending beam cell"
   expect chosen(setup, :drag, 3000) == "Precision load cell"
   expect chosen(setup, :drag, 2000) == "nothing"
 }

@@ -1,0 +1,110 @@
+// What a split of the budget comes to: a limit and an instrument for each measurement.
+import ./allowances { allowance, allowances_suffice }
+import ./apportion { apportion }
+import ./combining { combined_error, combined_square, contributions }
+import ./instrument { Dollars, Instrument, total_cost }
+import ./measurement { Measurement, measurement_count }
+import ./ppm { Ppm }
+import ./readings { Readings }
+import ./setup { Setup, is_right_choice }
+import ./split { Split, part_count, reserve, whole }
+
+pub data Line {
+  key measurement: Measurement,
+  allowance: Int,
+  choice: Instrument?,
+  // A line that has no instrument is counted as using all of its allowance.
+  error: Ppm,
+}
+
+pub data Plan {
+  lines: List<Line>,
+  // The share that each line really uses, and then what's unused.
+  used: List<Int>,
+  // The error in the answer, as a fraction of it.
+  error: F64,
+}
+
+// This goes by the readings as they were entered, and shares no code with the choosing.
+spec fn is_in_range(instrument: Instrument, measurement: Measurement, entered: Readings) -> Bool {
+  (low, high) = (instrument.low, instrument.high)
+  match measurement {
+    :drag => low <= entered.drag_a <= high and low <= entered.drag_b <= high
+    :dynamic_pressure => low <= entered.dynamic_pressure <= high
+    :air_pressure => low <= entered.air_pressure <= high
+    :temperature => low <= entered.temperature <= high
+    :chord => low <= entered.chord <= high
+    :span => low <= entered.span <= high
+  }
+}
+
+spec fn is_right_line(setup: Setup, split: Split, measurement: Measurement, line: Line) -> Bool {
+  line.measurement == measurement
+    and line.allowance == allowance(setup.allowed(), split.shares, setup.sources, Int(measurement))
+    and line.error <= line.allowance
+    and is_right_choice(setup, measurement, line.allowance, line.choice)
+    and if line.choice is some(chosen) {
+      is_in_range(chosen, measurement, setup.readings)
+        and line.error == setup.error(chosen, measurement)
+    }
+}
+
+fn line_for(setup: Setup, split: Split, measurement: Measurement) -> Line {
+  claim is_right_line(setup, split, measurement, result)
+
+  limit = allowance(setup.allowed(), split.shares, setup.sources, Int(measurement))
+  choice = setup.cheapest(measurement, limit)
+  error = if choice is some(chosen) {
+    setup.error(chosen, measurement)
+  } else {
+    min(limit, setup.allowed())
+  }
+
+  Line { measurement, allowance: limit, choice, error }
+}
+
+pub fn Plan.new(setup: Setup, split: Split) -> Plan {
+  spec budget = setup.allowed() * setup.allowed()
+  claim result.lines.size == measurement_count
+  claim every i, line in result.lines { is_right_line(setup, split, Measurement.all[i], line) }
+
+  // The errors together are within what's allowed, and leave the reserve untouched.
+  claim combined_square(result.lines.map(line => line.error), setup.sources) * whole
+    <= budget * (whole - split.shares[reserve])
+  claim result.used.size == part_count and result.used.sum() == whole
+  claim every i in 0..measurement_count { 0 <= result.used[i] <= split.shares[i] }
+
+  lines = List.filled_by(measurement_count, i => line_for(setup, split, Measurement.all[i]))
+  errors: List<Int> = lines.map(line => line.error)
+  proof allowances_suffice(setup.allowed(), split.shares, setup.sources, errors)
+  used = used_shares(setup.allowed(), contributions(errors, setup.sources))
+  Plan { lines, used, error: combined_error(errors, setup.sources) }
+}
+
+fn used_shares(allowed: Ppm, squares: [Int]) -> List<Int> {
+  proved require squares.size == measurement_count and squares.sum() <= allowed * allowed
+  proved require every square in squares { square >= 0 }
+
+  spec full = max(allowed * allowed, 1)
+  claim result.size == part_count and result.sum() == whole
+  claim every i, square in squares {
+    result[i] >= 0 and (result[i] * full - whole * square).abs() < full
+  }
+
+  // With nothing allowed nothing can be used, so all of it is shown as unused.
+  budget = max(allowed * allowed, 1)
+  apportion(whole, squares + [budget - squares.sum()])
+}
+
+pub fn Plan.unmet(self) -> List<Measurement> {
+  @lines.filter(line => line.choice is none).map(line => line.measurement)
+}
+
+// The chosen instruments, in the measurements' order, if every measurement has one.
+pub fn Plan.instruments(self) -> List<Instrument>? {
+  var chosen = List<Instrument>()
+  for line in @lines { chosen.push(try line.choice) }
+  chosen
+}
+
+pub fn Plan.cost(self) -> Dollars? { total_cost(try @instruments()) }
