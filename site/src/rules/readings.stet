@@ -9,12 +9,20 @@ const gas_constant = 287.05  // This is for dry air, in J/(kg K).
 const zero_celsius = 273.15
 const sutherland_kelvin = 110.4
 
-pub type Newtons = F64 where 0.0001 <= it <= 1e6, "Enter a force from 0.0001 to 1,000,000 N."
-pub type Pascals = F64 where 0.1 <= it <= 1e5, "Enter a pressure from 0.1 to 100,000 Pa."
-pub type Kilopascals = F64 where 1.0 <= it <= 2000.0, "Enter a pressure from 1 to 2,000 kPa."
-pub type Celsius = F64 where -200.0 <= it <= 500.0, "Enter a temperature from -200 to 500 °C."
-pub type Millimeters = F64 where 1.0 <= it <= 1e5, "Enter a length from 1 to 100,000 mm."
-pub type TopSpeed = F64 where 1.0 <= it <= 340.0, "Enter a speed from 1 to 340 m/s."
+// The lowest and the highest that can be entered.
+pub const force_limits = (0.0001, 1e6)
+pub const dynamic_pressure_limits = (0.1, 1e5)
+pub const air_pressure_limits = (1.0, 2000.0)
+pub const temperature_limits = (-200.0, 500.0)
+pub const length_limits = (1.0, 1e5)
+pub const speed_limits = (1.0, 340.0)
+
+pub type Newtons = F64 where force_limits.0 <= it <= force_limits.1
+pub type Pascals = F64 where dynamic_pressure_limits.0 <= it <= dynamic_pressure_limits.1
+pub type Kilopascals = F64 where air_pressure_limits.0 <= it <= air_pressure_limits.1
+pub type Celsius = F64 where temperature_limits.0 <= it <= temperature_limits.1
+pub type Millimeters = F64 where length_limits.0 <= it <= length_limits.1
+pub type TopSpeed = F64 where speed_limits.0 <= it <= speed_limits.1
 
 // `exponent` is the n in Cd ∝ Re^-n, for skin friction on a flat plate.
 pub table Flow | label: Str  | exponent: F64 {

@@ -1,0 +1,91 @@
+// The fields for what the group reads in the tunnel.
+import ../rules/entry { Entry }
+import ../rules/readings { Flow }
+import ../workspace
+import ./unit_field { UnitField }
+import ./wording { plain }
+
+pub view ReadingsPanel() {
+  live entered = workspace.setup.readings
+
+  <aside aria-label="Readings">
+    <Airfoil/>
+    <fieldset>
+      <legend>"The drag to tell apart"</legend>
+      <EntryField entry={:drag_a}/>
+      <EntryField entry={:drag_b}/>
+    </fieldset>
+    <fieldset>
+      <legend>"The air"</legend>
+      <EntryField entry={:dynamic_pressure}/>
+      <EntryField entry={:air_pressure}/>
+      <EntryField entry={:temperature}/>
+      <EntryField entry={:top_speed}/>
+      <p class="speed">
+        "These readings are at " <strong>"{@entered.speed().to_fixed(1)} m/s"</strong> "."
+      </p>
+      if @entered.speed() > @entered.top_speed {
+        <p class="warning" role="alert">"That's faster than the tunnel's top speed."</p>
+      }
+    </fieldset>
+    <fieldset>
+      <legend>"The wings"</legend>
+      <EntryField entry={:chord}/>
+      <EntryField entry={:span}/>
+      <label class="across">
+        "Boundary layer"
+        <select value={@entered.flow} on.change={workspace.set_flow(value)}>
+          for flow in Flow.all { <option value={flow.name}>{flow.label}</option> }
+        </select>
+      </label>
+    </fieldset>
+  </aside>
+}
+
+// A half-typed number stays here, and reaches the study only when it's entered and makes sense.
+view EntryField(entry: Entry) {
+  live saved = entry.get(workspace.setup.readings)
+  var typed = ""
+  var is_refused = false
+
+  task follow_study {
+    restart on @saved
+
+    (@typed, @is_refused) = (plain(@saved), false)
+  }
+
+  fn commit() {
+    @is_refused = true
+    number = @typed.trim().to_float() else return
+    if not entry.accepts(number) { return }
+    @is_refused = false
+    workspace.enter(entry, number)
+  }
+
+  <div>
+    <UnitField label={entry.label} unit={entry.unit}>
+      <input value={edit @typed} aria-invalid={@is_refused} on.change={commit()}/>
+    </UnitField>
+    if @is_refused {
+      <small class="danger" role="alert">
+        "Enter a number from {plain(entry.limits.0)} to {plain(entry.limits.1)}. Still using {plain(@saved)}."
+      </small>
+    }
+  </div>
+}
+
+view Airfoil() {
+  <svg viewBox="0 0 260 84" aria-hidden="true">
+    <g class="streamlines">
+      <path d="M0 12C50 12 70 5 120 6S210 16 260 17"/>
+      <path d="M0 27C40 27 56 13 108 15S200 31 260 34"/>
+      <path d="M0 40C30 40 40 21 100 23S190 43 260 49"/>
+      <path d="M0 53C30 53 44 62 100 61S200 57 260 62"/>
+      <path d="M0 68C40 68 60 73 110 72S210 71 260 74"/>
+    </g>
+    <path
+      class="wing"
+      d="M46 46C46 35 72 29 104 31S176 43 214 53C176 53 140 54 104 54S46 55 46 46Z"
+    />
+  </svg>
+}

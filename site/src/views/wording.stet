@@ -1,0 +1,43 @@
+// How numbers and lists are written on the page.
+import ../rules/instrument { Dollars }
+import ../rules/measurement { Measurement }
+
+// A number to so many significant figures, though it never rounds away whole units.
+pub fn figures(number: F64, count: Int = 3) -> Text {
+  if number == 0.0 { return "0" }
+
+  // The margin counts a number such as 0.99996 as the 1.00 that it's about to be rounded to.
+  margin = 1.0 + 0.5 * F64(10).powi(-count)
+  magnitude = (number.abs() * margin).log10().floor().to_int_clamped(-12, 12)
+  number.to_fixed(max(count - 1 - magnitude, 0))
+}
+
+expect [0.013464, 5.477, 0.99996, 12_345.6, 0.0].map(it => figures(it))
+  == ["0.0135", "5.48", "1.00", "12346", "0"]
+
+// A number as it was entered.
+pub fn plain(number: F64) -> Text { number.without_exponent() }
+
+expect (plain(540.0), plain(0.0001), plain(-1.5)) == ("540", "0.0001", "-1.5")
+
+pub fn percent(fraction: F64) -> Text { "{figures(fraction * 100.0)}%" }
+
+pub fn money(amount: Dollars) -> Text {
+  (dollars, cents) = (amount.units / 100, amount.units % 100)
+  if cents == 0 {
+    "${dollars.with_commas()}"
+  } else {
+    "${dollars.with_commas()}.{cents.zero_pad(2)}"
+  }
+}
+
+expect (money(1450), money(0.05)) == ("$1,450", "$0.05")
+
+// The measurements' names, for the middle of a sentence.
+pub fn listed(measurements: [Measurement]) -> Text {
+  names = measurements.map(it => it.label.lower_ascii())
+  if names.size < 2 { return names.join("") }
+  "{names[..names.size - 1].join(", ")} and {names[names.size - 1]}"
+}
+
+expect listed([:drag, :chord, :span]) == "drag force, chord and span"
