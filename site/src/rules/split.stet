@@ -1,7 +1,7 @@
 // How the allowed error is shared out. Errors add as squares, so these are shares of its square.
 import json { Json }
-import ./apportion { apportion }
 import ./measurement { Measurement, measurement_count }
+import ./steady { are_weights, divide_steadily, parts_never_shrink, steady_part }
 
 // Shares are counted in tenths of a percent, just as they're shown, so none is ever rounded.
 pub const whole = 1000
@@ -48,35 +48,62 @@ fn Split.yielding_shares(self, part: Part) -> List<Int> {
 // The most that a part could have, by taking all that isn't locked.
 pub fn Split.most_for(self, part: Part) -> Int { @shares[part] + @yielding_shares(part).sum() }
 
+// The proportions in which the others give way to `part`. If none of them has anything, they're
+// equal.
+fn Split.proportions(self, part: Part) -> List<Int> {
+  claim result.size == part_count and are_weights(result)
+  claim if @can_move(part) { result.sum() > 0 }
+  claim every other, weight in result { @yields(other, part) or weight == 0 }
+
+  shares = @yielding_shares(part)
+  if shares.sum() > 0 { return shares }
+  List.filled_by(part_count, other => if @yields(other, part) { 1 } else { 0 })
+}
+
 // Gives a part as much of `wanted` as it can have. The other unlocked parts make up the difference,
 // and keep their proportions to each other.
 pub fn Split.moved(self, part: Part, wanted: Int) -> Split {
-  claim if @can_move(part) { result.shares[part] == min(max(wanted, 0), @most_for(part)) }
+  spec given = min(max(wanted, 0), @most_for(part))
+  claim if @can_move(part) { result.shares[part] == given } else { result == self }
   claim result.locked == @locked
   claim every other in 0..part_count {
     if @locked[other] { result.shares[other] == @shares[other] }
   }
 
-  // Giving one part more never gives another more, and giving it less never takes from another.
   claim every other in 0..part_count {
-    if other != part and wanted >= @shares[part] { result.shares[other] <= @shares[other] }
-  }
-
-  claim every other in 0..part_count {
-    if other != part and wanted <= @shares[part] { result.shares[other] >= @shares[other] }
+    if @can_move(part) and @yields(other, part) {
+      result.shares[other] == steady_part(@most_for(part) - given, @proportions(part), other)
+    }
   }
 
   if not @can_move(part) { return self }
-  share = wanted.clamp(0, @most_for(part))
-  var weights = @yielding_shares(part)
-  if weights.sum() == 0 {
-    weights = List.filled_by(part_count, other => if @yields(other, part) { 1 } else { 0 })
+  var kept = List.filled_by(part_count, other => if @locked[other] { @shares[other] } else { 0 })
+  kept[part] = wanted.clamp(0, @most_for(part))
+  prove whole - kept.sum() == @most_for(part) - given
+  Split { shares: topped_up(kept, @proportions(part)), locked: @locked }
+}
+
+// Wherever a slider is, moving it further up never gives any other part more.
+pub proof fn loosening_one_tightens_the_rest(
+  split: Split,
+  part: Part,
+  less: Int,
+  more: Int,
+  other: Part,
+) {
+  require less <= more, other != part
+
+  claim if split.moved(part, less) returns before {
+    if split.moved(part, more) returns after { after.shares[other] <= before.shares[other] }
   }
 
-  var kept = List.filled_by(part_count, other => if @locked[other] { @shares[other] } else { 0 })
-  kept[part] = share
-  prove whole - kept.sum() == @most_for(part) - share
-  Split { shares: topped_up(kept, weights), locked: @locked }
+  most = split.most_for(part)
+  parts_never_shrink(
+    most - min(max(more, 0), most),
+    most - min(max(less, 0), most),
+    split.proportions(part),
+    other,
+  )
 }
 
 // Gives every unlocked measurement the same share, and leaves the reserve as it is.
@@ -94,24 +121,19 @@ pub fn Split.evened(self) -> Split {
 // Adds whatever `kept` lacks of the whole, in proportion to the weights.
 pub fn topped_up(kept: [Int], weights: [Int]) -> List<Int> {
   require kept.size == part_count, weights.size == part_count
-  require kept.sum() <= whole, weights.sum() > 0
+  require kept.sum() <= whole, 0 < weights.sum() <= part_count * whole
   require every part in 0..part_count { kept[part] >= 0 and weights[part] >= 0 }
 
   spec spare = whole - kept.sum()
   claim result.size == part_count and result.sum() == whole
-  claim every part, share in result { kept[part] <= share <= whole }
   claim every part, share in result {
-    if spare <= weights.sum() { share <= kept[part] + weights[part] }
+    kept[part] <= share <= whole and share == kept[part] + steady_part(spare, weights, part)
   }
 
   claim every part, share in result {
-    if spare >= weights.sum() { share >= kept[part] + weights[part] }
+    if weights[part] == 0 or spare == weights.sum() { share == kept[part] + weights[part] }
   }
 
-  claim every part, share in result {
-    if weights[part] == 0 { share == kept[part] }
-  }
-
-  extras = apportion(whole - kept.sum(), weights)
+  extras = divide_steadily(whole - kept.sum(), weights)
   List.filled_by(part_count, part => kept[part] + extras[part])
 }

@@ -47,3 +47,15 @@ test "a saved split that doesn't total one hundred is refused" {
   expect json.try_decode<Split>(saved) == split_of(uneven)
   expect json.try_decode<Split>(saved.replace("400", "401")) is none
 }
+
+test "no step of a slider gives another part more" {
+  split = split_of([300, 300, 40, 60, 170, 80, 50])
+  part = each(0..part_count)
+  expect split.moved(part, split.shares[part]) == split
+  for share in 0..whole {
+    (before, after) = (split.moved(part, share), split.moved(part, share + 1))
+    expect part_count.all_below(
+      other => other == part or after.shares[other] <= before.shares[other]
+    )
+  }
+}
