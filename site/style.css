@@ -48,6 +48,7 @@ h1 svg {
 }
 
 main {
+  container-type: inline-size;
   display: grid;
   grid-template-columns: minmax(0, 1fr);
   gap: 0.9rem;
@@ -63,3 +64,12 @@ main {
   .app > header p { display: none }
   h1 { font-size: 1rem }
 }
+
+/* Each part of the budget keeps its color wherever it's drawn. */
+.part-0 { --part: light-dark(#e2701f, #f5924a) }
+.part-1 { --part: light-dark(#1d7fc4, #55aef0) }
+.part-2 { --part: light-dark(#149a83, #3cc7ae) }
+.part-3 { --part: light-dark(#d64a72, #f27b9c) }
+.part-4 { --part: light-dark(#7a5bd0, #a78df2) }
+.part-5 { --part: light-dark(#b08a0c, #dcb83c) }
+.part-6 { --part: light-dark(#aab6bd, #5d6b73) }

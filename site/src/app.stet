@@ -1,5 +1,7 @@
 // Divides the error that a wind tunnel result is allowed among the instruments that measure it.
 import icons { Icon }
+import widgets/tooltips
+import ./views/budget { Budget }
 import ./views/readings_panel { ReadingsPanel }
 import ./views/verdict { Verdict }
 import ./workspace
@@ -31,6 +33,8 @@ view Page() {
     <ReadingsPanel/>
     <main>
       <Verdict/>
+      <Budget/>
     </main>
+    <tooltips.Tooltips/>
   </div>
 }

@@ -1,41 +1,81 @@
 // The study that's open. It's saved in the browser, and views change it only through this file.
 import storage
 import extra/undo
+import ./rules/combining { Source }
 import ./rules/entry { Entry }
+import ./rules/measurement { Measurement }
 import ./rules/plan { Plan }
 import ./rules/readings { Flow }
+import ./rules/split { Part, Split }
 import ./rules/study { Study, example_study }
 
 // Undoing after another tab has saved would erase that tab's work.
-live store = storage.slot("study", example_study(), on.outside_change: @history.clear())
+live store = storage.slot("study", example_study(), on.outside_change: forget_history())
 
 var history = undo.History<Study>.new(max_steps: 200)
 
+// The part that's being adjusted, and the split from before that began.
+pub data Move { part: Part, from: Split }
+
+pub var latest_move: Move? = none
+
 pub live current = @store.value
 pub live setup = @current.setup
-pub live split = @current.split
-pub live current_plan = Plan(@setup, @split)
+pub live current_split = @current.split
+pub live current_plan = Plan(@setup, @current_split)
 
 pub live can_undo = @history.can_undo()
 pub live can_redo = @history.can_redo()
+
+fn forget_history() {
+  @history.clear()
+  @latest_move = none
+}
+
+fn save(changed: Study) {
+  @latest_move = none
+  @store.set(changed)
+}
 
 // Makes a change as one step that can be undone.
 fn change(make_change: fn(edit Study)) {
   var changed = copy @current
   @history.change(edit changed, make_change)
-  @store.set(changed)
+  save(changed)
 }
 
 pub fn undo_change() {
   var restored = copy @current
-  if @history.undo(edit restored) { @store.set(restored) }
+  if @history.undo(edit restored) { save(restored) }
 }
 
 pub fn redo_change() {
   var restored = copy @current
-  if @history.redo(edit restored) { @store.set(restored) }
+  if @history.redo(edit restored) { save(restored) }
 }
 
 pub fn enter(entry: Entry, number: F64) { change(it => entry.set(edit it.setup.readings, number)) }
 
 pub fn set_flow(flow: Flow) { change(it => it.setup.readings.flow = flow) }
+
+pub fn set_source(measurement: Measurement, source: Source) {
+  change(it => it.setup.sources[Int(measurement)] = source)
+}
+
+pub fn set_locked(part: Part, is_locked: Bool) {
+  change(it => it.split.set_locked(part, is_locked))
+}
+
+// Adjustments of one part all start from the same split, so dragging its slider to the end and back
+// leaves the others as they were.
+pub fn starting_split(part: Part) -> Split {
+  if @latest_move is some(move) and move.part == part { move.from } else { @current_split }
+}
+
+// A run of adjustments to one part is one step to undo, so each replaces the one before it.
+pub fn move_share(part: Part, wanted: Int) {
+  from = starting_split(part)
+  if from != @current_split { undo_change() }
+  change(it => it.split = from.moved(part, wanted))
+  @latest_move = Move { part, from }
+}

@@ -3,7 +3,7 @@ import json { Json }
 import ./combining { Sources }
 import ./instrument { Instrument }
 import ./measurement { Measurement }
-import ./ppm { Ppm, ppm_rounded_down }
+import ./ppm { Ppm, fraction_of, ppm_rounded_down }
 import ./readings { Readings }
 
 pub data Setup { readings: Readings, sources: Sources, instruments: List<Instrument> }
@@ -21,6 +21,15 @@ pub fn Setup.can_read(self, instrument: Instrument, measurement: Measurement) ->
 
 pub fn Setup.error(self, instrument: Instrument, measurement: Measurement) -> Ppm {
   instrument.error(@readings.reading(measurement))
+}
+
+// An allowance in the reading's own unit. The more a reading affects the answer, the tighter it is.
+pub fn Setup.tolerance(self, measurement: Measurement, allowance: Int) -> F64 {
+  fraction_of(allowance) / @readings.reading(measurement).effect_per_unit
+}
+
+pub fn Setup.uncertainty(self, instrument: Instrument, measurement: Measurement) -> F64 {
+  instrument.uncertainty(@readings.reading(measurement).lowest)
 }
 
 pub spec fn meets(

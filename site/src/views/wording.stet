@@ -1,5 +1,5 @@
 // How numbers and lists are written on the page.
-import ../rules/instrument { Dollars }
+import ../rules/instrument { Dollars, Instrument }
 import ../rules/measurement { Measurement }
 
 // A number to so many significant figures, though it never rounds away whole units.
@@ -22,6 +22,9 @@ expect (plain(540.0), plain(0.0001), plain(-1.5)) == ("540", "0.0001", "-1.5")
 
 pub fn percent(fraction: F64) -> Text { "{figures(fraction * 100.0)}%" }
 
+// A share, which is counted in tenths of a percent.
+pub fn tenths(share: Int) -> Text { "{share / 10}.{share % 10}" }
+
 pub fn money(amount: Dollars) -> Text {
   (dollars, cents) = (amount.units / 100, amount.units % 100)
   if cents == 0 {
@@ -32,6 +35,15 @@ pub fn money(amount: Dollars) -> Text {
 }
 
 expect (money(1450), money(0.05)) == ("$1,450", "$0.05")
+
+pub fn plus_minus(amount: F64, measurement: Measurement) -> Text {
+  "±{figures(amount)} {measurement.unit()}"
+}
+
+pub fn price_tag(offered: Instrument) -> Text {
+  if offered.terms == :borrow and offered.cost == 0 { return "Borrow free" }
+  "{offered.terms.label} for {money(offered.cost)}"
+}
 
 // The measurements' names, for the middle of a sentence.
 pub fn listed(measurements: [Measurement]) -> Text {

@@ -1,0 +1,107 @@
+.lines {
+  margin: 0;
+  padding: 0;
+  list-style: none;
+}
+
+.headings,
+.lines > li {
+  display: grid;
+  grid-template-columns: 12rem minmax(15rem, 1fr) 8rem 15rem;
+  gap: 0 1.25rem;
+  align-items: center;
+}
+
+.headings {
+  padding: 1rem 0 0.35rem;
+  color: var(--muted-foreground);
+  font-size: 0.8rem;
+}
+
+.lines > li {
+  min-height: 3.9rem;
+  margin: 0;
+  border-top: 1px solid var(--border);
+}
+
+.about {
+  padding-left: 0.7rem;
+  border-left: 4px solid var(--part);
+}
+
+h3 {
+  margin: 0;
+  font-size: 0.98rem;
+  white-space: nowrap;
+}
+
+.strength {
+  margin-left: 0.4rem;
+  color: var(--muted-foreground);
+  font-size: 0.78rem;
+  font-weight: 400;
+  cursor: help;
+}
+
+select {
+  width: auto;
+  height: 1.6rem;
+  min-height: 0;
+  margin-left: -0.3rem;
+  padding-block: 0;
+  padding-left: 0.3rem;
+  border-color: transparent;
+  background-color: transparent;
+  box-shadow: none;
+  color: var(--muted-foreground);
+  font-size: 0.8rem;
+  field-sizing: content;
+}
+
+select:hover { border-color: var(--input) }
+
+.linked {
+  color: var(--primary-text);
+  font-weight: 600;
+}
+
+.limit,
+.choice {
+  display: grid;
+  min-width: 0;
+}
+
+small { color: var(--muted-foreground) }
+
+.reserve-note {
+  grid-column: span 2;
+  margin: 0;
+  color: var(--muted-foreground);
+  font-size: 0.85rem;
+}
+
+@container (max-width: 55rem) {
+  .headings { display: none }
+  .lines { margin-top: 1rem }
+
+  .lines > li {
+    grid-template-columns: 7.5rem minmax(0, 1fr);
+    gap: 0.4rem 0.5rem;
+    padding: 0.7rem 0;
+  }
+
+  .about,
+  .lines :global(.share) { grid-column: 1 / -1 }
+
+  .about {
+    display: flex;
+    align-items: center;
+    justify-content: space-between;
+  }
+
+  .limit,
+  .choice {
+    min-height: 3rem;
+    align-content: center;
+  }
+}

@@ -1,0 +1,78 @@
+// The budget: every part's share, and the limit and the instrument that follow from it.
+import ../rules/combining { Source }
+import ../rules/measurement { Measurement }
+import ../rules/plan { Line }
+import ../rules/split { reserve }
+import ../workspace
+import ./share_bars { ShareBars }
+import ./share_control { ShareControl }
+import ./wording { plus_minus, price_tag, tenths }
+
+pub view Budget() {
+  <ShareBars/>
+  <div class="headings" aria-hidden="true">
+    <span>"Measurement"</span>
+    <span>"Share of the error"</span>
+    <span>"Must be within"</span>
+    <span>"Cheapest instrument that is"</span>
+  </div>
+  <ul class="lines">
+    for line in workspace.current_plan.lines { <MeasurementLine line={line}/> }
+    <li class="part-{reserve}">
+      <div class="about"><h3>"Reserve"</h3></div>
+      <ShareControl part={reserve}/>
+      <p class="reserve-note">
+        "Unused allowance, kept back for errors that nobody has thought of."
+      </p>
+    </li>
+  </ul>
+}
+
+view MeasurementLine(line: Line) {
+  live measurement = line.measurement
+  live setup = workspace.setup
+  live strength = @setup.readings.sensitivity(@measurement).abs().to_fixed(2)
+
+  <li class="part-{Int(@measurement)}">
+    <div class="about">
+      <h3>
+        {@measurement.label}
+        <small
+          class="strength"
+          tabindex="0"
+          data-tip="An error of 1% here is one of {@strength}% in the answer."
+        >
+          "×{@strength}"
+        </small>
+      </h3>
+      <SourceChoice measurement={@measurement}/>
+    </div>
+    <ShareControl part={Int(@measurement)}/>
+    <div class="limit">
+      <strong>{plus_minus(@setup.tolerance(@measurement, line.allowance), @measurement)}</strong>
+    </div>
+    <div class="choice">
+      if line.choice is some(chosen) {
+        <strong>{chosen.name}</strong>
+        <small>
+          "{plus_minus(@setup.uncertainty(chosen, @measurement), @measurement)} · {price_tag(chosen)}"
+        </small>
+      } else {
+        <strong class="danger">"None is good enough"</strong>
+      }
+    </div>
+  </li>
+}
+
+view SourceChoice(measurement: Measurement) {
+  live source = workspace.setup.sources[Int(measurement)]
+
+  <select
+    aria-label="Source of error for {measurement.label}"
+    class.linked={@source != :independent}
+    value={@source}
+    on.change={workspace.set_source(measurement, value)}
+  >
+    for option in Source.all { <option value={option.name}>{option.label}</option> }
+  </select>
+}

@@ -1,0 +1,68 @@
+.share {
+  display: grid;
+  grid-template-columns: minmax(0, 1fr) 4.9rem auto;
+  gap: 0.4rem;
+  align-items: center;
+}
+
+.track {
+  --thumb: 14px;
+  position: relative;
+  height: 2.9rem;
+}
+
+[type="range"] {
+  position: absolute;
+  inset: 0;
+  width: 100%;
+  height: 100%;
+  margin: 0;
+  background: none;
+  appearance: none;
+  cursor: ew-resize;
+  touch-action: pan-y;
+}
+
+[type="range"]:disabled { cursor: not-allowed }
+
+[type="range"]::-webkit-slider-runnable-track {
+  height: 100%;
+  background: none;
+}
+
+[type="range"]::-webkit-slider-thumb {
+  width: var(--thumb);
+  height: 100%;
+  margin: 0;
+  border: 3px solid var(--background);
+  border-radius: 7px;
+  background: var(--part);
+  box-shadow: none;
+  appearance: none;
+}
+
+[type="range"]::-moz-range-thumb {
+  box-sizing: border-box;
+  width: var(--thumb);
+  height: 100%;
+  border: 3px solid var(--background);
+  border-radius: 7px;
+  background: var(--part);
+}
+
+.input input {
+  width: 100%;
+  min-width: 0;
+  font-weight: 600;
+  text-align: right;
+}
+
+[aria-pressed="false"] { color: var(--input) }
+
+.track::before {
+  position: absolute;
+  inset: 0.35rem calc(var(--thumb) / 2);
+  border-radius: 4px;
+  background: var(--secondary);
+  content: "";
+}
