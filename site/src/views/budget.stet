@@ -12,18 +12,16 @@ pub view Budget() {
   <ShareBars/>
   <div class="headings" aria-hidden="true">
     <span>"Measurement"</span>
-    <span>"Share of the error"</span>
+    <span>"Share of the error, over the kit's cost at each share"</span>
     <span>"Must be within"</span>
-    <span>"Cheapest instrument that is"</span>
+    <span>"Cheapest instrument for that"</span>
   </div>
   <ul class="lines">
     for line in workspace.current_plan.lines { <MeasurementLine line={line}/> }
     <li class="part-{reserve}">
       <div class="about"><h3>"Reserve"</h3></div>
       <ShareControl part={reserve}/>
-      <p class="reserve-note">
-        "Unused allowance, kept back for errors that nobody has thought of."
-      </p>
+      <p class="reserve-note">"Unused allowance, kept for errors that nobody foresaw."</p>
     </li>
   </ul>
 }

@@ -1,6 +1,6 @@
 .share {
   display: grid;
-  grid-template-columns: minmax(0, 1fr) 4.9rem auto;
+  grid-template-columns: minmax(0, 1fr) 5.4rem auto;
   gap: 0.4rem;
   align-items: center;
 }
@@ -8,14 +8,14 @@
 .track {
   --thumb: 14px;
   position: relative;
-  height: 2.9rem;
+  height: 3.3rem;
 }
 
 [type="range"] {
   position: absolute;
   inset: 0;
   width: 100%;
-  height: 100%;
+  height: 2.5rem;
   margin: 0;
   background: none;
   appearance: none;
@@ -53,16 +53,9 @@
 .input input {
   width: 100%;
   min-width: 0;
+  padding-right: 0;
   font-weight: 600;
   text-align: right;
 }
 
 [aria-pressed="false"] { color: var(--input) }
-
-.track::before {
-  position: absolute;
-  inset: 0.35rem calc(var(--thumb) / 2);
-  border-radius: 4px;
-  background: var(--secondary);
-  content: "";
-}

@@ -2,6 +2,7 @@
 import icons { Icon }
 import ../rules/split { Part, part_label, whole }
 import ../workspace
+import ./cost_steps { CostSteps }
 
 pub view ShareControl(part: Part) {
   live label = part_label(part)
@@ -15,6 +16,7 @@ pub view ShareControl(part: Part) {
 
   <div class="share">
     <div class="track">
+      <CostSteps part={part}/>
       <input
         type="range"
         aria-label="Share for {@label}"
@@ -34,7 +36,7 @@ pub view ShareControl(part: Part) {
         value={@percent}
         on.change={move_to(value)}
       />
-      "%"
+      <span>"%"</span>
     </span>
     <button
       class="ghost icon small"
