@@ -23,6 +23,7 @@ pub live current = @store.value
 pub live setup = @current.setup
 pub live current_split = @current.split
 pub live current_plan = Plan(@setup, @current_split)
+pub live earlier_plan = @latest_move.map(move => Plan(@setup, move.from))
 
 pub live can_undo = @history.can_undo()
 pub live can_redo = @history.can_redo()
@@ -75,7 +76,7 @@ pub fn starting_split(part: Part) -> Split {
 // A run of adjustments to one part is one step to undo, so each replaces the one before it.
 pub fn move_share(part: Part, wanted: Int) {
   from = starting_split(part)
-  if from != @current_split { undo_change() }
+  if @current_split != from { undo_change() }
   change(it => it.split = from.moved(part, wanted))
-  @latest_move = Move { part, from }
+  if @current_split != from { @latest_move = Move { part, from } }
 }

@@ -49,14 +49,15 @@ pub fn Instrument.error(self, reading: Reading) -> Ppm {
   ppm_rounded_up(@uncertainty(reading.lowest) * reading.effect_per_unit)
 }
 
-// An instrument that takes two of the readings is paid for once.
-pub fn total_cost(instruments: [Instrument]) -> Dollars {
-  var total: Dollars = 0
-  for at, instrument in instruments {
-    if not instruments[..at].any(earlier => earlier.id == instrument.id) {
-      total += instrument.cost
-    }
+// Each instrument once, where it first appears.
+pub fn distinct(instruments: [Instrument]) -> List<Instrument> {
+  var found = List<Instrument>()
+  for instrument in instruments {
+    if not found.any(it => it.id == instrument.id) { found.push(instrument) }
   }
 
-  total
+  found
 }
+
+// An instrument that takes two of the readings is paid for once.
+pub fn total_cost(instruments: [Instrument]) -> Dollars { distinct(instruments).sum(it => it.cost) }

@@ -100,11 +100,10 @@ pub fn Plan.unmet(self) -> List<Measurement> {
   @lines.filter(line => line.choice is none).map(line => line.measurement)
 }
 
-// The chosen instruments, in the measurements' order, if every measurement has one.
-pub fn Plan.instruments(self) -> List<Instrument>? {
-  var chosen = List<Instrument>()
-  for line in @lines { chosen.push(try line.choice) }
-  chosen
-}
+// The instruments that have been chosen, in the measurements' order.
+pub fn Plan.chosen(self) -> List<Instrument> { @lines.filter_map(line => line.choice) }
 
-pub fn Plan.cost(self) -> Dollars? { total_cost(try @instruments()) }
+// A plan has a cost only if every measurement has an instrument.
+pub fn Plan.cost(self) -> Dollars? {
+  if @unmet().is_empty() { total_cost(@chosen()) } else { none }
+}

@@ -6,7 +6,8 @@ import ../rules/split { reserve }
 import ../workspace
 import ./share_bars { ShareBars }
 import ./share_control { ShareControl }
-import ./wording { plus_minus, price_tag, tenths }
+import ./trade_off { TradeOff }
+import ./wording { figures, plus_minus, price_tag }
 
 pub view Budget() {
   <ShareBars/>
@@ -24,6 +25,7 @@ pub view Budget() {
       <p class="reserve-note">"Unused allowance, kept for errors that nobody foresaw."</p>
     </li>
   </ul>
+  <TradeOff/>
 }
 
 view MeasurementLine(line: Line) {
@@ -48,6 +50,13 @@ view MeasurementLine(line: Line) {
     <ShareControl part={Int(@measurement)}/>
     <div class="limit">
       <strong>{plus_minus(@setup.tolerance(@measurement, line.allowance), @measurement)}</strong>
+      if workspace.earlier_plan is some(before) {
+        was = before.lines[Int(@measurement)].allowance
+        if was != line.allowance {
+          direction = if line.allowance > was { "up" } else { "down" }
+          <small>"{direction} from ±{figures(@setup.tolerance(@measurement, was))}"</small>
+        }
+      }
     </div>
     <div class="choice">
       if line.choice is some(chosen) {

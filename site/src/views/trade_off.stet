@@ -1,0 +1,54 @@
+// What the latest adjustment has demanded of the other measurements, and what that has cost.
+import ../rules/instrument { Instrument, distinct }
+import ../rules/plan { Plan }
+import ../rules/split { part_label }
+import ../workspace { Move }
+import ./wording { listed, money, tenths }
+
+pub view TradeOff() {
+  <div class="trade-off" role="status">
+    if workspace.latest_move is some(move) and workspace.earlier_plan is some(before) {
+      after = workspace.current_plan
+      <p><strong>{what_moved(move)}</strong> " {what_it_costs(before, after)}"</p>
+      <p class="swaps">{what_is_swapped(before, after)}</p>
+    } else {
+      <p>
+        <strong>"Drag a slider to give one measurement more of the error."</strong>
+        " The rest tighten to make up for it."
+      </p>
+      <p class="swaps">
+        "The steps behind a slider are the kit's cost. Darker ones would save money, and hatching has no kit."
+      </p>
+    }
+  </div>
+}
+
+fn what_moved(move: Move) -> Text {
+  (from, to) = (move.from.shares[move.part], workspace.current_split.shares[move.part])
+  effect = if to > from { "tightens" } else { "loosens" }
+  "Taking {part_label(move.part).lower_ascii()} from {tenths(from)}% to {tenths(to)}% {effect} the rest."
+}
+
+fn what_it_costs(before: Plan, after: Plan) -> Text {
+  now = after.cost() else return "Nothing is good enough for {listed(after.unmet())}."
+  was = before.cost() else return "There's now a whole kit, for {money(now)}."
+  if now > was { return "The kit costs {money(now - was)} more." }
+  if now < was { return "The kit costs {money(was - now)} less." }
+  "The kit costs the same."
+}
+
+fn what_is_swapped(before: Plan, after: Plan) -> Text {
+  (added, dropped) = (only_in(after, before), only_in(before, after))
+  var sentences = List<Text>()
+  if not added.is_empty() { sentences.push("In: {priced(added)}.") }
+  if not dropped.is_empty() { sentences.push("Out: {priced(dropped)}.") }
+  if sentences.is_empty() { "The instruments are the same." } else { sentences.join(" ") }
+}
+
+fn only_in(first: Plan, second: Plan) -> List<Instrument> {
+  distinct(first.chosen()).filter(it => not second.chosen().has(it))
+}
+
+fn priced(instruments: [Instrument]) -> Text {
+  instruments.map(it => "{it.name} ({money(it.cost)})").join(", ")
+}

@@ -1,0 +1,44 @@
+import test_tabs { BrowserTab, css, open_tab }
+import ../helpers { enter, slide }
+
+with test_tabs
+
+fn said(tab: BrowserTab) -> List<Text> { tab.texts(css(".trade-off p")) }
+
+test "a whole drag is compared with where it began" {
+  tab = open_tab("/")
+  for percent in ["50", "62.5"] { slide(tab, "Drag force", percent) }
+  expect said(tab) == [
+    "Taking drag force from 30.0% to 62.5% tightens the rest. The kit costs $425 more.",
+    "In: Hobby load cell ($45), Betz micromanometer ($1,100), Digital barometer ($85), Type K thermocouple ($35), Steel rule ($60). Out: Bending beam cell ($380), Pressure transducer ($520), Airport weather report ($0), Wall thermometer ($0), Tape measure ($0).",
+  ]
+  expect tab.texts(css(".limit small"))[..2] == ["up from ±0.0135", "down from ±5.48"]
+}
+
+test "it says when a move saves money, changes nothing or leaves no kit" {
+  tab = open_tab("/")
+  slide(tab, "Drag force", "50")
+  expect said(tab)[0].ends_with("The kit costs $240 less.")
+  slide(tab, "Drag force", "25")
+  expect said(tab) == [
+    "Taking drag force from 30.0% to 25.0% loosens the rest. The kit costs the same.",
+    "The instruments are the same.",
+  ]
+  slide(tab, "Drag force", "1")
+  expect said(tab)[0].ends_with("Nothing is good enough for drag force.")
+  slide(tab, "Span", "8")
+  expect said(tab)[0].ends_with("Nothing is good enough for drag force.")
+}
+
+test "the comparison goes once it no longer applies" {
+  tab = open_tab("/")
+  slide(tab, "Drag force", "50")
+  expect tab.count(css(".limit small")) == 6
+  match each(0..3) {
+    0 => slide(tab, "Drag force", "30")
+    1 => enter(tab, "Span in mm", "900")
+    else => tab.click("Undo")
+  }
+
+  expect said(tab)[0].starts_with("Drag a slider") and tab.count(css(".limit small")) == 0
+}
