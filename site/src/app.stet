@@ -1,7 +1,9 @@
 // Divides the error that a wind tunnel result is allowed among the instruments that measure it.
 import icons { Icon }
+import widgets/toasts
 import widgets/tooltips
 import ./views/budget { Budget }
+import ./views/budget_tools { BudgetTools }
 import ./views/readings_panel { ReadingsPanel }
 import ./views/verdict { Verdict }
 import ./workspace
@@ -33,8 +35,10 @@ view Page() {
     <ReadingsPanel/>
     <main>
       <Verdict/>
+      <BudgetTools/>
       <Budget/>
     </main>
+    <toasts.ToastList/>
     <tooltips.Tooltips/>
   </div>
 }

@@ -6,6 +6,7 @@ import ./rules/entry { Entry }
 import ./rules/measurement { Measurement }
 import ./rules/plan { Plan }
 import ./rules/readings { Flow }
+import ./rules/search { cheapest_split }
 import ./rules/split { Part, Split }
 import ./rules/study { Study, example_study }
 
@@ -14,8 +15,10 @@ live store = storage.slot("study", example_study(), on.outside_change: forget_hi
 
 var history = undo.History<Study>.new(max_steps: 200)
 
-// The part that's being adjusted, and the split from before that began.
-pub data Move { part: Part, from: Split }
+pub type Cause = slider(Part) | evening | search
+
+// What last changed the shares, and the split from before it began.
+pub data Move { cause: Cause, from: Split }
 
 pub var latest_move: Move? = none
 
@@ -70,13 +73,34 @@ pub fn set_locked(part: Part, is_locked: Bool) {
 // Adjustments of one part all start from the same split, so dragging its slider to the end and back
 // leaves the others as they were.
 pub fn starting_split(part: Part) -> Split {
-  if @latest_move is some(move) and move.part == part { move.from } else { @current_split }
+  if @latest_move is some(move) and move.cause == :slider(part) {
+    move.from
+  } else {
+    @current_split
+  }
 }
 
 // A run of adjustments to one part is one step to undo, so each replaces the one before it.
 pub fn move_share(part: Part, wanted: Int) {
   from = starting_split(part)
   if @current_split != from { undo_change() }
-  change(it => it.split = from.moved(part, wanted))
-  if @current_split != from { @latest_move = Move { part, from } }
+  set_split(from.moved(part, wanted), :slider(part))
+}
+
+pub fn even_out() { set_split(@current_split.evened(), :evening) }
+
+pub type Outcome = improved | already_cheapest | impossible
+
+pub fn find_cheapest() -> Outcome {
+  cheapest = cheapest_split(@setup, @current_split) else return :impossible
+  if cheapest == @current_split { return :already_cheapest }
+  set_split(cheapest, :search)
+  :improved
+}
+
+fn set_split(to: Split, cause: Cause) {
+  from = @current_split
+  if to == from { return }
+  change(it => it.split = to)
+  @latest_move = Move { cause, from }
 }

@@ -106,20 +106,31 @@ pub proof fn loosening_one_tightens_the_rest(
   )
 }
 
-// Gives every unlocked measurement the same share, and leaves the reserve as it is.
-pub fn Split.evened(self) -> Split {
-  claim every part in 0..part_count {
-    if @locked[part] or part == reserve { result.shares[part] == @shares[part] }
-  }
+// Whether a part is one that the page's own suggestions may change.
+pub fn Split.is_free(self, part: Part) -> Bool { @yields(part, reserve) }
 
-  weights = List.filled_by(part_count, part => if @yields(part, reserve) { 1 } else { 0 })
-  if weights.sum() == 0 { return self }
-  kept = List.filled_by(part_count, part => if @yields(part, reserve) { 0 } else { @shares[part] })
+// Gives each free part what it needs, and shares what's left equally among the free ones that
+// `takes_spare` picks. If that can't be done, nothing changes.
+pub fn Split.refilled(self, needs: [Int], takes_spare: fn(Part) -> Bool) -> Split {
+  require needs.size == part_count
+  require every need in needs { 0 <= need <= whole }
+
+  claim result.locked == @locked
+  claim every part in 0..part_count { @is_free(part) or result.shares[part] == @shares[part] }
+
+  kept =
+    List.filled_by(part_count, part => if @is_free(part) { needs[part] } else { @shares[part] })
+  weights =
+    List.filled_by(part_count, part => if @is_free(part) and takes_spare(part) { 1 } else { 0 })
+  if weights.sum() == 0 or kept.sum() > whole { return self }
   Split { shares: topped_up(kept, weights), locked: @locked }
 }
 
+// Gives every unlocked measurement the same share, and leaves the reserve as it is.
+pub fn Split.evened(self) -> Split { @refilled(List.filled(part_count, 0), _ => true) }
+
 // Adds whatever `kept` lacks of the whole, in proportion to the weights.
-pub fn topped_up(kept: [Int], weights: [Int]) -> List<Int> {
+fn topped_up(kept: [Int], weights: [Int]) -> List<Int> {
   require kept.size == part_count, weights.size == part_count
   require kept.sum() <= whole, 0 < weights.sum() <= part_count * whole
   require every part in 0..part_count { kept[part] >= 0 and weights[part] >= 0 }

@@ -24,9 +24,15 @@ pub view TradeOff() {
 }
 
 fn what_moved(move: Move) -> Text {
-  (from, to) = (move.from.shares[move.part], workspace.current_split.shares[move.part])
-  effect = if to > from { "tightens" } else { "loosens" }
-  "Taking {part_label(move.part).lower_ascii()} from {tenths(from)}% to {tenths(to)}% {effect} the rest."
+  match move.cause {
+    :evening => "The unlocked measurements now have even shares."
+    :search => "This is the cheapest split."
+    :slider(part) => {
+      (from, to) = (move.from.shares[part], workspace.current_split.shares[part])
+      effect = if to > from { "tightens" } else { "loosens" }
+      "Taking {part_label(part).lower_ascii()} from {tenths(from)}% to {tenths(to)}% {effect} the rest."
+    }
+  }
 }
 
 fn what_it_costs(before: Plan, after: Plan) -> Text {

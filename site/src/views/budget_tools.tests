@@ -1,0 +1,32 @@
+import test_tabs { css, open_tab }
+import ../helpers { choices, enter, headline, shares }
+
+with test_tabs
+
+test "the cheapest split is found once, and can be undone" {
+  tab = open_tab("/")
+  tab.click("Find the cheapest split")
+  expect headline(tab) == "A $565 kit tells the wings apart"
+  expect choices(tab)[..2] == ["Hobby load cell", "Pressure transducer"]
+  expect tab.texts(css(".trade-off p"))[0] == "This is the cheapest split. The kit costs $335 less."
+  tab.click("Find the cheapest split")
+  expect tab.has_text(css(".toast"), "No split is cheaper")
+  tab.click("Undo")
+  expect headline(tab) == "A $900 kit tells the wings apart"
+}
+
+test "the search says so when nothing would do" {
+  tab = open_tab("/")
+  enter(tab, "Wing A in N", "1.48")
+  tab.click("Find the cheapest split")
+  expect tab.has_text(css(".toast"), "No split has a whole kit.")
+  expect shares(tab)[0] == "30.0"
+}
+
+test "evening out leaves the reserve and the locked shares" {
+  tab = open_tab("/")
+  tab.click("Lock Drag force")
+  tab.click("Even out")
+  expect shares(tab) == ["30.0", "13.0", "13.0", "13.0", "13.0", "13.0", "5.0"]
+  expect tab.is_disabled("Even out")
+}
