@@ -1,7 +1,7 @@
 // What a split of the budget comes to: a limit and an instrument for each measurement.
 import ./allowances { allowance, allowances_suffice }
 import ./apportion { apportion }
-import ./combining { combined_error, combined_square, contributions }
+import ./combining { Sources, combined_error, combined_square, contributions }
 import ./instrument { Dollars, Instrument, total_cost }
 import ./measurement { Measurement, measurement_count }
 import ./ppm { Ppm }
@@ -106,4 +106,12 @@ pub fn Plan.chosen(self) -> List<Instrument> { @lines.filter_map(line => line.ch
 // A plan has a cost only if every measurement has an instrument.
 pub fn Plan.cost(self) -> Dollars? {
   if @unmet().is_empty() { total_cost(@chosen()) } else { none }
+}
+
+// Chord and span are the only two readings that one instrument can take. This gives that
+// instrument, if their errors haven't been marked as having a common source.
+pub fn Plan.unmarked_sharing(self, sources: Sources) -> Instrument? {
+  (chord, span) = (Int(Measurement.chord), Int(Measurement.span))
+  if sources[chord] != :independent and sources[chord] == sources[span] { return none }
+  if @lines[chord].choice == @lines[span].choice { @lines[chord].choice } else { none }
 }

@@ -19,6 +19,11 @@ pub fn Setup.can_read(self, instrument: Instrument, measurement: Measurement) ->
     and instrument.covers(@readings.reading(measurement))
 }
 
+// Whether some share could ever be met, as far as the instruments' ranges go.
+pub fn Setup.is_readable(self, measurement: Measurement) -> Bool {
+  @instruments.any(it => @can_read(it, measurement))
+}
+
 pub fn Setup.error(self, instrument: Instrument, measurement: Measurement) -> Ppm {
   instrument.error(@readings.reading(measurement))
 }

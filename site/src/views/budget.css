@@ -65,8 +65,7 @@ select:hover { border-color: var(--input) }
   font-weight: 600;
 }
 
-.limit,
-.choice {
+.limit {
   display: grid;
   min-width: 0;
 }
@@ -97,11 +96,5 @@ small { color: var(--muted-foreground) }
     display: flex;
     align-items: center;
     justify-content: space-between;
-  }
-
-  .limit,
-  .choice {
-    min-height: 3rem;
-    align-content: center;
   }
 }

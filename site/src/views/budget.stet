@@ -4,10 +4,11 @@ import ../rules/measurement { Measurement }
 import ../rules/plan { Line }
 import ../rules/split { reserve }
 import ../workspace
+import ./choice { Choice }
 import ./share_bars { ShareBars }
 import ./share_control { ShareControl }
 import ./trade_off { TradeOff }
-import ./wording { figures, plus_minus, price_tag }
+import ./wording { figures, plus_minus }
 
 pub view Budget() {
   <ShareBars/>
@@ -25,6 +26,11 @@ pub view Budget() {
       <p class="reserve-note">"Unused allowance, kept for errors that nobody foresaw."</p>
     </li>
   </ul>
+  if workspace.current_plan.unmarked_sharing(workspace.setup.sources) is some(shared) {
+    <p class="alert warning shared-warning">
+      "{shared.name} reads both chord and span, so their errors probably have a common source. Mark them with the same one."
+    </p>
+  }
   <TradeOff/>
 }
 
@@ -58,16 +64,7 @@ view MeasurementLine(line: Line) {
         }
       }
     </div>
-    <div class="choice">
-      if line.choice is some(chosen) {
-        <strong>{chosen.name}</strong>
-        <small>
-          "{plus_minus(@setup.uncertainty(chosen, @measurement), @measurement)} · {price_tag(chosen)}"
-        </small>
-      } else {
-        <strong class="danger">"None is good enough"</strong>
-      }
-    </div>
+    <Choice line={line}/>
   </li>
 }
 

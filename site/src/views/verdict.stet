@@ -1,4 +1,5 @@
 // Whether the chosen instruments can tell the wings apart, in words and as error bars.
+import ../rules/measurement { Measurement }
 import ../rules/readings { Readings }
 import ../workspace
 import ./wording { figures, listed, money, percent }
@@ -6,6 +7,7 @@ import ./wording { figures, listed, money, percent }
 pub view Verdict() {
   live entered = workspace.setup.readings
   live chosen = workspace.current_plan
+  live unreadable = Measurement.all.filter(it => not workspace.setup.is_readable(it))
   live allowed = "±{percent(@entered.allowed_error())}"
 
   <section class="verdict" class.failing={@chosen.cost() is none}>
@@ -17,6 +19,11 @@ pub view Verdict() {
         <h2>"A " <strong>"{money(cost)} kit"</strong> " tells the wings apart"</h2>
         <p>
           "It finds each drag coefficient to ±{percent(@chosen.error)}. The error bars would touch at {@allowed}, so that's the error there is to share."
+        </p>
+      } else if not @unreadable.is_empty() {
+        <h2>"A reading is out of range"</h2>
+        <p>
+          "Nothing on offer can read {listed(@unreadable)}. Check the readings, or add an instrument with a wider range."
         </p>
       } else {
         <h2>

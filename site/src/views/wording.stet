@@ -40,6 +40,10 @@ pub fn plus_minus(amount: F64, measurement: Measurement) -> Text {
   "±{figures(amount)} {measurement.unit()}"
 }
 
+pub fn range_text(offered: Instrument) -> Text {
+  "{plain(offered.low)} to {plain(offered.high)} {offered.kind.unit}"
+}
+
 pub fn price_tag(offered: Instrument) -> Text {
   if offered.terms == :borrow and offered.cost == 0 { return "Borrow free" }
   "{offered.terms.label} for {money(offered.cost)}"

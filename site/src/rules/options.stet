@@ -1,0 +1,40 @@
+// Every instrument of the right kind for a measurement, and why each was or wasn't chosen.
+import ./allowances { allowance }
+import ./instrument { Instrument }
+import ./plan { Line }
+import ./setup { Setup }
+import ./split { Split, whole }
+
+pub type Standing =
+  | chosen
+  | also_meets
+  | needs_share(Int)
+  | too_coarse  // No share that the slider can reach would be enough.
+  | out_of_range
+  | unavailable
+
+pub data Option { instrument: Instrument, standing: Standing }
+
+// The cheapest come first. `slid_from` is the split that the measurement's slider starts from.
+pub fn options(setup: Setup, line: Line, slid_from: Split) -> List<Option> {
+  setup.instruments
+    .filter(it => it.kind == line.measurement.kind)
+    .sorted_by(it => it.cost)
+    .map(it => Option { instrument: it, standing: standing(setup, line, slid_from, it) })
+}
+
+fn standing(setup: Setup, line: Line, slid_from: Split, offered: Instrument) -> Standing {
+  measurement = line.measurement
+  if not offered.is_available { return :unavailable }
+  if not offered.covers(setup.readings.reading(measurement)) { return :out_of_range }
+  if line.choice?.id == offered.id { return :chosen }
+  error = setup.error(offered, measurement)
+  if error <= line.allowance { return :also_meets }
+
+  part = Int(measurement)
+  needed = (whole + 1).partition_point(share => {
+    allowance(setup.allowed(), slid_from.moved(part, share).shares, setup.sources, part) < error
+  })
+
+  if needed <= whole { :needs_share(needed) } else { :too_coarse }
+}

@@ -1,0 +1,85 @@
+// The instrument that's chosen for a measurement. Pressing it shows why the others weren't.
+import icons { Icon }
+import widgets/floating
+import widgets/menus
+import ../rules/measurement { Measurement }
+import ../rules/options { Option, options }
+import ../rules/plan { Line }
+import ../workspace
+import ./wording { plus_minus, price_tag, range_text, tenths }
+
+pub view Choice(line: Line) {
+  live measurement = line.measurement
+
+  <menus.Popover
+    class="plain choice"
+    popup_label="Instruments for {@measurement.label}"
+    popup_class="options-popup"
+    placement={floating.Placement { align: :end }}
+  >
+    view label() {
+      <span class="sr-only">"Instruments for {@measurement.label}: "</span>
+      if line.choice is some(chosen) {
+        <strong>{chosen.name}</strong>
+        <small>
+          "{plus_minus(workspace.setup.uncertainty(chosen, @measurement), @measurement)} · {price_tag(chosen)}"
+        </small>
+      } else {
+        <strong class="danger">
+          if workspace.setup.is_readable(@measurement) {
+            "None is good enough"
+          } else {
+            "None is in range"
+          }
+        </strong>
+        <small>"See why"</small>
+      }
+      <Icon name={icons.chevron_down}/>
+    }
+    <OptionList line={line}/>
+  </menus.Popover>
+}
+
+view OptionList(line: Line) {
+  live listed = options(workspace.setup, line, workspace.starting_split(Int(line.measurement)))
+
+  if @listed.is_empty() {
+    <p>
+      "There's no instrument for {line.measurement.kind.label.lower_ascii()} yet. Add one under Instruments."
+    </p>
+  }
+  <ul class="options">
+    for option in @listed key option.instrument.id {
+      <OptionRow option={option} measurement={line.measurement}/>
+    }
+  </ul>
+}
+
+view OptionRow(option: Option, measurement: Measurement) {
+  live offered = option.instrument
+  live detail = if option.standing == :out_of_range {
+    range_text(@offered)
+  } else {
+    plus_minus(workspace.setup.uncertainty(@offered, measurement), measurement)
+  }
+
+  <li>
+    <div><b>{@offered.name}</b><small>"{@detail} · {price_tag(@offered)}"</small></div>
+    match option.standing {
+      :chosen => <span class="badge success">"Chosen"</span>
+      :also_meets => <span class="badge">"Good enough"</span>
+      :needs_share(share) => <button
+        class="small"
+        on.click={
+          workspace.move_share(Int(measurement), share)
+          menus.close_popover()
+        }
+      >
+        "Give it {tenths(share)}%"
+      </button>
+      :too_coarse => <span class="badge warning">"Too coarse"</span>
+      :out_of_range => <span class="badge danger">"Out of range"</span>
+      :unavailable => <span class="badge">"Not available"</span>
+    }
+  </li>
+}

@@ -1,0 +1,58 @@
+import test_tabs { BrowserTab, css, open_tab }
+import ../helpers { choices, enter, shares, slide }
+
+with test_tabs
+
+fn standings(tab: BrowserTab) -> List<Text> { tab.texts(css(".options li > :last-child")) }
+
+test "the list says why each instrument was or wasn't chosen, cheapest first" {
+  tab = open_tab("/")
+  tab.click(css(".part-0 .choice"))
+  expect tab.texts(css(".options b")) == [
+    "Microbalance",
+    "Hobby load cell",
+    "Bending beam cell",
+    "Sting balance",
+    "Precision load cell",
+  ]
+  expect standings(tab) == ["Out of range", "Give it 47.9%", "Chosen", "Good enough", "Good enough"]
+  expect tab.texts(css(".options small"))[..2]
+    == ["0 to 1 N · Borrow free", "±0.0170 N · Buy for $45"]
+}
+
+test "the share that's offered is the least that gets the instrument" {
+  tab = open_tab("/")
+  tab.click(css(".part-0 .choice"))
+  tab.click("Give it 47.9%")
+  expect shares(tab)[0] == "47.9" and choices(tab)[0] == "Hobby load cell"
+  slide(tab, "Drag force", "47.8")
+  expect choices(tab)[0] == "Bending beam cell"
+}
+
+test "no share is offered that the locks wouldn't allow" {
+  tab = open_tab("/")
+  tab.click(css(".part-1 .choice"))
+  expect standings(tab)[..2] == ["Too coarse", "Give it 44.9%"]
+  tab.press("escape")
+  tab.click("Lock Dynamic pressure")
+  tab.click(css(".part-1 .choice"))
+  expect standings(tab)[..2] == ["Too coarse", "Too coarse"]
+}
+
+test "a reading that's outside every range gets no instrument" {
+  tab = open_tab("/")
+  enter(tab, "Span in mm", "3001")
+  expect choices(tab)[5] == "None is in range"
+  expect tab.has_text(css(".verdict p"), "Nothing on offer can read span.")
+  tab.click(css(".part-5 .choice"))
+  expect standings(tab) == List.filled(4, Text("Out of range"))
+}
+
+test "one instrument on two readings that aren't linked gets a warning" {
+  tab = open_tab("/")
+  expect tab.count(css(".shared-warning")) == 0
+  tab.type("Source of error for Span", "independent")
+  expect tab.texts(css(".shared-warning")) == [
+    "Tape measure reads both chord and span, so their errors probably have a common source. Mark them with the same one.",
+  ]
+}
