@@ -51,8 +51,22 @@ main {
   container-type: inline-size;
   display: grid;
   grid-template-columns: minmax(0, 1fr);
-  gap: 0.9rem;
+  gap: 0.7rem;
   align-content: start;
+}
+
+.section-bar {
+  display: flex;
+  flex-wrap: wrap;
+  gap: 0.6rem 1rem;
+  align-items: center;
+  justify-content: space-between;
+  min-height: 2.5rem;
+}
+
+[role="tabpanel"] {
+  margin: 0;
+  padding: 0;
 }
 
 @media (max-width: 62rem) {

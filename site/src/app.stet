@@ -1,12 +1,21 @@
 // Divides the error that a wind tunnel result is allowed among the instruments that measure it.
 import icons { Icon }
+import widgets/tabs
 import widgets/toasts
 import widgets/tooltips
 import ./views/budget { Budget }
 import ./views/budget_tools { BudgetTools }
+import ./views/catalog { Catalog }
 import ./views/readings_panel { ReadingsPanel }
 import ./views/verdict { Verdict }
 import ./workspace
+
+table Section | label: Str {
+  budget      | "Budget"
+  instruments | "Instruments"
+}
+
+var section = Section.budget
 
 view Page() {
   <div class="app">
@@ -35,8 +44,24 @@ view Page() {
     <ReadingsPanel/>
     <main>
       <Verdict/>
-      <BudgetTools/>
-      <Budget/>
+      <div class="section-bar">
+        <tabs.Tabs
+          id="sections"
+          aria-label="Sections"
+          items={Section.all}
+          selected={@section}
+          on.select={@section = value}
+        >
+          view label(it) { {it.label} }
+        </tabs.Tabs>
+        if @section == :budget { <BudgetTools/> }
+      </div>
+      <tabs.Panel id="sections">
+        match @section {
+          :budget => <Budget/>
+          :instruments => <Catalog/>
+        }
+      </tabs.Panel>
     </main>
     <toasts.ToastList/>
     <tooltips.Tooltips/>

@@ -3,6 +3,7 @@ import storage
 import extra/undo
 import ./rules/combining { Source }
 import ./rules/entry { Entry }
+import ./rules/instrument { Instrument }
 import ./rules/measurement { Measurement }
 import ./rules/plan { Plan }
 import ./rules/readings { Flow }
@@ -61,6 +62,16 @@ pub fn redo_change() {
 pub fn enter(entry: Entry, number: F64) { change(it => entry.set(edit it.setup.readings, number)) }
 
 pub fn set_flow(flow: Flow) { change(it => it.setup.readings.flow = flow) }
+
+pub fn put_instrument(offered: Instrument) { change(it => it.put_instrument(offered)) }
+
+pub fn set_available(id: Int, is_available: Bool) {
+  if @setup.instrument(id) is some(found) { put_instrument(Instrument { ..found, is_available }) }
+}
+
+pub fn remove_instrument(id: Int) {
+  change(it => it.setup.instruments.retain(other => other.id != id))
+}
 
 pub fn set_source(measurement: Measurement, source: Source) {
   change(it => it.setup.sources[Int(measurement)] = source)

@@ -6,11 +6,11 @@ import ./readings { Reading }
 
 pub type Dollars = Decimal(2)
 
-pub type Name = Text where not it.is_blank(), "Give it a name."
-pub type Price = Dollars where 0 <= it <= 100_000_000, "Enter a cost from $0 to $100,000,000."
-pub type Limit = F64 where -1e9 <= it <= 1e9, "Enter a number between minus and plus a billion."
-pub type Percent = F64 where 0.0 <= it <= 100.0, "Enter a percentage from 0 to 100."
-pub type Offset = F64 where 0.0 <= it <= 1e9, "Enter an error from 0 to a billion."
+pub type Name = Text where not it.is_blank(), "can't be blank"
+pub type Price = Dollars where 0 <= it <= 100_000_000
+pub type Limit = F64 where -1e9 <= it <= 1e9
+pub type Percent = F64 where 0.0 <= it <= 100.0
+pub type Offset = F64 where 0.0 <= it <= 1e9
 
 pub table Terms | label: Str {
   buy           | "Buy"
@@ -30,7 +30,7 @@ pub data Instrument {
   terms: Terms = :buy,
   cost: Price,
   is_available: Bool = true,
-} where low < high, "The top of the range has to be above the bottom."
+} where low < high, "must have a range that runs upward"
 
 pub Instrument is Json
 

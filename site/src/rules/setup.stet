@@ -10,6 +10,10 @@ pub data Setup { readings: Readings, sources: Sources, instruments: List<Instrum
 
 pub Setup is Json
 
+pub fn Setup.instrument(self, id: Int) -> Instrument? {
+  @instruments.first_where(it => it.id == id)
+}
+
 pub fn Setup.allowed(self) -> Ppm { ppm_rounded_down(@readings.allowed_error()) }
 
 // Whether an instrument is on offer and can take a reading at all, however roughly.

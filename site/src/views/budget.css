@@ -13,13 +13,13 @@
 }
 
 .headings {
-  padding: 1rem 0 0.35rem;
+  padding: 0.7rem 0 0.3rem;
   color: var(--muted-foreground);
   font-size: 0.8rem;
 }
 
 .lines > li {
-  min-height: 3.9rem;
+  min-height: 3.75rem;
   margin: 0;
   border-top: 1px solid var(--border);
 }

@@ -44,6 +44,17 @@ pub fn range_text(offered: Instrument) -> Text {
   "{plain(offered.low)} to {plain(offered.high)} {offered.kind.unit}"
 }
 
+pub fn accuracy_text(offered: Instrument) -> Text {
+  parts = [
+    (offered.percent_of_reading, "% of reading"),
+    (offered.percent_of_scale, "% of scale"),
+    (offered.fixed_error, " {offered.kind.unit}"),
+  ]
+
+  given = parts.filter(part => part.0 > 0.0).map(((amount, of)) => "{plain(amount)}{of}")
+  if given.is_empty() { "Exact" } else { "±{given.join(" + ")}" }
+}
+
 pub fn price_tag(offered: Instrument) -> Text {
   if offered.terms == :borrow and offered.cost == 0 { return "Borrow free" }
   "{offered.terms.label} for {money(offered.cost)}"

@@ -1,0 +1,85 @@
+import test_tabs { BrowserTab, css, open_tab, role }
+import ../helpers { choices, headline }
+
+with test_tabs
+
+fn open_catalog() -> BrowserTab {
+  tab = open_tab("/")
+  tab.click("Instruments")
+  tab
+}
+
+fn fill_in(tab: BrowserTab, entries: [(Str, Str)]) {
+  for (field, text) in entries { tab.type(field, text) }
+}
+
+test "a row has an instrument's whole data sheet, and says what it's chosen for" {
+  tab = open_catalog()
+  tab.type("Search the instruments", "beam")
+  expect tab.texts(css("tbody td"))[1..6]
+    == ["Force", "0 to 10 N", "±0.1% of reading + 0.1% of scale", "Buy", "$380"]
+  tab.type("Search the instruments", "tape")
+  expect tab.texts(css(".name small")) == ["Chosen for chord and span"]
+}
+
+test "a cheaper instrument that's added is chosen at once" {
+  tab = open_catalog()
+  tab.click("Add an instrument")
+  fill_in(tab, [
+    ("Name", "Inclined manometer"),
+    ("Measures", "pressure_difference"),
+    ("Range to in Pa", "600"),
+    ("Of the reading in %", "0.5"),
+    ("Of full scale in %", "0.1"),
+    ("Fixed in Pa", "1"),
+    ("Terms", "borrow"),
+    ("Cost in $", "19.50"),
+  ])
+  tab.click("Save")
+  expect headline(tab) == "A $399.50 kit tells the wings apart"
+  tab.click("Budget")
+  expect choices(tab)[1] == "Inclined manometer"
+  expect tab.texts(css(".choice small"))[1] == "±4.30 Pa · Borrow for $19.50"
+}
+
+test "a half-filled form says what's missing, and canceling leaves nothing behind" {
+  tab = open_catalog()
+  tab.click("Add an instrument")
+  tab.click("Save")
+  expect tab.texts(role(:alert)) == ["Give the instrument a name."]
+  fill_in(tab, [("Name", "Spring scale"), ("Range to in N", "-2")])
+  tab.click("Save")
+  expect tab.texts(role(:alert)) == ["The top of the range has to be above the bottom."]
+  tab.click("Cancel")
+  expect tab.is_disabled("Undo")
+  tab.click("Add an instrument")
+  expect tab.value("Name") == ""
+}
+
+test "narrowing the chosen instrument's range below one wing's drag gets another chosen" {
+  tab = open_catalog()
+  tab.click("Edit Bending beam cell")
+  expect tab.value("Of full scale in %") == "0.1"
+  tab.type("Range to in N", "1.5")
+  tab.click("Save")
+  expect tab.count(css(".name b", text: "Bending beam cell")) == 1
+  tab.click("Budget")
+  expect choices(tab)[0] == "Sting balance"
+}
+
+test "an instrument that's switched off stays off when it's edited" {
+  tab = open_catalog()
+  tab.click("Tape measure is available")
+  expect headline(tab) == "A $960 kit tells the wings apart"
+  tab.click("Edit Tape measure")
+  tab.click("Save")
+  expect not tab.is_checked("Tape measure is available")
+}
+
+test "a removal can be undone" {
+  tab = open_catalog()
+  tab.click("Remove Pressure transducer")
+  expect headline(tab) == "A $1,480 kit tells the wings apart"
+  tab.click("Undo")
+  expect headline(tab) == "A $900 kit tells the wings apart"
+}

@@ -1,0 +1,79 @@
+// The dialog in which an instrument is added or changed.
+import widgets/dialog
+import ../rules/data_sheet { DataSheet, Mistake }
+import ../rules/instrument { Instrument, Terms }
+import ../rules/measurement { Kind }
+import ../workspace
+import ./unit_field { UnitField }
+
+// It adds an instrument if `original` is none. A stray click outside doesn't lose what's been
+// typed.
+pub view InstrumentForm(original: Instrument?, on.close) {
+  var sheet = original.map(it => DataSheet.of(it)) else DataSheet {}
+  var mistake: Mistake? = none
+  live title = if original is none { "Add an instrument" } else { "Edit the instrument" }
+  live unit = @sheet.kind.unit
+
+  fn submit() {
+    checked = @sheet.instrument(
+      original?.id else workspace.current.unused_instrument_id()
+    ) catch found {
+      @mistake = found
+      return
+    }
+
+    workspace.put_instrument(Instrument {
+      ..checked,
+      is_available: original?.is_available else true,
+    })
+
+    on.close()
+  }
+
+  <dialog.AlertDialog aria-label={@title} on.close={on.close()}>
+    <form on.submit={submit()} on.input={@mistake = none}>
+      <h2>{@title}</h2>
+      <div class="fields">
+        <label>"Name" <input value={edit @sheet.name} autofocus/></label>
+        <label>
+          "Measures"
+          <select value={edit @sheet.kind}>
+            for kind in Kind.all { <option value={kind.name}>{kind.label}</option> }
+          </select>
+        </label>
+        <UnitField label="Range from" unit={@unit}><input value={edit @sheet.low}/></UnitField>
+        <UnitField label="Range to" unit={@unit}><input value={edit @sheet.high}/></UnitField>
+      </div>
+      <fieldset>
+        <legend>"Accuracy, as ± the sum of these"</legend>
+        <div class="fields">
+          <UnitField label="Of the reading" unit="%">
+            <input inputmode="decimal" value={edit @sheet.percent_of_reading}/>
+          </UnitField>
+          <UnitField label="Of full scale" unit="%">
+            <input inputmode="decimal" value={edit @sheet.percent_of_scale}/>
+          </UnitField>
+          <UnitField label="Fixed" unit={@unit}>
+            <input inputmode="decimal" value={edit @sheet.fixed_error}/>
+          </UnitField>
+        </div>
+      </fieldset>
+      <div class="fields">
+        <label>
+          "Terms"
+          <select value={edit @sheet.terms}>
+            for terms in Terms.all { <option value={terms.name}>{terms.label}</option> }
+          </select>
+        </label>
+        <UnitField label="Cost" unit="$">
+          <input inputmode="decimal" value={edit @sheet.cost}/>
+        </UnitField>
+      </div>
+      if @mistake is some(found) { <p class="alert danger" role="alert">{found.advice}</p> }
+      <footer>
+        <button type="button" on.click={on.close()}>"Cancel"</button>
+        <button class="primary">"Save"</button>
+      </footer>
+    </form>
+  </dialog.AlertDialog>
+}
