@@ -87,3 +87,16 @@ main {
 .part-4 { --part: light-dark(#7a5bd0, #a78df2) }
 .part-5 { --part: light-dark(#b08a0c, #dcb83c) }
 .part-6 { --part: light-dark(#aab6bd, #5d6b73) }
+
+/* So does each kit. */
+.kit-0 { --kit: light-dark(#8a6a00, #dcb83c) }
+.kit-1 { --kit: light-dark(#0c7f6b, #3cc7ae) }
+.kit-2 { --kit: light-dark(#b5327a, #f07fbb) }
+.kit-3 { --kit: light-dark(#3d5fd0, #8ba5f7) }
+.kit-4 { --kit: light-dark(#b9520b, #f5924a) }
+.kit-5 { --kit: light-dark(#7647c4, #b997f5) }
+
+.kit-unsaved {
+  --kit: light-dark(#46535b, #b9c5cc);
+  --stroke: dotted;
+}

@@ -4,14 +4,16 @@ import widgets/tabs
 import widgets/toasts
 import widgets/tooltips
 import ./views/budget { Budget }
-import ./views/budget_tools { BudgetTools }
+import ./views/budget_tools { BudgetTools, SaveKit }
 import ./views/catalog { Catalog }
+import ./views/kits { Kits }
 import ./views/readings_panel { ReadingsPanel }
 import ./views/verdict { Verdict }
 import ./workspace
 
 table Section | label: Str {
   budget      | "Budget"
+  speeds      | "Wind speeds"
   instruments | "Instruments"
 }
 
@@ -55,10 +57,12 @@ view Page() {
           view label(it) { {it.label} }
         </tabs.Tabs>
         if @section == :budget { <BudgetTools/> }
+        if @section == :speeds { <SaveKit/> }
       </div>
       <tabs.Panel id="sections">
         match @section {
           :budget => <Budget/>
+          :speeds => <Kits on.load={@section = :budget}/>
           :instruments => <Catalog/>
         }
       </tabs.Panel>

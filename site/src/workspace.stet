@@ -3,7 +3,8 @@ import storage
 import extra/undo
 import ./rules/combining { Source }
 import ./rules/entry { Entry }
-import ./rules/instrument { Instrument }
+import ./rules/instrument { Instrument, Name }
+import ./rules/kit { Kit }
 import ./rules/measurement { Measurement }
 import ./rules/plan { Plan }
 import ./rules/readings { Flow }
@@ -16,7 +17,7 @@ live store = storage.slot("study", example_study(), on.outside_change: forget_hi
 
 var history = undo.History<Study>.new(max_steps: 200)
 
-pub type Cause = slider(Part) | evening | search
+pub type Cause = slider(Part) | evening | search | loading(kit_name: Text)
 
 // What last changed the shares, and the split from before it began.
 pub data Move { cause: Cause, from: Split }
@@ -28,6 +29,11 @@ pub live setup = @current.setup
 pub live current_split = @current.split
 pub live current_plan = Plan(@setup, @current_split)
 pub live earlier_plan = @latest_move.map(move => Plan(@setup, move.from))
+
+// The saved kit that has just the instruments that are chosen now.
+pub live saved_as: Kit? = @current.kits.first_where(
+  it => it.instrument_ids == @current_plan.chosen().map(chosen => chosen.id)
+)
 
 pub live can_undo = @history.can_undo()
 pub live can_redo = @history.can_redo()
@@ -72,6 +78,18 @@ pub fn set_available(id: Int, is_available: Bool) {
 pub fn remove_instrument(id: Int) {
   change(it => it.setup.instruments.retain(other => other.id != id))
 }
+
+pub fn save_kit(name: Name) { change(it => it.save_kit(name)) }
+
+pub fn rename_kit(id: Int, name: Name) {
+  change(it => if edit it.kits.first_where(other => other.id == id) is some(found) {
+    found.name = name
+  })
+}
+
+pub fn remove_kit(id: Int) { change(it => it.kits.retain(other => other.id != id)) }
+
+pub fn load_shares(saved: Kit) { set_split(saved.split, :loading(saved.name)) }
 
 pub fn set_source(measurement: Measurement, source: Source) {
   change(it => it.setup.sources[Int(measurement)] = source)

@@ -1,6 +1,7 @@
 // The made-up test and instruments that a first visit starts with.
 import ./combining { Sources }
-import ./instrument { Instrument, Price, Terms }
+import ./instrument { Instrument, Name, Price, Terms }
+import ./kit { Kit }
 import ./measurement { Kind }
 import ./readings { Readings }
 import ./setup { Setup }
@@ -64,8 +65,23 @@ pub fn example_setup() -> Setup {
   Setup { readings: first_run, sources, instruments: Sample.all.map(sample => sample.instrument()) }
 }
 
-pub fn example_split() -> Split {
-  var split = Split([300, 300, 40, 60, 170, 80, 50])
+pub fn example_split() -> Split { with_locked_reserve([300, 300, 40, 60, 170, 80, 50]) }
+
+pub fn example_kits() -> List<Kit> {
+  [
+    example_kit(1, "Shoestring", [485, 165, 25, 45, 155, 75, 50]),
+    example_kit(2, "All-rounder", [159, 158, 158, 158, 159, 158, 50]),
+    example_kit(3, "Light winds", [60, 60, 20, 30, 40, 20, 770]),
+  ]
+}
+
+fn example_kit(id: Int, name: Name, shares: List<Int>) -> Kit {
+  Kit.chosen_by(example_setup(), with_locked_reserve(shares), id, name)
+    else panic("a share of the example is unmet")
+}
+
+fn with_locked_reserve(shares: List<Int>) -> Split {
+  var split = Split(shares)
   split.set_locked(reserve, true)
   split
 }

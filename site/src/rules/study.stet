@@ -1,17 +1,23 @@
 // Everything that the page saves.
 import json { Json }
-import ./example { example_setup, example_split }
-import ./instrument { Instrument }
+import ./example { example_kits, example_setup, example_split }
+import ./instrument { Instrument, Name }
+import ./kit { Kit }
 import ./setup { Setup }
 import ./split { Split }
 
-pub data Study { setup: Setup, split: Split }
+pub data Study { setup: Setup, split: Split, kits: List<Kit> }
 
 pub Study is Json
 
-pub fn example_study() -> Study { Study { setup: example_setup(), split: example_split() } }
+pub fn example_study() -> Study {
+  Study { setup: example_setup(), split: example_split(), kits: example_kits() }
+}
 
-pub fn Study.unused_instrument_id(self) -> Int { unused_id(@setup.instruments.map(it => it.id)) }
+// A removed instrument's id isn't given out again while a kit still has it.
+pub fn Study.unused_instrument_id(self) -> Int {
+  unused_id(@setup.instruments.map(it => it.id) + @kits.flat_map(it => it.instrument_ids))
+}
 
 // Replaces the instrument that has this one's id, or adds it if there's none.
 pub fn Study.put_instrument(edit self, take offered: Instrument) {
@@ -19,6 +25,12 @@ pub fn Study.put_instrument(edit self, take offered: Instrument) {
     some(at) => @setup.instruments[at] = offered
     none => @setup.instruments.push(offered)
   }
+}
+
+// Saves the instruments that the split chooses, if it chooses a whole kit.
+pub fn Study.save_kit(edit self, name: Name) {
+  id = unused_id(@kits.map(it => it.id))
+  if Kit.chosen_by(@setup, @split, id, name) is some(saved) { @kits.push(saved) }
 }
 
 fn unused_id(taken: [Int]) -> Int {

@@ -1,7 +1,9 @@
 // The buttons that act on the whole budget.
 import icons { Icon }
 import widgets/toasts
+import ../rules/instrument { Name }
 import ../workspace
+import ./kit_naming { KitNaming }
 
 pub view BudgetTools() {
   <div class="row">
@@ -15,7 +17,39 @@ pub view BudgetTools() {
     <button on.click={find_cheapest()}>
       <Icon name={icons.sparkles}/>"Find the cheapest split"
     </button>
+    <SaveKit/>
   </div>
+}
+
+pub view SaveKit() {
+  var is_naming = false
+  live cost = workspace.current_plan.cost()
+
+  fn save(name: Name) {
+    workspace.save_kit(name)
+    toasts.show("Saved {name} under Wind speeds.", kind: :success)
+  }
+
+  <button
+    class="primary"
+    disabled={@cost is none or workspace.saved_as is not none}
+    on.click={@is_naming = true}
+  >
+    if workspace.saved_as is none {
+      <Icon name={icons.bookmark}/>"Save this kit"
+    } else {
+      <Icon name={icons.check}/>"Kit saved"
+    }
+  </button>
+  if @is_naming and @cost is not none {
+    <KitNaming
+      key="new"
+      title="Save this kit"
+      suggestion="Kit {workspace.current.kits.size + 1}"
+      on.name={save(value)}
+      on.close={@is_naming = false}
+    />
+  }
 }
 
 fn find_cheapest() {

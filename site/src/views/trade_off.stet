@@ -27,6 +27,7 @@ fn what_moved(move: Move) -> Text {
   match move.cause {
     :evening => "The unlocked measurements now have even shares."
     :search => "This is the cheapest split."
+    :loading(kit_name) => "These are the shares that {kit_name} was saved with."
     :slider(part) => {
       (from, to) = (move.from.shares[part], workspace.current_split.shares[part])
       effect = if to > from { "tightens" } else { "loosens" }

@@ -1,0 +1,75 @@
+// One kit's instruments, and a strip that shows the speeds at which it's good enough.
+import ../rules/instrument { distinct, total_cost }
+import ../rules/speeds { Fitness, Lineup, Stretch, Trial, speed_at, stretches, sweep, trial }
+import ../workspace
+import ./wording { money, percent }
+
+pub view KitCard(name: Str, lineup: Lineup?, probed_speed: F64, children: view(), ...li) {
+  <li ...>
+    <header>
+      <h3>
+        {name} if lineup is some(found) { <span class="cost">" {money(total_cost(found))}"</span> }
+      </h3>
+      <div class="buttons">children()</div>
+    </header>
+    if lineup is some(found) {
+      <Speeds lineup={found} probed_speed={probed_speed}/>
+    } else {
+      <p class="danger summary">
+        "One of its instruments has been removed, or now measures something else."
+      </p>
+    }
+  </li>
+}
+
+view Speeds(lineup: Lineup, probed_speed: F64) {
+  live parts = stretches(sweep(workspace.setup, lineup))
+  live probed = trial(workspace.setup, lineup, probed_speed)
+  live names =
+    distinct(lineup).map(it => if it.is_available { it.name } else { "{it.name} (not available)" })
+
+  <p class="findings">
+    <strong class="summary">{good_speeds(@parts)}</strong>
+    <span class="probed" class.danger={@probed.fitness != :good}>
+      "At {probed_speed.to_fixed(1)} m/s: {outcome(@probed, lineup)}"
+    </span>
+  </p>
+  <div class="strip">
+    for part in @parts {
+      <span
+        class.good={part.fitness == :good}
+        class.beyond={part.fitness is :out_of_range(_)}
+        style.flex-grow={part.last - part.first + 1}
+        data-tip="{reason(part.fitness, lineup)} {between(part)}"
+      >
+        if (part.last - part.first) * 7 > @parts.sum(it => it.last - it.first) {
+          {reason(part.fitness, lineup)}
+        }
+      </span>
+    }
+  </div>
+  <small class="names">{@names.join(" · ")}</small>
+}
+
+fn between(part: Stretch) -> Text {
+  "from {speed_at(part.first).to_fixed(1)} to {speed_at(part.last).to_fixed(1)} m/s"
+}
+
+fn good_speeds(parts: [Stretch]) -> Text {
+  good = parts.filter(part => part.fitness == :good)
+  if good.is_empty() { return "Not good enough at any of the tunnel's speeds" }
+  "Good {good.map(part => between(part)).join(" and ")}"
+}
+
+fn reason(fitness: Fitness, lineup: Lineup) -> Text {
+  match fitness {
+    :good => "Good enough"
+    :too_coarse => "Too coarse"
+    :out_of_range(measurement) => "{lineup[Int(measurement)].name} out of range"
+  }
+}
+
+fn outcome(tried: Trial, lineup: Lineup) -> Text {
+  error = tried.error else return reason(tried.fitness, lineup)
+  "±{percent(error)}, {reason(tried.fitness, lineup).lower_ascii()}"
+}

@@ -1,0 +1,84 @@
+// The saved kits, and the wind speeds at which each is good enough.
+import icons { Icon }
+import widgets/toasts
+import ../rules/kit { Kit }
+import ../rules/speeds { Lineup }
+import ../workspace
+import ./kit_card { KitCard }
+import ./kit_naming { KitNaming }
+
+const color_count = 6
+
+pub view Kits(on.load) {
+  live speed = workspace.setup.readings.speed()
+  live unsaved = if workspace.saved_as is none {
+    Lineup.of(workspace.current_plan.chosen())
+  } else {
+    none
+  }
+
+  <ul class="kits">
+    if @unsaved is not none {
+      <KitCard
+        class="kit-unsaved"
+        name="The budget's kit, not yet saved"
+        lineup={@unsaved}
+        probed_speed={@speed}
+      ></KitCard>
+    }
+    for saved in workspace.current.kits {
+      <KitCard
+        class="kit-{saved.id.floor_mod(color_count)}"
+        name={saved.name}
+        lineup={saved.lineup(workspace.setup)}
+        probed_speed={@speed}
+      >
+        <KitButtons saved={saved} on.load={on.load()}/>
+      </KitCard>
+    }
+  </ul>
+  if workspace.current.kits.is_empty() {
+    <p class="empty">
+      "No kits are saved. Set the shares under Budget, and then press Save this kit."
+    </p>
+  }
+}
+
+view KitButtons(saved: Kit, on.load) {
+  var is_renaming = false
+
+  fn load() {
+    workspace.load_shares(saved)
+    on.load()
+  }
+
+  // The next kit moves up under the pointer, so a double click mustn't remove that one too.
+  fn remove(click_count: Int) {
+    if click_count > 1 { return }
+    toasts.show("Removed {saved.name}. Undo brings it back.")
+    workspace.remove_kit(saved.id)
+  }
+
+  <button class="ghost small" aria-label="Load shares of {saved.name}" on.click={load()}>
+    "Load shares"
+  </button>
+  <button class="ghost icon small" aria-label="Rename {saved.name}" on.click={@is_renaming = true}>
+    <Icon name={icons.pencil}/>
+  </button>
+  <button
+    class="ghost icon small"
+    aria-label="Remove {saved.name}"
+    on.click={remove(event.click_count)}
+  >
+    <Icon name={icons.trash_2}/>
+  </button>
+  if @is_renaming {
+    <KitNaming
+      key={saved.id}
+      title="Rename the kit"
+      suggestion={saved.name}
+      on.name={workspace.rename_kit(saved.id, value)}
+      on.close={@is_renaming = false}
+    />
+  }
+}

@@ -1,0 +1,99 @@
+import test_tabs { BrowserTab, css, open_tab }
+import ../helpers { enter, headline, shares, slide }
+
+with test_tabs
+
+fn open_kits() -> BrowserTab {
+  tab = open_tab("/")
+  tab.click("Wind speeds")
+  tab
+}
+
+fn titles(tab: BrowserTab) -> List<Text> { tab.texts(css(".kits h3")) }
+
+fn summaries(tab: BrowserTab) -> List<Text> { tab.texts(css(".kits .summary")) }
+
+test "each kit's good speeds match a calculation by hand" {
+  tab = open_kits()
+  expect titles(tab) == [
+    "The budget's kit, not yet saved $900",
+    "Shoestring $565",
+    "All-rounder $2,060",
+    "Light winds $2,730",
+  ]
+  expect summaries(tab) == [
+    "Good from 25.1 to 40.8 m/s",
+    "Good from 29.2 to 40.8 m/s",
+    "Good from 16.2 to 60.0 m/s",
+    "Good from 11.9 to 43.6 m/s",
+  ]
+  expect tab.texts(css(".kit-3 .strip span"))
+    == ["Too coarse", "Good enough", "Precision load cell out of range"]
+  expect tab.texts(css(".kit-3 .names")) == [
+    "Precision load cell · Betz micromanometer · Digital barometer · Type K thermocouple · Steel rule",
+  ]
+}
+
+test "a strip is drawn to scale" {
+  tab = open_kits()
+  (strip, good) = (tab.bounding_box(css(".kit-3 .strip")), tab.bounding_box(css(".kit-3 .good")))
+  expect ((good.x - strip.x) / strip.width * 60.0).is_near(11.9, 0.15)
+  expect ((good.x + good.width - strip.x) / strip.width * 60.0).is_near(43.6, 0.15)
+}
+
+test "a kit is saved once, keeps its instruments as the shares move on, and outlasts a reload" {
+  tab = open_tab("/")
+  tab.click("Save this kit")
+  tab.type("Kit name", " ")
+  expect tab.is_disabled("Save")
+  enter(tab, "Kit name", "First try")
+  expect tab.is_disabled("Kit saved")
+  slide(tab, "Drag force", "1")
+  expect tab.is_disabled("Save this kit")
+  tab.reload()
+  tab.click("Wind speeds")
+  expect titles(tab)[3..] == ["First try $900"]
+  expect summaries(tab)[3] == "Good from 25.1 to 40.8 m/s"
+}
+
+test "loading a kit's shares goes back to the budget" {
+  tab = open_kits()
+  tab.click("Load shares of Shoestring")
+  expect shares(tab)[..2] == ["48.5", "16.5"]
+  expect headline(tab) == "A $565 kit tells the wings apart"
+}
+
+test "the kits follow the readings" {
+  tab = open_kits()
+  enter(tab, "Top speed in m/s", "25")
+  expect summaries(tab)[1..3]
+    == ["Not good enough at any of the tunnel's speeds", "Good from 16.2 to 25.0 m/s"]
+}
+
+test "a kit says when an instrument has gone, and never takes a new one for it" {
+  tab = open_tab("/")
+  tab.click("Instruments")
+  tab.click("Remove Hobby load cell")
+  tab.click("Sting balance is available")
+  tab.click("Add an instrument")
+  for (field, text) in [
+    ("Name", "Spring"), ("Range to in N", "9"), ("Fixed in N", "1"), ("Cost in $", "1"),
+  ] {
+    tab.type(field, text)
+  }
+
+  tab.click("Save")
+  tab.click("Wind speeds")
+  expect summaries(tab)[1].starts_with("One of its instruments has been removed")
+  expect tab.has_text(css(".kit-2 .names"), "Sting balance (not available)")
+}
+
+test "kits can be renamed and removed, down to none" {
+  tab = open_kits()
+  tab.click("Rename Shoestring")
+  enter(tab, "Kit name", "Cheap")
+  for name in ["Cheap", "All-rounder", "Light winds"] { tab.click("Remove {name}") }
+  expect tab.has_text(css(".empty"), "No kits are saved.")
+  tab.click("Undo")
+  expect titles(tab)[1..] == ["Light winds $2,730"]
+}
