@@ -6,17 +6,22 @@ import ../rules/speeds { Lineup }
 import ../workspace
 import ./kit_card { KitCard }
 import ./kit_naming { KitNaming }
+import ./speed_chart { Curve, SpeedChart }
 
 const color_count = 6
 
 pub view Kits(on.load) {
-  live speed = workspace.setup.readings.speed()
+  // Until the slider is moved, it's at the speed of the readings.
+  var picked_speed: F64? = none
+  live entered = workspace.setup.readings
+  live speed = min(@picked_speed else @entered.speed(), @entered.top_speed)
   live unsaved = if workspace.saved_as is none {
     Lineup.of(workspace.current_plan.chosen())
   } else {
     none
   }
 
+  <SpeedChart curves={curves(@unsaved)} probed_speed={@speed} on.probe={@picked_speed = value}/>
   <ul class="kits">
     if @unsaved is not none {
       <KitCard
@@ -28,7 +33,7 @@ pub view Kits(on.load) {
     }
     for saved in workspace.current.kits {
       <KitCard
-        class="kit-{saved.id.floor_mod(color_count)}"
+        class="kit-{color(saved)}"
         name={saved.name}
         lineup={saved.lineup(workspace.setup)}
         probed_speed={@speed}
@@ -42,6 +47,17 @@ pub view Kits(on.load) {
       "No kits are saved. Set the shares under Budget, and then press Save this kit."
     </p>
   }
+}
+
+fn color(saved: Kit) -> Int { saved.id.floor_mod(color_count) }
+
+fn curves(unsaved: Lineup?) -> List<Curve> {
+  var found = workspace.current.kits.filter_map(saved => {
+    saved.lineup(workspace.setup).map(lineup => Curve { color: color(saved), lineup })
+  })
+
+  if unsaved is some(lineup) { found.push(Curve { color: none, lineup }) }
+  found
 }
 
 view KitButtons(saved: Kit, on.load) {

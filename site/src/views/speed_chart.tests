@@ -1,0 +1,44 @@
+import test_tabs { BrowserTab, css, open_tab }
+import ../helpers { enter }
+
+with test_tabs
+
+fn open_chart() -> BrowserTab {
+  tab = open_tab("/")
+  tab.click("Wind speeds")
+  tab
+}
+
+fn drawn(tab: BrowserTab, kit: Str) -> List<Text> {
+  (tab.attribute(css("polyline.kit-{kit}"), "points") else "").split(' ').list().map(it => Text(it))
+}
+
+test "a line goes through its kit's errors, and ends where a range does" {
+  tab = open_chart()
+  expect tab.count(css("polyline")) == 4
+  expect tab.attribute(css(".limit-line"), "y1") == "60"
+
+  // The errors are 2.305% at 20 m/s and 1.188% at 35 m/s, on a scale up to 4.167% and 60 m/s.
+  line = drawn(tab, "unsaved")
+  expect line.has("33.33,44.67") and line.has("58.33,71.48")
+  expect line.last()?.starts_with("68.00,") == true
+  expect drawn(tab, "2").last()?.starts_with("100.00,") == true
+}
+
+test "the slider reads off every kit at one speed" {
+  tab = open_chart()
+  expect tab.texts(css(".probed"))[0] == "At 30.0 m/s: ±1.36%, good enough"
+  tab.type("Wind speed to look at", "20")
+  expect tab.texts(css(".probed"))[0] == "At 20.0 m/s: ±2.31%, too coarse"
+  tab.type("Wind speed to look at", "45")
+  expect tab.texts(css(".probed"))[0] == "At 45.0 m/s: Pressure transducer out of range"
+  expect tab.attribute(css(".probe"), "x1") == "75"
+  enter(tab, "Top speed in m/s", "40")
+  expect tab.texts(css(".probed"))[0] == "At 40.0 m/s: ±1.09%, good enough"
+}
+
+test "with nothing allowed, there's nothing to draw" {
+  tab = open_chart()
+  enter(tab, "Wing A in N", "1.475")
+  expect drawn(tab, "1") == [""]
+}
