@@ -1,5 +1,6 @@
 // Divides the error that a wind tunnel result is allowed among the instruments that measure it.
 import icons { Icon }
+import widgets/shortcuts
 import widgets/tabs
 import widgets/toasts
 import widgets/tooltips
@@ -8,6 +9,7 @@ import ./views/budget_tools { BudgetTools, SaveKit }
 import ./views/catalog { Catalog }
 import ./views/kits { Kits }
 import ./views/readings_panel { ReadingsPanel }
+import ./views/study_menu { StudyButtons }
 import ./views/verdict { Verdict }
 import ./workspace
 
@@ -19,32 +21,39 @@ table Section | label: Str {
 
 var section = Section.budget
 
+type Shortcut = undo | redo
+
+const commands = [
+  shortcuts.Command { id: Shortcut.undo, label: "Undo", keys: "mod+z" },
+  shortcuts.Command { id: Shortcut.redo, label: "Redo", keys: "mod+shift+z" },
+]
+
+var listener = shortcuts.Listener()
+
+fn handle_key(pressed: KeyEvent) {
+  shortcut = @listener.press(pressed, commands) else return
+  match shortcut {
+    :undo => workspace.undo_change()
+    :redo => workspace.redo_change()
+  }
+}
+
 view Page() {
-  <div class="app">
+  <div class="app" on.keydown={handle_key(event)}>
     <header>
       <hgroup>
         <h1><Icon name={icons.wind}/>"Measurement Error Budget"</h1>
         <p>"Share out the error that a drag test can afford, and see what the instruments cost."</p>
       </hgroup>
-      <button
-        class="ghost icon"
-        aria-label="Undo"
-        disabled={not workspace.can_undo}
-        on.click={workspace.undo_change()}
-      >
-        <Icon name={icons.undo_2}/>
-      </button>
-      <button
-        class="ghost icon"
-        aria-label="Redo"
-        disabled={not workspace.can_redo}
-        on.click={workspace.redo_change()}
-      >
-        <Icon name={icons.redo_2}/>
-      </button>
+      <StudyButtons/>
     </header>
     <ReadingsPanel/>
     <main>
+      if workspace.is_unreadable {
+        <p class="alert warning" role="alert">
+          "Your saved study couldn't be read, so this is the example."
+        </p>
+      }
       <Verdict/>
       <div class="section-bar">
         <tabs.Tabs

@@ -35,6 +35,7 @@ pub live saved_as: Kit? = @current.kits.first_where(
   it => it.instrument_ids == @current_plan.chosen().map(chosen => chosen.id)
 )
 
+pub live is_unreadable = @store.is_unreadable
 pub live can_undo = @history.can_undo()
 pub live can_redo = @history.can_redo()
 
@@ -64,6 +65,8 @@ pub fn redo_change() {
   var restored = copy @current
   if @history.redo(edit restored) { save(restored) }
 }
+
+pub fn replace_study(other: Study) { change(it => it = other) }
 
 pub fn enter(entry: Entry, number: F64) { change(it => entry.set(edit it.setup.readings, number)) }
 

@@ -7,11 +7,17 @@ import ./setup { Setup }
 import ./split { Split }
 
 pub data Study { setup: Setup, split: Split, kits: List<Kit> }
+  where are_distinct(setup.instruments.map(it => it.id)) and are_distinct(kits.map(it => it.id))
 
 pub Study is Json
 
 pub fn example_study() -> Study {
   Study { setup: example_setup(), split: example_split(), kits: example_kits() }
+}
+
+// Keeps the readings and the shares, for a group that wants to list its own instruments.
+pub fn Study.emptied(self) -> Study {
+  Study { setup: Setup { ..@setup, instruments: [] }, split: @split, kits: [] }
 }
 
 // A removed instrument's id isn't given out again while a kit still has it.
@@ -40,3 +46,5 @@ fn unused_id(taken: [Int]) -> Int {
   while taken.has(id) { id += 1 }
   id
 }
+
+fn are_distinct(ids: [Int]) -> Bool { Set.of(ids).size == ids.size }

@@ -20,10 +20,13 @@ pub view Verdict() {
         <p>
           "It finds each drag coefficient to ±{percent(@chosen.error)}. The error bars would touch at {@allowed}, so that's the error there is to share."
         </p>
+      } else if workspace.setup.instruments.is_empty() {
+        <h2>"There are no instruments yet"</h2>
+        <p>"Under Instruments, add those that you could buy or borrow."</p>
       } else if not @unreadable.is_empty() {
-        <h2>"A reading is out of range"</h2>
+        <h2>"A reading has no instrument"</h2>
         <p>
-          "Nothing on offer can read {listed(@unreadable)}. Check the readings, or add an instrument with a wider range."
+          "Nothing on offer can read {listed(@unreadable)}. Check the readings, or add an instrument whose range covers them."
         </p>
       } else {
         <h2>

@@ -1,0 +1,76 @@
+import test_tabs { BrowserTab, css, open_tab, role }
+import ../helpers { enter, headline, shares, slide }
+
+with test_tabs
+
+fn downloaded(tab: BrowserTab) -> Text {
+  tab.click("More")
+  tab.click("Download this study")
+  tab.downloads()[0].text()
+}
+
+fn open_study(tab: BrowserTab, text: Str) {
+  tab.add_file("study.json", "application/json", text.bytes)
+  tab.type(css("input[type=file]"), "study.json")
+}
+
+test "a downloaded study opens in another browser" {
+  tab = open_tab("/")
+  slide(tab, "Drag force", "62.5")
+  other = open_tab("/", browser: "colleague")
+  open_study(other, downloaded(tab))
+  expect headline(other) == "A $1,325 kit tells the wings apart" and shares(other) == shares(tab)
+  other.click("Undo")
+  expect headline(other) == "A $900 kit tells the wings apart"
+}
+
+test "a file that's damaged or breaks a rule changes nothing" {
+  tab = open_tab("/")
+  (sound, damaged) = each(
+    ("\{", "["),
+    ("170", "171"),
+    (`"id": 12`, `"id": 11`),
+    (`"high": 20`, `"high": -20`),
+    (`"span": 800`, `"span": 0`),
+  )
+  text = downloaded(tab)
+  expect text.contains(sound)
+  open_study(tab, text.replace(sound, damaged))
+  expect tab.has_text(css(".toast"), "That file isn't a study") and tab.is_disabled("Undo")
+}
+
+test "with no instruments, every section says what to do" {
+  tab = open_tab("/")
+  tab.click("More")
+  tab.click("Clear the instruments and kits")
+  expect headline(tab) == "There are no instruments yet"
+  tab.click(css(".part-0 .choice"))
+  expect tab.is_visible("There's no instrument for force yet. Add one under Instruments.")
+  tab.press("escape")
+  tab.click("Wind speeds")
+  expect tab.has_text(css(".empty"), "No kits are saved.")
+  tab.click("Instruments")
+  expect tab.has_text(css(".catalog"), "Add those that you could buy or borrow.")
+  tab.click("More")
+  tab.click("Restore the example")
+  expect headline(tab) == "A $900 kit tells the wings apart"
+}
+
+test "a saved study that can't be read isn't passed off as the example" {
+  tab = open_tab("/")
+  tab.store(:local, "study", "\{\"setup\": 1}")
+  tab.reload()
+  expect tab.has_text(role(:alert), "Your saved study couldn't be read")
+}
+
+test "the keyboard undoes and redoes, but leaves a field its own undo" {
+  tab = open_tab("/")
+  enter(tab, "Span in mm", "900")
+  tab.focus("Share for Span")
+  tab.press("ctrl+z")
+  expect tab.value("Span in mm") == "800"
+  tab.press("ctrl+shift+z")
+  expect tab.value("Span in mm") == "900"
+  tab.press_in("Chord in mm", "ctrl+z")
+  expect tab.is_disabled("Redo")
+}
