@@ -8,6 +8,7 @@ import ./views/budget { Budget }
 import ./views/budget_tools { BudgetTools, SaveKit }
 import ./views/catalog { Catalog }
 import ./views/kits { Kits }
+import ./views/method { MethodButton }
 import ./views/readings_panel { ReadingsPanel }
 import ./views/study_menu { StudyButtons }
 import ./views/verdict { Verdict }
@@ -45,6 +46,7 @@ view Page() {
         <h1><Icon name={icons.wind}/>"Measurement Error Budget"</h1>
         <p>"Share out the error that a drag test can afford, and see what the instruments cost."</p>
       </hgroup>
+      <MethodButton/>
       <StudyButtons/>
     </header>
     <ReadingsPanel/>

@@ -74,3 +74,11 @@ test "one tab can't undo over another's work" {
   expect first.value("Span in mm") == "900" and second.value("Wing A in N") == "1.5"
   expect first.is_disabled("Undo")
 }
+
+test "the method opens and closes" {
+  tab = open_tab("/")
+  tab.click("How it works")
+  expect tab.has_text(role(:dialog), "U = |A − B| / (A + B)")
+  tab.click("Close")
+  expect tab.count(role(:dialog)) == 0
+}
