@@ -5,12 +5,13 @@
 :root {
   --font-size: 14.5px;
   font-variant-numeric: tabular-nums;
+  scroll-padding-bottom: 4rem;
 }
 
 .app {
   display: grid;
-  grid-template-columns: 16.5rem minmax(0, 1fr);
-  gap: 1rem 2rem;
+  grid-template-columns: 15.5rem minmax(0, 1fr);
+  gap: 0.8rem 1.75rem;
   max-width: 92rem;
   margin: 0 auto;
   padding: 0.9rem 1.75rem 1.5rem;

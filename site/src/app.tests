@@ -1,5 +1,5 @@
-import test_tabs { css, open_tab, role }
-import ./helpers { enter, headline }
+import test_tabs { BrowserTab, css, open_tab, role }
+import ./helpers { enter, headline, slide }
 
 with test_tabs
 
@@ -26,7 +26,7 @@ test "wings that are closer together need a dearer kit, and then can't be told a
   enter(tab, "Wing A in N", "1.5")
   expect headline(tab) == "A $2,730 kit tells the wings apart"
   enter(tab, "Wing A in N", "1.485")
-  expect headline(tab) == "No instrument meets 2 shares"
+  expect headline(tab) == "2 shares are too tight to meet"
   expect tab.has_text(css(".verdict p"), "Give drag force and dynamic pressure more of the ±0.338%")
   expect tab.count(css(".error-bar")) == 0
   enter(tab, "Wing A in N", "1.475")
@@ -81,4 +81,50 @@ test "the method opens and closes" {
   expect tab.has_text(role(:dialog), "U = |A − B| / (A + B)")
   tab.click("Close")
   expect tab.count(role(:dialog)) == 0
+}
+
+test "every section fits a phone" {
+  tab = open_tab("/")
+  tab.resize(360, 740)
+  for section in ["Budget", "Wind speeds", "Instruments"] {
+    tab.click(section)
+    expect not tab.overflows_horizontally(css("html"))
+  }
+}
+
+fn slider_depth(tab: BrowserTab) -> F64 {
+  tab.bounding_box("Share for Span").y - tab.bounding_box(css("h1")).y
+}
+
+test "a slider stays where it is while it's dragged, whatever the page says meanwhile" {
+  set_time_limit(120s)
+  tab = open_tab("/")
+  tab.resize(each(360, 680, 820, 1020, 1180, 1440), 900)
+  before = slider_depth(tab)
+  for percent in ["0", "40", "80", "95"] {
+    slide(tab, "Span", percent)
+    expect slider_depth(tab).is_near(before, 0.5)
+  }
+}
+
+test "nothing that's pressed or typed at random breaks the page" {
+  set_time_limit(120s)
+  tab = open_tab("/")
+  tab.click(each("Budget", "Wind speeds", "Instruments"))
+  tab.run_random_steps(30)
+}
+
+test "on a phone, the readings unfold" {
+  tab = open_tab("/")
+  tab.resize(360, 740)
+  expect not tab.is_visible("Wing A in N")
+  tab.click("Readings at 30.0 m/s")
+  expect tab.is_visible("Wing A in N")
+}
+
+test "the sliders still work when the browser can't save" {
+  tab = open_tab("/")
+  tab.set_storage_full(true)
+  for percent in ["50", "62.5"] { slide(tab, "Drag force", percent) }
+  expect headline(tab) == "A $1,325 kit tells the wings apart"
 }

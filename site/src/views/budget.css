@@ -7,8 +7,8 @@
 .headings,
 .lines > li {
   display: grid;
-  grid-template-columns: 12rem minmax(15rem, 1fr) 8rem 15rem;
-  gap: 0 1.25rem;
+  grid-template-columns: 11.6rem minmax(15rem, 1fr) 7.2rem 13.8rem;
+  gap: 0 0.9rem;
   align-items: center;
 }
 
@@ -79,7 +79,7 @@ small { color: var(--muted-foreground) }
   font-size: 0.85rem;
 }
 
-@container (max-width: 55rem) {
+@container (max-width: 53rem) {
   .headings { display: none }
   .lines { margin-top: 1rem }
 
@@ -98,3 +98,6 @@ small { color: var(--muted-foreground) }
     justify-content: space-between;
   }
 }
+
+.limit > * { white-space: nowrap }
+.shared-warning { margin: 0.5rem 0 }

@@ -66,7 +66,7 @@ test "a locked share stays put, and a slider stops at what's left" {
   slide(tab, "Drag force", "100")
   expect shares(tab) == ["65.0", "30.0", "0.0", "0.0", "0.0", "0.0", "5.0"]
   expect tab.value("Share for Drag force") == "65"
-  expect headline(tab) == "No instrument meets 4 shares"
+  expect headline(tab) == "4 shares are too tight to meet"
   expect tab.count(css(".choice strong", text: "None is good enough")) == 4
 }
 

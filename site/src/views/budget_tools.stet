@@ -6,7 +6,7 @@ import ../workspace
 import ./kit_naming { KitNaming }
 
 pub view BudgetTools() {
-  <div class="row">
+  <div class="row tools">
     <button
       class="ghost"
       disabled={workspace.current_split.evened() == workspace.current_split}

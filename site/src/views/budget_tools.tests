@@ -8,7 +8,7 @@ test "the cheapest split is found once, and can be undone" {
   tab.click("Find the cheapest split")
   expect headline(tab) == "A $565 kit tells the wings apart"
   expect choices(tab)[..2] == ["Hobby load cell", "Pressure transducer"]
-  expect tab.texts(css(".trade-off p"))[0] == "This is the cheapest split. The kit costs $335 less."
+  expect tab.texts(css(".trade-off"))[0] == "This is the cheapest split. The kit costs $335 less."
   tab.click("Find the cheapest split")
   expect tab.has_text(css(".toast"), "No split is cheaper")
   tab.click("Undo")

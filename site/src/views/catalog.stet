@@ -48,7 +48,7 @@ pub view Catalog() {
     data_table.column("accuracy", "Accuracy", sortable: false),
     data_table.column("terms", "Terms", filter: true, width: 85),
     data_table.column("cost", "Cost", width: 90, numeric: true),
-    data_table.column("is_available", "Available", width: 100, searchable: false),
+    data_table.column("is_available", "Available", sortable: false, width: 120, searchable: false),
     data_table.actions_column("Actions", width: 88),
   ]
 

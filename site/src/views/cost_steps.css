@@ -9,6 +9,7 @@
 span {
   position: relative;
   flex: none;
+  container-type: inline-size;
 }
 
 .unmet {
@@ -32,4 +33,9 @@ b {
   font-size: 0.7rem;
   font-weight: 500;
   text-align: center;
+}
+
+/* A narrow step has no room for its price. */
+@container (max-width: 2.1rem) {
+  b { display: none }
 }

@@ -4,9 +4,6 @@ import ../rules/split { Part, part_count, whole }
 import ../workspace
 import ./wording { money }
 
-// A step needs this many tenths of a percent to have room for its price.
-const least_labeled = 100
-
 live curves = List.filled_by(
   part_count,
   part => cost_curve(workspace.setup, workspace.starting_split(part), part),
@@ -27,7 +24,7 @@ pub view CostSteps(part: Part) {
       >
         if step.cost is some(cost) {
           <i style.height="{F64(cost.units) * 100.0 / F64(max(@dearest, 1))}%"></i>
-          if step.last - step.first >= least_labeled { <b>{money(cost)}</b> }
+          <b>{money(cost)}</b>
         }
       </span>
     }

@@ -54,10 +54,16 @@ h3::before {
 
 .strip span {
   flex-basis: 0;
-  overflow: hidden;
   text-align: center;
-  text-overflow: ellipsis;
   white-space: nowrap;
+  container-type: inline-size;
+}
+
+.strip b {
+  display: block;
+  overflow: hidden;
+  font-weight: inherit;
+  text-overflow: ellipsis;
 }
 
 .good {
@@ -68,4 +74,13 @@ h3::before {
 
 .beyond {
   background: repeating-linear-gradient(135deg, var(--border) 0 2px, transparent 2px 7px);
+}
+
+/* A short stretch has no room for its words, which are also in its tooltip. */
+@container (max-width: 5.2rem) {
+  .strip b { display: none }
+}
+
+@container (max-width: 10rem) {
+  .beyond b { display: none }
 }

@@ -42,9 +42,7 @@ view Speeds(lineup: Lineup, probed_speed: F64) {
         style.flex-grow={part.last - part.first + 1}
         data-tip="{reason(part.fitness, lineup)} {between(part)}"
       >
-        if (part.last - part.first) * 7 > @parts.sum(it => it.last - it.first) {
-          {reason(part.fitness, lineup)}
-        }
+        <b>{reason(part.fitness, lineup)}</b>
       </span>
     }
   </div>

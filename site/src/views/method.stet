@@ -5,12 +5,21 @@ import widgets/dialog
 pub view MethodButton() {
   var is_open = false
 
-  <button class="ghost icon" aria-label="How it works" data-tip="How it works" on.click={@is_open = true}><Icon name={icons.circle_question_mark}/></button>
+  <button
+    class="ghost icon"
+    aria-label="How it works"
+    data-tip="How it works"
+    on.click={@is_open = true}
+  >
+    <Icon name={icons.circle_question_mark}/>
+  </button>
   if @is_open {
     <dialog.Dialog class="method" aria-label="How the budget works" on.close={@is_open = false}>
       <header>
         <h2>"How the budget works"</h2>
-        <button class="ghost icon" aria-label="Close" on.click={@is_open = false}><Icon name={icons.x}/></button>
+        <button class="ghost icon" aria-label="Close" on.click={@is_open = false}>
+          <Icon name={icons.x}/>
+        </button>
       </header>
       <Method/>
     </dialog.Dialog>
@@ -29,7 +38,7 @@ view Method() {
       "The answer is " <var>"Cd = drag / (dynamic pressure × chord × span)"</var> ", corrected to "
       "a common Reynolds number. The air's pressure and temperature come in only through that "
       "correction, so they count for little. The × beside a name is the error in Cd for each 1% "
-      "of error in that reading."
+      "of error in that reading, with temperature in kelvin."
     </dd>
     <dt>"Shares"</dt>
     <dd>

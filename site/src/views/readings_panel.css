@@ -48,6 +48,7 @@ p,
 
 .speed strong { color: var(--foreground) }
 
+.fold { display: none }
 .wing { fill: var(--primary-text) }
 
 .streamlines {
@@ -60,6 +61,14 @@ p,
 
 @media (max-width: 62rem) {
   aside { grid-template-columns: repeat(auto-fit, minmax(15rem, 1fr)) }
-  svg { display: none }
+  .airfoil,
+  .folded fieldset { display: none }
+
+  .fold {
+    display: flex;
+    grid-column: 1 / -1;
+    justify-content: space-between;
+  }
+
   fieldset { align-content: start }
 }

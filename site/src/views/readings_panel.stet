@@ -1,4 +1,5 @@
 // The fields for what the group reads in the tunnel.
+import icons { Icon }
 import ../rules/entry { Entry }
 import ../rules/readings { Flow }
 import ../workspace
@@ -8,7 +9,14 @@ import ./wording { plain }
 pub view ReadingsPanel() {
   live entered = workspace.setup.readings
 
-  <aside aria-label="Readings">
+  // On a narrow screen the fields fold away, to leave the first screen to the budget.
+  var is_unfolded = false
+
+  <aside aria-label="Readings" class.folded={not @is_unfolded}>
+    <button class="fold" aria-expanded={@is_unfolded} on.click={@is_unfolded = not @is_unfolded}>
+      "Readings at {@entered.speed().to_fixed(1)} m/s"
+      if @is_unfolded { <Icon name={icons.chevron_up}/> } else { <Icon name={icons.chevron_down}/> }
+    </button>
     <Airfoil/>
     <fieldset>
       <legend>"The drag to tell apart"</legend>
@@ -75,7 +83,7 @@ view EntryField(entry: Entry) {
 }
 
 view Airfoil() {
-  <svg viewBox="0 0 260 84" aria-hidden="true">
+  <svg class="airfoil" viewBox="0 0 260 84" aria-hidden="true">
     <g class="streamlines">
       <path d="M0 12C50 12 70 5 120 6S210 16 260 17"/>
       <path d="M0 27C40 27 56 13 108 15S200 31 260 34"/>

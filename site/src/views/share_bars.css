@@ -30,13 +30,13 @@ h3,
   box-shadow: inset -1px 0 var(--background);
 }
 
-.bar .unmet {
+.bar .unmet,
+li.unmet::before {
   background: repeating-linear-gradient(135deg, var(--part) 0 2px, transparent 2px 6px);
 }
 
 ul {
   display: flex;
-  flex-wrap: wrap;
   grid-column: 2 / -1;
   gap: 0 1rem;
   margin: 0;
@@ -46,7 +46,14 @@ ul {
   list-style: none;
 }
 
-li { margin: 0 }
+li {
+  position: relative;
+  margin: 0;
+  white-space: nowrap;
+}
+
+li.unmet,
+li.unmet b { color: var(--destructive) }
 
 li::before {
   display: inline-block;
@@ -64,16 +71,11 @@ b {
 }
 
 /* Fixed columns keep the list's height steady, so the sliders below don't move under a finger. */
-@container (max-width: 62rem) {
+@container (max-width: 56rem) {
   ul {
     display: grid;
     grid-template-columns: repeat(auto-fill, minmax(10rem, 1fr));
     grid-column: 1 / -1;
     gap: 0 0.5rem;
-  }
-
-  li {
-    overflow: hidden;
-    white-space: nowrap;
   }
 }

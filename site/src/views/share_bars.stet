@@ -41,9 +41,9 @@ view Bar(title: Str, segments: [Segment]) {
     <p class="total">"{tenths(segments.sum(segment => segment.share))}%"</p>
     <ul>
       for segment in segments {
-        <li class="part-{segment.part}">
+        <li class="part-{segment.part}" class.unmet={segment.is_unmet}>
           "{segment.label} " <b>{tenths(segment.share)}</b>
-          if segment.is_unmet { <span class="danger">" unmet"</span> }
+          if segment.is_unmet { <span class="sr-only">", which no instrument meets"</span> }
         </li>
       }
     </ul>

@@ -38,6 +38,7 @@
   border-radius: 7px;
   background: var(--part);
   box-shadow: none;
+  outline-offset: -2px;
   appearance: none;
 }
 

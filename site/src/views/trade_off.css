@@ -1,22 +1,22 @@
-.trade-off {
+.gist {
   position: sticky;
-  bottom: 0.6rem;
-  min-height: 4rem;
-  padding: 0.6rem 1rem;
-  border: 1px solid var(--border);
-  border-radius: 0.7rem;
-  background: var(--card);
-  box-shadow: 0 2px 12px rgb(0 0 0 / 0.08);
+  bottom: 0.5rem;
+  margin: 0.3rem 0 0;
+  padding: 0.5rem 1rem;
+  border-radius: 0.6rem;
+  background: var(--foreground);
+  color: var(--background);
+  pointer-events: none;
 }
 
-p { margin: 0 }
-
 .swaps {
+  min-height: 2.6rem;
+  margin: 0.4rem 1rem 0;
   color: var(--muted-foreground);
   font-size: 0.85rem;
 }
 
-@container (max-width: 40rem) {
-  .trade-off { font-size: 0.88rem }
-  .swaps { font-size: 0.78rem }
+@container (max-width: 42rem) {
+  .gist { font-size: 0.88rem }
+  .gist:not(.moved) { position: static }
 }

@@ -6,21 +6,21 @@ import ../workspace { Move }
 import ./wording { listed, money, tenths }
 
 pub view TradeOff() {
-  <div class="trade-off" role="status">
+  <p class="trade-off gist" class.moved={workspace.latest_move is not none} role="status">
     if workspace.latest_move is some(move) and workspace.earlier_plan is some(before) {
-      after = workspace.current_plan
-      <p><strong>{what_moved(move)}</strong> " {what_it_costs(before, after)}"</p>
-      <p class="swaps">{what_is_swapped(before, after)}</p>
+      <strong>{what_moved(move)}</strong> " {what_it_costs(before, workspace.current_plan)}"
     } else {
-      <p>
-        <strong>"Drag a slider to give one measurement more of the error."</strong>
-        " The rest tighten to make up for it."
-      </p>
-      <p class="swaps">
-        "The steps behind a slider are the kit's cost. Darker ones would save money, and hatching has no kit."
-      </p>
+      <strong>"Drag a slider to give one measurement more of the error."</strong>
+      " The rest tighten to make up for it."
     }
-  </div>
+  </p>
+  <p class="trade-off swaps">
+    if workspace.earlier_plan is some(before) {
+      {what_is_swapped(before, workspace.current_plan)}
+    } else {
+      "The steps behind a slider are the kit's cost. Solid ones would save money, and hatching has no kit."
+    }
+  </p>
 }
 
 fn what_moved(move: Move) -> Text {

@@ -3,7 +3,7 @@ import ../helpers { enter, slide }
 
 with test_tabs
 
-fn said(tab: BrowserTab) -> List<Text> { tab.texts(css(".trade-off p")) }
+fn said(tab: BrowserTab) -> List<Text> { tab.texts(css(".trade-off")) }
 
 test "a whole drag is compared with where it began" {
   tab = open_tab("/")

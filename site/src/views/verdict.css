@@ -1,7 +1,7 @@
 .verdict {
   --tone: var(--primary-text);
   display: grid;
-  grid-template-columns: 1fr minmax(0, 25rem);
+  grid-template-columns: 1fr min(38%, 25rem);
   gap: 0.75rem 2rem;
   align-items: center;
   min-height: 7.75rem;
@@ -52,13 +52,19 @@ text {
   text-anchor: middle;
 }
 
-@media (max-width: 46rem) {
+/* These heights fit every message, so the sliders below don't move while one is dragged. */
+@container (max-width: 56rem) {
+  .verdict { min-height: 9.25rem }
+  h2 { font-size: 1.3rem }
+}
+
+@container (max-width: 42rem) {
   .verdict {
     grid-template-columns: 1fr;
     padding: 1rem;
   }
 
-  /* A fixed height keeps the sliders below from moving while one is dragged. */
   [role="status"] { min-height: 7.5rem }
   h2 { font-size: 1.2rem }
+  svg { max-height: 6rem }
 }

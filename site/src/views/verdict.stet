@@ -29,10 +29,7 @@ pub view Verdict() {
           "Nothing on offer can read {listed(@unreadable)}. Check the readings, or add an instrument whose range covers them."
         </p>
       } else {
-        <h2>
-          "No instrument meets "
-          if @chosen.unmet().size == 1 { "one share" } else { "{@chosen.unmet().size} shares" }
-        </h2>
+        <h2>"{@chosen.unmet().size.with_noun("share is", "shares are")} too tight to meet"</h2>
         <p>
           "Give {listed(@chosen.unmet())} more of the {@allowed} that's allowed, or add a better instrument."
         </p>

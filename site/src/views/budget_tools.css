@@ -1,0 +1,15 @@
+@container (max-width: 42rem) {
+  .tools {
+    flex: 1 0 100%;
+    flex-wrap: nowrap;
+    gap: 0.3rem;
+  }
+
+  .tools button {
+    flex: auto;
+    padding-inline: 0.4rem;
+    font-size: 0.88rem;
+  }
+
+  .tools :global(svg) { display: none }
+}
