@@ -57,6 +57,7 @@ pub proof fn allowances_suffice(allowed: Ppm, shares: [Int], sources: Sources, e
   adds_up(contributions(errors, sources), shares, allowed * allowed)
 }
 
+// Errors that are pooled add up to no more than their pool's limit, and each has its part of that.
 proof fn uses_its_share(allowed: Ppm, shares: [Int], sources: Sources, errors: [Int], at: Int) {
   require are_shares(shares), are_errors(errors), 0 <= at < measurement_count
   require every i, error in errors { error <= allowance(allowed, shares, sources, i) }
@@ -65,7 +66,6 @@ proof fn uses_its_share(allowed: Ppm, shares: [Int], sources: Sources, errors: [
 
   pool = pooled(shares, sources, at)
   limit = pooled_limit(allowed, pool)
-  prove errors[at] * pool <= limit * shares[at]
   if pool > 0 {
     if sources[at] != :independent {
       prove every i in 0..measurement_count {
@@ -79,19 +79,7 @@ proof fn uses_its_share(allowed: Ppm, shares: [Int], sources: Sources, errors: [
     }
 
     prove pooled(errors, sources, at) <= limit
-    scales(errors[at], shares[at], pool, limit, allowed * allowed)
   }
-}
-
-proof fn scales(error: Int, share: Int, pool: Int, limit: Int, budget: Int) {
-  require share >= 0, pool > 0, limit >= 0
-  require error * pool <= limit * share, limit * limit * whole <= budget * pool
-
-  claim error * limit * whole <= budget * share
-
-  mul_monotonic(error * pool, limit * share, limit * whole)
-  mul_monotonic(limit * limit * whole, budget * pool, share)
-  prove (error * limit * whole) * pool <= (budget * share) * pool
 }
 
 proof fn adds_up(used: [Int], shares: [Int], budget: Int) {

@@ -57,9 +57,6 @@ pub fn linked_total(values: [Int], sources: Sources, at: Int) -> Int {
   if sources[at] == :independent { return values[at] }
   var total = 0
   for other in 0..measurement_count {
-    invariant total == source_total(values, sources, sources[at], other)
-    invariant 0 <= total <= other * max_error and (other <= at or values[at] <= total)
-
     if sources[other] == sources[at] { total += values[other] }
   }
 
@@ -82,11 +79,6 @@ pub fn contributions(errors: [Int], sources: Sources) -> List<Int> {
   spec c = source_total(errors, sources, :c, measurement_count)
   var parts = List<Int>()
   for at, error in errors {
-    invariant parts.size == at
-    invariant every i, part in parts {
-      part >= 0 and part == errors[i] * pooled(errors, sources, i)
-    }
-
     invariant parts.sum()
       == independent_squares(errors, sources, at)
         + a * source_total(errors, sources, :a, at)

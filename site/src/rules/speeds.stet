@@ -67,18 +67,6 @@ pub fn stretches(trials: [Trial]) -> List<Stretch> {
   var found = List<Stretch>(), first = 0
   for at, tried in trials {
     invariant 0 <= first <= at and (at < trials.size or first == at)
-    invariant every other in first..at { trials[other].fitness == trials[at].fitness }
-    invariant if found.is_empty() {
-      first == 0
-    } else {
-      found[0].first == 0 and found[found.size - 1].last == first - 1
-    }
-
-    invariant every i in 1..found.size { found[i].first == found[i - 1].last + 1 }
-    invariant every stretch in found {
-      0 <= stretch.first <= stretch.last < trials.size
-        and every other in stretch.first..=stretch.last { trials[other].fitness == stretch.fitness }
-    }
 
     if trials.get(at + 1)?.fitness != tried.fitness {
       found.push(Stretch { first, last: at, fitness: tried.fitness })

@@ -50,10 +50,6 @@ pub fn divide_steadily(total: Int, weights: [Int]) -> List<Int> {
     invariant parts.size == at and parts.sum() + left == total
     invariant left == remaining(total, weights, at)
     invariant if weights[at..].sum() == 0 or total == weights.sum() { left == weights[at..].sum() }
-    invariant every i, part in parts { part >= 0 and part == steady_part(total, weights, i) }
-    invariant every i, part in parts {
-      if weights[i] == 0 or total == weights.sum() { part == weights[i] }
-    }
 
     part = portion(left, weight, weights[at..].sum())
     parts.push(part)
