@@ -14,6 +14,11 @@ pub Source is Json
 
 pub type Sources = List<Source> where it.size == measurement_count
 
+// Whether two different measurements are marked as having a common source.
+pub fn are_linked(sources: Sources, first: Int, second: Int) -> Bool {
+  first != second and sources[first] != :independent and sources[first] == sources[second]
+}
+
 // The total of the first `count` values, taking only those that have the given source.
 pub spec fn source_total(values: [Int], sources: Sources, source: Source, count: Int) -> Int {
   require count <= measurement_count <= values.size

@@ -1,7 +1,7 @@
 // What a split of the budget comes to: a limit and an instrument for each measurement.
 import ./allowances { allowance, allowances_suffice }
 import ./apportion { apportion }
-import ./combining { Sources, combined_error, combined_square, contributions }
+import ./combining { Sources, are_linked, combined_error, combined_square, contributions }
 import ./instrument { Dollars, Instrument, total_cost }
 import ./measurement { Measurement, measurement_count }
 import ./ppm { Ppm }
@@ -112,6 +112,6 @@ pub fn Plan.cost(self) -> Dollars? {
 // instrument, if their errors haven't been marked as having a common source.
 pub fn Plan.unmarked_sharing(self, sources: Sources) -> Instrument? {
   (chord, span) = (Int(Measurement.chord), Int(Measurement.span))
-  if sources[chord] != :independent and sources[chord] == sources[span] { return none }
+  if are_linked(sources, chord, span) { return none }
   if @lines[chord].choice == @lines[span].choice { @lines[chord].choice } else { none }
 }

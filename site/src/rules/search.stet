@@ -1,7 +1,7 @@
 // The search for the split whose kit costs least. It only proposes splits, and each one is priced
 // by an ordinary Plan, so a mistake here could miss a bargain but couldn't break a rule.
 import ./allowances { allowance }
-import ./combining { are_errors, contributions }
+import ./combining { are_errors, are_linked, contributions }
 import ./instrument { Dollars, Instrument, total_cost }
 import ./measurement { Measurement, measurement_count }
 import ./plan { Plan }
@@ -53,7 +53,7 @@ fn Search.explore(edit self, taken: [Rung]) {
 
   needed = least_shares(@setup, @start, errors) else return
 
-  if taken.size == measurement_count { return @hand_out_slack(needed) }
+  if taken.size == measurement_count { return @hand_out_slack(needed, errors) }
   for rung in copy @ladders[taken.size] { @explore(taken + [rung]) }
 }
 
@@ -73,10 +73,8 @@ fn least_shares(setup: Setup, start: Split, errors: [Int]) -> List<Int>? {
 
   // Raising one share can tighten another that has its source, so this goes on until all are met.
   while shares.sum() <= whole {
-    unmet = Measurement.all.find_where(
-      it => allowance(allowed, shares, setup.sources, Int(it)) < errors[Int(it)]
-    )
-    short = unmet else return shares
+    short = Measurement.all.find_where(it => not is_met(setup, shares, errors, Int(it)))
+      else return shares
     if not start.is_free(short) { return none }
     shares[short] += 1
   }
@@ -86,9 +84,42 @@ fn least_shares(setup: Setup, start: Split, errors: [Int]) -> List<Int>? {
 
 // Spare allowance is best spread evenly. But it can tempt a measurement away from an instrument
 // that another has paid for already, so this also tries giving it all to each one in turn.
-fn Search.hand_out_slack(edit self, needed: [Int]) {
-  @consider(@start.refilled(needed, _ => true))
-  for lucky in 0..measurement_count { @consider(@start.refilled(needed, part => part == lucky)) }
+fn Search.hand_out_slack(edit self, needed: [Int], errors: [Int]) {
+  @consider(rebalanced(@setup, @start.refilled(needed, _ => true), errors))
+  for lucky in 0..measurement_count {
+    @consider(rebalanced(@setup, @start.refilled(needed, part => part == lucky), errors))
+  }
+}
+
+// Giving one measurement more tightens those that have its source. This passes shares back to any
+// that it has left short, which doesn't change that source's total.
+fn rebalanced(setup: Setup, start: Split, errors: [Int]) -> Split {
+  var shares = start.shares
+  for taker in 0..measurement_count {
+    for giver in 0..measurement_count {
+      if not (are_linked(setup.sources, taker, giver)
+          and start.is_free(taker)
+          and start.is_free(giver)) {
+        continue
+      }
+
+      while shares[giver] > 0 and not is_met(setup, shares, errors, taker) {
+        var passed = shares
+        (passed[giver], passed[taker]) = (shares[giver] - 1, shares[taker] + 1)
+        if not is_met(setup, passed, errors, giver) { break }
+        shares = passed
+      }
+    }
+  }
+
+  start.refilled(shares, _ => true)
+}
+
+fn is_met(setup: Setup, shares: [Int], errors: [Int], at: Int) -> Bool {
+  require 0 <= at < measurement_count, shares.size == part_count
+  require every share in shares { 0 <= share <= whole }
+
+  errors[at] <= allowance(setup.allowed(), shares, setup.sources, at)
 }
 
 fn Search.consider(edit self, proposed: Split) {

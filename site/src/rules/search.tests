@@ -71,3 +71,27 @@ test "a long catalog is searched" {
   setup = Setup { ..example_setup(), instruments: long_catalog(20) }
   expect least_cost(setup, example_split()) is not none
 }
+
+// For measurements that all have one source and 95% between them, a kit fits if each error's part
+// of the one limit, rounded up to a tenth of a percent, leaves the total within that.
+fn least_cost_with_one_source(setup: Setup, taken: [Instrument]) -> Dollars? {
+  limit = (setup.allowed() * setup.allowed() * 950 / 1000).isqrt()
+  var needed = 0
+  for i, it in taken {
+    needed += (setup.error(it, Measurement.all[i]) * 950).ceil_div(limit)
+  }
+
+  if needed > 950 { return none }
+  next = Measurement.all.get(taken.size) else return total_cost(taken)
+  setup.instruments
+    .filter(it => setup.can_read(it, next))
+    .filter_map(it => least_cost_with_one_source(setup, taken + [it]))
+    .min()
+}
+
+test "with one source for everything, it matches trying every kit" {
+  var setup = example_setup()
+  setup.sources = List.filled(6, Source.a)
+  setup.readings.drag_a = 1.49 + F64(each(0..200)) * 0.0005
+  expect least_cost(setup, example_split()) == least_cost_with_one_source(setup, [])
+}
