@@ -107,9 +107,7 @@ view NameCell(row: Listing) {
 }
 
 view Actions(row: Listing, on.edit) {
-  // The next row moves up under the pointer, so a double click mustn't remove that one too.
-  fn remove(click_count: Int) {
-    if click_count > 1 { return }
+  fn remove() {
     toasts.show("Removed {row.name}. Undo brings it back.")
     workspace.remove_instrument(row.id)
   }
@@ -118,11 +116,7 @@ view Actions(row: Listing, on.edit) {
     <button class="ghost icon small" aria-label="Edit {row.name}" on.click={on.edit()}>
       <Icon name={icons.pencil}/>
     </button>
-    <button
-      class="ghost icon small"
-      aria-label="Remove {row.name}"
-      on.click={remove(event.click_count)}
-    >
+    <button class="ghost icon small" aria-label="Remove {row.name}" on.click={remove()}>
       <Icon name={icons.trash_2}/>
     </button>
   </span>

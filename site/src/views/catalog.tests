@@ -83,3 +83,9 @@ test "a removal can be undone" {
   tab.click("Undo")
   expect headline(tab) == "A $900 kit tells the wings apart"
 }
+
+test "a double click removes one instrument" {
+  tab = open_catalog()
+  tab.double_click("Remove Microbalance")
+  expect tab.texts(css(".name b"))[0] == "Hobby load cell"
+}

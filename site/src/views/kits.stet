@@ -68,9 +68,7 @@ view KitButtons(saved: Kit, on.load) {
     on.load()
   }
 
-  // The next kit moves up under the pointer, so a double click mustn't remove that one too.
-  fn remove(click_count: Int) {
-    if click_count > 1 { return }
+  fn remove() {
     toasts.show("Removed {saved.name}. Undo brings it back.")
     workspace.remove_kit(saved.id)
   }
@@ -81,11 +79,7 @@ view KitButtons(saved: Kit, on.load) {
   <button class="ghost icon small" aria-label="Rename {saved.name}" on.click={@is_renaming = true}>
     <Icon name={icons.pencil}/>
   </button>
-  <button
-    class="ghost icon small"
-    aria-label="Remove {saved.name}"
-    on.click={remove(event.click_count)}
-  >
+  <button class="ghost icon small" aria-label="Remove {saved.name}" on.click={remove()}>
     <Icon name={icons.trash_2}/>
   </button>
   if @is_renaming {
