@@ -128,3 +128,9 @@ test "the sliders still work when the browser can't save" {
   for percent in ["50", "62.5"] { slide(tab, "Drag force", percent) }
   expect headline(tab) == "A $1,325 kit tells the wings apart"
 }
+
+test "a laminar boundary layer makes the air count for more" {
+  tab = open_tab("/")
+  tab.type("Boundary layer", "laminar")
+  expect tab.texts(css(".strength")) == ["×1.00", "×0.75", "×0.25", "×0.64", "×0.50", "×1.00"]
+}

@@ -87,3 +87,10 @@ test "unmarking a common source loosens both of its limits, and lowers the error
   expect used(tab)[4..6] == ["10.2", "2.3"]
   expect tab.has_text(css(".verdict p"), "to ±1.26%")
 }
+
+test "a share that nothing meets is marked, and counts as used in full" {
+  tab = open_tab("/")
+  expect tab.count(css("li.unmet")) == 0
+  slide(tab, "Drag force", "1")
+  expect tab.texts(css("li.unmet b")) == ["1.0"]
+}

@@ -32,3 +32,10 @@ test "a locked slider has no steps" {
   tab.click("Lock Drag force")
   expect tab.count(css(".part-0 .steps span")) == 0
 }
+
+test "a slider's own steps don't change under it" {
+  tab = open_tab("/")
+  prices = tab.texts(css(".lines .part-0 .steps b"))
+  slide(tab, "Drag force", "95")
+  expect tab.texts(css(".lines .part-0 .steps b")) == prices
+}

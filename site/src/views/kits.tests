@@ -97,3 +97,13 @@ test "kits can be renamed and removed, down to none" {
   tab.click("Undo")
   expect titles(tab)[1..] == ["Light winds $2,730"]
 }
+
+test "a kit doesn't use an instrument that now measures something else" {
+  tab = open_tab("/")
+  tab.click("Instruments")
+  tab.click("Edit Hobby load cell")
+  tab.type("Measures", "length")
+  tab.click("Save")
+  tab.click("Wind speeds")
+  expect summaries(tab)[1].ends_with("or now measures something else.")
+}

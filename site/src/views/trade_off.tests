@@ -42,3 +42,11 @@ test "the comparison goes once it no longer applies" {
 
   expect said(tab)[0].starts_with("Drag a slider") and tab.count(css(".limit small")) == 0
 }
+
+test "a move that completes the kit gives its whole price" {
+  tab = open_tab("/")
+  slide(tab, "Drag force", "1")
+  tab.reload()
+  slide(tab, "Drag force", "30")
+  expect said(tab)[0].ends_with("There's now a whole kit, for $900.")
+}
