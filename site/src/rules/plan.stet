@@ -5,8 +5,7 @@ import ./combining { Sources, are_linked, combined_error, combined_square, contr
 import ./instrument { Dollars, Instrument, total_cost }
 import ./measurement { Measurement, measurement_count }
 import ./ppm { Ppm }
-import ./readings { Readings }
-import ./setup { Setup, is_right_choice }
+import ./setup { Setup, is_in_range, is_right_choice }
 import ./split { Split, part_count, reserve, whole }
 
 pub data Line {
@@ -23,19 +22,6 @@ pub data Plan {
   used: List<Int>,
   // The error in the answer, as a fraction of it.
   error: F64,
-}
-
-// This goes by the readings as they were entered, and shares no code with the choosing.
-spec fn is_in_range(instrument: Instrument, measurement: Measurement, entered: Readings) -> Bool {
-  (low, high) = (instrument.low, instrument.high)
-  match measurement {
-    :drag => low <= entered.drag_a <= high and low <= entered.drag_b <= high
-    :dynamic_pressure => low <= entered.dynamic_pressure <= high
-    :air_pressure => low <= entered.air_pressure <= high
-    :temperature => low <= entered.temperature <= high
-    :chord => low <= entered.chord <= high
-    :span => low <= entered.span <= high
-  }
 }
 
 spec fn is_right_line(setup: Setup, split: Split, measurement: Measurement, line: Line) -> Bool {

@@ -41,13 +41,33 @@ pub fn Setup.uncertainty(self, instrument: Instrument, measurement: Measurement)
   instrument.uncertainty(@readings.reading(measurement).lowest)
 }
 
+// This goes by the readings as they were entered, and shares no code with the choosing.
+pub spec fn is_in_range(
+  instrument: Instrument,
+  measurement: Measurement,
+  entered: Readings,
+) -> Bool {
+  (low, high) = (instrument.low, instrument.high)
+  match measurement {
+    :drag => low <= entered.drag_a <= high and low <= entered.drag_b <= high
+    :dynamic_pressure => low <= entered.dynamic_pressure <= high
+    :air_pressure => low <= entered.air_pressure <= high
+    :temperature => low <= entered.temperature <= high
+    :chord => low <= entered.chord <= high
+    :span => low <= entered.span <= high
+  }
+}
+
 pub spec fn meets(
   setup: Setup,
   instrument: Instrument,
   measurement: Measurement,
   allowance: Int,
 ) -> Bool {
-  setup.can_read(instrument, measurement) and setup.error(instrument, measurement) <= allowance
+  instrument.kind == measurement.kind
+    and instrument.is_available
+    and is_in_range(instrument, measurement, setup.readings)
+    and setup.error(instrument, measurement) <= allowance
 }
 
 // The choice is one of the instruments that meet the allowance, and none of those costs less.

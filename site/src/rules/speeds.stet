@@ -21,7 +21,8 @@ fn errors_at(setup: Setup, lineup: Lineup, speed: F64) -> List<Int> {
 
 pub fn trial(setup: Setup, lineup: Lineup, speed: F64) -> Trial {
   spec is_in_range = every i, it in lineup {
-    it.covers(setup.readings.reading_at(Measurement.all[i], speed))
+    needed = setup.readings.reading_at(Measurement.all[i], speed)
+    it.low <= needed.lowest and needed.highest <= it.high
   }
 
   spec square = combined_square(errors_at(setup, lineup, speed), setup.sources)
