@@ -77,7 +77,9 @@ pub fn Split.moved(self, part: Part, wanted: Int) -> Split {
   }
 
   if not @can_move(part) { return self }
-  var kept = List.filled_by(part_count, other => if @locked[other] { @shares[other] } else { 0 })
+  var kept =
+    List.filled_by(part_count, other => if @yields(other, part) { 0 } else { @shares[other] })
+  proof sums_add(kept, @yielding_shares(part), @shares)
   kept[part] = wanted.clamp(0, @most_for(part))
   prove whole - kept.sum() == @most_for(part) - given
   Split { shares: topped_up(kept, @proportions(part)), locked: @locked }
@@ -147,4 +149,15 @@ fn topped_up(kept: [Int], weights: [Int]) -> List<Int> {
 
   extras = divide_steadily(whole - kept.sum(), weights)
   List.filled_by(part_count, part => kept[part] + extras[part])
+}
+
+proof fn sums_add(first: [Int], second: [Int], both: [Int]) {
+  require first.size == both.size, second.size == both.size
+  require every i in 0..both.size { first[i] + second[i] == both[i] }
+
+  claim first.sum() + second.sum() == both.sum()
+
+  prove every count in 0..=both.size {
+    first[..count].sum() + second[..count].sum() == both[..count].sum()
+  }
 }
