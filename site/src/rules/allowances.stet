@@ -10,13 +10,29 @@ pub spec fn are_shares(shares: [Int]) -> Bool {
   shares.size >= measurement_count and every share in shares { 0 <= share <= whole }
 }
 
-// The limit on the added errors of measurements whose shares come to `pooled_share`.
-fn pooled_limit(allowed: Ppm, pooled_share: Int) -> Int {
-  require 0 <= pooled_share <= measurement_count * whole
+// This is the rule. Measurements whose shares come to `pool` have a limit of
+// allowed × √(pool / whole) between them, and each has share / pool of that. An independent
+// measurement is a pool by itself. Both sides are squared here, so that nothing is rounded.
+pub spec fn is_within_share(error: Int, allowed: Int, share: Int, pool: Int) -> Bool {
+  if pool == 0 { return error == 0 }
+  error * error * (pool * whole) <= allowed * allowed * share * share
+}
 
-  claim result >= 0 and result * result * whole <= allowed * allowed * pooled_share
+// The largest error that's within a share. It's rounded only once, since rounding the pool's limit
+// first would make it jitter as the pool grows.
+pub fn limit_in_pool(allowed: Ppm, share: Int, pool: Int) -> Int {
+  require 0 <= share <= pool <= measurement_count * whole, share <= whole
 
-  (allowed * allowed * pooled_share / whole).isqrt()
+  claim 0 <= result <= allowed and is_within_share(result, allowed, share, pool)
+  claim not is_within_share(result + 1, allowed, share, pool)
+
+  if pool == 0 { return 0 }
+
+  // This is scaled * share / pool, in two parts so that it can't overflow.
+  scaled = allowed * allowed * share
+  square = scaled / pool * share + scaled % pool * share / pool
+  prove square * pool <= scaled * share < (square + 1) * pool
+  (square / whole).isqrt()
 }
 
 // The largest error that a measurement's share allows. Measurements with a common source have one
@@ -25,14 +41,25 @@ pub fn allowance(allowed: Ppm, shares: [Int], sources: Sources, at: Int) -> Int 
   proved require are_shares(shares), 0 <= at < measurement_count
 
   spec pool = pooled(shares, sources, at)
-  claim result >= 0
-    and (pool > 0 or result == 0)
-    and shares[at] <= pool <= measurement_count * whole
-  claim result * pool <= pooled_limit(allowed, pool) * shares[at]
+  claim 0 <= result <= allowed and shares[at] <= pool <= measurement_count * whole
+  claim is_within_share(result, allowed, shares[at], pool)
+  claim not is_within_share(result + 1, allowed, shares[at], pool)
 
-  pooled_share = linked_total(shares, sources, at)
-  if pooled_share == 0 { return 0 }
-  pooled_limit(allowed, pooled_share) * shares[at] / pooled_share
+  limit_in_pool(allowed, shares[at], linked_total(shares, sources, at))
+}
+
+// So an instrument is never turned down for an error that its share has room for.
+pub proof fn allowance_is_exact(
+  allowed: Ppm,
+  shares: [Int],
+  sources: Sources,
+  at: Int,
+  error: Ppm,
+) {
+  require are_shares(shares), 0 <= at < measurement_count
+
+  claim (error <= allowance(allowed, shares, sources, at))
+    == is_within_share(error, allowed, shares[at], pooled(shares, sources, at))
 }
 
 // If every error is within its allowance, then none of them uses more than its share, and together
@@ -57,7 +84,7 @@ pub proof fn allowances_suffice(allowed: Ppm, shares: [Int], sources: Sources, e
   adds_up(contributions(errors, sources), shares, allowed * allowed)
 }
 
-// Errors that are pooled add up to no more than their pool's limit, and each has its part of that.
+// An error's product with each one in its pool is bounded by their two shares, and those add up.
 proof fn uses_its_share(allowed: Ppm, shares: [Int], sources: Sources, errors: [Int], at: Int) {
   require are_shares(shares), are_errors(errors), 0 <= at < measurement_count
   require every i, error in errors { error <= allowance(allowed, shares, sources, i) }
@@ -65,21 +92,55 @@ proof fn uses_its_share(allowed: Ppm, shares: [Int], sources: Sources, errors: [
   claim errors[at] * pooled(errors, sources, at) * whole <= allowed * allowed * shares[at]
 
   pool = pooled(shares, sources, at)
-  limit = pooled_limit(allowed, pool)
+  (weight, bound) = (errors[at] * (pool * whole), allowed * allowed * shares[at])
+  allowance_is_exact(allowed, shares, sources, at, errors[at])
   if pool > 0 {
     if sources[at] != :independent {
       prove every i in 0..measurement_count {
-        if sources[i] == sources[at] { errors[i] * pool <= limit * shares[i] }
+        if sources[i] == sources[at] { errors[i] * weight <= bound * shares[i] }
+      } by {
+        allowance_is_exact(allowed, shares, sources, i, errors[i])
+        products_are_within(allowed, pool, errors[at], shares[at], errors[i], shares[i])
       }
 
       prove every count in 0..=measurement_count {
-        source_total(errors, sources, sources[at], count) * pool
-          <= limit * source_total(shares, sources, sources[at], count)
+        source_total(errors, sources, sources[at], count) * weight
+          <= bound * source_total(shares, sources, sources[at], count)
       }
     }
 
-    prove pooled(errors, sources, at) <= limit
+    prove pooled(errors, sources, at) * weight <= bound * pool
   }
+}
+
+proof fn products_are_within(
+  allowed: Int,
+  pool: Int,
+  error: Int,
+  share: Int,
+  other_error: Int,
+  other_share: Int,
+) {
+  require pool > 0, error >= 0, share >= 0, other_error >= 0, other_share >= 0
+  require is_within_share(error, allowed, share, pool)
+  require is_within_share(other_error, allowed, other_share, pool)
+
+  claim other_error * (error * (pool * whole)) <= allowed * allowed * share * other_share
+
+  geometric_mean(
+    error * error * (pool * whole),
+    other_error * other_error * (pool * whole),
+    allowed * allowed * share * share,
+    allowed * allowed * other_share * other_share,
+    other_error * (error * (pool * whole)),
+    allowed * allowed * share * other_share,
+  )
+}
+
+proof fn geometric_mean(a: Int, b: Int, c: Int, d: Int, low: Int, high: Int) {
+  require 0 <= a <= c, 0 <= b <= d, high >= 0, low * low == a * b, high * high == c * d
+
+  claim low <= high
 }
 
 proof fn adds_up(used: [Int], shares: [Int], budget: Int) {
