@@ -1,7 +1,9 @@
 // How the allowed error is shared out. Errors add as squares, so these are shares of its square.
 import json { Json }
 import ./measurement { Measurement, measurement_count }
-import ./steady { are_weights, divide_steadily, parts_never_shrink, steady_part }
+import ./steady {
+  are_weights, divide_steadily, parts_keep_proportion, parts_never_shrink, steady_part,
+}
 
 // Shares are counted in tenths of a percent, just as they're shown, so none is ever rounded.
 pub const whole = 1000
@@ -31,12 +33,20 @@ pub fn Split.new(take shares: List<Int>) -> Split {
   Split { shares, locked: List.filled(part_count, false) }
 }
 
-pub fn Split.set_locked(edit self, part: Part, is_locked: Bool) { @locked[part] = is_locked }
+pub fn Split.set_locked(edit self, part: Part, is_locked: Bool) {
+  claim @shares == old @shares and @locked[part] == is_locked
+  claim every other in 0..part_count { other == part or @locked[other] == (old @locked)[other] }
+
+  @locked[part] = is_locked
+}
 
 // Whether `other` gives and takes when `part` is moved.
 fn Split.yields(self, other: Part, part: Part) -> Bool { other != part and not @locked[other] }
 
 pub fn Split.can_move(self, part: Part) -> Bool {
+  claim result
+    == (not @locked[part] and any other in 0..part_count { other != part and not @locked[other] })
+
   not @locked[part] and part_count.any_below(other => @yields(other, part))
 }
 
@@ -55,6 +65,14 @@ fn Split.proportions(self, part: Part) -> List<Int> {
   claim if @can_move(part) { result.sum() > 0 }
   claim every other, weight in result { @yields(other, part) or weight == 0 }
 
+  spec had = @most_for(part) - @shares[part]
+  claim if had > 0 { result.sum() == had }
+  claim every other, weight in result {
+    if @yields(other, part) {
+      weight == if had > 0 { @shares[other] } else { 1 }
+    }
+  }
+
   shares = @yielding_shares(part)
   if shares.sum() > 0 { return shares }
   List.filled_by(part_count, other => if @yields(other, part) { 1 } else { 0 })
@@ -70,6 +88,13 @@ pub fn Split.moved(self, part: Part, wanted: Int) -> Split {
     if @locked[other] { result.shares[other] == @shares[other] }
   }
 
+  // It stops short only once the other unlocked parts have nothing left to give.
+  claim every other in 0..part_count {
+    if not @locked[part] and other != part and not @locked[other] {
+      result.shares[part] >= wanted or result.shares[other] == 0
+    }
+  }
+
   claim every other in 0..part_count {
     if @can_move(part) and @yields(other, part) {
       result.shares[other] == steady_part(@most_for(part) - given, @proportions(part), other)
@@ -83,6 +108,53 @@ pub fn Split.moved(self, part: Part, wanted: Int) -> Split {
   kept[part] = wanted.clamp(0, @most_for(part))
   prove whole - kept.sum() == @most_for(part) - given
   Split { shares: topped_up(kept, @proportions(part)), locked: @locked }
+}
+
+// However a slider is moved, each other unlocked part keeps its fraction of what they have between
+// them, to within a quarter of a percent of the whole.
+pub proof fn the_rest_keep_their_proportions(split: Split, part: Part, wanted: Int, other: Part) {
+  require other != part, not split.locked[part], not split.locked[other]
+
+  spec had = split.most_for(part) - split.shares[part]
+  claim if had > 0 and split.moved(part, wanted) returns after {
+    have = had + split.shares[part] - after.shares[part]
+    2 * (after.shares[other] * had - have * split.shares[other]).abs() <= 5 * had
+  }
+
+  most = split.most_for(part)
+  at_most_six_give_way(most - min(max(wanted, 0), most), split.proportions(part), part, other)
+}
+
+// If none of the others had anything, they get equal parts, to within half a percent.
+pub proof fn empty_shares_grow_evenly(
+  split: Split,
+  part: Part,
+  wanted: Int,
+  first: Part,
+  second: Part,
+) {
+  require not split.locked[part], split.most_for(part) == split.shares[part]
+  require first != part, not split.locked[first], second != part, not split.locked[second]
+
+  claim if split.moved(part, wanted) returns after {
+    after.shares[first] - after.shares[second] <= 5
+  }
+
+  most = split.most_for(part)
+  at_most_six_give_way(most - min(max(wanted, 0), most), split.proportions(part), part, first)
+  at_most_six_give_way(most - min(max(wanted, 0), most), split.proportions(part), part, second)
+}
+
+proof fn at_most_six_give_way(total: Int, weights: [Int], part: Part, other: Part) {
+  require 0 <= total <= whole, are_weights(weights), weights.sum() > 0
+  require weights.size == part_count, weights[part] == 0
+
+  claim 2 * (steady_part(total, weights, other) * weights.sum() - total * weights[other]).abs()
+    <= 5 * weights.sum()
+
+  prove weights.count(weight => weight > 0) <= 6
+
+  parts_keep_proportion(total, weights, other)
 }
 
 // Wherever a slider is, moving it further up never gives any other part more.
@@ -111,6 +183,16 @@ pub proof fn loosening_one_tightens_the_rest(
 // Whether a part is one that the page's own suggestions may change.
 pub fn Split.is_free(self, part: Part) -> Bool { @yields(part, reserve) }
 
+// What the page's own suggestions have to leave alone: the locks, the locked shares and the
+// reserve.
+pub spec fn keeps_what_is_held(start: Split, suggested: Split) -> Bool {
+  suggested.locked == start.locked
+    and suggested.shares[reserve] == start.shares[reserve]
+    and every part in 0..part_count {
+      if start.locked[part] { suggested.shares[part] == start.shares[part] }
+    }
+}
+
 // Gives each free part what it needs, and shares what's left equally among the free ones that
 // `takes_spare` picks. If that can't be done, nothing changes.
 pub fn Split.refilled(self, needs: [Int], takes_spare: fn(Part) -> Bool) -> Split {
@@ -129,7 +211,11 @@ pub fn Split.refilled(self, needs: [Int], takes_spare: fn(Part) -> Bool) -> Spli
 }
 
 // Gives every unlocked measurement the same share, and leaves the reserve as it is.
-pub fn Split.evened(self) -> Split { @refilled(List.filled(part_count, 0), _ => true) }
+pub fn Split.evened(self) -> Split {
+  claim keeps_what_is_held(self, result)
+
+  @refilled(List.filled(part_count, 0), _ => true)
+}
 
 // Adds whatever `kept` lacks of the whole, in proportion to the weights.
 fn topped_up(kept: [Int], weights: [Int]) -> List<Int> {

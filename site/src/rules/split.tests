@@ -59,3 +59,8 @@ test "no step of a slider gives another part more" {
     )
   }
 }
+
+test "rounding can take a share nearly a quarter of a percent from its proportion" {
+  // The reserve's exact part is 487.55.
+  expect split_of([0, 1, 1, 1, 1, 1, 995]).moved(0, 510).shares == [510, 0, 0, 0, 0, 0, 490]
+}
