@@ -16,7 +16,7 @@ pub fn cost_curve(setup: Setup, split: Split, part: Part) -> List<Step> {
 
   // A slider loosens its own limit and tightens the rest, so where two positions choose the same
   // instruments, those between them do too. Only the other gaps need to be halved and looked into.
-  // Rounding within a common source can make a sliver of an exception, which may not be drawn.
+  // A common source's limits can go the other way (trade_off.stet), so a sliver may not be drawn.
   var ahead: List<Sample> = [sample(setup, split, part, split.most_for(part))]
   while ahead.pop() is some(next) {
     if next.choices != reached.choices and next.share > reached.share + 1 {

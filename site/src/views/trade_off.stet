@@ -2,13 +2,14 @@
 import ../rules/instrument { Instrument, distinct }
 import ../rules/plan { Plan }
 import ../rules/split { part_label }
+import ../rules/trade_off { exceptions }
 import ../workspace { Move }
 import ./wording { listed, money, tenths }
 
 pub view TradeOff() {
   <p class="trade-off gist" class.moved={workspace.latest_move is not none} role="status">
     if workspace.latest_move is some(move) and workspace.earlier_plan is some(before) {
-      <strong>{what_moved(move)}</strong> " {what_it_costs(before, workspace.current_plan)}"
+      <strong>{what_moved(move, before)}</strong> " {what_it_costs(before, workspace.current_plan)}"
     } else {
       <strong>"Drag a slider to give one measurement more of the error."</strong>
       " The rest tighten to make up for it."
@@ -23,7 +24,7 @@ pub view TradeOff() {
   </p>
 }
 
-fn what_moved(move: Move) -> Text {
+fn what_moved(move: Move, before: Plan) -> Text {
   match move.cause {
     :evening => "The unlocked measurements now have even shares."
     :search => "This is the cheapest split."
@@ -31,7 +32,9 @@ fn what_moved(move: Move) -> Text {
     :slider(part) => {
       (from, to) = (move.from.shares[part], workspace.current_split.shares[part])
       effect = if to > from { "tightens" } else { "loosens" }
-      "Taking {part_label(part).lower_ascii()} from {tenths(from)}% to {tenths(to)}% {effect} the rest."
+      odd = exceptions(before, workspace.current_plan, part, to > from)
+      rest = if odd.is_empty() { "the rest" } else { "all but {listed(odd)}" }
+      "Taking {part_label(part).lower_ascii()} from {tenths(from)}% to {tenths(to)}% {effect} {rest}."
     }
   }
 }

@@ -1,5 +1,5 @@
 import test_tabs { BrowserTab, css, open_tab }
-import ../helpers { enter, slide }
+import ../helpers { enter, limits, slide }
 
 with test_tabs
 
@@ -49,4 +49,24 @@ test "a move that completes the kit gives its whole price" {
   tab.reload()
   slide(tab, "Drag force", "30")
   expect said(tab)[0].ends_with("There's now a whole kit, for $900.")
+}
+
+test "it names a locked measurement whose limit goes the other way as its partner's share moves" {
+  tab = open_tab("/")
+  tab.click("Lock Chord")
+  slide(tab, "Drag force", "78")
+  expect said(tab)[0].starts_with("Taking drag force from 30.0% to 78.0% tightens all but chord.")
+
+  // With span's share gone, chord has the limit of an independent 17%.
+  expect limits(tab)[4] == "±2.58 mm" and tab.texts(css(".limit small"))[4] == "up from ±2.12"
+  slide(tab, "Drag force", "20")
+  expect said(tab)[0].starts_with("Taking drag force from 30.0% to 20.0% loosens all but chord.")
+}
+
+test "a measurement's own partner is no exception" {
+  tab = open_tab("/")
+  tab.click("Lock Chord")
+  slide(tab, "Span", "20")
+  expect said(tab)[0].starts_with("Taking span from 8.0% to 20.0% tightens the rest.")
+  expect limits(tab)[4] == "±1.75 mm"
 }
