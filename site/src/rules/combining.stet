@@ -96,9 +96,19 @@ pub fn contributions(errors: [Int], sources: Sources) -> List<Int> {
   parts
 }
 
+// Whether a fraction of the answer is the root of a square in ppm², but for a float's rounding.
+pub spec fn is_root_of(fraction: F64, square: Int) -> Bool {
+  in_ppm = fraction * F64(ppm_per_unit)
+  0 <= square <= Int.max_value()
+    and fraction >= 0.0
+    and (in_ppm * in_ppm - F64(square)).abs() <= F64(square) * 1e-12 + 1e-12
+}
+
 // The error in the answer, as a fraction of it.
 pub fn combined_error(errors: [Int], sources: Sources) -> F64 {
   proved require are_errors(errors)
+
+  claim is_root_of(result, combined_square(errors, sources))
 
   F64(contributions(errors, sources).sum()).sqrt() / F64(ppm_per_unit)
 }

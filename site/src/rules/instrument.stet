@@ -49,15 +49,36 @@ pub fn Instrument.error(self, reading: Reading) -> Ppm {
   ppm_rounded_up(@uncertainty(reading.lowest) * reading.effect_per_unit)
 }
 
+// This is the rule for a kit's cost: an instrument that takes two of the readings is paid for once.
+pub spec fn cents_for(instruments: [Instrument]) -> Int {
+  claim result >= 0
+
+  last = instruments.last() else return 0
+  earlier = instruments[..instruments.size - 1]
+  is_paid_for = any it in earlier { it.id == last.id }
+  cents_for(earlier) + if is_paid_for { 0 } else { last.cost.units }
+}
+
 // Each instrument once, where it first appears.
 pub fn distinct(instruments: [Instrument]) -> List<Instrument> {
+  claim result.sum(it => it.cost.units) == cents_for(instruments)
+
   var found = List<Instrument>()
-  for instrument in instruments {
+  for at, instrument in instruments {
+    invariant found.sum(it => it.cost.units) == cents_for(instruments[..at])
+    invariant every it in found { instruments[..at].has(it) }
+    invariant every it in instruments[..at] {
+      any kept in found { kept.id == it.id }
+    }
+
     if not found.any(it => it.id == instrument.id) { found.push(instrument) }
   }
 
   found
 }
 
-// An instrument that takes two of the readings is paid for once.
-pub fn total_cost(instruments: [Instrument]) -> Dollars { distinct(instruments).sum(it => it.cost) }
+pub fn total_cost(instruments: [Instrument]) -> Dollars {
+  claim result.units == cents_for(instruments)
+
+  distinct(instruments).sum(it => it.cost)
+}

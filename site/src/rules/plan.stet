@@ -1,8 +1,10 @@
 // What a split of the budget comes to: a limit and an instrument for each measurement.
 import ./allowances { allowance, allowances_suffice }
 import ./apportion { apportion }
-import ./combining { Sources, are_linked, combined_error, combined_square, contributions }
-import ./instrument { Dollars, Instrument, total_cost }
+import ./combining {
+  Sources, are_linked, combined_error, combined_square, contributions, is_root_of, pooled,
+}
+import ./instrument { Dollars, Instrument, cents_for, total_cost }
 import ./measurement { Measurement, measurement_count }
 import ./ppm { Ppm }
 import ./setup { Setup, is_in_range, is_right_choice }
@@ -24,7 +26,12 @@ pub data Plan {
   error: F64,
 }
 
-spec fn is_right_line(setup: Setup, split: Split, measurement: Measurement, line: Line) -> Bool {
+pub spec fn is_right_line(
+  setup: Setup,
+  split: Split,
+  measurement: Measurement,
+  line: Line,
+) -> Bool {
   line.measurement == measurement
     and line.allowance == allowance(setup.allowed(), split.shares, setup.sources, Int(measurement))
     and line.error <= line.allowance
@@ -32,6 +39,8 @@ spec fn is_right_line(setup: Setup, split: Split, measurement: Measurement, line
     and if line.choice is some(chosen) {
       is_in_range(chosen, measurement, setup.readings)
         and line.error == setup.error(chosen, measurement)
+    } else {
+      line.error == line.allowance
     }
 }
 
@@ -40,13 +49,15 @@ fn line_for(setup: Setup, split: Split, measurement: Measurement) -> Line {
 
   limit = allowance(setup.allowed(), split.shares, setup.sources, Int(measurement))
   choice = setup.cheapest(measurement, limit)
-  error = if choice is some(chosen) {
-    setup.error(chosen, measurement)
-  } else {
-    min(limit, setup.allowed())
-  }
-
+  error = if choice is some(chosen) { setup.error(chosen, measurement) } else { limit }
   Line { measurement, allowance: limit, choice, error }
+}
+
+spec fn Plan.errors(self) -> [Int] { @lines.map(line => line.error) }
+
+// Whether a share is less than a tenth of a percent away from `part / full`.
+spec fn is_share_of(share: Int, part: Int, full: Int) -> Bool {
+  (share * full - whole * part).abs() < full
 }
 
 pub fn Plan.new(setup: Setup, split: Split) -> Plan {
@@ -55,10 +66,29 @@ pub fn Plan.new(setup: Setup, split: Split) -> Plan {
   claim every i, line in result.lines { is_right_line(setup, split, Measurement.all[i], line) }
 
   // The errors together are within what's allowed, and leave the reserve untouched.
-  claim combined_square(result.lines.map(line => line.error), setup.sources) * whole
+  claim combined_square(result.errors(), setup.sources) * whole
     <= budget * (whole - split.shares[reserve])
+
+  // The headline's error is the one that the rule for common sources gives.
+  claim is_root_of(result.error, combined_square(result.errors(), setup.sources))
+
   claim result.used.size == part_count and result.used.sum() == whole
   claim every i in 0..measurement_count { 0 <= result.used[i] <= split.shares[i] }
+
+  // Each line shows as using its own part of the combined square, and what's left as unused.
+  claim every i, line in result.lines {
+    is_share_of(
+      result.used[i],
+      line.error * pooled(result.errors(), setup.sources, i),
+      max(budget, 1),
+    )
+  }
+
+  claim is_share_of(
+    result.used[reserve],
+    max(budget, 1) - combined_square(result.errors(), setup.sources),
+    max(budget, 1),
+  )
 
   lines = List.filled_by(measurement_count, i => line_for(setup, split, Measurement.all[i]))
   errors: List<Int> = lines.map(line => line.error)
@@ -73,13 +103,16 @@ fn used_shares(allowed: Ppm, squares: [Int]) -> List<Int> {
 
   spec full = max(allowed * allowed, 1)
   claim result.size == part_count and result.sum() == whole
-  claim every i, square in squares {
-    result[i] >= 0 and (result[i] * full - whole * square).abs() < full
-  }
+  claim every i, square in squares { result[i] >= 0 and is_share_of(result[i], square, full) }
+  claim is_share_of(result[reserve], full - squares.sum(), full)
 
   // With nothing allowed nothing can be used, so all of it is shown as unused.
   budget = max(allowed * allowed, 1)
   apportion(whole, squares + [budget - squares.sum()])
+}
+
+pub spec fn Plan.is_whole(self) -> Bool {
+  every line in @lines { line.choice is not none }
 }
 
 pub fn Plan.unmet(self) -> List<Measurement> {
@@ -87,10 +120,20 @@ pub fn Plan.unmet(self) -> List<Measurement> {
 }
 
 // The instruments that have been chosen, in the measurements' order.
-pub fn Plan.chosen(self) -> List<Instrument> { @lines.filter_map(line => line.choice) }
+pub fn Plan.chosen(self) -> List<Instrument> {
+  claim result.size <= @lines.size and (result.size == @lines.size) == @is_whole()
+  claim if @is_whole() {
+    every i, line in @lines { line.choice == result[i] }
+  }
+
+  @lines.filter_map(line => line.choice)
+}
 
 // A plan has a cost only if every measurement has an instrument.
 pub fn Plan.cost(self) -> Dollars? {
+  claim (result is not none) == @is_whole()
+  claim if result is some(cost) { cost.units == cents_for(@chosen()) }
+
   if @unmet().is_empty() { total_cost(@chosen()) } else { none }
 }
 
