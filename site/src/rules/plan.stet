@@ -6,7 +6,8 @@ import ./combining {
 }
 import ./instrument { Dollars, Instrument, cents_for, total_cost }
 import ./measurement { Measurement, measurement_count }
-import ./ppm { Ppm }
+import ./ppm { Ppm, ppm_per_unit }
+import ./readings { the_gap_is_the_unused_error }
 import ./setup { Setup, is_in_range, is_right_choice }
 import ./split { Split, part_count, reserve, whole }
 
@@ -95,6 +96,36 @@ pub fn Plan.new(setup: Setup, split: Split) -> Plan {
   proof allowances_suffice(setup.allowed(), split.shares, setup.sources, errors)
   used = used_shares(setup.allowed(), contributions(errors, setup.sources))
   Plan { lines, used, error: combined_error(errors, setup.sources) }
+}
+
+// The harm would be to say that a kit tells the wings apart when their error bars overlap. They
+// never do, by more than a float's rounding.
+pub proof fn error_bars_never_overlap(setup: Setup, split: Split) {
+  claim if Plan(setup, split) returns made { setup.readings.gap_between_wings(made.error) >= -1e-8 }
+
+  if Plan(setup, split) returns made {
+    root_is_within(made.error, combined_square(made.errors(), setup.sources), setup.allowed())
+    the_gap_is_the_unused_error(setup.readings, made.error)
+  }
+}
+
+proof fn root_is_within(fraction: F64, square: Int, limit: Int) {
+  require is_root_of(fraction, square), 0 <= limit <= ppm_per_unit, square <= limit * limit
+
+  claim 0.0 <= fraction <= 2.0 and fraction * 1e6 <= F64(limit) + 1e-3
+
+  (in_ppm, most) = (fraction * 1e6, F64(limit))
+  prove F64(square) <= F64(limit * limit)
+  prove F64(limit * limit) <= most * most + 1e-12 * most * most
+  prove in_ppm * in_ppm <= most * most * (1.0 + 1e-11) + 1e-11
+  squares_keep_order(in_ppm, most)
+}
+
+proof fn squares_keep_order(small: F64, large: F64) {
+  require 0.0 <= small <= 2e6, 0.0 <= large <= 1e6
+  require small * small <= large * large * (1.0 + 1e-11) + 1e-11
+
+  claim small <= large + 1e-3
 }
 
 fn used_shares(allowed: Ppm, squares: [Int]) -> List<Int> {

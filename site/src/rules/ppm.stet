@@ -12,10 +12,15 @@ pub type Ppm = Int where 0 <= it <= max_error
 const float_slack = 1e-6
 
 pub fn ppm_rounded_up(fraction: F64) -> Ppm {
+  claim if 0.0 <= fraction <= 10.0 { -1e-5 <= F64(result) - fraction * 1e6 <= 1.0 }
+  claim if fraction > 10.0 { result == max_error }
+
   (fraction * F64(ppm_per_unit) - float_slack).ceil().to_int_clamped(0, max_error)
 }
 
 pub fn ppm_rounded_down(fraction: F64) -> Ppm {
+  claim if 0.0 <= fraction <= 10.0 { -1e-5 <= fraction * 1e6 - F64(result) <= 1.0 }
+
   (fraction * F64(ppm_per_unit) + float_slack).floor().to_int_clamped(0, max_error)
 }
 

@@ -66,7 +66,24 @@ pub fn Readings.drag_coefficient(self, drag: F64) -> F64 {
 }
 
 // The largest relative error at which the two wings' error bars don't overlap.
-pub fn Readings.allowed_error(self) -> F64 { (@drag_a - @drag_b).abs() / (@drag_a + @drag_b) }
+pub fn Readings.allowed_error(self) -> F64 {
+  claim 0.0 <= result <= 1.0
+
+  (@drag_a - @drag_b).abs() / (@drag_a + @drag_b)
+}
+
+// The gap between the two wings' error bars, as a fraction of their two drags together.
+pub spec fn Readings.gap_between_wings(self, error: F64) -> F64 {
+  (lower, higher) = (min(@drag_a, @drag_b), max(@drag_a, @drag_b))
+  (higher * (1.0 - error) - lower * (1.0 + error)) / (lower + higher)
+}
+
+// So the bars touch at the allowed error, are apart below it, and overlap above it.
+pub proof fn the_gap_is_the_unused_error(entered: Readings, error: F64) {
+  require 0.0 <= error <= 2.0
+
+  claim (entered.gap_between_wings(error) - (entered.allowed_error() - error)).abs() <= 1e-12
+}
 
 // How many percent the answer moves when a reading is one percent too high.
 pub fn Readings.sensitivity(self, measurement: Measurement) -> F64 {
@@ -83,6 +100,8 @@ pub fn Readings.sensitivity(self, measurement: Measurement) -> F64 {
 }
 
 pub fn Readings.reading(self, measurement: Measurement) -> Reading {
+  claim result.lowest.abs() <= 1e6 and 1e-7 <= result.effect_per_unit <= 1e5
+
   (lowest, highest): (F64, F64) = match measurement {
     :drag => (min(@drag_a, @drag_b), max(@drag_a, @drag_b))
     :dynamic_pressure => (@dynamic_pressure, @dynamic_pressure)

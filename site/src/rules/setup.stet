@@ -3,7 +3,7 @@ import json { Json }
 import ./combining { Sources }
 import ./instrument { Instrument }
 import ./measurement { Measurement }
-import ./ppm { Ppm, fraction_of, ppm_rounded_down }
+import ./ppm { Ppm, fraction_of, ppm_per_unit, ppm_rounded_down, ppm_rounded_up }
 import ./readings { Readings }
 
 pub data Setup { readings: Readings, sources: Sources, instruments: List<Instrument> }
@@ -14,7 +14,11 @@ pub fn Setup.instrument(self, id: Int) -> Instrument? {
   @instruments.first_where(it => it.id == id)
 }
 
-pub fn Setup.allowed(self) -> Ppm { ppm_rounded_down(@readings.allowed_error()) }
+pub fn Setup.allowed(self) -> Ppm {
+  claim result <= ppm_per_unit and -1e-5 <= @readings.allowed_error() * 1e6 - F64(result) <= 1.0
+
+  ppm_rounded_down(@readings.allowed_error())
+}
 
 // Whether an instrument is on offer and can take a reading at all, however roughly.
 pub fn Setup.can_read(self, instrument: Instrument, measurement: Measurement) -> Bool {
@@ -39,6 +43,44 @@ pub fn Setup.tolerance(self, measurement: Measurement, allowance: Int) -> F64 {
 
 pub fn Setup.uncertainty(self, instrument: Instrument, measurement: Measurement) -> F64 {
   instrument.uncertainty(@readings.reading(measurement).lowest)
+}
+
+// The choice goes by errors in the answer, but a person compares the instrument's ± with the limit
+// in the reading's own unit. The two agree, except within a thousandth of a ppm of a tie.
+pub proof fn the_shown_limit_decides(
+  setup: Setup,
+  instrument: Instrument,
+  measurement: Measurement,
+  allowance: Ppm,
+) {
+  require allowance <= ppm_per_unit
+
+  spec excess = (
+    setup.uncertainty(instrument, measurement) - setup.tolerance(measurement, allowance)
+  ) * setup.readings.reading(measurement).effect_per_unit
+  claim if setup.error(instrument, measurement) <= allowance {
+    excess <= 1e-9
+  } else {
+    excess >= -1e-9
+  }
+
+  reading = setup.readings.reading(measurement)
+  rounding_decides(instrument.uncertainty(reading.lowest), reading.effect_per_unit, allowance)
+}
+
+proof fn rounding_decides(uncertainty: F64, effect: F64, allowance: Ppm) {
+  require 0.0 <= uncertainty <= 1e10, 1e-7 <= effect <= 1e5, allowance <= ppm_per_unit
+
+  spec excess = (uncertainty - fraction_of(allowance) / effect) * effect
+  claim if ppm_rounded_up(uncertainty * effect) <= allowance {
+    excess <= 1e-9
+  } else {
+    excess >= -1e-9
+  }
+
+  (error, limit) = (uncertainty * effect, fraction_of(allowance))
+  prove 0.0 <= limit <= 1.0 and (limit * 1e6 - F64(allowance)).abs() <= 1e-8
+  if error <= 10.0 { prove (excess - (error - limit)).abs() <= 1e-12 } else { prove excess >= 0.0 }
 }
 
 // This goes by the readings as they were entered, and shares no code with the choosing.
