@@ -49,6 +49,12 @@ pub fn Instrument.error(self, reading: Reading) -> Ppm {
   ppm_rounded_up(@uncertainty(reading.lowest) * reading.effect_per_unit)
 }
 
+pub spec fn has_distinct_ids(instruments: [Instrument]) -> Bool {
+  every later in 0..instruments.size {
+    every earlier in 0..later { instruments[earlier].id != instruments[later].id }
+  }
+}
+
 // This is the rule for a kit's cost: an instrument that takes two of the readings is paid for once.
 pub spec fn cents_for(instruments: [Instrument]) -> Int {
   claim result >= 0

@@ -11,6 +11,11 @@ pub data Setup { readings: Readings, sources: Sources, instruments: List<Instrum
 pub Setup is Json
 
 pub fn Setup.instrument(self, id: Int) -> Instrument? {
+  claim match result {
+    some(found) => found.id == id and @instruments.has(found)
+    none => every it in @instruments { it.id != id }
+  }
+
   @instruments.first_where(it => it.id == id)
 }
 

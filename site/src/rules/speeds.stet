@@ -1,7 +1,8 @@
 // The wind speeds at which a set of instruments can tell the two wings apart.
-import ./combining { combined_error, combined_square, contributions }
+import ./combining { combined_error, combined_square, contributions, is_root_of }
 import ./instrument { Instrument }
 import ./measurement { Measurement, measurement_count }
+import ./readings { TopSpeed }
 import ./setup { Setup }
 
 // There's one for each measurement, in order.
@@ -13,21 +14,38 @@ pub type Fitness = good | too_coarse | out_of_range(Measurement)
 pub data Trial { fitness: Fitness, error: F64? }
 
 fn errors_at(setup: Setup, lineup: Lineup, speed: F64) -> List<Int> {
+  claim result.size == measurement_count
+  claim every i, it in lineup {
+    result[i] == it.error(setup.readings.reading_at(Measurement.all[i], speed))
+  }
+
   List.filled_by(
     measurement_count,
     i => lineup[i].error(setup.readings.reading_at(Measurement.all[i], speed)),
   )
 }
 
-pub fn trial(setup: Setup, lineup: Lineup, speed: F64) -> Trial {
-  spec is_in_range = every i, it in lineup {
-    needed = setup.readings.reading_at(Measurement.all[i], speed)
-    it.low <= needed.lowest and needed.highest <= it.high
+spec fn is_in_range_at(setup: Setup, lineup: Lineup, speed: F64, measurement: Measurement) -> Bool {
+  (offered, needed) = (lineup[Int(measurement)], setup.readings.reading_at(measurement, speed))
+  offered.low <= needed.lowest and needed.highest <= offered.high
+}
+
+// A kit is good just when every reading is in range and the combined error is within what's
+// allowed. If it's out of range, the measurement that's named really is.
+spec fn is_right_trial(setup: Setup, lineup: Lineup, speed: F64, tried: Trial) -> Bool {
+  if tried.fitness is :out_of_range(named) {
+    return not is_in_range_at(setup, lineup, speed, named) and tried.error is none
   }
 
-  spec square = combined_square(errors_at(setup, lineup, speed), setup.sources)
-  claim (result.fitness == :good) == (is_in_range and square <= setup.allowed() * setup.allowed())
-  claim (result.fitness is :out_of_range(_)) == not is_in_range
+  square = combined_square(errors_at(setup, lineup, speed), setup.sources)
+  (every i in 0..measurement_count { is_in_range_at(setup, lineup, speed, Measurement.all[i]) })
+    and (tried.fitness == :good) == (square <= setup.allowed() * setup.allowed())
+    and tried.error is some(error)
+    and is_root_of(error, square)
+}
+
+pub fn trial(setup: Setup, lineup: Lineup, speed: F64) -> Trial {
+  claim is_right_trial(setup, lineup, speed, result)
 
   for i, offered in lineup {
     measurement = Measurement.all[i]
@@ -47,8 +65,20 @@ pub fn trial(setup: Setup, lineup: Lineup, speed: F64) -> Trial {
 // A sweep tries every tenth of a meter a second, from 0.1 up.
 pub fn speed_at(position: Int) -> F64 { F64(position + 1) / 10.0 }
 
+fn speed_count(top: TopSpeed) -> Int {
+  claim 10 <= result <= 3400 and F64(result) == (top * 10.0).floor()
+
+  (top * 10.0).floor().to_int_clamped(0, 10_000)
+}
+
 pub fn sweep(setup: Setup, lineup: Lineup) -> List<Trial> {
-  count = (setup.readings.top_speed * 10.0).floor().to_int_clamped(0, 10_000)
+  // It ends at the last tenth that isn't past the top speed.
+  claim F64(result.size) == (setup.readings.top_speed * 10.0).floor()
+  claim every position, tried in result {
+    is_right_trial(setup, lineup, F64(position + 1) / 10.0, tried)
+  }
+
+  count = speed_count(setup.readings.top_speed)
   List.filled_by(count, position => trial(setup, lineup, speed_at(position)))
 }
 
@@ -61,8 +91,9 @@ pub fn stretches(trials: [Trial]) -> List<Stretch> {
       and every at in stretch.first..=stretch.last { trials[at].fitness == stretch.fitness }
   }
 
-  // They follow on from each other, and leave no speed out.
+  // They follow on from each other, are as long as they can be, and leave no speed out.
   claim every i in 1..result.size { result[i].first == result[i - 1].last + 1 }
+  claim every i in 1..result.size { result[i].fitness != result[i - 1].fitness }
   claim trials.is_empty() or (result.first()?.first == 0 and result.last()?.last == trials.size - 1)
 
   var found = List<Stretch>(), first = 0

@@ -40,3 +40,7 @@ test "a sweep ends at the top speed" {
   setup.readings.top_speed = each(1.0, 32.3, 340.0)
   expect speed_at(sweep(setup, first_lineup()).size - 1) == setup.readings.top_speed
 }
+
+test "no top speed in tenths loses its last step to rounding" {
+  for tenths in 10..=3400 { expect speed_count(F64(tenths) / 10.0) == tenths }
+}

@@ -1,8 +1,9 @@
 // Everything that the page saves.
 import json { Json }
 import ./example { example_kits, example_setup, example_split }
-import ./instrument { Instrument, Name }
+import ./instrument { Instrument, Name, has_distinct_ids }
 import ./kit { Kit }
+import ./plan { Plan }
 import ./setup { Setup }
 import ./split { Split }
 
@@ -22,6 +23,9 @@ pub fn Study.emptied(self) -> Study {
 
 // A removed instrument's id isn't given out again while a kit still has it.
 pub fn Study.unused_instrument_id(self) -> Int {
+  claim every it in @setup.instruments { it.id != result }
+  claim every saved in @kits { not saved.instrument_ids.has(result) }
+
   unused_id(@setup.instruments.map(it => it.id) + @kits.flat_map(it => it.instrument_ids))
 }
 
@@ -35,6 +39,19 @@ pub fn Study.put_instrument(edit self, take offered: Instrument) {
 
 // Saves the instruments that the split chooses, if it chooses a whole kit.
 pub fn Study.save_kit(edit self, name: Name) {
+  claim @setup == old @setup and @split == old @split
+  claim @kits.size >= old @kits.size and @kits[..old @kits.size] == old @kits
+  claim if Plan(@setup, @split) returns made {
+    if made.is_whole() {
+      @kits.size == old @kits.size + 1
+        and @kits.last() is some(saved)
+        and saved.name == name
+        and every i, line in made.lines { line.choice?.id == saved.instrument_ids[i] }
+    } else {
+      @kits == old @kits
+    }
+  }
+
   id = unused_id(@kits.map(it => it.id))
   if Kit.chosen_by(@setup, @split, id, name) is some(saved) { @kits.push(saved) }
 }
@@ -48,3 +65,7 @@ fn unused_id(taken: [Int]) -> Int {
 }
 
 fn are_distinct(ids: [Int]) -> Bool { Set.of(ids).size == ids.size }
+
+pub proof fn a_study_has_distinct_ids(opened: Study) {
+  claim has_distinct_ids(opened.setup.instruments)
+}
