@@ -20,7 +20,7 @@ pub spec fn is_within_share(error: Int, allowed: Int, share: Int, pool: Int) -> 
 
 // The largest error that's within a share. It's rounded only once, since rounding the pool's limit
 // first would make it jitter as the pool grows.
-pub fn limit_in_pool(allowed: Ppm, share: Int, pool: Int) -> Int {
+fn limit_in_pool(allowed: Ppm, share: Int, pool: Int) -> Int {
   require 0 <= share <= pool <= measurement_count * whole, share <= whole
 
   claim 0 <= result <= allowed and is_within_share(result, allowed, share, pool)
@@ -60,6 +60,16 @@ pub proof fn allowance_is_exact(
 
   claim (error <= allowance(allowed, shares, sources, at))
     == is_within_share(error, allowed, shares[at], pooled(shares, sources, at))
+}
+
+// The smallest share of a pool that allows an error, or one more than the pool if none does.
+pub fn least_share(allowed: Ppm, error: Int, pool: Int) -> Int {
+  require error >= 0, 0 <= pool <= whole
+
+  if error == 0 { return 0 }
+  if error > allowed or pool == 0 { return pool + 1 }
+  square = (error * error * (pool * whole)).ceil_div(allowed * allowed)
+  min((square - 1).isqrt() + 1, pool + 1)
 }
 
 // If every error is within its allowance, then none of them uses more than its share, and together

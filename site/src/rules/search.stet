@@ -1,15 +1,16 @@
 // The search for the split whose kit costs least. It only proposes splits, and each one is priced
 // by an ordinary Plan, so a mistake here could miss a bargain but couldn't break a rule.
 import ./allowances { allowance }
-import ./combining { are_errors, are_linked, contributions }
+import ./combining { are_errors, contributions }
+import ./fitting { Fitting, Window }
 import ./instrument { Dollars, Instrument, total_cost }
 import ./measurement { Measurement, measurement_count }
 import ./plan { Plan }
-import ./ppm { Ppm }
+import ./ppm { max_error }
 import ./setup { Setup }
-import ./split { Split, part_count, whole }
+import ./split { Split, part_count, reserve, whole }
 
-data Rung { instrument: Instrument, error: Ppm }
+data Rung { instrument: Instrument, window: Window }
 data Found { split: Split, cost: Dollars }
 
 type Search { setup: Setup, start: Split, ladders: List<List<Rung>>, best: Found? }
@@ -27,34 +28,45 @@ pub fn cheapest_split(setup: Setup, start: Split) -> Split? {
 
 // The instruments that some share would choose: each is dearer and more accurate than the last.
 fn ladder(setup: Setup, measurement: Measurement) -> List<Rung> {
-  var rungs = setup.instruments
-    .filter(it => setup.can_read(it, measurement))
-    .map(it => Rung { instrument: it, error: setup.error(it, measurement) })
-  rungs.sort_by(rung => (rung.instrument.cost, rung.error))
-
-  var kept = List<Rung>()
-  for rung in rungs {
-    if kept.all(cheaper => rung.error < cheaper.error) { kept.push(rung) }
+  var rungs = List<Rung>(), most = max_error
+  while most >= 0 and setup.cheapest(measurement, most) is some(chosen) {
+    least = setup.error(chosen, measurement)
+    rungs.push(Rung { instrument: chosen, window: Window { least, most } })
+    most = least - 1
   }
 
-  kept
+  rungs
 }
 
 // Tries every kit that begins with `taken`, unless it's too dear already or couldn't fit even with
 // the most accurate instruments for the rest.
 fn Search.explore(edit self, taken: [Rung]) {
-  if @best is some(found) and total_cost(taken.map(rung => rung.instrument)) >= found.cost {
-    return
-  }
-
+  if @has_matched(taken) { return }
   errors: List<Int> = List.filled_by(measurement_count, i => {
-    if i < taken.size { taken[i].error } else { @ladders[i][@ladders[i].size - 1].error }
+    if i < taken.size {
+      taken[i].window.least
+    } else {
+      @ladders[i][@ladders[i].size - 1].window.least
+    }
   })
 
   needed = least_shares(@setup, @start, errors) else return
 
-  if taken.size == measurement_count { return @hand_out_slack(needed, errors) }
-  for rung in copy @ladders[taken.size] { @explore(taken + [rung]) }
+  if taken.size == measurement_count { return @hand_out_slack(taken, needed) }
+  loosest = loosest_allowance(@setup, @start, needed, taken.size)
+  for rung in copy @ladders[taken.size] {
+    if rung.window.least <= loosest { @explore(taken + [rung]) }
+  }
+}
+
+// The most that a measurement could be allowed, while the others have what they need.
+fn loosest_allowance(setup: Setup, start: Split, needed: [Int], at: Int) -> Int {
+  require needed.size == part_count, needed.sum() <= whole, 0 <= at < measurement_count
+  require every share in needed { share >= 0 }
+
+  var shares: List<Int> = needed
+  if start.is_free(at) { shares[at] += whole - needed.sum() }
+  allowance(setup.allowed(), shares, setup.sources, at)
 }
 
 // The smallest shares that allow these errors, if they fit in the whole.
@@ -82,37 +94,20 @@ fn least_shares(setup: Setup, start: Split, errors: [Int]) -> List<Int>? {
   none
 }
 
-// Spare allowance is best spread evenly. But it can tempt a measurement away from an instrument
-// that another has paid for already, so this also tries giving it all to each one in turn.
-fn Search.hand_out_slack(edit self, needed: [Int], errors: [Int]) {
-  @consider(rebalanced(@setup, @start.refilled(needed, _ => true), errors))
-  for lucky in 0..measurement_count {
-    @consider(rebalanced(@setup, @start.refilled(needed, part => part == lucky), errors))
-  }
+// Spare allowance is best spread evenly. But that can tighten a measurement whose partner gets
+// some, or tempt one away from an instrument that another has paid for already.
+fn Search.hand_out_slack(edit self, taken: [Rung], needed: [Int]) {
+  @consider(@start.refilled(needed, _ => true))
+  if @has_matched(taken) { return }
+  windows = taken.map(rung => rung.window)
+  fitting = Fitting { allowed: @setup.allowed(), sources: @setup.sources, start: @start, windows }
+  shares = fitting.shares(needed) else return
+  @consider(@start.refilled(shares + [@start.shares[reserve]], _ => true))
 }
 
-// Giving one measurement more tightens those that have its source. This passes shares back to any
-// that it has left short, which doesn't change that source's total.
-fn rebalanced(setup: Setup, start: Split, errors: [Int]) -> Split {
-  var shares = start.shares
-  for taker in 0..measurement_count {
-    for giver in 0..measurement_count {
-      if not (are_linked(setup.sources, taker, giver)
-          and start.is_free(taker)
-          and start.is_free(giver)) {
-        continue
-      }
-
-      while shares[giver] > 0 and not is_met(setup, shares, errors, taker) {
-        var passed = shares
-        (passed[giver], passed[taker]) = (shares[giver] - 1, shares[taker] + 1)
-        if not is_met(setup, passed, errors, giver) { break }
-        shares = passed
-      }
-    }
-  }
-
-  start.refilled(shares, _ => true)
+// Whether the best kit so far costs no more than these instruments.
+fn Search.has_matched(self, taken: [Rung]) -> Bool {
+  @best is some(found) and found.cost <= total_cost(taken.map(rung => rung.instrument))
 }
 
 fn is_met(setup: Setup, shares: [Int], errors: [Int], at: Int) -> Bool {

@@ -2,6 +2,7 @@ import random
 import ./combining { Source }
 import ./example { example_setup, example_split }
 import ./measurement { Kind }
+import ./split { reserve }
 
 fn least_cost(setup: Setup, start: Split) -> Dollars? {
   Plan(setup, try cheapest_split(setup, start)).cost()
@@ -94,4 +95,94 @@ test "with one source for everything, it matches trying every kit" {
   setup.sources = List.filled(6, Source.a)
   setup.readings.drag_a = 1.49 + F64(each(0..200)) * 0.0005
   expect least_cost(setup, example_split()) == least_cost_with_one_source(setup, [])
+}
+
+// Every way to divide `total` among `count` shares.
+fn divisions(total: Int, count: Int) -> List<List<Int>> {
+  if count == 1 { return [[total]] }
+  var found = List<List<Int>>()
+  for first in 0..=total {
+    for rest in divisions(total - first, count - 1) { found.push([first] + rest) }
+  }
+
+  found
+}
+
+// Every split that has the same reserve and locked shares.
+fn rival_splits(start: Split) -> List<Split> {
+  free = [0, 1, 2, 3, 4, 5].filter(part => not start.locked[part])
+  if free.is_empty() { return [start] }
+  divisions(free.sum(part => start.shares[part]), free.size).map(division => {
+    var shares = start.shares
+    for i, part in free { shares[part] = division[i] }
+    Split(shares)
+  })
+}
+
+// The more shares are free, the less they have between them, so that there are at most 330 rivals.
+fn drawn_start(edit rng: random.Rng) -> Split {
+  locked = List.filled_by(6, _ => rng.below(2) == 0)
+  free_count = locked.count(it => not it)
+  var shares = List.filled_by(6, part => if locked[part] { rng.below(100) } else { 0 })
+  if locked.find(false) is some(first) {
+    shares[first] = 1 + rng.below([0, 400, 300, 24, 10, 7, 5][free_count])
+  }
+
+  var start = Split(shares + [whole - shares.sum()])
+  for part, is_locked in locked { start.set_locked(part, is_locked) }
+  start.set_locked(reserve, rng.below(2) == 0)
+  start
+}
+
+// Each instrument only just meets its limit in some rival, so the best kit has little room to
+// spare.
+fn drawn_setup(edit rng: random.Rng, rivals: [Split]) -> Setup {
+  var setup = Setup { ..example_setup(), instruments: [] }
+  setup.readings.drag_a = 1.476 + rng.float() * 0.1
+  setup.readings.span = 300.0 + F64(rng.below(3)) * 100.0
+  source_count = 1 + rng.below(4)
+  setup.sources = List.filled_by(6, _ => Source.all[3 - rng.below(source_count)])
+  for _ in 0..3 {
+    limits = Plan(setup, rivals[rng.below(rivals.size)]).lines
+    for line in limits {
+      setup.instruments.push(Instrument {
+        id: setup.instruments.size,
+        name: "Model",
+        kind: line.measurement.kind,
+        low: 0.0,
+        high: if line.measurement == :chord and rng.below(2) == 0 { 350.0 } else { 1000.0 },
+        fixed_error: setup.tolerance(line.measurement, line.allowance),
+        cost: Dollars.units(rng.below(8) * 5000),
+      })
+    }
+  }
+
+  setup
+}
+
+fn expect_cheapest(seed: u32) {
+  var rng = random.new(seed)
+  start = drawn_start(edit rng)
+  rivals = rival_splits(start)
+  setup = drawn_setup(edit rng, rivals)
+  expect least_cost(setup, start) == rivals.filter_map(it => Plan(setup, it).cost()).min()
+}
+
+test "with any locks and sources, it matches trying every split" (seed: u32) {
+  expect_cheapest(seed)
+}
+
+// An earlier search missed the cheapest split in each of these, and found none at all for 312.
+test "it matches trying every split where spare allowance is hard to place" {
+  expect_cheapest(each(214, 232, 312, 476, 596, 705, 1067, 2_501_674_842))
+}
+
+test "the example's cheapest kit is found when locked measurements share a source with free ones" {
+  var setup = example_setup(), start = example_split()
+  setup.readings.drag_a = 1.545
+  setup.sources = [:a, :b, :a, :a, :a, :independent]
+  for part in 1..=3 { start.set_locked(part, true) }
+
+  // An earlier search called a $490 kit the cheapest.
+  expect least_cost(setup, start) == 385
 }
