@@ -8,26 +8,46 @@ import ./measurement { Measurement, measurement_count }
 import ./plan { Plan }
 import ./ppm { max_error }
 import ./setup { Setup }
-import ./split { Split, part_count, reserve, whole }
+import ./split { Split, keeps_what_is_held, part_count, reserve, whole }
 
 data Rung { instrument: Instrument, window: Window }
 data Found { split: Split, cost: Dollars }
 
 type Search { setup: Setup, start: Split, ladders: List<List<Rung>>, best: Found? }
+  claim if @best is some(found) {
+    keeps_what_is_held(@start, found.split) and kit_cost(@setup, found.split) == found.cost
+  }
+  claim if kit_cost(@setup, @start) is some(was) {
+    @best is some(found) and (found.cost < was or found.split == @start)
+  }
+
+fn kit_cost(setup: Setup, split: Split) -> Dollars? { Plan(setup, split).cost() }
 
 // The reserve and the locked shares stay as they are. If nothing beats `start`, that's the answer,
 // and there's none if no split has a whole kit.
 pub fn cheapest_split(setup: Setup, start: Split) -> Split? {
+  claim if result is some(found) {
+    keeps_what_is_held(start, found) and kit_cost(setup, found) is not none
+  }
+
+  // The shares only change if that saves money.
+  claim if kit_cost(setup, start) is some(was) {
+    result is some(found)
+      and (found == start or (kit_cost(setup, found) is some(now) and now < was))
+  }
+
   ladders = Measurement.all.map(measurement => ladder(setup, measurement))
   if ladders.any(rungs => rungs.is_empty()) { return none }
-  var search = Search { setup, start, ladders, best: none }
-  search.consider(start)
+  best = kit_cost(setup, start).map(cost => Found { split: start, cost })
+  var search = Search { setup, start, ladders, best }
   search.explore([])
   search.best?.split
 }
 
 // The instruments that some share would choose: each is dearer and more accurate than the last.
 fn ladder(setup: Setup, measurement: Measurement) -> List<Rung> {
+  claim if result.is_empty() { setup.cheapest(measurement, max_error) is none }
+
   var rungs = List<Rung>(), most = max_error
   while most >= 0 and setup.cheapest(measurement, most) is some(chosen) {
     least = setup.error(chosen, measurement)
@@ -41,6 +61,8 @@ fn ladder(setup: Setup, measurement: Measurement) -> List<Rung> {
 // Tries every kit that begins with `taken`, unless it's too dear already or couldn't fit even with
 // the most accurate instruments for the rest.
 fn Search.explore(edit self, taken: [Rung]) {
+  claim identical(self, Search { ..old self, best: @best })
+
   if @has_matched(taken) { return }
   errors: List<Int> = List.filled_by(measurement_count, i => {
     if i < taken.size {
@@ -118,7 +140,9 @@ fn is_met(setup: Setup, shares: [Int], errors: [Int], at: Int) -> Bool {
 }
 
 fn Search.consider(edit self, proposed: Split) {
-  cost = Plan(@setup, proposed).cost() else return
+  proved require keeps_what_is_held(@start, proposed)
+
+  cost = kit_cost(@setup, proposed) else return
   if @best is some(found) and found.cost <= cost { return }
   @best = Found { split: proposed, cost }
 }
