@@ -54,9 +54,9 @@ pub proof fn allowance_is_exact(
   shares: [Int],
   sources: Sources,
   at: Int,
-  error: Ppm,
+  error: Int,
 ) {
-  require are_shares(shares), 0 <= at < measurement_count
+  require are_shares(shares), 0 <= at < measurement_count, error >= 0
 
   claim (error <= allowance(allowed, shares, sources, at))
     == is_within_share(error, allowed, shares[at], pooled(shares, sources, at))
@@ -65,6 +65,11 @@ pub proof fn allowance_is_exact(
 // The smallest share of a pool that allows an error, or one more than the pool if none does.
 pub fn least_share(allowed: Ppm, error: Int, pool: Int) -> Int {
   require error >= 0, 0 <= pool <= whole
+
+  claim 0 <= result <= pool + 1
+  claim every share in 0..=pool {
+    (share >= result) == is_within_share(error, allowed, share, pool)
+  }
 
   if error == 0 { return 0 }
   if error > allowed or pool == 0 { return pool + 1 }

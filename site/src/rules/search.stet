@@ -2,13 +2,13 @@
 // by an ordinary Plan, so a mistake here could miss a bargain but couldn't break a rule.
 import ./allowances { allowance }
 import ./combining { are_errors, contributions }
-import ./fitting { Fitting, Window }
+import ./fitting { Fitting, Window, are_needs }
 import ./instrument { Dollars, Instrument, total_cost }
 import ./measurement { Measurement, measurement_count }
 import ./plan { Plan }
 import ./ppm { max_error }
 import ./setup { Setup }
-import ./split { Split, keeps_what_is_held, part_count, reserve, whole }
+import ./split { Split, keeps_what_is_held, part_count, whole }
 
 data Rung { instrument: Instrument, window: Window }
 data Found { split: Split, cost: Dollars }
@@ -95,6 +95,8 @@ fn loosest_allowance(setup: Setup, start: Split, needed: [Int], at: Int) -> Int 
 fn least_shares(setup: Setup, start: Split, errors: [Int]) -> List<Int>? {
   proved require are_errors(errors)
 
+  claim if result is some(shares) { are_needs(start, shares) }
+
   allowed = setup.allowed()
   squares = contributions(errors, setup.sources)
   var shares = List.filled_by(part_count, part => {
@@ -119,12 +121,13 @@ fn least_shares(setup: Setup, start: Split, errors: [Int]) -> List<Int>? {
 // Spare allowance is best spread evenly. But that can tighten a measurement whose partner gets
 // some, or tempt one away from an instrument that another has paid for already.
 fn Search.hand_out_slack(edit self, taken: [Rung], needed: [Int]) {
+  proved require taken.size == measurement_count, are_needs(@start, needed)
+
   @consider(@start.refilled(needed, _ => true))
   if @has_matched(taken) { return }
   windows = taken.map(rung => rung.window)
-  fitting = Fitting { allowed: @setup.allowed(), sources: @setup.sources, start: @start, windows }
-  shares = fitting.shares(needed) else return
-  @consider(@start.refilled(shares + [@start.shares[reserve]], _ => true))
+  fitting = Fitting(@setup.allowed(), @setup.sources, @start, windows, needed)
+  if fitting.split() is some(exact) { @consider(exact) }
 }
 
 // Whether the best kit so far costs no more than these instruments.

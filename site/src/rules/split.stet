@@ -33,6 +33,14 @@ pub fn Split.new(take shares: List<Int>) -> Split {
   Split { shares, locked: List.filled(part_count, false) }
 }
 
+// Other shares, with the same locks.
+pub fn Split.with_shares(self, take shares: List<Int>) -> Split {
+  require shares.size == part_count, shares.sum() == whole
+  require every share in shares { 0 <= share <= whole }
+
+  Split { shares, locked: @locked }
+}
+
 pub fn Split.set_locked(edit self, part: Part, is_locked: Bool) {
   claim @shares == old @shares and @locked[part] == is_locked
   claim every other in 0..part_count { other == part or @locked[other] == (old @locked)[other] }
