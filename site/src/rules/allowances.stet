@@ -77,6 +77,36 @@ pub fn least_share(allowed: Ppm, error: Int, pool: Int) -> Int {
   min((square - 1).isqrt() + 1, pool + 1)
 }
 
+// A limit grows with its own share, and shrinks with its partners' shares.
+pub proof fn more_share_allows_more(
+  allowed: Ppm,
+  limit: Int,
+  share: Int,
+  pool: Int,
+  other_limit: Int,
+  other_share: Int,
+  other_pool: Int,
+) {
+  require 0 <= share <= pool, 0 <= other_share <= other_pool, limit >= 0, other_limit >= 0
+  require is_within_share(limit, allowed, share, pool)
+  require not is_within_share(other_limit + 1, allowed, other_share, other_pool)
+
+  claim if share <= other_share and pool - share >= other_pool - other_share {
+    limit <= other_limit
+  }
+
+  if 0 < share <= other_share and pool - share >= other_pool - other_share and limit > other_limit {
+    product_grows(share * share, other_pool - other_share, other_share * other_share, pool - share)
+    prove share * share * other_share <= other_share * other_share * share
+    prove share * share * other_pool <= other_share * other_share * pool
+    mul_monotonic(share * share * other_pool, other_share * other_share * pool, allowed * allowed)
+    mul_monotonic(limit * limit * (pool * whole), allowed * allowed * share * share, other_pool)
+    prove limit * limit * (other_pool * whole) * pool
+      <= allowed * allowed * other_share * other_share * pool
+    prove is_within_share(limit, allowed, other_share, other_pool)
+  }
+}
+
 // If every error is within its allowance, then none of them uses more than its share, and together
 // they leave the reserve untouched.
 pub proof fn allowances_suffice(allowed: Ppm, shares: [Int], sources: Sources, errors: [Int]) {

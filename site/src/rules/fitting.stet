@@ -3,7 +3,7 @@ import ./allowances { allowance, allowance_is_exact, is_within_share, least_shar
 import ./combining { Sources, are_linked, linked_total, pooled, source_total }
 import ./measurement { measurement_count }
 import ./ppm { Ppm }
-import ./split { Split, keeps_what_is_held, part_count, reserve, whole }
+import ./split { Split, keeps_what_is_held, part_count, whole }
 
 part proofs/fitting
 
@@ -36,7 +36,7 @@ pub spec fn are_needs(start: Split, needed: [Int]) -> Bool {
   needed.size == part_count
     and (every share in needed { 0 <= share <= whole })
     and needed.sum() <= whole
-    and needed[reserve] == start.shares[reserve]
+    and every part in 0..part_count { start.is_free(part) or needed[part] == start.shares[part] }
 }
 
 pub spec fn has_at_least(split: Split, needed: [Int]) -> Bool {

@@ -8,7 +8,7 @@ import ./instrument { Dollars, Instrument, cents_for, total_cost }
 import ./measurement { Measurement, measurement_count }
 import ./ppm { Ppm, ppm_per_unit }
 import ./readings { the_gap_is_the_unused_error }
-import ./setup { Setup, is_in_range, is_right_choice }
+import ./setup { Setup, is_in_range, is_preferred, is_right_choice }
 import ./split { Split, part_count, reserve, whole }
 
 pub data Line {
@@ -39,6 +39,7 @@ pub spec fn is_right_line(
     and is_right_choice(setup, measurement, line.allowance, line.choice)
     and if line.choice is some(chosen) {
       is_in_range(chosen, measurement, setup.readings)
+        and is_preferred(setup, measurement, line.allowance, chosen)
         and line.error == setup.error(chosen, measurement)
     } else {
       line.error == line.allowance

@@ -1,19 +1,22 @@
-// The search for the split whose kit costs least. It only proposes splits, and each one is priced
-// by an ordinary Plan, so a mistake here could miss a bargain but couldn't break a rule.
-import ./allowances { allowance }
-import ./combining { are_errors, contributions }
-import ./fitting { Fitting, Window, are_needs }
-import ./instrument { Dollars, Instrument, total_cost }
+// The search for the split whose kit costs least. It goes through the kits that might fit, and
+// looks for a split that chooses each. Every split is priced by an ordinary Plan.
+import ./allowances { allowance, allowances_suffice, are_shares, more_share_allows_more }
+import ./combining { Sources, are_errors, contributions, pooled, source_total }
+import ./fitting { Fitting, Window, are_needs, has_at_least, sums_keep_order }
+import ./instrument { Dollars, Instrument, cents_for, total_cost }
 import ./measurement { Measurement, measurement_count }
 import ./plan { Plan }
-import ./ppm { max_error }
-import ./setup { Setup }
+import ./ppm { Ppm, max_error }
+import ./setup { Setup, is_preferred, meets }
 import ./split { Split, keeps_what_is_held, part_count, whole }
+
+part proofs/search
 
 data Rung { instrument: Instrument, window: Window }
 data Found { split: Split, cost: Dollars }
 
 type Search { setup: Setup, start: Split, ladders: List<List<Rung>>, best: Found? }
+  claim are_ladders(@setup, @ladders)
   claim if @best is some(found) {
     keeps_what_is_held(@start, found.split) and kit_cost(@setup, found.split) == found.cost
   }
@@ -21,7 +24,15 @@ type Search { setup: Setup, start: Split, ladders: List<List<Rung>>, best: Found
     @best is some(found) and (found.cost < was or found.split == @start)
   }
 
-fn kit_cost(setup: Setup, split: Split) -> Dollars? { Plan(setup, split).cost() }
+fn kit_cost(setup: Setup, split: Split) -> Dollars? {
+  claim if result is not none { is_met_throughout(setup, split) }
+  claim is_priced_by_rungs(setup, split, result)
+
+  made = Plan(setup, split)
+  cost = made.cost()
+  proof rungs_price_a_plan(setup, split, made, cost)
+  cost
+}
 
 // The reserve and the locked shares stay as they are. If nothing beats `start`, that's the answer,
 // and there's none if no split has a whole kit.
@@ -36,6 +47,13 @@ pub fn cheapest_split(setup: Setup, start: Split) -> Split? {
       and (found == start or (kit_cost(setup, found) is some(now) and now < was))
   }
 
+  // No split with the same reserve and locked shares has a cheaper kit.
+  claim every rival: Split {
+    if keeps_what_is_held(start, rival) and kit_cost(setup, rival) is some(cost) {
+      result is some(found) and kit_cost(setup, found) is some(least) and least <= cost
+    }
+  }
+
   ladders = Measurement.all.map(measurement => ladder(setup, measurement))
   if ladders.any(rungs => rungs.is_empty()) { return none }
   best = kit_cost(setup, start).map(cost => Found { split: start, cost })
@@ -46,10 +64,14 @@ pub fn cheapest_split(setup: Setup, start: Split) -> Split? {
 
 // The instruments that some share would choose: each is dearer and more accurate than the last.
 fn ladder(setup: Setup, measurement: Measurement) -> List<Rung> {
-  claim if result.is_empty() { setup.cheapest(measurement, max_error) is none }
+  claim is_ladder(setup, measurement, result)
 
   var rungs = List<Rung>(), most = max_error
   while most >= 0 and setup.cheapest(measurement, most) is some(chosen) {
+    invariant -1 <= most <= max_error and most == lowest(rungs) - 1
+    invariant every rung in rungs { is_rung(setup, measurement, rung) }
+    invariant every limit in most + 1..=max_error { has_rung_for(rungs, limit) }
+
     least = setup.error(chosen, measurement)
     rungs.push(Rung { instrument: chosen, window: Window { least, most } })
     most = least - 1
@@ -61,7 +83,10 @@ fn ladder(setup: Setup, measurement: Measurement) -> List<Rung> {
 // Tries every kit that begins with `taken`, unless it's too dear already or couldn't fit even with
 // the most accurate instruments for the rest.
 fn Search.explore(edit self, taken: [Rung]) {
-  claim identical(self, Search { ..old self, best: @best })
+  proved require are_rungs(@setup, taken)
+
+  claim @improves_on(old self)
+  claim @beats_all_with(taken)
 
   if @has_matched(taken) { return }
   errors: List<Int> = List.filled_by(measurement_count, i => {
@@ -72,22 +97,37 @@ fn Search.explore(edit self, taken: [Rung]) {
     }
   })
 
+  proof rivals_allow_the_errors(self, taken, errors)
   needed = least_shares(@setup, @start, errors) else return
 
   if taken.size == measurement_count { return @hand_out_slack(taken, needed) }
   loosest = loosest_allowance(@setup, @start, needed, taken.size)
-  for rung in copy @ladders[taken.size] {
+  rungs = copy @ladders[taken.size]
+  for at, rung in rungs {
+    invariant @improves_on(old self)
+    invariant every i in 0..at {
+      rungs[i].window.least > loosest or @beats_all_with(taken + [rungs[i]])
+    }
+
     if rung.window.least <= loosest { @explore(taken + [rung]) }
   }
+
+  proof rivals_take_some_rung(self, taken, loosest)
 }
 
 // The most that a measurement could be allowed, while the others have what they need.
 fn loosest_allowance(setup: Setup, start: Split, needed: [Int], at: Int) -> Int {
-  require needed.size == part_count, needed.sum() <= whole, 0 <= at < measurement_count
-  require every share in needed { share >= 0 }
+  proved require are_needs(start, needed), 0 <= at < measurement_count
+
+  claim every rival: Split {
+    if keeps_what_is_held(start, rival) and has_at_least(rival, needed) {
+      limit_for(setup, rival, at) <= result
+    }
+  }
 
   var shares: List<Int> = needed
   if start.is_free(at) { shares[at] += whole - needed.sum() }
+  proof no_rival_is_looser(setup, start, needed, shares, at)
   allowance(setup.allowed(), shares, setup.sources, at)
 }
 
@@ -96,6 +136,11 @@ fn least_shares(setup: Setup, start: Split, errors: [Int]) -> List<Int>? {
   proved require are_errors(errors)
 
   claim if result is some(shares) { are_needs(start, shares) }
+  claim every rival: Split {
+    if allows(setup, start, rival, errors) {
+      result is some(shares) and has_at_least(rival, shares)
+    }
+  }
 
   allowed = setup.allowed()
   squares = contributions(errors, setup.sources)
@@ -107,21 +152,34 @@ fn least_shares(setup: Setup, start: Split, errors: [Int]) -> List<Int>? {
     }
   })
 
+  proof rivals_cover_the_squares(setup, start, errors, squares, shares)
+
   // Raising one share can tighten another that has its source, so this goes on until all are met.
   while shares.sum() <= whole {
+    invariant is_floor(setup, start, errors, shares)
+
     short = Measurement.all.find_where(it => not is_met(setup, shares, errors, Int(it)))
       else return shares
+    proof rivals_give_it_more(setup, start, errors, shares, short)
     if not start.is_free(short) { return none }
     shares[short] += 1
   }
 
+  proof no_rival_has_so_much(setup, start, errors, shares)
   none
 }
 
 // Spare allowance is best spread evenly. But that can tighten a measurement whose partner gets
 // some, or tempt one away from an instrument that another has paid for already.
 fn Search.hand_out_slack(edit self, taken: [Rung], needed: [Int]) {
-  proved require taken.size == measurement_count, are_needs(@start, needed)
+  proved require taken.size == measurement_count,
+    are_needs(@start, needed),
+    are_rungs(@setup, taken)
+  proved require every rival: Split {
+    if @is_rival(rival, taken) { has_at_least(rival, needed) }
+  }
+
+  claim @improves_on(old self) and @beats_all_with(taken)
 
   @consider(@start.refilled(needed, _ => true))
   if @has_matched(taken) { return }
@@ -132,6 +190,10 @@ fn Search.hand_out_slack(edit self, taken: [Rung], needed: [Int]) {
 
 // Whether the best kit so far costs no more than these instruments.
 fn Search.has_matched(self, taken: [Rung]) -> Bool {
+  proved require are_rungs(@setup, taken)
+
+  claim if result { @beats_all_with(taken) }
+
   @best is some(found) and found.cost <= total_cost(taken.map(rung => rung.instrument))
 }
 
@@ -144,6 +206,15 @@ fn is_met(setup: Setup, shares: [Int], errors: [Int], at: Int) -> Bool {
 
 fn Search.consider(edit self, proposed: Split) {
   proved require keeps_what_is_held(@start, proposed)
+
+  claim @improves_on(old self)
+  claim every taken: List<Rung> {
+    if taken.size == measurement_count
+        and are_rungs(@setup, taken)
+        and chooses(@setup, proposed, taken) {
+      @best is some(found) and found.cost.units <= cents_for_rungs(taken)
+    }
+  }
 
   cost = kit_cost(@setup, proposed) else return
   if @best is some(found) and found.cost <= cost { return }

@@ -135,9 +135,26 @@ pub spec fn is_right_choice(
   }
 }
 
-// Of two that cost the same, it takes the more accurate, and then the one that's listed first.
+// Of two that cost the same, the more accurate is preferred, and then the one that's listed first.
+pub spec fn is_preferred(
+  setup: Setup,
+  measurement: Measurement,
+  allowance: Int,
+  chosen: Instrument,
+) -> Bool {
+  meets(setup, chosen, measurement, allowance) and any at in 0..setup.instruments.size {
+    identical(setup.instruments[at], chosen) and every i, other in setup.instruments {
+      if meets(setup, other, measurement, allowance) {
+        (chosen.cost, setup.error(chosen, measurement), at)
+          <= (other.cost, setup.error(other, measurement), i)
+      }
+    }
+  }
+}
+
 pub fn Setup.cheapest(self, measurement: Measurement, allowance: Int) -> Instrument? {
   claim is_right_choice(self, measurement, allowance, result)
+  claim if result is some(chosen) { is_preferred(self, measurement, allowance, chosen) }
 
   good_enough =
     @instruments.filter(it => @can_read(it, measurement) and @error(it, measurement) <= allowance)

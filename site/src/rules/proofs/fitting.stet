@@ -303,7 +303,7 @@ proof fn sum_is_within_ranges(parts: [Int], ranges: [(Int, Int)]) {
   }
 }
 
-proof fn sums_keep_order(less: [Int], more: [Int]) {
+pub proof fn sums_keep_order(less: [Int], more: [Int]) {
   require less.size == more.size, every i in 0..less.size { less[i] <= more[i] }
 
   claim less.sum() <= more.sum()
