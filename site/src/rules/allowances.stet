@@ -96,13 +96,8 @@ pub proof fn more_share_allows_more(
   }
 
   if 0 < share <= other_share and pool - share >= other_pool - other_share and limit > other_limit {
-    product_grows(share * share, other_pool - other_share, other_share * other_share, pool - share)
-    prove share * share * other_share <= other_share * other_share * share
-    prove share * share * other_pool <= other_share * other_share * pool
     mul_monotonic(share * share * other_pool, other_share * other_share * pool, allowed * allowed)
     mul_monotonic(limit * limit * (pool * whole), allowed * allowed * share * share, other_pool)
-    prove limit * limit * (other_pool * whole) * pool
-      <= allowed * allowed * other_share * other_share * pool
     prove is_within_share(limit, allowed, other_share, other_pool)
   }
 }
@@ -153,8 +148,6 @@ proof fn uses_its_share(allowed: Ppm, shares: [Int], sources: Sources, errors: [
           <= bound * source_total(shares, sources, sources[at], count)
       }
     }
-
-    prove pooled(errors, sources, at) * weight <= bound * pool
   }
 }
 

@@ -65,6 +65,7 @@ pub fn Fitting.split(self) -> Split? {
 
   // An allowance depends only on its own pool, so the pools can be settled one at a time.
   for first in 0..measurement_count {
+    // Every way fits so far, and whatever a split that fits has spent so far has a way.
     invariant @are_sound(ways, first) and @are_complete(ways, first)
 
     if first_in_pool(@sources, first) == first {
@@ -106,7 +107,6 @@ fn Fitting.settled(self, ways: Ways, first: Int) -> Ways {
   claim @are_sound(result, first + 1) and @are_complete(result, first + 1)
 
   least = linked_total(@needed, @sources, first)
-  proof pool_is_part_of_the_sum(@sources, @needed, first)
   var longer = Ways.filled(ways.size, none)
   for extra in 0..ways.size {
     invariant @are_sound(longer, first + 1) and @are_extended(ways, longer, first, extra)
@@ -179,7 +179,6 @@ fn spread(total: Int, ranges: [(Int, Int)]) -> List<Int>? {
   for at, range in ranges {
     invariant parts.size == at and parts.sum() == ranges[..at].sum(it => it.0) + spare - left
     invariant left == max(spare - (ranges[..at].sum(it => it.1) - ranges[..at].sum(it => it.0)), 0)
-    invariant every i in 0..at { ranges[i].0 <= parts[i] <= ranges[i].1 }
 
     extra = min(left, range.1 - range.0)
     parts.push(range.0 + extra)

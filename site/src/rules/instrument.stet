@@ -71,7 +71,6 @@ pub fn distinct(instruments: [Instrument]) -> List<Instrument> {
 
   var found = List<Instrument>()
   for at, instrument in instruments {
-    invariant found.sum(it => it.cost.units) == cents_for(instruments[..at])
     invariant every it in found { instruments[..at].has(it) }
     invariant every it in instruments[..at] {
       any kept in found { kept.id == it.id }

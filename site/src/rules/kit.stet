@@ -58,14 +58,6 @@ pub proof fn a_kit_has_what_was_chosen(setup: Setup, split: Split, id: Int, name
       if line.choice is some(chosen) {
         setup.instrument(chosen.id) == chosen and chosen.kind == Measurement.all[i].kind
       }
-    } by {
-      if line.choice is some(chosen) { is_found_by_id(setup, chosen) }
     }
   }
-}
-
-proof fn is_found_by_id(setup: Setup, listed: Instrument) {
-  require has_distinct_ids(setup.instruments), setup.instruments.has(listed)
-
-  claim setup.instrument(listed.id) == listed
 }

@@ -69,8 +69,6 @@ fn ladder(setup: Setup, measurement: Measurement) -> List<Rung> {
   var rungs = List<Rung>(), most = max_error
   while most >= 0 and setup.cheapest(measurement, most) is some(chosen) {
     invariant -1 <= most <= max_error and most == lowest(rungs) - 1
-    invariant every rung in rungs { is_rung(setup, measurement, rung) }
-    invariant every limit in most + 1..=max_error { has_rung_for(rungs, limit) }
 
     least = setup.error(chosen, measurement)
     rungs.push(Rung { instrument: chosen, window: Window { least, most } })
@@ -102,13 +100,7 @@ fn Search.explore(edit self, taken: [Rung]) {
 
   if taken.size == measurement_count { return @hand_out_slack(taken, needed) }
   loosest = loosest_allowance(@setup, @start, needed, taken.size)
-  rungs = copy @ladders[taken.size]
-  for at, rung in rungs {
-    invariant @improves_on(old self)
-    invariant every i in 0..at {
-      rungs[i].window.least > loosest or @beats_all_with(taken + [rungs[i]])
-    }
-
+  for rung in copy @ladders[taken.size] {
     if rung.window.least <= loosest { @explore(taken + [rung]) }
   }
 
@@ -156,6 +148,7 @@ fn least_shares(setup: Setup, start: Split, errors: [Int]) -> List<Int>? {
 
   // Raising one share can tighten another that has its source, so this goes on until all are met.
   while shares.sum() <= whole {
+    // A share is only raised if every split that allows these errors has more there.
     invariant is_floor(setup, start, errors, shares)
 
     short = Measurement.all.find_where(it => not is_met(setup, shares, errors, Int(it)))

@@ -250,8 +250,4 @@ proof fn sums_add(first: [Int], second: [Int], both: [Int]) {
   require every i in 0..both.size { first[i] + second[i] == both[i] }
 
   claim first.sum() + second.sum() == both.sum()
-
-  prove every count in 0..=both.size {
-    first[..count].sum() + second[..count].sum() == both[..count].sum()
-  }
 }

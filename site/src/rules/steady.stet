@@ -154,7 +154,6 @@ proof fn drift_is_shared(total: Int, all: Int, left: Int, weight: Int, pool: Int
   prove 2 * (rounding * all).abs() <= pool * all
   product_grows(2 * drift.abs(), weight, halves * all, pool)
   product_grows(2 * drift.abs(), pool - weight, halves * all, pool)
-  prove (taken * all - total * weight) * pool == rounding * all + drift * weight
   prove ((left - taken) * all - total * (pool - weight)) * pool
     == drift * (pool - weight) - rounding * all
 }

@@ -78,8 +78,6 @@ proof fn limits_follow_shares(
   }
 
   prove after.shares[part] >= before.shares[part]
-  prove before.shares[..measurement_count].sum() == whole - before.shares[reserve]
-  prove after.shares[..measurement_count].sum() == whole - after.shares[reserve]
   more_share_allows_more(allowed, was, share, pool, now, later_share, later_pool)
   more_share_allows_more(allowed, now, later_share, later_pool, was, share, pool)
 }

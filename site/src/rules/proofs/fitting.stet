@@ -1,4 +1,5 @@
-// Why Fitting.split finds a split just when there is one.
+// Why Fitting.split finds a split just when there is one. A pool is an independent measurement, or
+// all those that have one source.
 part of fitting
 
 // Whether a share suits a measurement whose pool has `total`.
@@ -108,10 +109,6 @@ proof fn nothing_is_spent_at_first(fitting: Fitting, ways: Ways) {
   require every spent in 1..ways.size { ways[spent] is none }
 
   claim fitting.are_sound(ways, 0) and fitting.are_complete(ways, 0)
-
-  prove every other: Split { fitting.has_way_for(ways, other, 0) } by {
-    prove fitting.blend(other, 0) == fitting.needed
-  }
 }
 
 proof fn only_the_first_settles(fitting: Fitting, ways: Ways, first: Int) {
@@ -123,12 +120,6 @@ proof fn only_the_first_settles(fitting: Fitting, ways: Ways, first: Int) {
   prove every part in 0..part_count {
     is_settled(fitting.sources, part, first + 1) == is_settled(fitting.sources, part, first)
   }
-
-  prove every other: Split {
-    fitting.has_way_for(ways, other, first + 1) == fitting.has_way_for(ways, other, first)
-  } by {
-    prove fitting.blend(other, first + 1) == fitting.blend(other, first)
-  }
 }
 
 proof fn the_last_way_spends_everything(fitting: Fitting, ways: Ways) {
@@ -138,8 +129,6 @@ proof fn the_last_way_spends_everything(fitting: Fitting, ways: Ways) {
     if fitting.is_met_by(other) and has_at_least(other, fitting.needed) {
       ways[ways.size - 1] is not none
     }
-  } by {
-    prove fitting.blend(other, measurement_count) == other.shares
   }
 }
 
@@ -148,18 +137,6 @@ proof fn fitting_parts_meet_it(fitting: Fitting, found: Split) {
   require fitting.is_way(found.shares, measurement_count, whole - fitting.needed.sum())
 
   claim fitting.is_met_by(found)
-
-  prove every part in 0..measurement_count {
-    fitting.fits(part, found.shares[part], pooled(found.shares, fitting.sources, part))
-  }
-
-  prove every part in 0..measurement_count {
-    fitting.windows[part].least
-      <= allowance(fitting.allowed, found.shares, fitting.sources, part)
-      <= fitting.windows[part].most
-  } by {
-    fits_means_in_window(fitting, found, part)
-  }
 }
 
 proof fn fits_means_in_window(fitting: Fitting, split: Split, part: Int) {
@@ -171,9 +148,6 @@ proof fn fits_means_in_window(fitting: Fitting, split: Split, part: Int) {
         <= allowance(fitting.allowed, split.shares, fitting.sources, part)
         <= window.most
       and (not fitting.start.locked[part] or split.shares[part] == fitting.start.shares[part]))
-
-  allowance_is_exact(fitting.allowed, split.shares, fitting.sources, part, window.least)
-  allowance_is_exact(fitting.allowed, split.shares, fitting.sources, part, window.most + 1)
 }
 
 proof fn settling_adds_one_pool(sources: Sources, first: Int) {
@@ -208,17 +182,9 @@ proof fn merging_settles_the_pool(
   claim fitting.is_way(merged, first + 1, spent + extra)
 
   sources = fitting.sources
-  settling_adds_one_pool(sources, first)
   pool_is_part_of_the_sum(sources, parts, first)
-  pools_agree(sources, parts, merged, first)
   pools_agree(sources, shares, fitting.needed, first)
   changing_one_pool(sources, shares, merged, first)
-  prove every part in 0..measurement_count {
-    pooled(merged, sources, part)
-      == if is_in_pool(sources, first, part) { parts.sum() } else { pooled(shares, sources, part) }
-  } by {
-    pools_agree(sources, shares, merged, part)
-  }
 }
 
 proof fn extending_misses_nothing(fitting: Fitting, ways: Ways, longer: Ways, first: Int) {
@@ -234,12 +200,6 @@ proof fn extending_misses_nothing(fitting: Fitting, ways: Ways, longer: Ways, fi
     }
   } by {
     spends_its_pool_next(fitting, other, first)
-    prove fitting.has_way_for(ways, other, first)
-    extra =
-      pooled(other.shares, fitting.sources, first) - pooled(fitting.needed, fitting.sources, first)
-    prove fitting.can_divide(first, pooled(fitting.needed, fitting.sources, first) + extra)
-    spent = fitting.blend(other, first).sum() - fitting.needed.sum()
-    prove longer[spent + extra] is not none
   }
 }
 
@@ -295,20 +255,12 @@ proof fn sum_is_within_ranges(parts: [Int], ranges: [(Int, Int)]) {
   require every i, range in ranges { range.0 <= parts[i] <= range.1 }
 
   claim can_spread(parts.sum(), ranges)
-
-  prove every count in 0..=parts.size {
-    ranges[..count].sum(range => range.0)
-      <= parts[..count].sum()
-      <= ranges[..count].sum(range => range.1)
-  }
 }
 
 pub proof fn sums_keep_order(less: [Int], more: [Int]) {
   require less.size == more.size, every i in 0..less.size { less[i] <= more[i] }
 
   claim less.sum() <= more.sum()
-
-  prove every count in 0..=less.size { less[..count].sum() <= more[..count].sum() }
 }
 
 proof fn pools_agree(sources: Sources, one: [Int], another: [Int], first: Int) {
@@ -321,13 +273,6 @@ proof fn pools_agree(sources: Sources, one: [Int], another: [Int], first: Int) {
   claim if agree {
     pooled(one, sources, first) == pooled(another, sources, first)
   }
-
-  if agree and sources[first] != :independent {
-    prove every count in 0..=measurement_count {
-      source_total(one, sources, sources[first], count)
-        == source_total(another, sources, sources[first], count)
-    }
-  }
 }
 
 proof fn changing_one_pool(sources: Sources, before: [Int], after: [Int], first: Int) {
@@ -335,18 +280,6 @@ proof fn changing_one_pool(sources: Sources, before: [Int], after: [Int], first:
   require every i in 0..part_count { is_in_pool(sources, first, i) or before[i] == after[i] }
 
   claim after.sum() - before.sum() == pooled(after, sources, first) - pooled(before, sources, first)
-
-  prove every count in 0..=measurement_count {
-    after[..count].sum() - before[..count].sum()
-      == if sources[first] != :independent {
-        source_total(after, sources, sources[first], count)
-          - source_total(before, sources, sources[first], count)
-      } else if first < count {
-        after[first] - before[first]
-      } else {
-        0
-      }
-  }
 }
 
 proof fn pool_is_part_of_the_sum(sources: Sources, shares: [Int], first: Int) {
@@ -356,16 +289,4 @@ proof fn pool_is_part_of_the_sum(sources: Sources, shares: [Int], first: Int) {
   spec is_alone = every i in 0..part_count { is_in_pool(sources, first, i) or shares[i] == 0 }
   claim pooled(shares, sources, first) <= shares.sum()
   claim if is_alone { pooled(shares, sources, first) == shares.sum() }
-
-  prove every count in 0..=measurement_count {
-    so_far = if sources[first] != :independent {
-      source_total(shares, sources, sources[first], count)
-    } else if first < count {
-      shares[first]
-    } else {
-      0
-    }
-
-    so_far <= shares[..count].sum() and if is_alone { so_far == shares[..count].sum() }
-  }
 }

@@ -8,6 +8,7 @@ spec fn limit_for(setup: Setup, split: Split, at: Int) -> Int {
   allowance(setup.allowed(), split.shares, setup.sources, at)
 }
 
+// The rung's instrument is the one that's chosen for every limit in its window.
 spec fn is_rung(setup: Setup, measurement: Measurement, rung: Rung) -> Bool {
   is_preferred(setup, measurement, rung.window.most, rung.instrument)
     and rung.window.least == setup.error(rung.instrument, measurement)
@@ -84,6 +85,7 @@ spec fn Search.beats(self, rival: Split) -> Bool {
   }
 }
 
+// No rival whose kit begins with `taken` is cheaper than the best so far.
 spec fn Search.beats_all_with(self, taken: [Rung]) -> Bool {
   every rival: Split {
     if @is_rival(rival, taken) { @beats(rival) }
@@ -128,43 +130,17 @@ proof fn rungs_price_a_plan(setup: Setup, split: Split, made: Plan, cost: Dollar
         meets(setup, it, Measurement.all[i], limit_for(setup, split, i))
       }
     }
-  } by {
-    if line.choice is some(chosen) { is_listed(setup, Measurement.all[i], line.allowance, chosen) }
   }
 
   prove every taken: List<Rung> {
     if are_rungs(setup, taken) and chooses(setup, split, taken) { is_priced_by(taken, cost) }
   } by {
-    prove every i, rung in taken { made.lines[i].choice == rung.instrument } by {
-      a_rung_is_chosen(setup, split, Measurement.all[i], rung, made.lines[i])
-    }
+    prove every i, rung in taken { made.lines[i].choice == rung.instrument }
 
     if made.is_whole() {
       more_cost_more(taken.map(rung => rung.instrument), made.chosen())
     }
   }
-}
-
-proof fn is_listed(setup: Setup, measurement: Measurement, limit: Int, chosen: Instrument) {
-  require is_preferred(setup, measurement, limit, chosen)
-
-  claim any it in setup.instruments { meets(setup, it, measurement, limit) }
-}
-
-proof fn a_rung_is_chosen(
-  setup: Setup,
-  split: Split,
-  measurement: Measurement,
-  rung: Rung,
-  line: plan.Line,
-) {
-  require is_rung(setup, measurement, rung), plan.is_right_line(setup, split, measurement, line)
-  require rung.window.least <= line.allowance <= rung.window.most
-
-  claim line.choice == rung.instrument
-
-  prove meets(setup, rung.instrument, measurement, line.allowance)
-  prove if line.choice is some(chosen) { meets(setup, chosen, measurement, rung.window.most) }
 }
 
 proof fn more_cost_more(first: [Instrument], all: [Instrument]) {
@@ -211,12 +187,9 @@ proof fn rivals_take_some_rung(search: Search, taken: [Rung], loosest: Int) {
     if search.is_rival(rival, taken) { search.beats(rival) }
   } by {
     limit = limit_for(search.setup, rival, taken.size)
-    prove lowest(search.ladders[taken.size]) <= limit
     prove has_rung_for(search.ladders[taken.size], limit)
     prove every rung in search.ladders[taken.size] {
       if rung.window.least <= limit <= rung.window.most { search.beats(rival) }
-    } by {
-      prove search.is_rival(rival, taken + [rung])
     }
   }
 }
@@ -238,7 +211,6 @@ proof fn no_rival_is_looser(setup: Setup, start: Split, needed: [Int], shares: [
   } by {
     sums_keep_order(needed[..at], rival.shares[..at])
     sums_keep_order(needed[at + 1..], rival.shares[at + 1..])
-    prove rival.shares[at] <= shares[at]
     favoring_one_loosens_it(setup.allowed(), setup.sources, rival.shares, shares, at)
   }
 }
@@ -304,8 +276,6 @@ proof fn rivals_cover_the_squares(
     allowances_suffice(setup.allowed(), rival.shares, setup.sources, errors)
     prove every part in 0..measurement_count {
       squares[part] * whole / max(setup.allowed() * setup.allowed(), 1) <= rival.shares[part]
-    } by {
-      prove squares[part] * whole <= setup.allowed() * setup.allowed() * rival.shares[part]
     }
   }
 }
