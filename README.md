@@ -36,7 +36,11 @@ The page's "How it works" has the formulas.
   other unlocked ones keep their proportions. A reading's limit is its allowance divided by how
   strongly it affects the answer.
 - **Errors with a common source** are added by size, and are never trusted to cancel. They divide
-  one limit, so one of them gets a little looser if its share stays put while its partner's shrinks.
+  one limit, so one of them gets looser if its share stays put while its partner's shrinks. That
+  shows most when its share is locked: with the example's chord locked, raising drag force to 78%
+  takes the chord's limit from ±2.12 to ±2.58 mm. The page names any limit that goes the other way.
+- **The cheapest split** is the cheapest that leaves the locked shares and the reserve as they are,
+  even if the reserve isn't locked.
 - **Unused allowance** shows twice: as the reserve that you hold back, and as what the chosen
   instruments leave over. A share that no instrument meets is counted as used in full.
 - **An instrument that reads both chord and span** is paid for once. Each share still gets its own
@@ -48,32 +52,58 @@ The page's "How it works" has the formulas.
 ## The rules, and how they're checked
 
 These are proved for every input, in site/src/rules. The proofs are about calls that return, and
-don't rule out a panic.
+don't rule out a panic or a search that takes too long. Errors are counted in whole parts per million
+of the answer. An instrument's is rounded up, and a limit down.
 
 | Rule | Where |
 |-|-|
+| **Choosing** | |
 | An instrument is never chosen for a reading outside its range, and the drag instrument covers both wings. | plan.stet |
-| The choice is the cheapest available instrument that's in range and within its allowance. A share goes without only if there's no such instrument. | setup.stet, plan.stet |
-| Errors that have a common source are added before they're squared and mixed with the independent ones. | combining.stet |
+| The choice is the cheapest available instrument that's in range and within its allowance. A tie goes to the more accurate, and then to the first listed. A share goes without only if there's no such instrument. | setup.stet, plan.stet |
+| An allowance is exactly the largest error that its share has room for. | allowances.stet |
+| An instrument is within its allowance just when its ± is within the limit in the reading's own unit, except within a thousandth of a part per million of a tie. | setup.stet |
+| **The totals** | |
+| Errors that have a common source are added before they're squared and mixed with the independent ones. The ± in the headline is the root of that total. | combining.stet, plan.stet |
 | The chosen instruments' errors together stay within what's allowed, and leave the reserve untouched. | allowances.stet, plan.stet |
+| The wings' error bars touch at the allowed error, and never overlap at the headline's ±, but for a float's rounding. | readings.stet, plan.stet |
 | The shares and the reserve total exactly 100.0, whatever is done to them. | split.stet |
-| The shares that are really used and the unused rest total exactly 100.0, and no measurement shows as using more than it was given. | plan.stet |
-| In one adjustment of a slider, a higher position never gives another part a larger share, and a locked share doesn't move. | split.stet |
-| A kit counts as good at a speed just when the readings there are all in range and its combined error is within what's allowed. | speeds.stet |
+| The shares that are really used and the unused rest total exactly 100.0. Each is within 0.1 of its exact value, and no measurement shows as using more than it was given. | plan.stet |
+| A plan has a cost just when every share is met. It's the total of the chosen instruments' prices, with each paid for once. | instrument.stet, plan.stet |
+| **The sliders** | |
+| A slider gets the share that's asked for, unless the other unlocked ones have run out. A locked share doesn't move. | split.stet |
+| The other unlocked shares keep their proportions, each to within 0.25. If they were all empty, they end up within 0.5 of each other. | split.stet |
+| In one adjustment of a slider, a higher position never gives another part a larger share. | split.stet |
+| Nor does it tighten its own limit, or loosen another. The exception is a measurement whose partner in a common source has lost share, when the slider isn't of that source. That source's total share still doesn't grow. | trade_off.stet |
+| **The cheapest split** | |
+| The search and Even out leave the reserve, the locks and the locked shares as they are. | search.stet, split.stet |
+| No split with that reserve and those locked shares has a cheaper kit than the one that's found. The search finds none just when none of them has a whole kit. | search.stet |
+| If there's a whole kit already, the search changes the shares only to save money. | search.stet |
+| **Kits and speeds** | |
+| A kit is saved just when every share is met, and gives each measurement the instrument that was chosen for it. | kit.stet, study.stet |
+| It then goes by those instruments' ids, and has no speeds if one has gone or measures something else. The id that's offered for a new instrument isn't one that a kit has. | kit.stet, study.stet |
+| Every 0.1 m/s is tried, up to the top speed, and the stretches that are made of those leave none out. | speeds.stet |
+| A kit counts as good at a speed just when the readings there are all in range and its combined error is within what's allowed. An instrument that's named as out of range really is. | speeds.stet |
 
-Those proofs take some things as given, which are only tested, against separate calculations: the
-physics, the allowed error, the readings at other speeds, an instrument's error from its data
-sheet, and that an allowance is no tighter than it need be.
+**Where the proofs stop.** They take some things as given, which are only tested, against separate
+calculations: how strongly each reading affects the answer, the wind speed and the drag coefficient,
+an instrument's ± from its data sheet, that a drag error is judged against the lower wing's drag,
+and the readings and each instrument's error at other speeds. The proofs end at the values that the
+rules return, so page tests check that the controls call the right rule, and that its figures are
+rounded and drawn rightly.
 
-Also only tested are a kit's total cost, the limits in the readings' own units, the cost steps,
-saving, files, undo, and all that's drawn. The search for the cheapest split is compared with trying
-every kit in some cases, and with random splits in others. It isn't proved to find the cheapest,
-but whatever it finds keeps the rules above.
+**Also only tested** are that Even out makes the shares equal, the share that a losing instrument
+would need, the cost steps, the forms, saving, files and undo. The cost steps are sampled, so with a
+common source they can leave out a narrow step. Besides its proof, the search is compared with
+trying every split, on drawn setups with locks and mixed sources.
+
+**Checked as the page runs:** no two instruments or kits in a study have the same id, which the proof
+about saved kits relies on. A saved or opened study is refused if it breaks that, if its shares don't
+total 100.0, or if a number is outside its limits.
 
 ## The code
 
-site/src/rules has the rules, with no vars or views. site/src/workspace.stet has the state, and
-site/src/views draws it.
+site/src/rules has the rules, with no vars or views, and site/src/rules/proofs has the lemmas for the
+search. site/src/workspace.stet has the state, and site/src/views draws it.
 
 The page uses Stet's look, data table, tabs, dialogs, menus, toasts, tooltips, shortcuts, file
 button, icons and undo. The budget's rows and the kits look a little like tables, but aren't
