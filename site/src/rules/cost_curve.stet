@@ -9,7 +9,32 @@ pub data Step { key first: Int, last: Int, cost: Dollars? }
 
 data Sample { share: Int, choices: List<Int?>, cost: Dollars? }
 
+// The steps follow on from each other, and take in the first `count` positions.
+spec fn cover(steps: [Step], count: Int) -> Bool {
+  if steps.is_empty() { return count == 0 }
+  steps[0].first == 0
+    and steps[steps.size - 1].last == count - 1
+    and (every step in steps { step.first <= step.last })
+    and every i in 1..steps.size { steps[i].first == steps[i - 1].last + 1 }
+}
+
+// Putting the slider anywhere on the step gives the step's cost.
+spec fn is_right_step(setup: Setup, split: Split, part: Part, step: Step) -> Bool {
+  every share in step.first..=step.last { is_cost_at(setup, split, part, share, step.cost) }
+}
+
+spec fn is_cost_at(setup: Setup, split: Split, part: Part, share: Int, cost: Dollars?) -> Bool {
+  if split.moved(part, share) returns there
+      and Plan(setup, there) returns made
+      and made.cost() returns real {
+    real == cost
+  }
+}
+
 pub fn cost_curve(setup: Setup, split: Split, part: Part) -> List<Step> {
+  claim cover(result, if split.can_move(part) { split.most_for(part) + 1 } else { 0 })
+  claim every step in result { is_right_step(setup, split, part, step) }
+
   if not split.can_move(part) { return [] }
   var reached = sample(setup, split, part, 0)
   var steps: List<Step> = [Step { first: 0, last: 0, cost: reached.cost }]
