@@ -102,6 +102,41 @@ pub proof fn more_share_allows_more(
   }
 }
 
+// So it's no tighter where its own share is no smaller, and no other share is larger.
+pub proof fn favoring_one_loosens_it(
+  allowed: Ppm,
+  sources: Sources,
+  before: [Int],
+  after: [Int],
+  at: Int,
+) {
+  require are_shares(before),
+    are_shares(after),
+    0 <= at < measurement_count,
+    before[at] <= after[at]
+  require every other in 0..measurement_count { other == at or after[other] <= before[other] }
+
+  spec was = allowance(allowed, before, sources, at)
+  spec now = allowance(allowed, after, sources, at)
+  claim was <= now
+
+  prove every count in 0..=measurement_count {
+    source_total(after, sources, sources[at], count)
+        - source_total(before, sources, sources[at], count)
+      <= if at < count { after[at] - before[at] } else { 0 }
+  }
+
+  more_share_allows_more(
+    allowed,
+    was,
+    before[at],
+    pooled(before, sources, at),
+    now,
+    after[at],
+    pooled(after, sources, at),
+  )
+}
+
 // If every error is within its allowance, then none of them uses more than its share, and together
 // they leave the reserve untouched.
 pub proof fn allowances_suffice(allowed: Ppm, shares: [Int], sources: Sources, errors: [Int]) {

@@ -65,6 +65,19 @@ pub spec fn cents_for(instruments: [Instrument]) -> Int {
   cents_for(earlier) + if is_paid_for { 0 } else { last.cost.units }
 }
 
+pub proof fn more_cost_more(first: [Instrument], all: [Instrument]) {
+  require first.size <= all.size, every i, it in first { it == all[i] }
+
+  claim cents_for(first) <= cents_for(all)
+  claim if first.size == all.size { cents_for(first) == cents_for(all) }
+
+  if first.size < all.size {
+    more_cost_more(first, all[..all.size - 1])
+  } else if first.size > 0 {
+    more_cost_more(first[..first.size - 1], all[..all.size - 1])
+  }
+}
+
 // Each instrument once, where it first appears.
 pub fn distinct(instruments: [Instrument]) -> List<Instrument> {
   claim result.sum(it => it.cost.units) == cents_for(instruments)

@@ -1,12 +1,12 @@
 // The search for the split whose kit costs least. It goes through the kits that might fit, and
 // looks for a split that chooses each. Every split is priced by an ordinary Plan.
-import ./allowances { allowance, allowances_suffice, are_shares, more_share_allows_more }
-import ./combining { Sources, are_errors, contributions, pooled, source_total }
+import ./allowances { allowance, allowances_suffice, are_shares, favoring_one_loosens_it }
+import ./combining { are_errors, contributions }
 import ./fitting { Fitting, Window, are_needs, has_at_least, sums_keep_order }
-import ./instrument { Dollars, Instrument, cents_for, total_cost }
+import ./instrument { Dollars, Instrument, cents_for, more_cost_more, total_cost }
 import ./measurement { Measurement, measurement_count }
 import ./plan { Plan }
-import ./ppm { Ppm, max_error }
+import ./ppm { max_error }
 import ./setup { Setup, is_preferred, meets }
 import ./split { Split, keeps_what_is_held, part_count, whole }
 

@@ -143,19 +143,6 @@ proof fn rungs_price_a_plan(setup: Setup, split: Split, made: Plan, cost: Dollar
   }
 }
 
-proof fn more_cost_more(first: [Instrument], all: [Instrument]) {
-  require first.size <= all.size, every i, it in first { it == all[i] }
-
-  claim cents_for(first) <= cents_for(all)
-  claim if first.size == all.size { cents_for(first) == cents_for(all) }
-
-  if first.size < all.size {
-    more_cost_more(first, all[..all.size - 1])
-  } else if first.size > 0 {
-    more_cost_more(first[..first.size - 1], all[..all.size - 1])
-  }
-}
-
 proof fn rivals_allow_the_errors(search: Search, taken: [Rung], errors: [Int]) {
   require errors.size == measurement_count
   require every i, error in errors {
@@ -213,40 +200,6 @@ proof fn no_rival_is_looser(setup: Setup, start: Split, needed: [Int], shares: [
     sums_keep_order(needed[at + 1..], rival.shares[at + 1..])
     favoring_one_loosens_it(setup.allowed(), setup.sources, rival.shares, shares, at)
   }
-}
-
-proof fn favoring_one_loosens_it(
-  allowed: Ppm,
-  sources: Sources,
-  before: [Int],
-  after: [Int],
-  at: Int,
-) {
-  require are_shares(before),
-    are_shares(after),
-    0 <= at < measurement_count,
-    before[at] <= after[at]
-  require every other in 0..measurement_count { other == at or after[other] <= before[other] }
-
-  spec was = allowance(allowed, before, sources, at)
-  spec now = allowance(allowed, after, sources, at)
-  claim was <= now
-
-  prove every count in 0..=measurement_count {
-    source_total(after, sources, sources[at], count)
-        - source_total(before, sources, sources[at], count)
-      <= if at < count { after[at] - before[at] } else { 0 }
-  }
-
-  more_share_allows_more(
-    allowed,
-    was,
-    before[at],
-    pooled(before, sources, at),
-    now,
-    after[at],
-    pooled(after, sources, at),
-  )
 }
 
 proof fn rivals_cover_the_squares(
