@@ -74,6 +74,7 @@ of the answer. An instrument's is rounded up, and a limit down.
 | The other unlocked shares keep their proportions, each to within 0.25. If they were all empty, they end up within 0.5 of each other. | split.stet |
 | In one adjustment of a slider, a higher position never gives another part a larger share. | split.stet |
 | Nor does it tighten its own limit, or loosen another. The exception is a measurement whose partner in a common source has lost share, when the slider isn't of that source. That source's total share still doesn't grow. | trade_off.stet |
+| The cost steps take in every position that a slider can reach, and give the cost that the kit really has there. | cost_curve.stet |
 | **The cheapest split** | |
 | The search and Even out leave the reserve, the locks and the locked shares as they are. | search.stet, split.stet |
 | No split with that reserve and those locked shares has a cheaper kit than the one that's found. The search finds none just when none of them has a whole kit. | search.stet |
@@ -92,8 +93,7 @@ rules return, so page tests check that the controls call the right rule, and tha
 rounded and drawn rightly.
 
 **Also only tested** are that Even out makes the shares equal, the share that a losing instrument
-would need, the cost steps, the forms, saving, files and undo. The cost steps are sampled, so with a
-common source they can leave out a narrow step. Besides its proof, the search is compared with
+would need, the forms, saving, files and undo. Besides its proof, the search is compared with
 trying every split, on drawn setups with locks and mixed sources.
 
 **Checked as the page runs:** no two instruments or kits in a study have the same id, which the proof
@@ -103,7 +103,7 @@ total 100.0, or if a number is outside its limits.
 ## The code
 
 site/src/rules has the rules, with no vars or views, and site/src/rules/proofs has the lemmas for the
-search. site/src/workspace.stet has the state, and site/src/views draws it.
+search and the cost steps. site/src/workspace.stet has the state, and site/src/views draws it.
 
 The page uses Stet's look, data table, tabs, dialogs, menus, toasts, tooltips, shortcuts, file
 button, icons and undo. The budget's rows and the kits look a little like tables, but aren't

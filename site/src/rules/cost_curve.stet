@@ -1,13 +1,15 @@
 // What the whole kit would cost at each position of one part's slider.
-import ./instrument { Dollars }
-import ./plan { Plan }
+import ./allowances { allowance, favoring_one_loosens_it }
+import ./instrument { Dollars, more_cost_more }
+import ./measurement { Measurement, measurement_count }
+import ./plan { Line, Plan, is_right_line }
 import ./setup { Setup }
-import ./split { Part, Split }
+import ./split { Part, Split, loosening_one_tightens_the_rest, part_count }
+
+part proofs/cost_curve
 
 // The cost is the same for all the shares from `first` to `last`, and is none if a share is unmet.
 pub data Step { key first: Int, last: Int, cost: Dollars? }
-
-data Sample { share: Int, choices: List<Int?>, cost: Dollars? }
 
 // The steps follow on from each other, and take in the first `count` positions.
 spec fn cover(steps: [Step], count: Int) -> Bool {
@@ -36,36 +38,74 @@ pub fn cost_curve(setup: Setup, split: Split, part: Part) -> List<Step> {
   claim every step in result { is_right_step(setup, split, part, step) }
 
   if not split.can_move(part) { return [] }
-  var reached = sample(setup, split, part, 0)
-  var steps: List<Step> = [Step { first: 0, last: 0, cost: reached.cost }]
+  most = split.most_for(part)
+  var steps = List<Step>(), first = 0
+  while first <= most {
+    invariant 0 <= first <= most + 1 and cover(steps, first)
+    invariant every step in steps { is_right_step(setup, split, part, step) }
 
-  // A slider loosens its own limit and tightens the rest, so where two positions choose the same
-  // instruments, those between them do too. Only the other gaps need to be halved and looked into.
-  // A common source's limits can go the other way (trade_off.stet), so a sliver may not be drawn.
-  var ahead: List<Sample> = [sample(setup, split, part, split.most_for(part))]
-  while ahead.pop() is some(next) {
-    if next.choices != reached.choices and next.share > reached.share + 1 {
-      middle = sample(setup, split, part, (reached.share + next.share) / 2)
-      ahead.push(next)
-      ahead.push(middle)
-    } else {
-      extend(edit steps, next)
-      reached = next
-    }
+    next = step_from(setup, split, part, first)
+    extend(edit steps, next)
+    first = next.last + 1
   }
 
   steps
 }
 
-fn sample(setup: Setup, split: Split, part: Part, share: Int) -> Sample {
-  tried = Plan(setup, split.moved(part, share))
-  Sample { share, choices: tried.lines.map(line => line.choice?.id), cost: tried.cost() }
+// The step that begins at `first`, for as far as its instruments are sure to stay the same.
+fn step_from(setup: Setup, split: Split, part: Part, first: Int) -> Step {
+  require 0 <= first <= split.most_for(part)
+
+  claim result.first == first and first <= result.last <= split.most_for(part)
+  claim is_right_step(setup, split, part, result)
+
+  from = split.moved(part, first)
+  made = Plan(setup, from)
+  length = (split.most_for(part) - first).partition_point(passed => {
+    keeps_its_choices(setup, made, from, split.moved(part, first + passed + 1))
+  })
+
+  step = Step { first, last: first + length, cost: made.cost() }
+  if length > 0 {
+    prove split.moved(part, step.last) returns _
+    prove if split.moved(part, step.last) returns to { keeps_its_choices(setup, made, from, to) }
+    prove every share in first..=step.last { is_cost_at(setup, split, part, share, step.cost) } by {
+      the_cost_holds_between(setup, split, part, first, share, step.last)
+    }
+  }
+
+  step
 }
 
-fn extend(edit steps: List<Step>, next: Sample) {
+// Whether the plan made for `from` has the same instruments all the way to `to`. A limit in a
+// common source can go up and then down on the way, so it isn't enough to compare the two ends. But
+// each share moves only one way, which bounds how tight and how loose a limit can get.
+fn keeps_its_choices(setup: Setup, made: Plan, from: Split, to: Split) -> Bool {
+  made.lines.all(line => keeps_its_choice(setup, line, from, to))
+}
+
+fn keeps_its_choice(setup: Setup, line: Line, from: Split, to: Split) -> Bool {
+  at = Int(line.measurement)
+  tightest = allowance(setup.allowed(), extreme_shares(from, to, at, :tightest), setup.sources, at)
+  if line.choice is not none and line.error > tightest { return false }
+  loosest = allowance(setup.allowed(), extreme_shares(from, to, at, :loosest), setup.sources, at)
+  loosest == line.allowance or setup.cheapest(line.measurement, loosest) == line.choice
+}
+
+type Extreme = tightest | loosest
+
+// A limit is loosest with the larger of its own two shares, and the smaller of each other part's.
+fn extreme_shares(from: Split, to: Split, at: Int, extreme: Extreme) -> List<Int> {
+  List.filled_by(part_count, i => {
+    (one, other) = (from.shares[i], to.shares[i])
+    if (i == at) == (extreme == :loosest) { max(one, other) } else { min(one, other) }
+  })
+}
+
+fn extend(edit steps: List<Step>, next: Step) {
   if edit steps.last() is some(step) and step.cost == next.cost {
-    step.last = next.share
+    step.last = next.last
   } else {
-    steps.push(Step { first: next.share, last: next.share, cost: next.cost })
+    steps.push(next)
   }
 }
