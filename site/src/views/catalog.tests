@@ -89,3 +89,18 @@ test "a double click removes one instrument" {
   tab.double_click("Remove Microbalance")
   expect tab.texts(css(".name b"))[0] == "Hobby load cell"
 }
+
+test "a form that was left open doesn't erase what another tab has corrected since" {
+  (first, second) = (open_catalog(), open_catalog())
+  first.click("Edit Bending beam cell")
+  second.click("Edit Bending beam cell")
+  second.type("Range to in N", "1")
+  second.click("Save")
+  first.type("Cost in $", "350")
+  first.click("Save")
+
+  // The cell can't read a drag of 1.5 N, so the sting balance takes its place.
+  expect headline(second) == "A $1,420 kit tells the wings apart"
+  expect first.has_text(role(:alert), "changed or removed in another tab")
+  expect first.value("Cost in $") == "350"
+}
