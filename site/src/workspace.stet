@@ -72,10 +72,14 @@ pub fn enter(entry: Entry, number: F64) { change(it => entry.set(edit it.setup.r
 
 pub fn set_flow(flow: Flow) { change(it => it.setup.readings.flow = flow) }
 
-pub fn put_instrument(offered: Instrument) { change(it => it.put_instrument(offered)) }
+pub fn put_instrument(offered: Instrument, seen: Instrument?) {
+  change(it => it.put_instrument(offered, seen))
+}
 
 pub fn set_available(id: Int, is_available: Bool) {
-  if @setup.instrument(id) is some(found) { put_instrument(Instrument { ..found, is_available }) }
+  if @setup.instrument(id) is some(found) {
+    put_instrument(Instrument { ..found, is_available }, found)
+  }
 }
 
 pub fn remove_instrument(id: Int) {

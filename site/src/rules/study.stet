@@ -29,8 +29,12 @@ pub fn Study.unused_instrument_id(self) -> Int {
   unused_id(@setup.instruments.map(it => it.id) + @kits.flat_map(it => it.instrument_ids))
 }
 
-// Replaces the instrument that has this one's id, or adds it if there's none.
-pub fn Study.put_instrument(edit self, take offered: Instrument) {
+// Replaces the instrument that has this one's id, or adds it if there's none. `seen` is the version
+// that the person started from, and is none for a new instrument.
+pub fn Study.put_instrument(edit self, take offered: Instrument, seen: Instrument?) {
+  // No data sheet is lost, but for the very one that the person was looking at.
+  claim every it in old @setup.instruments { seen == it or @setup.instruments.has(it) }
+
   match @setup.instruments.find_where(it => it.id == offered.id) {
     some(at) => @setup.instruments[at] = offered
     none => @setup.instruments.push(offered)

@@ -22,11 +22,8 @@ pub view InstrumentForm(original: Instrument?, on.close) {
       return
     }
 
-    workspace.put_instrument(Instrument {
-      ..checked,
-      is_available: original?.is_available else true,
-    })
-
+    offered = Instrument { ..checked, is_available: original?.is_available else true }
+    workspace.put_instrument(offered, original)
     on.close()
   }
 
