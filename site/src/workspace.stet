@@ -50,7 +50,7 @@ fn save(changed: Study) {
 }
 
 // Makes a change as one step that can be undone.
-fn change(make_change: fn(edit Study)) {
+fn change<E>(make_change: fn(edit Study) fails E) fails E {
   var changed = copy @current
   @history.change(edit changed, make_change)
   save(changed)
@@ -77,9 +77,9 @@ pub fn put_instrument(offered: Instrument, seen: Instrument?) {
 }
 
 pub fn set_available(id: Int, is_available: Bool) {
-  if @setup.instrument(id) is some(found) {
-    put_instrument(Instrument { ..found, is_available }, found)
-  }
+  change(it => if edit it.setup.instruments.first_where(other => other.id == id) is some(found) {
+    found.is_available = is_available
+  })
 }
 
 pub fn remove_instrument(id: Int) {

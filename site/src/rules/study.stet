@@ -1,5 +1,6 @@
 // Everything that the page saves.
 import json { Json }
+import ./data_sheet { Mistake }
 import ./example { example_kits, example_setup, example_split }
 import ./instrument { Instrument, Name, has_distinct_ids }
 import ./kit { Kit }
@@ -34,7 +35,10 @@ pub fn Study.unused_instrument_id(self) -> Int {
 pub fn Study.put_instrument(edit self, take offered: Instrument, seen: Instrument?) {
   // No data sheet is lost, but for the very one that the person was looking at.
   claim every it in old @setup.instruments { seen == it or @setup.instruments.has(it) }
+  claim fails == (old @setup.instrument(offered.id) != seen)
+  claim if fails { self == old self } else { @setup.instruments.has(offered) }
 
+  if @setup.instrument(offered.id) != seen { fail Mistake.outdated }
   match @setup.instruments.find_where(it => it.id == offered.id) {
     some(at) => @setup.instruments[at] = offered
     none => @setup.instruments.push(offered)

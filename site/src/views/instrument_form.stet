@@ -15,20 +15,14 @@ pub view InstrumentForm(original: Instrument?, on.close) {
   live unit = @sheet.kind.unit
 
   fn submit() {
-    checked = @sheet.instrument(
-      original?.id else workspace.current.unused_instrument_id()
-    ) catch found {
-      @mistake = found
-      return
-    }
-
+    checked = @sheet.instrument(original?.id else workspace.current.unused_instrument_id())
     offered = Instrument { ..checked, is_available: original?.is_available else true }
     workspace.put_instrument(offered, original)
     on.close()
   }
 
   <dialog.AlertDialog aria-label={@title} on.close={on.close()}>
-    <form on.submit={submit()} on.input={@mistake = none}>
+    <form on.submit={submit() catch found { @mistake = found }} on.input={@mistake = none}>
       <h2>{@title}</h2>
       <div class="fields">
         <label>"Name" <input value={edit @sheet.name} autofocus/></label>
