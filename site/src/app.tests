@@ -134,3 +134,20 @@ test "a laminar boundary layer makes the air count for more" {
   tab.type("Boundary layer", "laminar")
   expect tab.texts(css(".strength")) == ["×1.00", "×0.75", "×0.25", "×0.64", "×0.50", "×1.00"]
 }
+
+// Another tab saves a span of 900 while this one is frozen, so this one isn't told.
+fn miss_a_change(tab: BrowserTab) {
+  saved = tab.stored(:local, "study") else panic("nothing has been saved")
+  tab.hide()
+  tab.store(:local, "study", saved.replace(`"span":800`, `"span":900`), is_heard: false)
+  tab.show()
+}
+
+test "a tab that was asleep doesn't save its old study over another's work" {
+  tab = open_tab("/")
+  enter(tab, "Wing A in N", "1.5")
+  miss_a_change(tab)
+  enter(tab, "Chord in mm", "310")
+  tab.reload()
+  expect tab.value("Span in mm") == "900" and tab.value("Chord in mm") == "310"
+}
