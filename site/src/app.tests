@@ -1,5 +1,7 @@
+import json
 import test_tabs { BrowserTab, css, open_tab, role }
 import ./helpers { enter, headline, slide }
+import ./rules/study { Study }
 
 with test_tabs
 
@@ -135,12 +137,18 @@ test "a laminar boundary layer makes the air count for more" {
   expect tab.texts(css(".strength")) == ["×1.00", "×0.75", "×0.25", "×0.64", "×0.50", "×1.00"]
 }
 
-// Another tab saves a span of 900 while this one is frozen, so this one isn't told.
+// Another tab changes the span and locks its share, while this one is frozen and isn't told.
 fn miss_a_change(tab: BrowserTab) {
-  saved = tab.stored(:local, "study") else panic("nothing has been saved")
+  var theirs = saved_study(tab)
+  theirs.setup.readings.span = 900.0
+  theirs.split.set_locked(5, true)
   tab.hide()
-  tab.store(:local, "study", saved.replace(`"span":800`, `"span":900`), is_heard: false)
+  tab.store(:local, "study", json.encode(theirs), is_heard: false)
   tab.show()
+}
+
+fn saved_study(tab: BrowserTab) -> Study {
+  json.try_decode<Study>(tab.stored(:local, "study") else "") else panic("no study is saved")
 }
 
 test "a tab that was asleep doesn't save its old study over another's work" {
@@ -150,4 +158,46 @@ test "a tab that was asleep doesn't save its old study over another's work" {
   enter(tab, "Chord in mm", "310")
   tab.reload()
   expect tab.value("Span in mm") == "900" and tab.value("Chord in mm") == "310"
+}
+
+// A control that has to be pressed first, and then the one that makes a change.
+const presses = [
+  ("Budget", "Undo"),
+  ("Undo", "Redo"),
+  ("Budget", "Even out"),
+  ("Budget", "Find the cheapest split"),
+  ("Budget", "Lock Chord"),
+  ("Save this kit", "Save"),
+  ("Wind speeds", "Remove Shoestring"),
+  ("Instruments", "Remove Microbalance"),
+  ("Instruments", "Microbalance is available"),
+  ("More", "Clear the instruments and kits"),
+]
+
+test "whichever control is used next, it keeps a change that the tab wasn't told of" {
+  set_time_limit(120s)
+  tab = open_tab("/")
+  slide(tab, "Drag force", "31")
+  if presses.get(each(0..=presses.size)) is some((opener, control)) {
+    tab.click(opener)
+    miss_a_change(tab)
+    tab.click(control)
+  } else {
+    miss_a_change(tab)
+    slide(tab, "Drag force", "32")
+  }
+
+  saved = saved_study(tab)
+  expect saved.setup.readings.span == 900.0 and saved.split.locked[5]
+}
+
+test "changes build on each other when the browser can't save them" {
+  tab = open_tab("/")
+  enter(tab, "Wing A in N", "1.5")
+  tab.set_storage_full(true)
+  enter(tab, "Span in mm", "900")
+  enter(tab, "Chord in mm", "310")
+  expect tab.value("Span in mm") == "900" and tab.value("Chord in mm") == "310"
+  tab.click("Undo")
+  expect tab.value("Span in mm") == "900" and tab.value("Chord in mm") == "300"
 }
