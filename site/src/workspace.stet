@@ -44,6 +44,12 @@ fn forget_history() {
   @latest_move = none
 }
 
+// A tab that's frozen isn't told when another saves, so every change has to start from this.
+pub fn newest() -> Study {
+  @store.read_again()
+  @current
+}
+
 fn save(changed: Study) {
   @latest_move = none
   @store.set(changed)
@@ -51,18 +57,18 @@ fn save(changed: Study) {
 
 // Makes a change as one step that can be undone.
 fn change<E>(make_change: fn(edit Study) fails E) fails E {
-  var changed = copy @current
+  var changed = newest()
   @history.change(edit changed, make_change)
   save(changed)
 }
 
 pub fn undo_change() {
-  var restored = copy @current
+  var restored = newest()
   if @history.undo(edit restored) { save(restored) }
 }
 
 pub fn redo_change() {
-  var restored = copy @current
+  var restored = newest()
   if @history.redo(edit restored) { save(restored) }
 }
 
@@ -118,24 +124,26 @@ pub fn starting_split(part: Part) -> Split {
 
 // A run of adjustments to one part is one step to undo, so each replaces the one before it.
 pub fn move_share(part: Part, wanted: Int) {
+  now = newest().split
   from = starting_split(part)
-  if @current_split != from { undo_change() }
+  if now != from { undo_change() }
   set_split(from.moved(part, wanted), :slider(part))
 }
 
-pub fn even_out() { set_split(@current_split.evened(), :evening) }
+pub fn even_out() { set_split(newest().split.evened(), :evening) }
 
 pub type Outcome = improved | already_cheapest | impossible
 
 pub fn find_cheapest() -> Outcome {
-  cheapest = cheapest_split(@setup, @current_split) else return :impossible
-  if cheapest == @current_split { return :already_cheapest }
+  now = newest()
+  cheapest = cheapest_split(now.setup, now.split) else return :impossible
+  if cheapest == now.split { return :already_cheapest }
   set_split(cheapest, :search)
   :improved
 }
 
 fn set_split(to: Split, cause: Cause) {
-  from = @current_split
+  from = newest().split
   if to == from { return }
   change(it => it.split = to)
   @latest_move = Move { cause, from }

@@ -15,7 +15,7 @@ pub view InstrumentForm(original: Instrument?, on.close) {
   live unit = @sheet.kind.unit
 
   fn submit() {
-    checked = @sheet.instrument(original?.id else workspace.current.unused_instrument_id())
+    checked = @sheet.instrument(original?.id else workspace.newest().unused_instrument_id())
     offered = Instrument { ..checked, is_available: original?.is_available else true }
     workspace.put_instrument(offered, original)
     on.close()

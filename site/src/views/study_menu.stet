@@ -41,7 +41,7 @@ pub view StudyButtons() {
     view label() { <Icon name={icons.ellipsis}/> }
     <menus.MenuItem on.click={download()}>"Download this study"</menus.MenuItem>
     <menus.MenuItem
-      on.click={replace_with(workspace.current.emptied(), "Cleared the instruments and kits.")}
+      on.click={replace_with(workspace.newest().emptied(), "Cleared the instruments and kits.")}
     >
       "Clear the instruments and kits"
     </menus.MenuItem>
@@ -67,7 +67,7 @@ action open_file(file: File) {
 }
 
 fn replace_with(other: Study, done: Str) {
-  if other == workspace.current {
+  if other == workspace.newest() {
     return toasts.show("That's the same as what's here already.")
   }
 
