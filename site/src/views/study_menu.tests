@@ -74,3 +74,10 @@ test "the keyboard undoes and redoes, but leaves a field its own undo" {
   tab.press_in("Chord in mm", "ctrl+z")
   expect tab.is_disabled("Redo")
 }
+
+test "a file with a misspelled accuracy doesn't make its instrument perfect" {
+  tab = open_tab("/")
+  open_study(tab, downloaded(tab).replace(`"percent_of_scale": 0.085`, `"percent_of_scal": 0.085`))
+  expect headline(tab) == "A $900 kit tells the wings apart"
+  expect tab.has_text(css(".toast"), "That file isn't a study")
+}
