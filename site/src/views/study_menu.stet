@@ -59,11 +59,16 @@ action open_file(file: File) {
   queue if running
 
   text = (await Files.read_text(file)) else ""
-  match json.try_decode<Study>(text) {
-    some(opened) => replace_with(opened, "Opened the study.")
-    none =>
-      toasts.show("That file isn't a study from this page, so nothing has changed.", kind: :error)
+
+  // A misspelled field mustn't be skipped, since an accuracy that's missing counts as no error.
+  opened = json.decode_strict<Study>(text) catch e {
+    return toasts.show(
+      "That file isn't a study from this page, so nothing has changed: {e}",
+      kind: :error,
+    )
   }
+
+  replace_with(opened, "Opened the study.")
 }
 
 fn replace_with(other: Study, done: Str) {
