@@ -56,3 +56,12 @@ test "one instrument on two readings that aren't linked gets a warning" {
     "Tape measure reads both chord and span, so their errors probably have a common source. Mark them with the same one.",
   ]
 }
+
+test "instruments that are switched off aren't said to be out of range" {
+  tab = open_tab("/")
+  enter(tab, "Span in mm", "2500")
+  tab.click("Instruments")
+  tab.click("Tape measure is available")
+  tab.click("Budget")
+  expect choices(tab)[5] == "None in range is available"
+}
