@@ -1,8 +1,9 @@
 // Every instrument of the right kind for a measurement, and why each was or wasn't chosen.
 import ./allowances { allowance }
 import ./instrument { Instrument }
+import ./measurement { Measurement }
 import ./plan { Line }
-import ./setup { Setup }
+import ./setup { Setup, is_in_range }
 import ./split { Split, whole }
 
 pub type Standing =
@@ -37,4 +38,21 @@ fn standing(setup: Setup, line: Line, slid_from: Split, offered: Instrument) -> 
   })
 
   if needed <= whole { :needs_share(needed) } else { :too_coarse }
+}
+
+pub table Shortfall | label: Str {
+  out_of_range      | "None is in range"
+  unavailable       | "None in range is available"
+  too_coarse        | "None is good enough"
+}
+
+// Why no instrument was chosen for a measurement.
+pub fn shortfall(setup: Setup, measurement: Measurement) -> Shortfall {
+  spec in_range = setup.instruments.filter(
+    it => it.kind == measurement.kind and is_in_range(it, measurement, setup.readings)
+  )
+  claim (result == :out_of_range) == in_range.is_empty()
+  claim (result == :too_coarse) == any it in in_range { it.is_available }
+
+  if setup.is_readable(measurement) { :too_coarse } else { :out_of_range }
 }

@@ -3,7 +3,7 @@ import icons { Icon }
 import widgets/floating
 import widgets/menus
 import ../rules/measurement { Measurement }
-import ../rules/options { Option, options }
+import ../rules/options { Option, options, shortfall }
 import ../rules/plan { Line }
 import ../workspace
 import ./wording { plus_minus, price_tag, range_text, tenths }
@@ -25,13 +25,7 @@ pub view Choice(line: Line) {
           "{plus_minus(workspace.setup.uncertainty(chosen, @measurement), @measurement)} · {price_tag(chosen)}"
         </small>
       } else {
-        <strong class="danger">
-          if workspace.setup.is_readable(@measurement) {
-            "None is good enough"
-          } else {
-            "None is in range"
-          }
-        </strong>
+        <strong class="danger">{shortfall(workspace.setup, @measurement).label}</strong>
         <small>"See why"</small>
       }
       <Icon name={icons.chevron_down}/>
