@@ -54,5 +54,8 @@ pub fn shortfall(setup: Setup, measurement: Measurement) -> Shortfall {
   claim (result == :out_of_range) == in_range.is_empty()
   claim (result == :too_coarse) == any it in in_range { it.is_available }
 
-  if setup.is_readable(measurement) { :too_coarse } else { :out_of_range }
+  if setup.is_readable(measurement) { return :too_coarse }
+  reading = setup.readings.reading(measurement)
+  is_covered = setup.instruments.any(it => it.kind == measurement.kind and it.covers(reading))
+  if is_covered { :unavailable } else { :out_of_range }
 }
