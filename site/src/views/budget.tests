@@ -94,3 +94,9 @@ test "a share that nothing meets is marked, and counts as used in full" {
   slide(tab, "Drag force", "1")
   expect tab.texts(css("li.unmet b")) == ["1.0"]
 }
+
+test "a drag that ends where it began leaves nothing to redo" {
+  tab = open_tab("/")
+  for percent in ["50", "100", "30"] { slide(tab, "Drag force", percent) }
+  expect tab.is_disabled("Redo")
+}
