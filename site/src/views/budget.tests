@@ -1,3 +1,4 @@
+import random
 import test_tabs { css, open_tab }
 import ../helpers { choices, enter, headline, limits, shares, slide, used }
 
@@ -99,4 +100,30 @@ test "a drag that ends where it began leaves nothing to redo" {
   tab = open_tab("/")
   for percent in ["50", "100", "30"] { slide(tab, "Drag force", percent) }
   expect tab.is_disabled("Redo")
+}
+
+type Act = slide | slide_and_return | lock | undo | redo
+
+test "Redo brings back only what Undo took away, and Undo leads back to the start" {
+  set_time_limit(120s)
+  tab = open_tab("/")
+  var rng = random.new(each(1, 2)), undone = List<List<Text>>()
+  for _ in 0..40 {
+    match Act.all[rng.below(Act.all.size)] {
+      :slide => slide(tab, ["Drag force", "Span"][rng.below(2)], "{rng.below(60)}")
+      :slide_and_return => for percent in ["70", shares(tab)[4]] { slide(tab, "Chord", percent) }
+      :lock => tab.click("Lock Air pressure")
+      :undo => if tab.is_enabled("Undo") {
+        undone.push(shares(tab))
+        tab.click("Undo")
+      }
+      :redo => if tab.is_enabled("Redo") {
+        tab.click("Redo")
+        expect undone.pop() == shares(tab)
+      }
+    }
+  }
+
+  while tab.is_enabled("Undo") { tab.click("Undo") }
+  expect shares(tab) == first_shares
 }
