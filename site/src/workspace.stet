@@ -22,6 +22,7 @@ pub type Cause = slider(Part) | evening | search | loading(kit_name: Text)
 // What last changed the shares, and the split from before it began.
 pub data Move { cause: Cause, from: Split }
 
+// This is the newest step to undo, but stays out of the history while a slider may yet go back.
 pub var latest_move: Move? = none
 
 pub live current = @store.value
@@ -36,8 +37,8 @@ pub live saved_as: Kit? = @current.kits.first_where(
 )
 
 pub live is_unreadable = @store.is_unreadable
-pub live can_undo = @history.can_undo()
-pub live can_redo = @history.can_redo()
+pub live can_undo = @latest_move is not none or @history.can_undo()
+pub live can_redo = @latest_move is none and @history.can_redo()
 
 fn forget_history() {
   @history.clear()
@@ -50,26 +51,28 @@ pub fn newest() -> Study {
   @current
 }
 
-fn save(changed: Study) {
+fn end_move() {
+  if @latest_move is some(move) { @history.record(Study { ..@current, split: move.from }) }
   @latest_move = none
-  @store.set(changed)
 }
 
 // Makes a change as one step that can be undone.
 fn change<E>(make_change: fn(edit Study) fails E) fails E {
   var changed = newest()
+  end_move()
   @history.change(edit changed, make_change)
-  save(changed)
+  @store.set(changed)
 }
 
 pub fn undo_change() {
   var restored = newest()
-  if @history.undo(edit restored) { save(restored) }
+  end_move()
+  if @history.undo(edit restored) { @store.set(restored) }
 }
 
 pub fn redo_change() {
   var restored = newest()
-  if @history.redo(edit restored) { save(restored) }
+  if @can_redo and @history.redo(edit restored) { @store.set(restored) }
 }
 
 pub fn replace_study(other: Study) { change(it => it = other) }
@@ -122,12 +125,14 @@ pub fn starting_split(part: Part) -> Split {
   }
 }
 
-// A run of adjustments to one part is one step to undo, so each replaces the one before it.
+// A run of adjustments to one part is one step to undo, or none if it ends where it began.
 pub fn move_share(part: Part, wanted: Int) {
-  now = newest().split
+  now = newest()
   from = starting_split(part)
-  if now != from { undo_change() }
-  set_split(from.moved(part, wanted), :slider(part))
+  to = from.moved(part, wanted)
+  if from == now.split { return set_split(to, :slider(part)) }
+  if to == from { @latest_move = none }
+  @store.set(Study { ..now, split: to })
 }
 
 pub fn even_out() { set_split(newest().split.evened(), :evening) }
@@ -143,8 +148,9 @@ pub fn find_cheapest() -> Outcome {
 }
 
 fn set_split(to: Split, cause: Cause) {
-  from = newest().split
-  if to == from { return }
-  change(it => it.split = to)
-  @latest_move = Move { cause, from }
+  now = newest()
+  if to == now.split { return }
+  end_move()
+  @latest_move = Move { cause, from: now.split }
+  @store.set(Study { ..now, split: to })
 }

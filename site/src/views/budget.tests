@@ -102,6 +102,19 @@ test "a drag that ends where it began leaves nothing to redo" {
   expect tab.is_disabled("Redo")
 }
 
+test "an undone change can be redone after such a drag, but not after a real one" {
+  tab = open_tab("/")
+  enter(tab, "Span in mm", "900")
+  tab.click("Undo")
+  slide(tab, "Drag force", "50")
+  expect tab.is_disabled("Redo")
+  slide(tab, "Drag force", "30")
+  expect tab.is_enabled("Redo")
+  slide(tab, "Drag force", "50")
+  for step in ["Undo", "Redo"] { tab.click(step) }
+  expect shares(tab)[0] == "50.0" and tab.value("Span in mm") == "800" and tab.is_disabled("Redo")
+}
+
 type Act = slide | slide_and_return | lock | undo | redo
 
 test "Redo brings back only what Undo took away, and Undo leads back to the start" {
