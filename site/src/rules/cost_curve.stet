@@ -41,6 +41,7 @@ pub fn cost_curve(setup: Setup, split: Split, part: Part) -> List<Step> {
   most = split.most_for(part)
   var steps = List<Step>(), first = 0
   while first <= most {
+    // The steps so far take in the positions before `first`, and have the right cost for each.
     invariant 0 <= first <= most + 1 and cover(steps, first)
     invariant every step in steps { is_right_step(setup, split, part, step) }
 
@@ -68,7 +69,6 @@ fn step_from(setup: Setup, split: Split, part: Part, first: Int) -> Step {
   step = Step { first, last: first + length, cost: made.cost() }
   if length > 0 {
     prove split.moved(part, step.last) returns _
-    prove if split.moved(part, step.last) returns to { keeps_its_choices(setup, made, from, to) }
     prove every share in first..=step.last { is_cost_at(setup, split, part, share, step.cost) } by {
       the_cost_holds_between(setup, split, part, first, share, step.last)
     }

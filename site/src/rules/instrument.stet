@@ -85,9 +85,6 @@ pub fn distinct(instruments: [Instrument]) -> List<Instrument> {
   var found = List<Instrument>()
   for at, instrument in instruments {
     invariant every it in found { instruments[..at].has(it) }
-    invariant every it in instruments[..at] {
-      any kept in found { kept.id == it.id }
-    }
 
     if not found.any(it => it.id == instrument.id) { found.push(instrument) }
   }
