@@ -11,6 +11,28 @@ tried only in Chromium.
     stet prove
     stet release        # writes the site to site/dist
 
+## Questions for the owner
+
+1. **Should a limit ever loosen when another share grows?** The brief says that the rest tighten.
+   Errors with a common source divide one limit, so one gets looser if its share stays put while its
+   partner's shrinks. With the example's chord locked, raising drag force to 78% takes the chord's
+   limit from ±2.12 to ±2.58 mm. It happens without locks too, by a fifth or more where shares are
+   only a few tenths. The total is still kept, and the page names the exception. The alternative is
+   one slider and one lock for each common source.
+2. **Should a kit leave out an instrument that another of its own could stand in for?** Each share
+   gets its own cheapest instrument, as the brief says, so the cheapest split isn't always the
+   cheapest kit that would do. With Wing A at 1.7 N, the tape measure off and the caliper at $50, the
+   search gives $155 with both the caliper and the steel rule, where $105 with the rule would do.
+3. **What is "full scale"?** It's taken as the end of the range that's further from zero. If a data
+   sheet means the whole width of the range, the page understates that error, by half for ±10 N.
+4. **Should a limit be shown with more figures near a tie?** It's rounded to the nearest three, so
+   with the example's drag force at 37.8%, the chord's ±1.998 mm shows as ±2.00 while the ±2.00 mm
+   tape is turned down.
+5. **Should the page ask before it replaces a study?** Open, Clear and Restore rely on Undo, which
+   doesn't outlast a reload.
+6. **May a file list a perfect instrument?** The form insists on some error. A file that gives none
+   opens, and the instrument shows as "Exact".
+
 ## Using it
 
 It opens on a made-up example, whose instruments and prices aren't real products'.
@@ -22,7 +44,9 @@ It opens on a made-up example, whose instruments and prices aren't real products
    others lost, or have the page find the cheapest split.
 4. Save the kits that you like, and compare them under **Wind speeds**.
 
-Every change can be undone, and a study can be downloaded and opened on another machine.
+The last 200 changes can be undone, until the page is reloaded or another tab makes a change. A study
+can be downloaded and opened on another machine. A form won't save over an instrument that another
+tab has changed since it opened.
 
 ## What the brief left open
 
@@ -36,18 +60,15 @@ The page's "How it works" has the formulas.
   other unlocked ones keep their proportions. A reading's limit is its allowance divided by how
   strongly it affects the answer.
 - **Errors with a common source** are added by size, and are never trusted to cancel. They divide
-  one limit, so one of them gets looser if its share stays put while its partner's shrinks. That
-  shows most when its share is locked: with the example's chord locked, raising drag force to 78%
-  takes the chord's limit from ±2.12 to ±2.58 mm. The page names any limit that goes the other way.
+  one limit in proportion to their shares.
 - **The cheapest split** is the cheapest that leaves the locked shares and the reserve as they are,
   even if the reserve isn't locked.
 - **Unused allowance** shows twice: as the reserve that you hold back, and as what the chosen
   instruments leave over. A share that no instrument meets is counted as used in full.
-- **An instrument that reads both chord and span** is paid for once. Each share still gets its own
-  cheapest instrument, even where a dearer one that's in the kit already would do.
+- **An instrument that reads both chord and span** is paid for once.
 - **A saved kit** follows later changes to the readings, the sources and its instruments. It's good
   enough at a speed if it's in range and within the whole allowed error, reserve included. Speeds
-  are tried every 0.1 m/s, up to the tunnel's top speed.
+  are tried every 0.1 m/s, up to the tunnel's top speed. The same instruments can't be saved twice.
 
 ## The rules, and how they're checked
 
@@ -61,7 +82,9 @@ of the answer. An instrument's is rounded up, and a limit down.
 | An instrument is never chosen for a reading outside its range, and the drag instrument covers both wings. | plan.stet |
 | The choice is the cheapest available instrument that's in range and within its allowance. A tie goes to the more accurate, and then to the first listed. A share goes without only if there's no such instrument. | setup.stet, plan.stet |
 | An allowance is exactly the largest error that its share has room for. | allowances.stet |
-| An instrument is within its allowance just when its ± is within the limit in the reading's own unit, except within a thousandth of a part per million of a tie. | setup.stet |
+| An instrument is within its allowance just when its ± is within the limit in the reading's own unit, except within a thousandth of a part per million of a tie. That's before either is rounded to be shown. | setup.stet |
+| An unmet share says that none is in range just when that's so, counting instruments that are switched off. | options.stet |
+| Saving an instrument replaces no data sheet but the one that was being edited. | study.stet |
 | **The totals** | |
 | Errors that have a common source are added before they're squared and mixed with the independent ones. The ± in the headline is the root of that total. | combining.stet, plan.stet |
 | The chosen instruments' errors together stay within what's allowed, and leave the reserve untouched. | allowances.stet, plan.stet |
@@ -73,14 +96,14 @@ of the answer. An instrument's is rounded up, and a limit down.
 | A slider gets the share that's asked for, unless the other unlocked ones have run out. A locked share doesn't move. | split.stet |
 | The other unlocked shares keep their proportions, each to within 0.25. If they were all empty, they end up within 0.5 of each other. | split.stet |
 | In one adjustment of a slider, a higher position never gives another part a larger share. | split.stet |
-| Nor does it tighten its own limit, or loosen another. The exception is a measurement whose partner in a common source has lost share, when the slider isn't of that source. That source's total share still doesn't grow. | trade_off.stet |
+| Nor does it tighten its own limit, or loosen another. The exception is a measurement whose partner in a common source has lost share, when the slider isn't of that source. Most moves make both partners lose share, so then all that's proved is that their total share doesn't grow. | trade_off.stet |
 | The cost steps take in every position that a slider can reach, and give the cost that the kit really has there. | cost_curve.stet |
 | **The cheapest split** | |
 | The search and Even out leave the reserve, the locks and the locked shares as they are. | search.stet, split.stet |
 | No split with that reserve and those locked shares has a cheaper kit than the one that's found. The search finds none just when none of them has a whole kit. | search.stet |
 | If there's a whole kit already, the search changes the shares only to save money. | search.stet |
 | **Kits and speeds** | |
-| A kit is saved just when every share is met, and gives each measurement the instrument that was chosen for it. | kit.stet, study.stet |
+| A kit can be saved only when every share is met, and gives each measurement the instrument that was chosen for it. | kit.stet, study.stet |
 | It then goes by those instruments' ids, and has no speeds if one has gone or measures something else. The id that's offered for a new instrument isn't one that a kit has. | kit.stet, study.stet |
 | Every 0.1 m/s is tried, up to the top speed, and the stretches that are made of those leave none out. | speeds.stet |
 | A kit counts as good at a speed just when the readings there are all in range and its combined error is within what's allowed. An instrument that's named as out of range really is. | speeds.stet |
@@ -93,12 +116,12 @@ rules return, so page tests check that the controls call the right rule, and tha
 rounded and drawn rightly.
 
 **Also only tested** are that Even out makes the shares equal, the share that a losing instrument
-would need, the forms, saving, files and undo. Besides its proof, the search is compared with
-trying every split, on drawn setups with locks and mixed sources.
+would need, the forms, saving from several tabs, files and undo. Besides its proof, the search is
+compared with trying every split, on drawn setups with locks and mixed sources.
 
 **Checked as the page runs:** no two instruments or kits in a study have the same id, which the proof
 about saved kits relies on. A saved or opened study is refused if it breaks that, if its shares don't
-total 100.0, or if a number is outside its limits.
+total 100.0, or if a number is outside its limits. So is a file with a field that the page doesn't know.
 
 ## The code
 
