@@ -1,5 +1,7 @@
+import json
 import test_tabs { BrowserTab, css, open_tab, role }
 import ../helpers { enter, headline, shares, slide }
+import ../rules/study { Study, example_study }
 
 with test_tabs
 
@@ -80,4 +82,48 @@ test "a file with a misspelled accuracy doesn't make its instrument perfect" {
   open_study(tab, downloaded(tab).replace(`"percent_of_scale": 0.085`, `"percent_of_scal": 0.085`))
   expect headline(tab) == "A $900 kit tells the wings apart"
   expect tab.has_text(css(".toast"), "That file isn't a study")
+}
+
+fn pick(tab: BrowserTab, item: Str) {
+  tab.click("More")
+  tab.click(item)
+}
+
+fn is_asking(tab: BrowserTab) -> Bool { tab.count(css("dialog")) == 1 }
+
+test "Restore asks first, offers a download, and is one step to undo" {
+  tab = open_tab("/")
+  slide(tab, "Drag force", "62.5")
+  pick(tab, "Restore the example")
+  expect is_asking(tab)
+  tab.click("Download this study")
+  expect json.decode<Study>(tab.downloads()[0].text()).split.shares[0] == 625 and is_asking(tab)
+  tab.click("Cancel")
+  tab.reload()
+  expect headline(tab) == "A $1,325 kit tells the wings apart"
+  pick(tab, "Restore the example")
+  tab.click("Restore")
+  expect headline(tab) == "A $900 kit tells the wings apart" and not is_asking(tab)
+  tab.click("Undo")
+  expect headline(tab) == "A $1,325 kit tells the wings apart"
+}
+
+test "the unchanged example is cleared at once, but Open asks about a changed one" {
+  tab = open_tab("/")
+  pick(tab, "Clear the instruments and kits")
+  expect not is_asking(tab) and headline(tab) == "There are no instruments yet"
+  tab.click("Undo")
+  enter(tab, "Span in mm", "900")
+  open_study(tab, json.encode(another_study()))
+  expect is_asking(tab)
+  tab.press("escape")
+  expect not is_asking(tab) and tab.value("Span in mm") == "900"
+  tab.click("Undo")
+  expect tab.value("Span in mm") == "800"
+}
+
+fn another_study() -> Study {
+  var other = example_study()
+  other.setup.readings.chord = 250.0
+  other
 }
