@@ -127,3 +127,91 @@ fn another_study() -> Study {
   other.setup.readings.chord = 250.0
   other
 }
+
+fn saved(tab: BrowserTab) -> Study { json.decode<Study>(tab.stored(:local, "study") else "") }
+
+// Each is the label of the button that goes ahead.
+const replacements = ["Open", "Clear", "Restore"]
+
+fn begin(tab: BrowserTab, replacement: Str) {
+  match replacement {
+    "Open" => open_study(tab, json.encode(another_study()))
+    "Clear" => pick(tab, "Clear the instruments and kits")
+    else => pick(tab, "Restore the example")
+  }
+}
+
+fn outcome(replacement: Str, before: Study) -> Study {
+  match replacement {
+    "Open" => another_study()
+    "Clear" => before.emptied()
+    else => example_study()
+  }
+}
+
+type Work = reading | share | lock | source | instrument | kit
+
+fn example_with(work: Work) -> Study {
+  var own = example_study()
+  match work {
+    :reading => own.setup.readings.top_speed = 50.0
+    :share => own.split = own.split.moved(0, 301)
+    :lock => own.split.set_locked(0, true)
+    :source => own.setup.sources[0] = :b
+    :instrument => own.setup.instruments[4].is_available = false
+    :kit => own.kits[0].name = "Ours"
+  }
+
+  own
+}
+
+test "no kind of work is replaced until that's agreed, even if the tab wasn't told of it" {
+  set_time_limit(120s)
+  tab = open_tab("/")
+  own = example_with(Work.all[each(0..Work.all.size)])
+  for replacement in replacements {
+    tab.store(:local, "study", json.encode(example_study()))
+    tab.store(:local, "study", json.encode(own), is_heard: false)
+    begin(tab, replacement)
+    expect saved(tab) == own
+    tab.click("Cancel")
+    expect saved(tab) == own and tab.is_disabled("Undo")
+    begin(tab, replacement)
+    tab.click(replacement)
+    expect saved(tab) == outcome(replacement, own)
+    tab.click("Undo")
+    expect saved(tab) == own and tab.is_disabled("Undo")
+  }
+}
+
+test "an answer doesn't cover work that the tab hadn't heard of when it was given" {
+  tab = open_tab("/")
+  replacement = replacements[each(0..3)]
+  enter(tab, "Span in mm", "900")
+  begin(tab, replacement)
+  theirs = example_with(:reading)
+  tab.store(:local, "study", json.encode(theirs), is_heard: false)
+  if is_asking(tab) { tab.click(replacement) }
+  expect saved(tab) == theirs and tab.has_text(css("dialog"), "Another tab has changed the study")
+  tab.click(replacement)
+  expect saved(tab) == outcome(replacement, theirs)
+}
+
+test "declining leaves what can be undone and redone, and a drag that's under way" {
+  tab = open_tab("/")
+  replacement = replacements[each(0..3)]
+  enter(tab, "Span in mm", "900")
+  enter(tab, "Chord in mm", "310")
+  tab.click("Undo")
+  slide(tab, "Drag force", "50")
+  begin(tab, replacement)
+  expect is_asking(tab)
+  tab.press("ctrl+z")
+  tab.press("escape")
+  expect shares(tab)[0] == "50.0"
+  slide(tab, "Drag force", "30")
+  tab.click("Redo")
+  expect tab.value("Chord in mm") == "310"
+  for _ in 0..2 { tab.click("Undo") }
+  expect saved(tab) == example_study() and tab.is_disabled("Undo")
+}
