@@ -28,9 +28,7 @@ tried only in Chromium.
 4. **Should a limit be shown with more figures near a tie?** It's rounded to the nearest three, so
    with the example's drag force at 37.8%, the chord's ±1.998 mm shows as ±2.00 while the ±2.00 mm
    tape is turned down.
-5. **Should the page ask before it replaces a study?** Open, Clear and Restore rely on Undo, which
-   doesn't outlast a reload.
-6. **May a file list a perfect instrument?** The form insists on some error. A file that gives none
+5. **May a file list a perfect instrument?** The form insists on some error. A file that gives none
    opens, and the instrument shows as "Exact".
 
 ## Using it
@@ -47,6 +45,12 @@ It opens on a made-up example, whose instruments and prices aren't real products
 The last 200 changes can be undone, until the page is reloaded or another tab makes a change. A study
 can be downloaded and opened on another machine. A form won't save over an instrument that another
 tab has changed since it opened.
+
+**Open, Clear and Restore ask first.** The question says what would be lost, and offers a download,
+which leaves it open. Cancel or Escape changes nothing, not even what can be undone, and going ahead
+is one step to undo. Nothing is asked if the study is the unchanged example, if nothing would change,
+or if the file is refused. If another tab changes the study meanwhile, the question says so, and an
+answer that's given before it has said so doesn't count.
 
 ## What the brief left open
 
@@ -85,6 +89,8 @@ of the answer. An instrument's is rounded up, and a limit down.
 | An instrument is within its allowance just when its ± is within the limit in the reading's own unit, except within a thousandth of a part per million of a tie. That's before either is rounded to be shown. | setup.stet |
 | An unmet share says that none is in range just when that's so, counting instruments that are switched off. | options.stet |
 | Saving an instrument replaces no data sheet but the one that was being edited. | study.stet |
+| **Replacing a study** | |
+| Open, Clear and Restore change a study only if it's the unchanged example, or the very one that was agreed to. They need agreement in no other case. The dialog that gets it is only tested. | replacement.stet |
 | **The totals** | |
 | Errors that have a common source are added before they're squared and mixed with the independent ones. The ± in the headline is the root of that total. | combining.stet, plan.stet |
 | The chosen instruments' errors together stay within what's allowed, and leave the reserve untouched. | allowances.stet, plan.stet |

@@ -32,7 +32,7 @@
   align-items: baseline;
 }
 
-.app > header p {
+.app > header hgroup p {
   margin: 0;
   color: var(--muted-foreground);
 }
@@ -76,7 +76,7 @@ main {
     padding: 0.75rem 1rem 1.5rem;
   }
 
-  .app > header p { display: none }
+  .app > header hgroup p { display: none }
   h1 { font-size: 1rem }
 }
 

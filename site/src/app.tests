@@ -182,6 +182,7 @@ test "whichever control is used next, it keeps a change that the tab wasn't told
     tab.click(opener)
     miss_a_change(tab)
     tab.click(control)
+    if opener == "More" { tab.click("Clear") }
   } else {
     miss_a_change(tab)
     slide(tab, "Drag force", "32")

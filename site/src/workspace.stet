@@ -8,6 +8,7 @@ import ./rules/kit { Kit }
 import ./rules/measurement { Measurement }
 import ./rules/plan { Plan }
 import ./rules/readings { Flow }
+import ./rules/replacement { Replacement, Reply }
 import ./rules/search { cheapest_split }
 import ./rules/split { Part, Split }
 import ./rules/study { Study, example_study }
@@ -75,7 +76,13 @@ pub fn redo_change() {
   if @can_redo and @history.redo(edit restored) { @store.set(restored) }
 }
 
-pub fn replace_study(other: Study) { change(it => it = other) }
+// Unless the study is replaced, this leaves the history and the latest move as they are.
+pub fn replace_study(replacement: Replacement, agreed: Study?) -> Reply {
+  var next = newest()
+  reply = replacement.apply(edit next, agreed)
+  if reply == :replaced { change(it => it = copy next) }
+  reply
+}
 
 pub fn enter(entry: Entry, number: F64) { change(it => entry.set(edit it.setup.readings, number)) }
 

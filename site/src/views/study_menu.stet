@@ -5,8 +5,12 @@ import json
 import uploads
 import widgets/menus
 import widgets/toasts
-import ../rules/study { Study, example_study }
+import ../rules/replacement { Replacement }
+import ../rules/study { Study }
 import ../workspace
+import ./replace_question { Question, ReplaceQuestion }
+
+var question: Question? = none
 
 pub view StudyButtons() {
   <button
@@ -40,19 +44,23 @@ pub view StudyButtons() {
   <menus.Menu class="ghost icon" aria-label="More">
     view label() { <Icon name={icons.ellipsis}/> }
     <menus.MenuItem on.click={download()}>"Download this study"</menus.MenuItem>
-    <menus.MenuItem
-      on.click={replace_with(workspace.newest().emptied(), "Cleared the instruments and kits.")}
-    >
+    <menus.MenuItem on.click={replace_study(:clear)}>
       "Clear the instruments and kits"
     </menus.MenuItem>
-    <menus.MenuItem on.click={replace_with(example_study(), "Restored the example.")}>
-      "Restore the example"
-    </menus.MenuItem>
+    <menus.MenuItem on.click={replace_study(:restore)}>"Restore the example"</menus.MenuItem>
   </menus.Menu>
+  if @question is some(asked) {
+    <ReplaceQuestion
+      question={asked}
+      on.download={download()}
+      on.agree={replace_study(asked.replacement, agreed: value)}
+      on.close={@question = none}
+    />
+  }
 }
 
 fn download() {
-  Files.download(File([json.pretty(json.encode(workspace.current))], "error-budget.json"))
+  Files.download(File([json.pretty(json.encode(workspace.newest()))], "error-budget.json"))
 }
 
 action open_file(file: File) {
@@ -68,14 +76,24 @@ action open_file(file: File) {
     )
   }
 
-  replace_with(opened, "Opened the study.")
+  replace_study(:open(opened))
 }
 
-fn replace_with(other: Study, done: Str) {
-  if other == workspace.newest() {
-    return toasts.show("That's the same as what's here already.")
+fn replace_study(replacement: Replacement, agreed: Study? = none) {
+  match workspace.replace_study(replacement, agreed) {
+    :needs_agreement => {
+      @question = Question { replacement, first_seen: @question?.first_seen else workspace.current }
+      return
+    }
+    :same => toasts.show("That's the same as what's here already.")
+    :replaced => toasts.show("{what_was_done(replacement)} Undo brings back what was here.")
   }
 
-  workspace.replace_study(other)
-  toasts.show("{done} Undo brings back what was here.")
+  @question = none
+}
+
+table what_was_done(replacement: Replacement) -> Str {
+  :open(_) => "Opened the study."
+  :clear   => "Cleared the instruments and kits."
+  :restore => "Restored the example."
 }

@@ -55,6 +55,7 @@ test "with no instruments, every section says what to do" {
   expect tab.has_text(css(".catalog"), "Add those that you could buy or borrow.")
   tab.click("More")
   tab.click("Restore the example")
+  tab.click("Restore")
   expect headline(tab) == "A $900 kit tells the wings apart"
 }
 
@@ -214,4 +215,50 @@ test "declining leaves what can be undone and redone, and a drag that's under wa
   expect tab.value("Chord in mm") == "310"
   for _ in 0..2 { tab.click("Undo") }
   expect saved(tab) == example_study() and tab.is_disabled("Undo")
+}
+
+test "the question says what would be lost, and no more" {
+  tab = open_tab("/")
+  (work, named) = each(
+    (Work.reading, "The readings"),
+    (Work.share, "The shares and their locks"),
+    (Work.lock, "The shares and their locks"),
+    (Work.source, "The choice of common sources"),
+    (Work.instrument, "1 instrument"),
+    (Work.kit, "1 saved kit"),
+  )
+  tab.store(:local, "study", json.encode(example_with(work)))
+  begin(tab, "Restore")
+  expect tab.texts(css("dialog li")) == [named]
+  tab.click("Cancel")
+  begin(tab, "Clear")
+  expect tab.texts(css("dialog li")) == ["18 instruments", "3 saved kits"]
+}
+
+test "nothing is asked if nothing would change" {
+  tab = open_tab("/")
+  replacement = replacements[each(0..3)]
+  tab.store(:local, "study", json.encode(outcome(replacement, another_study())))
+  begin(tab, replacement)
+  expect not is_asking(tab) and tab.is_disabled("Undo")
+  expect tab.has_text(css(".toast"), "That's the same as what's here already.")
+}
+
+test "the download that's offered has what another tab has saved meanwhile" {
+  tab = open_tab("/")
+  enter(tab, "Span in mm", "900")
+  begin(tab, "Restore")
+  tab.store(:local, "study", json.encode(another_study()), is_heard: each(true, false))
+  tab.click("Download this study")
+  expect json.decode<Study>(tab.downloads()[0].text()) == another_study()
+  expect tab.has_text(css("dialog"), "Another tab has changed the study")
+}
+
+test "a phone shows the whole question" {
+  tab = open_tab("/")
+  enter(tab, "Span in mm", "900")
+  tab.resize(360, 740)
+  begin(tab, "Restore")
+  expect tab.is_visible("From this study, you'd lose:")
+  expect not tab.overflows_horizontally(css("dialog"))
 }
