@@ -262,3 +262,26 @@ test "a phone shows the whole question" {
   expect tab.is_visible("From this study, you'd lose:")
   expect not tab.overflows_horizontally(css("dialog"))
 }
+
+const hobby_accuracy = `"percent_of_reading":0,"percent_of_scale":0.085,"fixed_error":0,`
+
+fn example_file_with(accuracy: Str) -> Text {
+  sound = json.encode(example_study())
+  expect sound.contains(hobby_accuracy)
+  sound.replace(hobby_accuracy, accuracy)
+}
+
+test "a file is refused if an instrument's accuracy is zero or left out" {
+  tab = open_tab("/")
+  slide(tab, "Drag force", "62.5")
+  open_study(tab, example_file_with(each(hobby_accuracy.replace("0.085", "0"), "")))
+  expect not is_asking(tab) and tab.has_text(css(".toast"), "Hobby load cell")
+  expect headline(tab) == "A $1,325 kit tells the wings apart"
+}
+
+test "a study that the browser has saved with a perfect instrument still opens" {
+  tab = open_tab("/")
+  tab.store(:local, "study", example_file_with(each(hobby_accuracy.replace("0.085", "0"), "")))
+  tab.reload()
+  expect headline(tab) == "A $565 kit tells the wings apart" and tab.count(role(:alert)) == 0
+}
