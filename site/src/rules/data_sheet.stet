@@ -40,6 +40,8 @@ pub fn DataSheet.of(offered: Instrument) -> DataSheet {
 }
 
 pub fn DataSheet.instrument(self, id: Int) -> Instrument {
+  claim if succeeds { result.has_some_error() }
+
   name = Name.of(@name.trim()) else fail Mistake.name
   low = read_limit(@low) else fail Mistake.range
   high = read_limit(@high) else fail Mistake.range

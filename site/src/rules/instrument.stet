@@ -34,6 +34,12 @@ pub data Instrument {
 
 pub Instrument is Json
 
+// Every instrument that's entered or opened has to have this. It isn't a rule of the type, since a
+// study that the browser has already saved may lack it.
+pub spec fn Instrument.has_some_error(self) -> Bool {
+  @percent_of_reading > 0.0 or @percent_of_scale > 0.0 or @fixed_error > 0.0
+}
+
 pub fn Instrument.covers(self, reading: Reading) -> Bool {
   @low <= reading.lowest and reading.highest <= @high
 }

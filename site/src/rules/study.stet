@@ -17,6 +17,15 @@ pub fn example_study() -> Study {
   Study { setup: example_setup(), split: example_split(), kits: example_kits() }
 }
 
+pub fn Study.from_file(text: Str) -> Study {
+  claim if succeeds {
+    every it in result.setup.instruments { it.has_some_error() }
+  }
+
+  // A misspelled field mustn't be skipped, since an accuracy that's missing counts as no error.
+  json.decode_strict<Study>(text)
+}
+
 // Keeps the readings and the shares, for a group that wants to list its own instruments.
 pub fn Study.emptied(self) -> Study {
   Study { setup: Setup { ..@setup, instruments: [] }, split: @split, kits: [] }

@@ -19,7 +19,9 @@ pub view ReplaceQuestion(question: Question, on.download, on.agree: Study, on.cl
   <dialog.AlertDialog aria-label={@wording.0} on.close={on.close()}>
     <h2>{@wording.0}</h2>
     if @lost.is_empty() {
-      <p>"Nothing in this study would be lost, but its list of instruments or kits would change."</p>
+      <p>
+        "Nothing in this study would be lost, but its list of instruments or kits would change."
+      </p>
     } else {
       <p>"From this study, you'd lose:"</p>
       <ul>
@@ -50,7 +52,10 @@ fn losses(present: Study, next: Study) -> List<Text> {
   if present.setup.readings != next.setup.readings { lost.push("The readings") }
   if present.split != next.split { lost.push("The shares and their locks") }
   if present.setup.sources != next.setup.sources { lost.push("The choice of common sources") }
-  if instruments > 0 { lost.push(instruments.with_noun("instrument", "instruments")) }
+  if instruments > 0 {
+    lost.push(instruments.with_noun("instrument", "instruments"))
+  }
+
   if kits > 0 { lost.push(kits.with_noun("saved kit", "saved kits")) }
   lost
 }

@@ -67,9 +67,7 @@ action open_file(file: File) {
   queue if running
 
   text = (await Files.read_text(file)) else ""
-
-  // A misspelled field mustn't be skipped, since an accuracy that's missing counts as no error.
-  opened = json.decode_strict<Study>(text) catch e {
+  opened = Study.from_file(text) catch e {
     return toasts.show(
       "That file isn't a study from this page, so nothing has changed: {e}",
       kind: :error,
