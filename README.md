@@ -28,8 +28,6 @@ tried only in Chromium.
 4. **Should a limit be shown with more figures near a tie?** It's rounded to the nearest three, so
    with the example's drag force at 37.8%, the chord's ±1.998 mm shows as ±2.00 while the ±2.00 mm
    tape is turned down.
-5. **May a file list a perfect instrument?** The form insists on some error. A file that gives none
-   opens, and the instrument shows as "Exact".
 
 ## Using it
 
@@ -51,6 +49,11 @@ which leaves it open. Cancel or Escape changes nothing, not even what can be und
 is one step to undo. Nothing is asked if the study is the unchanged example, if nothing would change,
 or if the file is refused. If another tab changes the study meanwhile, the question says so, and an
 answer that's given before it has said so doesn't count.
+
+**No instrument is perfect.** The form refuses one whose accuracy is all zero or left out, and so
+does Open, even if it's switched off. The message names the file's first such instrument. A study
+that the browser has already saved with one still opens, and shows it as "Exact". Give it an accuracy
+before you download that study, or the file will be refused.
 
 ## What the brief left open
 
@@ -89,6 +92,7 @@ of the answer. An instrument's is rounded up, and a limit down.
 | An instrument is within its allowance just when its ± is within the limit in the reading's own unit, except within a thousandth of a part per million of a tie. That's before either is rounded to be shown. | setup.stet |
 | An unmet share says that none is in range just when that's so, counting instruments that are switched off. | options.stet |
 | Saving an instrument replaces no data sheet but the one that was being edited. | study.stet |
+| An instrument from the form or from a file has some part of its accuracy above zero. That a sound one is accepted, and which one is named, are only tested. | data_sheet.stet, study.stet |
 | **Replacing a study** | |
 | Open, Clear and Restore change a study only if it's the unchanged example, or the very one that was agreed to. They need agreement in no other case. The dialog that gets it is only tested. | replacement.stet |
 | **The totals** | |

@@ -17,13 +17,23 @@ pub fn example_study() -> Study {
   Study { setup: example_setup(), split: example_split(), kits: example_kits() }
 }
 
+pub data PerfectInstrument { name: Name }
+
+// A file is held to more than what the browser has saved, which has to open as it always did.
 pub fn Study.from_file(text: Str) -> Study {
   claim if succeeds {
     every it in result.setup.instruments { it.has_some_error() }
   }
 
   // A misspelled field mustn't be skipped, since an accuracy that's missing counts as no error.
-  json.decode_strict<Study>(text)
+  opened = json.decode_strict<Study>(text)
+  for it in opened.setup.instruments {
+    if it.percent_of_reading + it.percent_of_scale + it.fixed_error == 0.0 {
+      fail PerfectInstrument { name: it.name }
+    }
+  }
+
+  opened
 }
 
 // Keeps the readings and the shares, for a group that wants to list its own instruments.

@@ -6,7 +6,7 @@ import uploads
 import widgets/menus
 import widgets/toasts
 import ../rules/replacement { Replacement }
-import ../rules/study { Study }
+import ../rules/study { PerfectInstrument, Study }
 import ../workspace
 import ./replace_question { Question, ReplaceQuestion }
 
@@ -68,10 +68,12 @@ action open_file(file: File) {
 
   text = (await Files.read_text(file)) else ""
   opened = Study.from_file(text) catch e {
-    return toasts.show(
-      "That file isn't a study from this page, so nothing has changed: {e}",
-      kind: :error,
-    )
+    reason = match e {
+      PerfectInstrument(found) => "That file gives {found.name} no error, so nothing has changed. No instrument is perfect, so give it at least one part of its accuracy."
+      json.Error(fault) => "That file isn't a study from this page, so nothing has changed: {fault}"
+    }
+
+    return toasts.show(reason, kind: :error)
   }
 
   replace_study(:open(opened))
