@@ -104,3 +104,32 @@ test "a form that was left open doesn't erase what another tab has corrected sin
   expect first.has_text(role(:alert), "changed or removed in another tab")
   expect first.value("Cost in $") == "350"
 }
+
+fn full_scale(tab: BrowserTab) -> List<Text> { tab.texts(css(".full-scale strong")) }
+
+const meaning = "Full scale is the end of the range that's further from zero"
+const advice = "a percentage of the range's whole width, work that out and enter it under Fixed."
+
+test "the form says what full scale is, and gives its amount while the range is valid" {
+  tab = open_catalog()
+  tab.click("Add an instrument")
+  expect tab.has_text(css("dialog"), meaning) and tab.has_text(css("dialog"), advice)
+  fill_in(tab, [("Range from in N", "-10"), ("Range to in N", "10")])
+  expect full_scale(tab) == ["10 N"]
+  tab.type("Range from in N", "-25")
+  expect full_scale(tab) == ["25 N"]
+  for invalid in ["", "wide", "-25", "-30", "2e9"] {
+    tab.type("Range to in N", invalid)
+    expect full_scale(tab).is_empty() and tab.has_text(css("dialog"), meaning)
+  }
+
+  tab.click("Cancel")
+  tab.click("Edit Digital barometer")
+  expect full_scale(tab) == ["110 kPa"]
+}
+
+test "How it works says the same of full scale" {
+  tab = open_tab("/")
+  tab.click("How it works")
+  expect tab.has_text(role(:dialog), meaning) and tab.has_text(role(:dialog), advice)
+}
