@@ -133,3 +133,20 @@ test "How it works says the same of full scale" {
   tab.click("How it works")
   expect tab.has_text(role(:dialog), meaning) and tab.has_text(role(:dialog), advice)
 }
+
+test "the full scale that the form shows is the one that the budget then uses" {
+  set_time_limit(120s)
+  tab = open_catalog()
+  (low, high) = (each(-400, 0, 1), each(200, 600))
+  tab.click("Edit Microbalance")
+  fill_in(tab, [
+    ("Range from in N", "{low}"),
+    ("Range to in N", "{high}"),
+    ("Of full scale in %", "100"),
+  ])
+  shown = full_scale(tab)
+  tab.click("Save")
+  tab.click("Budget")
+  tab.click(css(".part-0 .choice"))
+  expect shown.map(it => "±{it} · Borrow free") == tab.texts(css(".options small"))[..1]
+}
