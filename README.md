@@ -23,9 +23,7 @@ tried only in Chromium.
    gets its own cheapest instrument, as the brief says, so the cheapest split isn't always the
    cheapest kit that would do. With Wing A at 1.7 N, the tape measure off and the caliper at $50, the
    search gives $155 with both the caliper and the steel rule, where $105 with the rule would do.
-3. **What is "full scale"?** It's taken as the end of the range that's further from zero. If a data
-   sheet means the whole width of the range, the page understates that error, by half for ±10 N.
-4. **Should a limit be shown with more figures near a tie?** It's rounded to the nearest three, so
+3. **Should a limit be shown with more figures near a tie?** It's rounded to the nearest three, so
    with the example's drag force at 37.8%, the chord's ±1.998 mm shows as ±2.00 while the ±2.00 mm
    tape is turned down.
 
@@ -70,6 +68,9 @@ The page's "How it works" has the formulas.
   one limit in proportion to their shares.
 - **The cheapest split** is the cheapest that leaves the locked shares and the reserve as they are,
   even if the reserve isn't locked.
+- **Full scale** is the end of the range that's further from zero. The form says so, and shows its
+  amount as soon as the range is valid. A percentage of the whole width has to be worked out and
+  entered under Fixed.
 - **Unused allowance** shows twice: as the reserve that you hold back, and as what the chosen
   instruments leave over. A share that no instrument meets is counted as used in full.
 - **An instrument that reads both chord and span** is paid for once.

@@ -1,5 +1,5 @@
 // An instrument's details as they're typed, and the checks that turn them into an Instrument.
-import ./instrument { Dollars, Instrument, Limit, Name, Offset, Percent, Price, Terms }
+import ./instrument { Dollars, Instrument, Limit, Name, Offset, Percent, Price, Terms, full_scale }
 import ./measurement { Kind }
 
 pub data DataSheet {
@@ -43,9 +43,7 @@ pub fn DataSheet.instrument(self, id: Int) -> Instrument {
   claim if succeeds { result.has_some_error() }
 
   name = Name.of(@name.trim()) else fail Mistake.name
-  low = read_limit(@low) else fail Mistake.range
-  high = read_limit(@high) else fail Mistake.range
-  if high <= low { fail Mistake.backward_range }
+  (low, high) = @range()
 
   percent_of_reading = read_percent(@percent_of_reading) else fail Mistake.percent
   percent_of_scale = read_percent(@percent_of_scale) else fail Mistake.percent
@@ -65,6 +63,19 @@ pub fn DataSheet.instrument(self, id: Int) -> Instrument {
     terms: @terms,
     cost,
   }
+}
+
+fn DataSheet.range(self) -> (Limit, Limit) {
+  low = read_limit(@low) else fail Mistake.range
+  high = read_limit(@high) else fail Mistake.range
+  if high <= low { fail Mistake.backward_range }
+  (low, high)
+}
+
+// This is none until the range is valid, whatever else has been typed.
+pub fn DataSheet.full_scale(self) -> F64? {
+  (low, high) = @range() catch _ { return none }
+  full_scale(low, high)
 }
 
 fn blank_if_zero(number: F64) -> Text {

@@ -44,10 +44,13 @@ pub fn Instrument.covers(self, reading: Reading) -> Bool {
   @low <= reading.lowest and reading.highest <= @high
 }
 
-// How far off it may be, in its own unit. Full scale is the end of the range that's further from 0.
+// The size of the end of a range that's further from zero, and not the range's whole width.
+pub fn full_scale(low: Limit, high: Limit) -> F64 { max(low.abs(), high.abs()) }
+
+// How far off it may be, in its own unit.
 pub fn Instrument.uncertainty(self, value: F64) -> F64 {
-  full_scale = max(@low.abs(), @high.abs())
-  (@percent_of_reading * value.abs() + @percent_of_scale * full_scale) / 100.0 + @fixed_error
+  scale = full_scale(@low, @high)
+  (@percent_of_reading * value.abs() + @percent_of_scale * scale) / 100.0 + @fixed_error
 }
 
 // The error that it would cause in the answer.

@@ -13,3 +13,14 @@ select {
   width: 100%;
   min-width: 0;
 }
+
+.full-scale {
+  margin: 0;
+  color: var(--muted-foreground);
+  font-size: 0.85rem;
+}
+
+strong {
+  color: var(--foreground);
+  white-space: nowrap;
+}

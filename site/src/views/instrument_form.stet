@@ -5,6 +5,7 @@ import ../rules/instrument { Instrument, Terms }
 import ../rules/measurement { Kind }
 import ../workspace
 import ./unit_field { UnitField }
+import ./wording { full_scale_meaning, plain, whole_width_advice }
 
 // It adds an instrument if `original` is none. A stray click outside doesn't lose what's been
 // typed.
@@ -48,6 +49,11 @@ pub view InstrumentForm(original: Instrument?, on.close) {
             <input inputmode="decimal" value={edit @sheet.fixed_error}/>
           </UnitField>
         </div>
+        <p class="full-scale">
+          {full_scale_meaning}
+          if @sheet.full_scale() is some(amount) { ", here " <strong>"{plain(amount)} {@unit}"</strong> }
+          ". {whole_width_advice}"
+        </p>
       </fieldset>
       <div class="fields">
         <label>

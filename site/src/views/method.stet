@@ -1,6 +1,7 @@
 // An account of the sums, for anyone who has to defend the result.
 import icons { Icon }
 import widgets/dialog
+import ./wording { full_scale_meaning, whole_width_advice }
 
 pub view MethodButton() {
   var is_open = false
@@ -50,6 +51,8 @@ view Method() {
       "Readings with one calibration or one instrument go wrong together. Their errors are added "
       "first, and the total is squared. They're never trusted to cancel."
     </dd>
+    <dt>"Full scale"</dt>
+    <dd>"{full_scale_meaning}. {whole_width_advice}"</dd>
     <dt>"Other wind speeds"</dt>
     <dd>
       "Dynamic pressure grows as speed², and drag as speed to the power 1.8, or 1.5 if the "

@@ -68,3 +68,7 @@ pub fn listed(measurements: [Measurement]) -> Text {
 }
 
 expect listed([:drag, :chord, :span]) == "drag force, chord and span"
+
+pub const full_scale_meaning = "Full scale is the end of the range that's further from zero"
+pub const whole_width_advice =
+  "If a data sheet gives a percentage of the range's whole width, work that out and enter it under Fixed."
