@@ -1,5 +1,5 @@
 import test_tabs { BrowserTab, css, open_tab }
-import ../helpers { choices, enter, shares, slide }
+import ../helpers { choices, enter, headline, limits, shares, slide }
 
 with test_tabs
 
@@ -64,4 +64,23 @@ test "instruments that are switched off aren't said to be out of range" {
   tab.click("Tape measure is available")
   tab.click("Budget")
   expect choices(tab)[5] == "None in range is available"
+}
+
+// The ± amounts in what a selector finds, without their units.
+fn amounts(tab: BrowserTab, selector: Str) -> List<Text> {
+  tab.texts(css(selector)).filter_map(text => (try text.cut_text("±").1).cut(' ').0)
+}
+
+test "a limit that an instrument just misses is shown with more figures, and so is its row" {
+  tab = open_tab("/")
+  slide(tab, "Drag force", "37.8")
+  expect limits(tab)[4..] == ["±1.998 mm", "±1.99 mm"]
+  expect tab.texts(css(".part-4 .choice small")) == ["±0.8000 mm · Buy for $60"]
+  expect tab.texts(css(".limit small"))[4..] == ["down from ±2.125", "down from ±2.13"]
+  tab.click(css(".part-4 .choice"))
+  expect amounts(tab, ".options small") == ["2.000", "0.8000", "0.08000", "0.05000"]
+  tab.press("escape")
+  tab.click(css(".part-5 .choice"))
+  expect amounts(tab, ".options small") == ["2.00", "0.800", "0.0500"]
+  expect headline(tab) == "A $960 kit tells the wings apart"
 }
