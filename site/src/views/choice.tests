@@ -1,5 +1,10 @@
+import json
 import test_tabs { BrowserTab, css, open_tab }
 import ../helpers { choices, enter, headline, limits, shares, slide }
+import ../rules/instrument { Instrument }
+import ../rules/measurement { Measurement }
+import ../rules/plan { Plan }
+import ../rules/study { example_study }
 
 with test_tabs
 
@@ -83,4 +88,49 @@ test "a limit that an instrument just misses is shown with more figures, and so 
   tab.click(css(".part-5 .choice"))
   expect amounts(tab, ".options small") == ["2.00", "0.800", "0.0500"]
   expect headline(tab) == "A $960 kit tells the wings apart"
+}
+
+fn significant_figures(amount: Str) -> Int {
+  digits = amount.replace(".", "")
+  digits.size - digits.bytes.skip(0, ascii_set("0"))
+}
+
+test "in any row, a near miss gets the fewest figures that show it, up to six" {
+  set_time_limit(120s)
+  tab = open_tab("/")
+  at = each(0..6)
+  measurement = Measurement.all[at]
+  example = example_study()
+  line = Plan(example.setup, example.split).lines[at]
+  limit = example.setup.tolerance(measurement, line.allowance)
+  first_decimals = if measurement == :drag { 4 } else { 2 }
+  for excess in [1e-2, 1e-3, 1e-4, 1e-5, 1e-8] {
+    missed = limit * (1.0 + excess)
+    near = Instrument {
+      id: 99,
+      name: "Near miss",
+      kind: measurement.kind,
+      low: 0.0,
+      high: if measurement == :chord { 400.0 } else { 1000.0 },
+      fixed_error: missed,
+      cost: 9999,
+    }
+
+    var changed = copy example
+    changed.setup.instruments.push(near)
+    tab.store(:local, "study", json.encode(changed))
+    extra = [0, 1, 2].first_where(
+      it => missed.to_fixed(first_decimals + it) != limit.to_fixed(first_decimals + it)
+    ) else 3
+    tab.click(css(".part-{at} .choice"))
+    row = amounts(tab, ".part-{at} .limit strong, .part-{at} .choice small, .options small")
+    expect row.first() == limit.to_fixed(first_decimals + extra)
+    expect row.last() == missed.to_fixed(first_decimals + extra)
+    expect row.all(it => significant_figures(it) == 3 + extra)
+    for other, amount in amounts(tab, ".limit strong") {
+      expect other == at or significant_figures(amount) == 3
+    }
+
+    tab.press("escape")
+  }
 }
