@@ -23,9 +23,6 @@ tried only in Chromium.
    gets its own cheapest instrument, as the brief says, so the cheapest split isn't always the
    cheapest kit that would do. With Wing A at 1.7 N, the tape measure off and the caliper at $50, the
    search gives $155 with both the caliper and the steel rule, where $105 with the rule would do.
-3. **Should a limit be shown with more figures near a tie?** It's rounded to the nearest three, so
-   with the example's drag force at 37.8%, the chord's ±1.998 mm shows as ±2.00 while the ±2.00 mm
-   tape is turned down.
 
 ## Using it
 
@@ -71,6 +68,9 @@ The page's "How it works" has the formulas.
 - **Full scale** is the end of the range that's further from zero. The form says so, and shows its
   amount as soon as the range is valid. A percentage of the whole width has to be worked out and
   entered under Fixed.
+- **A ± has three significant figures.** If an available instrument that's in range is too coarse
+  for a limit but would show the same ±, then every ± in that row and in its list has the fewest
+  figures that tell them apart, up to six.
 - **Unused allowance** shows twice: as the reserve that you hold back, and as what the chosen
   instruments leave over. A share that no instrument meets is counted as used in full.
 - **An instrument that reads both chord and span** is paid for once.

@@ -65,9 +65,20 @@ select:hover { border-color: var(--input) }
   font-weight: 600;
 }
 
+/* Its height is fixed, so that a note that wraps doesn't move the sliders below. */
 .limit {
   display: grid;
-  min-width: 0;
+  grid-template-columns: minmax(0, 1fr);
+  align-content: center;
+  height: 3rem;
+}
+
+.limit strong { white-space: nowrap }
+
+.limit small {
+  margin-right: -0.4rem;
+  padding-block: 0.25em;
+  line-height: 1;
 }
 
 small { color: var(--muted-foreground) }
@@ -99,5 +110,4 @@ small { color: var(--muted-foreground) }
   }
 }
 
-.limit > * { white-space: nowrap }
 .shared-warning { margin: 0.5rem 0 }

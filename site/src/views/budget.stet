@@ -8,7 +8,7 @@ import ./choice { Choice }
 import ./share_bars { ShareBars }
 import ./share_control { ShareControl }
 import ./trade_off { TradeOff }
-import ./wording { figures, plus_minus }
+import ./wording { figures, plus_minus, row_figures }
 
 pub view Budget() {
   <ShareBars/>
@@ -38,6 +38,7 @@ view MeasurementLine(line: Line) {
   live measurement = line.measurement
   live setup = workspace.setup
   live strength = @setup.readings.sensitivity(@measurement).abs().to_fixed(2)
+  live figure_count = row_figures(@setup, line)
 
   <li class="part-{Int(@measurement)}">
     <div class="about">
@@ -55,16 +56,16 @@ view MeasurementLine(line: Line) {
     </div>
     <ShareControl part={Int(@measurement)}/>
     <div class="limit">
-      <strong>{plus_minus(@setup.tolerance(@measurement, line.allowance), @measurement)}</strong>
+      <strong>{plus_minus(@setup.tolerance(@measurement, line.allowance), @measurement, @figure_count)}</strong>
       if workspace.earlier_plan is some(before) {
         was = before.lines[Int(@measurement)].allowance
         if was != line.allowance {
           direction = if line.allowance > was { "up" } else { "down" }
-          <small>"{direction} from ±{figures(@setup.tolerance(@measurement, was))}"</small>
+          <small>"{direction} from ±{figures(@setup.tolerance(@measurement, was), @figure_count)}"</small>
         }
       }
     </div>
-    <Choice line={line}/>
+    <Choice line={line} figure_count={@figure_count}/>
   </li>
 }
 

@@ -8,7 +8,7 @@ import ../rules/plan { Line }
 import ../workspace
 import ./wording { plus_minus, price_tag, range_text, tenths }
 
-pub view Choice(line: Line) {
+pub view Choice(line: Line, figure_count: Int) {
   live measurement = line.measurement
 
   <menus.Popover
@@ -20,21 +20,20 @@ pub view Choice(line: Line) {
     view label() {
       <span class="sr-only">"Instruments for {@measurement.label}: "</span>
       if line.choice is some(chosen) {
+        amount = workspace.setup.uncertainty(chosen, @measurement)
         <strong>{chosen.name}</strong>
-        <small>
-          "{plus_minus(workspace.setup.uncertainty(chosen, @measurement), @measurement)} · {price_tag(chosen)}"
-        </small>
+        <small>"{plus_minus(amount, @measurement, figure_count)} · {price_tag(chosen)}"</small>
       } else {
         <strong class="danger">{shortfall(workspace.setup, @measurement).label}</strong>
         <small>"See why"</small>
       }
       <Icon name={icons.chevron_down}/>
     }
-    <OptionList line={line}/>
+    <OptionList line={line} figure_count={figure_count}/>
   </menus.Popover>
 }
 
-view OptionList(line: Line) {
+view OptionList(line: Line, figure_count: Int) {
   live listed = options(workspace.setup, line, workspace.starting_split(Int(line.measurement)))
 
   if @listed.is_empty() {
@@ -44,17 +43,17 @@ view OptionList(line: Line) {
   }
   <ul class="options">
     for option in @listed key option.instrument.id {
-      <OptionRow option={option} measurement={line.measurement}/>
+      <OptionRow option={option} measurement={line.measurement} figure_count={figure_count}/>
     }
   </ul>
 }
 
-view OptionRow(option: Option, measurement: Measurement) {
+view OptionRow(option: Option, measurement: Measurement, figure_count: Int) {
   live offered = option.instrument
   live detail = if option.standing == :out_of_range {
     range_text(@offered)
   } else {
-    plus_minus(workspace.setup.uncertainty(@offered, measurement), measurement)
+    plus_minus(workspace.setup.uncertainty(@offered, measurement), measurement, figure_count)
   }
 
   <li>

@@ -134,3 +134,33 @@ test "in any row, a near miss gets the fewest figures that show it, up to six" {
     tab.press("escape")
   }
 }
+
+test "a row keeps three figures if the near miss is switched off or out of range, or fits" {
+  tab = open_tab("/")
+  var changed = example_study()
+  changed.split = changed.split.moved(0, 378)
+  edit tape = changed.setup.instruments[14]
+  match each(0..3) {
+    0 => tape.is_available = false
+    1 => tape.low = 500.0
+    else => tape.fixed_error = 1.997
+  }
+
+  tab.store(:local, "study", json.encode(changed))
+  expect limits(tab)[4] == "±2.00 mm"
+}
+
+test "six figures don't run into the instrument beside them" {
+  tab = open_tab("/")
+  tab.resize(each(360, 1280), 800)
+  var changed = example_study()
+  changed.setup.instruments[0].percent_of_scale = 0.0673195
+  changed.split = changed.split.moved(0, 400)
+  tab.store(:local, "study", json.encode(changed))
+  slide(tab, "Drag force", "30")
+  expect limits(tab)[0] == "±0.0134638 N"
+  note = css(".part-0 .limit small")
+  expect not tab.overflows_horizontally(note)
+  expect tab.bounding_box(note).x + tab.bounding_box(note).width
+    < tab.bounding_box(css(".part-0 .choice small")).x
+}

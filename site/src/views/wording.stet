@@ -1,6 +1,8 @@
 // How numbers and lists are written on the page.
 import ../rules/instrument { Dollars, Instrument }
 import ../rules/measurement { Measurement }
+import ../rules/plan { Line }
+import ../rules/setup { Setup }
 
 // A number to so many significant figures, though it never rounds away whole units.
 pub fn figures(number: F64, count: Int = 3) -> Text {
@@ -14,6 +16,35 @@ pub fn figures(number: F64, count: Int = 3) -> Text {
 
 expect [0.013464, 5.477, 0.99996, 12_345.6, 0.0].map(it => figures(it))
   == ["0.0135", "5.48", "1.00", "12346", "0"]
+
+// The fewest figures, from three to six, at which none of the misses would show as the limit does.
+pub fn figures_to_tell(limit: F64, misses: [F64]) -> Int {
+  for count in 3..6 {
+    // These are compared as numbers, since 10.00 looks the same as 10.0.
+    shown = figures(limit, count).to_float()
+    if misses.all(it => figures(it, count).to_float() != shown) { return count }
+  }
+
+  6
+}
+
+expect figures_to_tell(2.0, []) == 3
+expect figures_to_tell(1.9996, [2.5, 2.0, 2.001]) == 5
+expect figures_to_tell(9.995001, [10.0]) == 4
+expect figures_to_tell(1234.6, [1234.9]) == 5
+
+// How many figures every ± has in a measurement's row, and in its list of instruments.
+pub fn row_figures(setup: Setup, line: Line) -> Int {
+  measurement = line.measurement
+  too_coarse = setup.instruments.filter(
+    it => setup.can_read(it, measurement) and setup.error(it, measurement) > line.allowance
+  )
+
+  figures_to_tell(
+    setup.tolerance(measurement, line.allowance),
+    too_coarse.map(it => setup.uncertainty(it, measurement)),
+  )
+}
 
 // A number as it was entered.
 pub fn plain(number: F64) -> Text { number.without_exponent() }
@@ -36,8 +67,8 @@ pub fn money(amount: Dollars) -> Text {
 
 expect (money(1450), money(0.05)) == ("$1,450", "$0.05")
 
-pub fn plus_minus(amount: F64, measurement: Measurement) -> Text {
-  "±{figures(amount)} {measurement.unit()}"
+pub fn plus_minus(amount: F64, measurement: Measurement, count: Int) -> Text {
+  "±{figures(amount, count)} {measurement.unit()}"
 }
 
 pub fn range_text(offered: Instrument) -> Text {
@@ -70,5 +101,4 @@ pub fn listed(measurements: [Measurement]) -> Text {
 expect listed([:drag, :chord, :span]) == "drag force, chord and span"
 
 pub const full_scale_meaning = "Full scale is the end of the range that's further from zero"
-pub const whole_width_advice =
-  "If a data sheet gives a percentage of the range's whole width, work that out and enter it under Fixed."
+pub const whole_width_advice = "If a data sheet gives a percentage of the range's whole width, work that out and enter it under Fixed."
