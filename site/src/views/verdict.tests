@@ -1,5 +1,13 @@
+import json
+import random
 import test_tabs { BrowserTab, css, open_tab }
 import ../helpers { enter, headline }
+import ../rules/combining { Source }
+import ../rules/instrument { Instrument }
+import ../rules/measurement { Measurement }
+import ../rules/setup { Setup }
+import ../rules/speeds { Lineup, trial }
+import ../rules/study { example_study }
 
 with test_tabs
 
@@ -49,4 +57,34 @@ test "equal drags, a reading with no instrument and no instruments come first" {
   expect headline(tab) == "A reading has no instrument"
   for step in ["More", "Clear the instruments and kits", "Clear"] { tab.click(step) }
   expect headline(tab) == "There are no instruments yet"
+}
+
+// Tries every kit that begins with `taken`, as Wind speeds would judge it at the readings' speed.
+fn is_any_kit_good(setup: Setup, taken: [Instrument]) -> Bool {
+  next = Measurement.all.get(taken.size) else {
+    kit = Lineup.of(copy taken) else panic("a kit has six instruments")
+    return trial(setup, kit, setup.readings.speed()).fitness == :good
+  }
+
+  setup.instruments.any(
+    it => it.kind == next.kind and it.is_available and is_any_kit_good(setup, taken + [it])
+  )
+}
+
+test "the headline says that no kit can just when trying every kit finds none" {
+  set_time_limit(120s)
+  tab = open_tab("/")
+  var rng = random.new(1), headlines = List<Text>()
+  for _ in 0..40 {
+    var drawn = example_study()
+    drawn.setup.readings.drag_a = 1.48 + rng.float() * 0.025
+    drawn.setup.sources = List.filled_by(6, _ => Source.all[rng.below(4)])
+    drawn.split = drawn.split.moved(rng.below(6), rng.below(500))
+    drawn.setup.instruments[rng.below(18)].is_available = false
+    tab.store(:local, "study", json.encode(drawn))
+    expect (headline(tab) == no_kit) == not is_any_kit_good(drawn.setup, [])
+    headlines.push(headline(tab))
+  }
+
+  expect headlines.has(no_kit) and headlines.any(it => it.ends_with("too tight to meet"))
 }
