@@ -71,6 +71,10 @@ The page's "How it works" has the formulas.
 - **A ± has three significant figures.** If an available instrument that's in range is too coarse
   for a limit but would show the same ±, then every ± in that row and in its list has the fewest
   figures that tell them apart, up to six.
+- **No kit can tell the wings apart** if the most accurate available instruments that are in range
+  come to more than the whole allowed error, reserve included. The headline then gives both figures,
+  with up to six significant figures near a tie, and neither it nor the search advises moving a share.
+  The headlines for equal drags, no instruments and a reading with no instrument come first.
 - **Unused allowance** shows twice: as the reserve that you hold back, and as what the chosen
   instruments leave over. A share that no instrument meets is counted as used in full.
 - **An instrument that reads both chord and span** is paid for once.
@@ -103,6 +107,8 @@ of the answer. An instrument's is rounded up, and a limit down.
 | The shares and the reserve total exactly 100.0, whatever is done to them. | split.stet |
 | The shares that are really used and the unused rest total exactly 100.0. Each is within 0.1 of its exact value, and no measurement shows as using more than it was given. | plan.stet |
 | A plan has a cost just when every share is met. It's the total of the chosen instruments' prices, with each paid for once. | instrument.stet, plan.stet |
+| It's found that no kit can tell the wings apart just when the most accurate available instruments in range come to more than what's allowed. The figure that's given is their combined error. | best_kit.stet |
+| When that's found, every kit of available instruments in range is over what's allowed. | best_kit.stet |
 | **The sliders** | |
 | A slider gets the share that's asked for, unless the other unlocked ones have run out. A locked share doesn't move. | split.stet |
 | The other unlocked shares keep their proportions, each to within 0.25. If they were all empty, they end up within 0.5 of each other. | split.stet |

@@ -27,10 +27,12 @@ test "wings that are closer together need a dearer kit, and then can't be told a
   tab = open_tab("/")
   enter(tab, "Wing A in N", "1.5")
   expect headline(tab) == "A $2,730 kit tells the wings apart"
-  enter(tab, "Wing A in N", "1.485")
+  enter(tab, "Wing A in N", "1.488")
   expect headline(tab) == "2 shares are too tight to meet"
-  expect tab.has_text(css(".verdict p"), "Give drag force and dynamic pressure more of the ±0.338%")
+  expect tab.has_text(css(".verdict p"), "Give drag force and dynamic pressure more of the ±0.439%")
   expect tab.count(css(".error-bar")) == 0
+  enter(tab, "Wing A in N", "1.485")
+  expect headline(tab) == "No kit can tell these wings apart" and tab.count(css(".error-bar")) == 0
   enter(tab, "Wing A in N", "1.475")
   expect headline(tab) == "These wings have the same drag"
 }

@@ -1,6 +1,7 @@
 // The study that's open. It's saved in the browser, and views change it only through this file.
 import storage
 import extra/undo
+import ./rules/best_kit
 import ./rules/combining { Source }
 import ./rules/entry { Entry }
 import ./rules/instrument { Instrument, Name }
@@ -31,6 +32,9 @@ pub live setup = @current.setup
 pub live current_split = @current.split
 pub live current_plan = Plan(@setup, @current_split)
 pub live earlier_plan = @latest_move.map(move => Plan(@setup, move.from))
+
+// The best instruments' error, if it's so large that no split can help.
+pub live hopeless_error = best_kit.hopeless_error(@setup)
 
 // The saved kit that has just the instruments that are chosen now.
 pub live saved_as: Kit? = @current.kits.first_where(

@@ -96,6 +96,22 @@ pub fn contributions(errors: [Int], sources: Sources) -> List<Int> {
   parts
 }
 
+pub proof fn larger_errors_combine_to_more(less: [Int], more: [Int], sources: Sources) {
+  require are_errors(less), are_errors(more), every i, error in less { error <= more[i] }
+
+  claim combined_square(less, sources) <= combined_square(more, sources)
+
+  prove every source: Source {
+    every count in 0..=measurement_count {
+      0 <= source_total(less, sources, source, count) <= source_total(more, sources, source, count)
+    }
+  }
+
+  prove every count in 0..=measurement_count {
+    independent_squares(less, sources, count) <= independent_squares(more, sources, count)
+  }
+}
+
 // Whether a fraction of the answer is the root of a square in ppm², but for a float's rounding.
 pub spec fn is_root_of(fraction: F64, square: Int) -> Bool {
   in_ppm = fraction * F64(ppm_per_unit)

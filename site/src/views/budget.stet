@@ -56,12 +56,16 @@ view MeasurementLine(line: Line) {
     </div>
     <ShareControl part={Int(@measurement)}/>
     <div class="limit">
-      <strong>{plus_minus(@setup.tolerance(@measurement, line.allowance), @measurement, @figure_count)}</strong>
+      <strong>
+        {plus_minus(@setup.tolerance(@measurement, line.allowance), @measurement, @figure_count)}
+      </strong>
       if workspace.earlier_plan is some(before) {
         was = before.lines[Int(@measurement)].allowance
         if was != line.allowance {
           direction = if line.allowance > was { "up" } else { "down" }
-          <small>"{direction} from ±{figures(@setup.tolerance(@measurement, was), @figure_count)}"</small>
+          <small>
+            "{direction} from ±{figures(@setup.tolerance(@measurement, was), @figure_count)}"
+          </small>
         }
       }
     </div>

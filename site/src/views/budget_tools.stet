@@ -57,6 +57,10 @@ fn find_cheapest() {
     :improved => {}
     :already_cheapest =>
       toasts.show("No split is cheaper, with the reserve and the locked shares as they are.")
+    :impossible if workspace.hopeless_error is not none => toasts.show(
+      "No split has a whole kit. Even the best instruments are too coarse.",
+      kind: :warning,
+    )
     :impossible => toasts.show(
       "No split has a whole kit. Free a locked share or some reserve, or add an instrument.",
       kind: :warning,

@@ -30,3 +30,12 @@ test "evening out leaves the reserve and the locked shares" {
   expect shares(tab) == ["30.0", "13.0", "13.0", "13.0", "13.0", "13.0", "5.0"]
   expect tab.is_disabled("Even out")
 }
+
+test "the search advises freeing a share or the reserve only if the best instruments would fit" {
+  tab = open_tab("/")
+  (drag, could_fit) = each(("1.4857", false), ("1.4858", true))
+  enter(tab, "Wing A in N", drag)
+  tab.click("Find the cheapest split")
+  expect tab.has_text(css(".toast"), "Free a locked share or some reserve") == could_fit
+  expect tab.has_text(css(".toast"), "Even the best instruments are too coarse.") != could_fit
+}

@@ -51,7 +51,9 @@ pub view InstrumentForm(original: Instrument?, on.close) {
         </div>
         <p class="full-scale">
           {full_scale_meaning}
-          if @sheet.full_scale() is some(amount) { ", here " <strong>"{plain(amount)} {@unit}"</strong> }
+          if @sheet.full_scale() is some(amount) {
+            ", here " <strong>"{plain(amount)} {@unit}"</strong>
+          }
           ". {whole_width_advice}"
         </p>
       </fieldset>

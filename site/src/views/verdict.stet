@@ -2,7 +2,7 @@
 import ../rules/measurement { Measurement }
 import ../rules/readings { Readings }
 import ../workspace
-import ./wording { figures, listed, money, percent }
+import ./wording { figures, figures_to_tell, listed, money, percent }
 
 pub view Verdict() {
   live entered = workspace.setup.readings
@@ -27,6 +27,12 @@ pub view Verdict() {
         <h2>"A reading has no instrument"</h2>
         <p>
           "Nothing on offer can read {listed(@unreadable)}. Check the readings, or add an instrument whose range covers them."
+        </p>
+      } else if workspace.hopeless_error is some(best) {
+        count = figures_to_tell(@entered.allowed_error() * 100.0, [best * 100.0])
+        <h2>"No kit can tell these wings apart"</h2>
+        <p>
+          "The best available instruments give ±{percent(best, count)}, and only ±{percent(@entered.allowed_error(), count)} is allowed. Add a better instrument."
         </p>
       } else {
         <h2>"{@chosen.unmet().size.with_noun("share is", "shares are")} too tight to meet"</h2>

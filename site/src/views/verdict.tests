@@ -48,6 +48,12 @@ test "the best instruments may use the reserve" {
   expect tab.has_text(css(".verdict p"), "±0.365%")
 }
 
+test "the two figures are told apart near a tie" {
+  tab = open_tab("/")
+  enter(tab, "Wing A in N", "1.48571")
+  expect says_no_kit(tab, "0.3619", "0.3617")
+}
+
 test "equal drags, a reading with no instrument and no instruments come first" {
   tab = open_tab("/")
   enter(tab, "Wing A in N", "1.475")

@@ -51,7 +51,7 @@ pub fn plain(number: F64) -> Text { number.without_exponent() }
 
 expect (plain(540.0), plain(0.0001), plain(-1.5)) == ("540", "0.0001", "-1.5")
 
-pub fn percent(fraction: F64) -> Text { "{figures(fraction * 100.0)}%" }
+pub fn percent(fraction: F64, count: Int = 3) -> Text { "{figures(fraction * 100.0, count)}%" }
 
 // A share, which is counted in tenths of a percent.
 pub fn tenths(share: Int) -> Text { "{share / 10}.{share % 10}" }
