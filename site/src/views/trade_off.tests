@@ -70,3 +70,14 @@ test "a measurement's own partner is no exception" {
   expect said(tab)[0].starts_with("Taking span from 8.0% to 20.0% tightens the rest.")
   expect limits(tab)[4] == "±1.75 mm"
 }
+
+fn is_hint_below(tab: BrowserTab, selector: Str) -> Bool {
+  above = tab.bounding_box(css(selector))
+  tab.bounding_box(css(".gist")).y >= above.y + above.height
+}
+
+test "the hint doesn't cover the reserve when the page opens" {
+  tab = open_tab("/")
+  tab.resize(1280, 800)
+  expect is_hint_below(tab, ".lines > .part-6")
+}
