@@ -81,3 +81,14 @@ test "the hint doesn't cover the reserve when the page opens" {
   tab.resize(1280, 800)
   expect is_hint_below(tab, ".lines > .part-6")
 }
+
+test "in any window the hint covers nothing until a share moves, and then stays in sight" {
+  set_time_limit(120s)
+  tab = open_tab("/")
+  (width, height) = each((360, 740), (820, 600), (1024, 768), (1440, 600))
+  tab.resize(width, height)
+  expect is_hint_below(tab, ".lines")
+  slide(tab, "Drag force", "50")
+  hint = tab.bounding_box(css(".gist"))
+  expect hint.y + hint.height <= F64(height)
+}
