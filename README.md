@@ -11,19 +11,6 @@ tried only in Chromium.
     stet prove
     stet release        # writes the site to site/dist
 
-## Questions for the owner
-
-1. **Should a limit ever loosen when another share grows?** The brief says that the rest tighten.
-   Errors with a common source divide one limit, so one gets looser if its share stays put while its
-   partner's shrinks. With the example's chord locked, raising drag force to 78% takes the chord's
-   limit from ±2.12 to ±2.58 mm. It happens without locks too, by a fifth or more where shares are
-   only a few tenths. The total is still kept, and the page names the exception. The alternative is
-   one slider and one lock for each common source.
-2. **Should a kit leave out an instrument that another of its own could stand in for?** Each share
-   gets its own cheapest instrument, as the brief says, so the cheapest split isn't always the
-   cheapest kit that would do. With Wing A at 1.7 N, the tape measure off and the caliper at $50, the
-   search gives $155 with both the caliper and the steel rule, where $105 with the rule would do.
-
 ## Using it
 
 It opens on a made-up example, whose instruments and prices aren't real products'.
@@ -39,16 +26,34 @@ The last 200 changes can be undone, until the page is reloaded or another tab ma
 can be downloaded and opened on another machine. A form won't save over an instrument that another
 tab has changed since it opened.
 
-**Open, Clear and Restore ask first.** The question says what would be lost, and offers a download,
-which leaves it open. Cancel or Escape changes nothing, not even what can be undone, and going ahead
-is one step to undo. Nothing is asked if the study is the unchanged example, if nothing would change,
-or if the file is refused. If another tab changes the study meanwhile, the question says so, and an
-answer that's given before it has said so doesn't count.
+## What the owner has decided
 
-**No instrument is perfect.** The form refuses one whose accuracy is all zero or left out, and so
-does Open, even if it's switched off. The message names the file's first such instrument. A study
-that the browser has already saved with one still opens, and shows it as "Exact". Give it an accuracy
-before you download that study, or the file will be refused.
+- **Open, Clear and Restore ask first.** The question says what would be lost, and offers a download,
+  which leaves it open. Cancel or Escape changes nothing, not even what can be undone, and going ahead
+  is one step to undo. Nothing is asked if the study is the unchanged example, if nothing would
+  change, or if the file is refused. If another tab changes the study meanwhile, the question says
+  so before it takes an answer.
+- **No instrument is perfect.** The form refuses one whose accuracy is all zero or left out, and so
+  does Open, even if it's switched off. The message names the file's first such instrument. A study
+  that the browser has already saved with one still opens, and shows it as "Exact". Give it an
+  accuracy before you download that study, or the file will be refused.
+- **Full scale** is the end of the range that's further from zero. The form says so, and shows its
+  amount as soon as the range is valid. A percentage of the whole width has to be worked out and
+  entered under Fixed.
+- **A ± has three significant figures.** If an available instrument that's in range is too coarse
+  for a limit but would show the same ±, then every ± in that row and in its list has the fewest
+  figures that tell them apart, up to six.
+- **No kit can tell the wings apart** if the most accurate available instruments that are in range
+  come to more than the whole allowed error, reserve included. The headline then gives both figures,
+  with up to six significant figures near a tie, and neither it nor the search advises moving a share.
+  The headlines for equal drags, no instruments and a reading with no instrument come first.
+- **A limit in a common source may loosen** when its partner loses share, and the page names that
+  exception. With the example's chord locked, raising drag force to 78% takes the chord's limit from
+  ±2.12 to ±2.58 mm. It can happen without locks too. The total is still kept.
+- **Each share gets its own cheapest instrument,** even where another in the kit could stand in for
+  it. So the cheapest split isn't always the cheapest kit that would do.
+- **The hint** under the budget covers nothing until a share has moved. It then stays in sight, to
+  say what the move did.
 
 ## What the brief left open
 
@@ -65,16 +70,6 @@ The page's "How it works" has the formulas.
   one limit in proportion to their shares.
 - **The cheapest split** is the cheapest that leaves the locked shares and the reserve as they are,
   even if the reserve isn't locked.
-- **Full scale** is the end of the range that's further from zero. The form says so, and shows its
-  amount as soon as the range is valid. A percentage of the whole width has to be worked out and
-  entered under Fixed.
-- **A ± has three significant figures.** If an available instrument that's in range is too coarse
-  for a limit but would show the same ±, then every ± in that row and in its list has the fewest
-  figures that tell them apart, up to six.
-- **No kit can tell the wings apart** if the most accurate available instruments that are in range
-  come to more than the whole allowed error, reserve included. The headline then gives both figures,
-  with up to six significant figures near a tie, and neither it nor the search advises moving a share.
-  The headlines for equal drags, no instruments and a reading with no instrument come first.
 - **Unused allowance** shows twice: as the reserve that you hold back, and as what the chosen
   instruments leave over. A share that no instrument meets is counted as used in full.
 - **An instrument that reads both chord and span** is paid for once.
@@ -107,8 +102,8 @@ of the answer. An instrument's is rounded up, and a limit down.
 | The shares and the reserve total exactly 100.0, whatever is done to them. | split.stet |
 | The shares that are really used and the unused rest total exactly 100.0. Each is within 0.1 of its exact value, and no measurement shows as using more than it was given. | plan.stet |
 | A plan has a cost just when every share is met. It's the total of the chosen instruments' prices, with each paid for once. | instrument.stet, plan.stet |
-| It's found that no kit can tell the wings apart just when the most accurate available instruments in range come to more than what's allowed. The figure that's given is their combined error. | best_kit.stet |
-| When that's found, every kit of available instruments in range is over what's allowed. | best_kit.stet |
+| The finding that no kit can tell the wings apart is made just when the most accurate available instruments in range come to more than what's allowed. The figure that's given is their combined error. | best_kit.stet |
+| It's made only if every kit of available instruments in range is over what's allowed, with each instrument's error rounded up as above. | best_kit.stet |
 | **The sliders** | |
 | A slider gets the share that's asked for, unless the other unlocked ones have run out. A locked share doesn't move. | split.stet |
 | The other unlocked shares keep their proportions, each to within 0.25. If they were all empty, they end up within 0.5 of each other. | split.stet |
@@ -133,8 +128,10 @@ rules return, so page tests check that the controls call the right rule, and tha
 rounded and drawn rightly.
 
 **Also only tested** are that Even out makes the shares equal, the share that a losing instrument
-would need, the forms, saving from several tabs, files and undo. Besides its proof, the search is
-compared with trying every split, on drawn setups with locks and mixed sources.
+would need, how many figures a ± has, the order of the headlines, the full scale that's shown, saving
+from several tabs, undo, and the rest of the forms and files. Besides their proofs, the search is
+compared with trying every split, on drawn setups with locks and mixed sources, and the headline with
+trying every kit.
 
 **Checked as the page runs:** no two instruments or kits in a study have the same id, which the proof
 about saved kits relies on. A saved or opened study is refused if it breaks that, if its shares don't
@@ -148,4 +145,5 @@ search and the cost steps. site/src/workspace.stet has the state, and site/src/v
 The page uses Stet's look, data table, tabs, dialogs, menus, toasts, tooltips, shortcuts, file
 button, icons and undo. The budget's rows and the kits look a little like tables, but aren't
 extra/data_table: one is a fixed set of controls, and the other's strips have to line up with the
-chart above them. Stet has no part for charts, so those are drawn by hand.
+chart above them. The question before a study is replaced is an AlertDialog, since `dialog.confirm`
+has no room for a download that leaves it open. Stet has no part for charts, so those are drawn by hand.

@@ -71,8 +71,7 @@ pub fn hopeless_error(setup: Setup) -> F64? {
     none => result is none
   }
 
-  // The harm would be to have a group give up, or buy an instrument, when it has a kit that would
-  // do.
+  // The harm would be to have a group buy an instrument when it has a kit that would do.
   claim every kit: Lineup {
     if result is not none and is_kit_on_offer(setup, kit) {
       combined_square(errors_of(setup, kit), setup.sources) > setup.allowed() * setup.allowed()
