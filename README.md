@@ -20,7 +20,8 @@ It opens on a made-up example, whose instruments and prices aren't real products
 3. Under **Budget**, drag a slider. The steps behind it are the kit's cost at each position. Lock a
    share to hold it, mark errors that have a common source, press an instrument to see why the
    others lost, or have the page find the cheapest split.
-4. Save the kits that you like, and compare them under **Wind speeds**.
+4. Save the kits that you like, and compare them under **Wind speeds**. Enter the speeds that you
+   test at there, and the page finds the cheapest kit that covers them.
 
 The last 200 changes can be undone, until the page is reloaded or another tab makes a change. A study
 can be downloaded and opened on another machine. A form won't save over an instrument that another
@@ -46,6 +47,7 @@ tab has changed since it opened.
 - **No kit can tell the wings apart** if the most accurate available instruments that are in range
   come to more than the whole allowed error, reserve included. The headline then gives both figures,
   with up to six significant figures near a tie, and neither it nor the search advises moving a share.
+  That's true only at the readings' speed, so it names that speed and points to Wind speeds.
   The headlines for equal drags, no instruments and a reading with no instrument come first.
 - **A limit in a common source may loosen** when its partner loses share, and the page names that
   exception. With the example's chord locked, raising drag force to 78% takes the chord's limit from
@@ -54,6 +56,27 @@ tab has changed since it opened.
   it. So the cheapest split isn't always the cheapest kit that would do.
 - **The hint** under the budget covers nothing until a share has moved. It then stays in sight, to
   say what the move did.
+
+### The cheapest kit for the test speeds
+
+- **The test speeds** are the slowest, the fastest and every 0.1 m/s between. Each is in whole tenths,
+  from 0.1 up, and they may be equal. While one is missing, or they're backward or past the top
+  speed, the page says what's needed and judges nothing by them.
+- **A kit covers them** if at every one its instruments are in range, and their combined error leaves
+  the reserve untouched. Each listed kit says whether it does, does only by using the reserve, or doesn't.
+- **The cheapest kit** is of available instruments, whatever the locks and the other shares are. A tie
+  goes to the smaller error at the slowest speed, and then to the first listed instrument, taking the
+  measurements in the budget's order. With 100 instruments it takes two seconds at most, and doesn't
+  slow the sliders. After any change it's worked out again or withdrawn.
+- **A pin** makes that search, and nothing else, use one instrument for a measurement. It's still paid
+  for. Removing the instrument, or changing what it measures, drops its pins in the same step of Undo.
+- **If there's no kit,** the page names each measurement that has nothing available and in range at
+  every test speed, with its pinned instrument. Otherwise it offers the lowest slowest speed that has
+  a kit, with that kit's price, or says that even the fastest speed alone has none.
+- **The kit that's found can be saved,** unless its instruments are saved already. It has no shares to load.
+- **Test speeds and pins are part of the study.** Clear keeps the speeds and drops the pins, and older
+  studies and files open with neither. A file that pins a missing instrument, or one of the wrong
+  kind, is refused.
 
 ## What the brief left open
 
