@@ -1,5 +1,5 @@
 // Steps that the page tests share.
-import test_tabs { BrowserTab, css }
+import test_tabs { BrowserTab, css, open_tab }
 
 pub fn enter(tab: BrowserTab, field: Str, text: Str) {
   tab.type(field, text)
@@ -17,3 +17,18 @@ pub fn used(tab: BrowserTab) -> List<Text> { tab.texts(css("[aria-label='Really 
 pub fn limits(tab: BrowserTab) -> List<Text> { tab.texts(css(".limit strong")) }
 
 pub fn choices(tab: BrowserTab) -> List<Text> { tab.texts(css(".choice strong")) }
+
+pub fn open_speeds() -> BrowserTab {
+  tab = open_tab("/")
+  tab.click("Wind speeds")
+  tab
+}
+
+pub fn test_at(tab: BrowserTab, slowest: Str, fastest: Str) {
+  enter(tab, "Slowest in m/s", slowest)
+  enter(tab, "Fastest in m/s", fastest)
+}
+
+pub fn entered_speeds(tab: BrowserTab) -> (Text, Text) {
+  (tab.value("Slowest in m/s"), tab.value("Fastest in m/s"))
+}

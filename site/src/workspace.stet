@@ -13,6 +13,7 @@ import ./rules/replacement { Replacement, Reply }
 import ./rules/search { cheapest_split }
 import ./rules/split { Part, Split }
 import ./rules/study { Study, example_study }
+import ./rules/test_speeds { End, Speed, SpeedRange }
 
 // Undoing after another tab has saved would erase that tab's work.
 live store = storage.slot("study", example_study(), on.outside_change: forget_history())
@@ -40,6 +41,9 @@ pub live hopeless_error = best_kit.hopeless_error(@setup)
 pub live saved_as: Kit? = @current.kits.first_where(
   it => it.instrument_ids == @current_plan.chosen().map(chosen => chosen.id)
 )
+
+pub live readiness = @current.test_speeds.readiness(@setup.readings.top_speed)
+pub live speed_range: SpeedRange? = if @readiness is :ready(range) { range } else { none }
 
 pub live is_unreadable = @store.is_unreadable
 pub live can_undo = @latest_move is not none or @history.can_undo()
@@ -91,6 +95,8 @@ pub fn replace_study(replacement: Replacement, agreed: Study?) -> Reply {
 pub fn enter(entry: Entry, number: F64) { change(it => entry.set(edit it.setup.readings, number)) }
 
 pub fn set_flow(flow: Flow) { change(it => it.setup.readings.flow = flow) }
+
+pub fn set_test_speed(end: End, speed: Speed?) { change(it => it.test_speeds.set(end, speed)) }
 
 pub fn put_instrument(offered: Instrument, seen: Instrument?) {
   change(it => it.put_instrument(offered, seen))

@@ -6,6 +6,7 @@ import ./measurement { Kind }
 import ./readings { Readings }
 import ./setup { Setup }
 import ./split { Split, reserve }
+import ./test_speeds { TestSpeeds }
 
 const first_run = Readings {
   drag_a: 1.525,
@@ -64,6 +65,8 @@ fn Sample.instrument(self) -> Instrument {
 pub fn example_setup() -> Setup {
   Setup { readings: first_run, sources, instruments: Sample.all.map(sample => sample.instrument()) }
 }
+
+pub const example_speeds = TestSpeeds { slowest: 20, fastest: 45 }
 
 pub fn example_split() -> Split { with_locked_reserve([300, 300, 40, 60, 170, 80, 50]) }
 

@@ -65,7 +65,7 @@ pub fn trial(setup: Setup, lineup: Lineup, speed: F64) -> Trial {
 // A sweep tries every tenth of a meter a second, from 0.1 up.
 pub fn speed_at(position: Int) -> F64 { F64(position + 1) / 10.0 }
 
-fn speed_count(top: TopSpeed) -> Int {
+pub fn speed_count(top: TopSpeed) -> Int {
   claim 10 <= result <= 3400 and F64(result) == (top * 10.0).floor()
 
   (top * 10.0).floor().to_int_clamped(0, 10_000)

@@ -1,20 +1,21 @@
 // Everything that the page saves.
 import json { Json }
 import ./data_sheet { Mistake }
-import ./example { example_kits, example_setup, example_split }
+import ./example { example_kits, example_setup, example_speeds, example_split }
 import ./instrument { Instrument, Name, has_distinct_ids }
 import ./kit { Kit }
 import ./plan { Plan }
 import ./setup { Setup }
 import ./split { Split }
+import ./test_speeds { TestSpeeds }
 
-pub data Study { setup: Setup, split: Split, kits: List<Kit> }
+pub data Study { setup: Setup, split: Split, kits: List<Kit>, test_speeds: TestSpeeds = TestSpeeds {} }
   where are_distinct(setup.instruments.map(it => it.id)) and are_distinct(kits.map(it => it.id))
 
 pub Study is Json
 
 pub fn example_study() -> Study {
-  Study { setup: example_setup(), split: example_split(), kits: example_kits() }
+  Study { setup: example_setup(), split: example_split(), kits: example_kits(), test_speeds: example_speeds }
 }
 
 pub data PerfectInstrument { name: Name }
@@ -36,9 +37,9 @@ pub fn Study.from_file(text: Str) -> Study {
   opened
 }
 
-// Keeps the readings and the shares, for a group that wants to list its own instruments.
+// Keeps the readings, the shares and the test speeds, for a group that wants to list its own instruments.
 pub fn Study.emptied(self) -> Study {
-  Study { setup: Setup { ..@setup, instruments: [] }, split: @split, kits: [] }
+  Study { ..self, setup: Setup { ..@setup, instruments: [] }, kits: [] }
 }
 
 // A removed instrument's id isn't given out again while a kit still has it.

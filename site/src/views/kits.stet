@@ -7,6 +7,7 @@ import ../workspace
 import ./kit_card { KitCard }
 import ./kit_naming { KitNaming }
 import ./speed_chart { Curve, SpeedChart }
+import ./speed_fields { SpeedFields }
 
 const color_count = 6
 
@@ -21,6 +22,7 @@ pub view Kits(on.load) {
     none
   }
 
+  <div class="requirements"><SpeedFields/></div>
   <SpeedChart curves={curves(@unsaved)} probed_speed={@speed} on.probe={@picked_speed = value}/>
   <ul class="kits">
     if @unsaved is not none {

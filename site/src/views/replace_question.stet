@@ -2,6 +2,7 @@
 import widgets/dialog
 import ../rules/replacement { Replacement }
 import ../rules/study { Study }
+import ../rules/test_speeds { End }
 import ../workspace
 
 // `first_seen` is the study as it was when the question came up.
@@ -9,7 +10,8 @@ pub data Question { replacement: Replacement, first_seen: Study }
 
 // `on.agree` sends the study that the dialog was describing.
 pub view ReplaceQuestion(question: Question, on.download, on.agree: Study, on.close) {
-  live lost = losses(workspace.current, question.replacement.outcome(workspace.current))
+  live next = question.replacement.outcome(workspace.current)
+  live lost = losses(workspace.current, @next)
   live wording: (Str, Str) = match question.replacement {
     :open(_) => ("Open the file in place of this study?", "Open")
     :clear => ("Clear the instruments and kits?", "Clear")
@@ -19,9 +21,7 @@ pub view ReplaceQuestion(question: Question, on.download, on.agree: Study, on.cl
   <dialog.AlertDialog aria-label={@wording.0} on.close={on.close()}>
     <h2>{@wording.0}</h2>
     if @lost.is_empty() {
-      <p>
-        "Nothing in this study would be lost, but its list of instruments or kits would change."
-      </p>
+      <p>"Nothing in this study would be lost, but {gain(workspace.current, @next)}."</p>
     } else {
       <p>"From this study, you'd lose:"</p>
       <ul>
@@ -52,10 +52,25 @@ fn losses(present: Study, next: Study) -> List<Text> {
   if present.setup.readings != next.setup.readings { lost.push("The readings") }
   if present.split != next.split { lost.push("The shares and their locks") }
   if present.setup.sources != next.setup.sources { lost.push("The choice of common sources") }
+  if End.all.any(end => is_lost(present.test_speeds.get(end), next.test_speeds.get(end))) {
+    lost.push("The test speeds")
+  }
+
   if instruments > 0 {
     lost.push(instruments.with_noun("instrument", "instruments"))
   }
 
   if kits > 0 { lost.push(kits.with_noun("saved kit", "saved kits")) }
   lost
+}
+
+fn is_lost<T: Equal>(present: T?, next: T?) -> Bool { present is not none and present != next }
+
+// What would change, if nothing would be lost.
+fn gain(present: Study, next: Study) -> Str {
+  if present.setup.instruments != next.setup.instruments or present.kits != next.kits {
+    "its list of instruments or kits would change"
+  } else {
+    "it would gain test speeds"
+  }
 }

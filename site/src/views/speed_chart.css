@@ -1,4 +1,7 @@
-figure { margin: 0 0 0.6rem }
+figure {
+  --tested: light-dark(#96600a, #e6b455);
+  margin: 0 0 0.6rem;
+}
 
 figcaption {
   margin-bottom: 0.4rem;
@@ -21,6 +24,9 @@ svg {
 
 svg * { vector-effect: non-scaling-stroke }
 .within { fill: color-mix(in oklab, var(--selected) 70%, transparent) }
+.tested { fill: color-mix(in oklab, var(--tested) 13%, transparent) }
+.tested-end { stroke: var(--tested) }
+.key { color: var(--tested) }
 .grid { stroke: var(--border) }
 .probe { stroke: var(--foreground) }
 

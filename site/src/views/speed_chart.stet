@@ -1,5 +1,6 @@
 // Each kit's error against the wind speed, with a slider that picks a speed to look at.
 import ../rules/speeds { Lineup, speed_at, sweep }
+import ../rules/test_speeds { from_tenths }
 import ../workspace
 import ./wording { percent, plain }
 
@@ -18,9 +19,12 @@ fn x(speed: F64) -> F64 { speed / @top_speed * 100.0 }
 fn y(multiple_of_allowed: F64) -> F64 { 100.0 - multiple_of_allowed / headroom * 100.0 }
 
 pub view SpeedChart(curves: [Curve], probed_speed: F64, on.probe: F64) {
+  live band = workspace.speed_range.map(it => (x(from_tenths(it.slowest)), x(from_tenths(it.fastest))))
+
   <figure>
     <figcaption>
       "Each kit's error against wind speed, for as long as its instruments are in range. Drag the dot to pick a speed."
+      if @band is not none { " " <span class="key">"The band marks the test speeds."</span> }
     </figcaption>
     <div class="plot">
       <svg
@@ -30,6 +34,12 @@ pub view SpeedChart(curves: [Curve], probed_speed: F64, on.probe: F64) {
         aria-label="Each kit's error against wind speed"
       >
         <rect class="within" x="0" y={y(1.0)} width="100" height={100.0 - y(1.0)}/>
+        if @band is some((left, right)) {
+          <rect class="tested" x={left} y="0" width={right - left} height="100"/>
+          for side, end in [left, right] key side {
+            <line class="tested-end" x1={end} x2={end} y1="0" y2="100"/>
+          }
+        }
         for tick in ticks(@top_speed) {
           <line class="grid" x1={x(F64(tick))} x2={x(F64(tick))} y1="0" y2="100"/>
         }

@@ -1,6 +1,6 @@
 import json
 import test_tabs { BrowserTab, css, open_tab, role }
-import ../helpers { enter, headline, shares, slide }
+import ../helpers { enter, entered_speeds, headline, shares, slide }
 import ../rules/study { Study, example_study }
 
 with test_tabs
@@ -150,7 +150,7 @@ fn outcome(replacement: Str, before: Study) -> Study {
   }
 }
 
-type Work = reading | share | lock | source | instrument | kit
+type Work = reading | share | lock | source | instrument | kit | test_speed
 
 fn example_with(work: Work) -> Study {
   var own = example_study()
@@ -161,6 +161,7 @@ fn example_with(work: Work) -> Study {
     :source => own.setup.sources[0] = :b
     :instrument => own.setup.instruments[4].is_available = false
     :kit => own.kits[0].name = "Ours"
+    :test_speed => own.test_speeds.fastest = 50
   }
 
   own
@@ -226,6 +227,7 @@ test "the question says what would be lost, and no more" {
     (Work.source, "The choice of common sources"),
     (Work.instrument, "1 instrument"),
     (Work.kit, "1 saved kit"),
+    (Work.test_speed, "The test speeds"),
   )
   tab.store(:local, "study", json.encode(example_with(work)))
   begin(tab, "Restore")
@@ -284,4 +286,27 @@ test "a study that the browser has saved with a perfect instrument still opens" 
   tab.store(:local, "study", example_file_with(each(hobby_accuracy.replace("0.085", "0"), "")))
   tab.reload()
   expect headline(tab) == "A $565 kit tells the wings apart" and tab.count(role(:alert)) == 0
+}
+
+// The example, as the page saved it before it had test speeds.
+const older_study: [u8] = embed "older_study.json"
+
+test "an older file or saved study opens with no test speeds, and its kits are as they were" {
+  tab = open_tab("/")
+  text = older_study.utf8_lossy()
+  if each(true, false) { open_study(tab, text) } else { tab.store(:local, "study", text) }
+  tab.reload()
+  tab.click("Wind speeds")
+  expect entered_speeds(tab) == ("", "") and tab.count(role(:alert)) == 0
+  expect tab.texts(css(".kits .summary"))[1..]
+    == ["Good from 29.2 to 40.8 m/s", "Good from 16.2 to 60.0 m/s", "Good from 11.9 to 43.6 m/s"]
+  expect tab.count(css("button", text: "Load shares")) == 3
+  begin(tab, "Restore")
+  expect tab.has_text(css("dialog"), "would be lost, but it would gain test speeds")
+}
+
+test "a file is refused if a test speed isn't in whole tenths from 0.1 up" {
+  tab = open_tab("/")
+  open_study(tab, downloaded(tab).replace(`"slowest": 20.0`, `"slowest": ` + each("0", "20.05")))
+  expect tab.has_text(css(".toast"), "That file isn't a study") and tab.is_disabled("Undo")
 }
