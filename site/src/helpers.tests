@@ -32,3 +32,12 @@ pub fn test_at(tab: BrowserTab, slowest: Str, fastest: Str) {
 pub fn entered_speeds(tab: BrowserTab) -> (Text, Text) {
   (tab.value("Slowest in m/s"), tab.value("Fastest in m/s"))
 }
+
+pub fn coverages(tab: BrowserTab) -> List<Text> { tab.texts(css(".kits .coverage")) }
+
+pub fn empty_the_reserve(tab: BrowserTab) {
+  tab.click("Budget")
+  tab.click("Lock Reserve")
+  slide(tab, "Reserve", "0")
+  tab.click("Wind speeds")
+}

@@ -3,6 +3,7 @@ import storage
 import extra/undo
 import ./rules/best_kit
 import ./rules/combining { Source }
+import ./rules/covering { Goal }
 import ./rules/entry { Entry }
 import ./rules/instrument { Instrument, Name }
 import ./rules/kit { Kit }
@@ -11,7 +12,7 @@ import ./rules/plan { Plan }
 import ./rules/readings { Flow }
 import ./rules/replacement { Replacement, Reply }
 import ./rules/search { cheapest_split }
-import ./rules/split { Part, Split }
+import ./rules/split { Part, Split, reserve }
 import ./rules/study { Study, example_study }
 import ./rules/test_speeds { End, Speed, SpeedRange }
 
@@ -44,6 +45,8 @@ pub live saved_as: Kit? = @current.kits.first_where(
 
 pub live readiness = @current.test_speeds.readiness(@setup.readings.top_speed)
 pub live speed_range: SpeedRange? = if @readiness is :ready(range) { range } else { none }
+pub live goal =
+  @speed_range.map(speeds => Goal { setup: @setup, reserve: @current_split.shares[reserve], speeds })
 
 pub live is_unreadable = @store.is_unreadable
 pub live can_undo = @latest_move is not none or @history.can_undo()

@@ -13,7 +13,7 @@ pub type Fitness = good | too_coarse | out_of_range(Measurement)
 // There's no error to give if an instrument is outside its range.
 pub data Trial { fitness: Fitness, error: F64? }
 
-fn errors_at(setup: Setup, lineup: Lineup, speed: F64) -> List<Int> {
+pub fn errors_at(setup: Setup, lineup: Lineup, speed: F64) -> List<Int> {
   claim result.size == measurement_count
   claim every i, it in lineup {
     result[i] == it.error(setup.readings.reading_at(Measurement.all[i], speed))
@@ -25,7 +25,7 @@ fn errors_at(setup: Setup, lineup: Lineup, speed: F64) -> List<Int> {
   )
 }
 
-spec fn is_in_range_at(setup: Setup, lineup: Lineup, speed: F64, measurement: Measurement) -> Bool {
+pub spec fn is_in_range_at(setup: Setup, lineup: Lineup, speed: F64, measurement: Measurement) -> Bool {
   (offered, needed) = (lineup[Int(measurement)], setup.readings.reading_at(measurement, speed))
   offered.low <= needed.lowest and needed.highest <= offered.high
 }

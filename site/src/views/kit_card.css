@@ -37,7 +37,13 @@ h3::before {
   font-weight: 400;
 }
 
-.buttons { display: flex }
+.coverage { white-space: normal }
+
+.buttons {
+  display: flex;
+  margin-left: auto;
+}
+
 .summary { margin: 0 }
 .findings { font-size: 0.9rem }
 

@@ -1,15 +1,23 @@
 // One kit's instruments, and a strip that shows the speeds at which it's good enough.
+import ../rules/covering { Coverage }
 import ../rules/instrument { distinct, total_cost }
 import ../rules/speeds { Fitness, Lineup, Stretch, Trial, speed_at, stretches, sweep, trial }
 import ../workspace
 import ./wording { money, percent }
 
 pub view KitCard(name: Str, lineup: Lineup?, probed_speed: F64, children: view(), ...li) {
+  live coverage = workspace.goal.map(goal => lineup.map(it => goal.coverage(it)) else Coverage.falls_short)
+
   <li ...>
     <header>
       <h3>
         {name} if lineup is some(found) { <span class="cost">" {money(total_cost(found))}"</span> }
       </h3>
+      if @coverage is some(judged) {
+        <span class="badge coverage" class.success={judged == :covers} class.warning={judged == :uses_reserve}>
+          {judged.label}
+        </span>
+      }
       <div class="buttons">children()</div>
     </header>
     if lineup is some(found) {

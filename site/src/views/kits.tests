@@ -1,5 +1,5 @@
 import test_tabs { BrowserTab, css, open_tab }
-import ../helpers { enter, headline, shares, slide }
+import ../helpers { coverages, empty_the_reserve, enter, headline, shares, slide, test_at }
 
 with test_tabs
 
@@ -32,6 +32,20 @@ test "each kit's good speeds match a calculation by hand" {
   expect tab.texts(css(".kit-3 .names")) == [
     "Precision load cell · Betz micromanometer · Digital barometer · Type K thermocouple · Steel rule",
   ]
+}
+
+const covers = "Covers the test speeds"
+const falls_short = "Doesn't cover the test speeds"
+
+test "each kit says whether it covers the test speeds, and whether that takes the reserve" {
+  tab = open_kits()
+  expect coverages(tab) == [falls_short, falls_short, covers, falls_short]
+  test_at(tab, "29.2", "40.8")
+  expect coverages(tab)
+    == [covers, "Covers the test speeds only by using the reserve", covers, covers]
+  empty_the_reserve(tab)
+  expect coverages(tab) == [covers, covers, covers, covers]
+  expect summaries(tab)[1] == "Good from 29.2 to 40.8 m/s"
 }
 
 test "a strip is drawn to scale" {
@@ -86,6 +100,7 @@ test "a kit says when an instrument has gone, and never takes a new one for it" 
   tab.click("Wind speeds")
   expect summaries(tab)[1].starts_with("One of its instruments has been removed")
   expect tab.has_text(css(".kit-2 .names"), "Sting balance (not available)")
+  expect coverages(tab)[1..3] == [falls_short, covers]
 }
 
 test "kits can be renamed and removed, down to none" {

@@ -1,5 +1,5 @@
 import test_tabs { BrowserTab, css, role }
-import ../helpers { enter, entered_speeds, open_speeds, test_at }
+import ../helpers { coverages, enter, entered_speeds, open_speeds, test_at }
 
 with test_tabs
 
@@ -31,7 +31,7 @@ test "speeds that are missing, backward or past the top speed aren't used" {
     ("20", "5000", "Enter speeds up to the tunnel's top speed of 60 m/s."),
   )
   test_at(tab, slowest, fastest)
-  expect needs(tab) == [need] and marks(tab).is_empty()
+  expect needs(tab) == [need] and marks(tab).is_empty() and coverages(tab).is_empty()
 }
 
 test "the test speeds are held to the top speed as it changes" {
