@@ -101,3 +101,8 @@ main {
   --kit: light-dark(#46535b, #b9c5cc);
   --stroke: dotted;
 }
+
+.kit-found {
+  --kit: light-dark(#0f6f8c, #62c1df);
+  --stroke: dashed;
+}

@@ -1,5 +1,5 @@
 // Steps that the page tests share.
-import test_tabs { BrowserTab, css, open_tab }
+import test_tabs { BrowserTab, becomes_true, css, open_tab }
 
 pub fn enter(tab: BrowserTab, field: Str, text: Str) {
   tab.type(field, text)
@@ -40,4 +40,19 @@ pub fn empty_the_reserve(tab: BrowserTab) {
   tab.click("Lock Reserve")
   slide(tab, "Reserve", "0")
   tab.click("Wind speeds")
+}
+
+// What the page says about the cheapest kit, once the search has ended.
+pub fn answer(tab: BrowserTab) -> List<Text> {
+  expect becomes_true(2s, () => tab.count(css(".found[aria-busy=true]")) == 0)
+  tab.texts(css(".found [role=status] p"))
+}
+
+pub fn found_price(tab: BrowserTab) -> Text {
+  _ = answer(tab)
+  tab.texts(css(".found .cost")).join("")
+}
+
+pub fn shopping(tab: BrowserTab) -> List<Text> {
+  tab.texts(css(".found tbody td")).chunks(4).map(row => row.join(" | "))
 }

@@ -2,12 +2,14 @@
 import storage
 import extra/undo
 import ./rules/best_kit
+import ./rules/cheapest_kit { Request }
 import ./rules/combining { Source }
 import ./rules/covering { Goal }
 import ./rules/entry { Entry }
 import ./rules/instrument { Instrument, Name }
 import ./rules/kit { Kit }
 import ./rules/measurement { Measurement }
+import ./rules/pins { no_pins }
 import ./rules/plan { Plan }
 import ./rules/readings { Flow }
 import ./rules/replacement { Replacement, Reply }
@@ -47,6 +49,7 @@ pub live readiness = @current.test_speeds.readiness(@setup.readings.top_speed)
 pub live speed_range: SpeedRange? = if @readiness is :ready(range) { range } else { none }
 pub live goal =
   @speed_range.map(speeds => Goal { setup: @setup, reserve: @current_split.shares[reserve], speeds })
+pub live request = @goal.map(it => Request { goal: it, pins: no_pins })
 
 pub live is_unreadable = @store.is_unreadable
 pub live can_undo = @latest_move is not none or @history.can_undo()

@@ -1,9 +1,11 @@
 // The saved kits, and the wind speeds at which each is good enough.
 import icons { Icon }
 import widgets/toasts
+import ../finder
 import ../rules/kit { Kit }
 import ../rules/speeds { Lineup }
 import ../workspace
+import ./found_kit { FoundKit }
 import ./kit_card { KitCard }
 import ./kit_naming { KitNaming }
 import ./speed_chart { Curve, SpeedChart }
@@ -24,6 +26,7 @@ pub view Kits(on.load) {
 
   <div class="requirements"><SpeedFields/></div>
   <SpeedChart curves={curves(@unsaved)} probed_speed={@speed} on.probe={@picked_speed = value}/>
+  if workspace.goal is some(goal) { <FoundKit goal={goal} probed_speed={@speed}/> }
   <ul class="kits">
     if @unsaved is not none {
       <KitCard
@@ -55,10 +58,11 @@ fn color(saved: Kit) -> Int { saved.id.floor_mod(color_count) }
 
 fn curves(unsaved: Lineup?) -> List<Curve> {
   var found = workspace.current.kits.filter_map(saved => {
-    saved.lineup(workspace.setup).map(lineup => Curve { color: color(saved), lineup })
+    saved.lineup(workspace.setup).map(lineup => Curve { look: :saved(color(saved)), lineup })
   })
 
-  if unsaved is some(lineup) { found.push(Curve { color: none, lineup }) }
+  if unsaved is some(lineup) { found.push(Curve { look: :unsaved, lineup }) }
+  if finder.found_kit is some(lineup) { found.push(Curve { look: :found, lineup }) }
   found
 }
 

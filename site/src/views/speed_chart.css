@@ -43,6 +43,7 @@ polyline {
 }
 
 polyline.kit-unsaved { stroke-dasharray: 0.5 5 }
+polyline.kit-found { stroke-dasharray: 7 6 }
 
 .level {
   position: absolute;

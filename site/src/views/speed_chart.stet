@@ -4,8 +4,10 @@ import ../rules/test_speeds { from_tenths }
 import ../workspace
 import ./wording { percent, plain }
 
-// `color` picks the class that the kit's card has too, and is none for the kit that isn't saved.
-pub data Curve { color: Int?, lineup: Lineup }
+// This picks the class that the kit's card has too.
+pub type Look = saved(color: Int) | unsaved | found
+
+pub data Curve { look: Look, lineup: Lineup }
 
 // The drawing is 100 by 100 and is stretched to fit, so its labels are HTML. It goes up to this
 // many times the allowed error.
@@ -19,12 +21,15 @@ fn x(speed: F64) -> F64 { speed / @top_speed * 100.0 }
 fn y(multiple_of_allowed: F64) -> F64 { 100.0 - multiple_of_allowed / headroom * 100.0 }
 
 pub view SpeedChart(curves: [Curve], probed_speed: F64, on.probe: F64) {
-  live band = workspace.speed_range.map(it => (x(from_tenths(it.slowest)), x(from_tenths(it.fastest))))
+  live band =
+    workspace.speed_range.map(it => (x(from_tenths(it.slowest)), x(from_tenths(it.fastest))))
 
   <figure>
     <figcaption>
       "Each kit's error against wind speed, for as long as its instruments are in range. Drag the dot to pick a speed."
-      if @band is not none { " " <span class="key">"The band marks the test speeds."</span> }
+      if @band is not none {
+        " " <span class="key">"The band marks the test speeds."</span>
+      }
     </figcaption>
     <div class="plot">
       <svg
@@ -70,10 +75,10 @@ pub view SpeedChart(curves: [Curve], probed_speed: F64, on.probe: F64) {
 }
 
 view ErrorLine(curve: Curve) {
-  if curve.color is some(color) {
-    <polyline class="kit-{color}" points={points(curve.lineup)}/>
-  } else {
-    <polyline class="kit-unsaved" points={points(curve.lineup)}/>
+  match curve.look {
+    :saved(color) => <polyline class="kit-{color}" points={points(curve.lineup)}/>
+    :unsaved => <polyline class="kit-unsaved" points={points(curve.lineup)}/>
+    :found => <polyline class="kit-found" points={points(curve.lineup)}/>
   }
 }
 

@@ -1,5 +1,5 @@
 import test_tabs { BrowserTab, css, open_tab }
-import ../helpers { enter }
+import ../helpers { answer, enter }
 
 with test_tabs
 
@@ -15,7 +15,8 @@ fn drawn(tab: BrowserTab, kit: Str) -> List<Text> {
 
 test "a line goes through its kit's errors, and ends where a range does" {
   tab = open_chart()
-  expect tab.count(css("polyline")) == 4
+  _ = answer(tab)
+  expect tab.count(css("polyline")) == 5
   expect tab.attribute(css(".limit-line"), "y1") == "60"
 
   // The errors are 2.305% at 20 m/s and 1.188% at 35 m/s, on a scale up to 4.167% and 60 m/s.
@@ -27,14 +28,14 @@ test "a line goes through its kit's errors, and ends where a range does" {
 
 test "the slider reads off every kit at one speed" {
   tab = open_chart()
-  expect tab.texts(css(".probed"))[0] == "At 30.0 m/s: ±1.36%, good enough"
+  expect tab.texts(css(".kits .probed"))[0] == "At 30.0 m/s: ±1.36%, good enough"
   tab.type("Wind speed to look at", "20")
-  expect tab.texts(css(".probed"))[0] == "At 20.0 m/s: ±2.31%, too coarse"
+  expect tab.texts(css(".kits .probed"))[0] == "At 20.0 m/s: ±2.31%, too coarse"
   tab.type("Wind speed to look at", "45")
-  expect tab.texts(css(".probed"))[0] == "At 45.0 m/s: Pressure transducer out of range"
+  expect tab.texts(css(".kits .probed"))[0] == "At 45.0 m/s: Pressure transducer out of range"
   expect tab.attribute(css(".probe"), "x1") == "75"
   enter(tab, "Top speed in m/s", "40")
-  expect tab.texts(css(".probed"))[0] == "At 40.0 m/s: ±1.09%, good enough"
+  expect tab.texts(css(".kits .probed"))[0] == "At 40.0 m/s: ±1.09%, good enough"
 }
 
 test "with nothing allowed, there's nothing to draw" {

@@ -53,8 +53,8 @@ expect (plain(540.0), plain(0.0001), plain(-1.5)) == ("540", "0.0001", "-1.5")
 
 pub fn percent(fraction: F64, count: Int = 3) -> Text { "{figures(fraction * 100.0, count)}%" }
 
-// A share, which is counted in tenths of a percent.
-pub fn tenths(share: Int) -> Text { "{share / 10}.{share % 10}" }
+// A share or a test speed, which is counted in tenths.
+pub fn tenths(count: Int) -> Text { "{count / 10}.{count % 10}" }
 
 pub fn money(amount: Dollars) -> Text {
   (dollars, cents) = (amount.units / 100, amount.units % 100)

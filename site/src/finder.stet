@@ -1,0 +1,23 @@
+// Runs the search for the cheapest kit in a worker, so that it never holds up the page.
+import worker
+import ./rules/cheapest_kit { Request }
+import ./rules/finding { Finding, find }
+import ./rules/speeds { Lineup }
+import ./workspace
+
+data Answer { request: Request, finding: Finding }
+
+var latest: Answer? = none
+
+// An answer is withdrawn as soon as anything that it depends on has changed.
+pub live current: Finding? = if @latest?.request == workspace.request { @latest?.finding } else { none }
+pub live found_kit: Lineup? = if @current is some(:kit(lineup)) { lineup } else { none }
+
+pub fn catch_up() {
+  if @current is not none { return }
+  request = workspace.request else return
+
+  // If the worker's script can't be loaded, a pause is better than no answer.
+  found = (await worker.run(() => find(request))) else find(request)
+  @latest = Answer { request, finding: found }
+}

@@ -1,0 +1,20 @@
+.found {
+  display: grid;
+  grid-template-columns: minmax(0, 1fr);
+  gap: 0.5rem;
+  align-content: start;
+  margin: 0 0 1.1rem;
+  padding: 0 0 1.1rem;
+  border-bottom: 1px solid var(--border);
+}
+
+/* It keeps about a kit's room while it searches, so that the kits below don't leap up and back. */
+.found[aria-busy="true"] { min-height: 26rem }
+
+p,
+ul {
+  margin: 0;
+  padding: 0;
+}
+
+[role="status"] > p:first-child { font-weight: 650 }

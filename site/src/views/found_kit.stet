@@ -1,0 +1,50 @@
+// The cheapest kit that covers the test speeds, or why there's none.
+import ../finder
+import ../rules/covering { Goal }
+import ../rules/instrument { total_cost }
+import ../rules/speeds { Lineup, trial }
+import ../rules/test_speeds { from_tenths }
+import ../workspace
+import ./kit_card { KitCard }
+import ./shopping_list { ShoppingList }
+import ./wording { money, percent, tenths }
+
+pub view FoundKit(goal: Goal, probed_speed: F64) {
+  task search {
+    restart on workspace.request
+
+    await finder.catch_up()
+  }
+
+  <section class="found" aria-label="The cheapest kit" aria-busy={finder.current is none}>
+    <div role="status">
+      match finder.current {
+        none => <p class="muted">"Looking for the cheapest kit for {speeds_text(goal)}…"</p>
+        some(:kit(lineup)) => <p>{kit_text(goal, lineup)}</p>
+        some(_) => <p>"No kit covers {speeds_text(goal)}."</p>
+      }
+    </div>
+    if finder.found_kit is some(lineup) {
+      <ul>
+        <KitCard
+          class="kit-found"
+          name="The cheapest kit"
+          lineup={lineup}
+          probed_speed={probed_speed}
+        ></KitCard>
+      </ul>
+      <ShoppingList lineup={lineup}/>
+    }
+  </section>
+}
+
+fn speeds_text(goal: Goal) -> Text {
+  (slowest, fastest) = (tenths(goal.speeds.slowest), tenths(goal.speeds.fastest))
+  if slowest == fastest { "{slowest} m/s" } else { "{slowest} to {fastest} m/s" }
+}
+
+fn kit_text(goal: Goal, lineup: Lineup) -> Text {
+  error = trial(goal.setup, lineup, from_tenths(goal.speeds.slowest)).error
+    else panic("a kit that covers the test speeds is in range at the slowest")
+  "The cheapest kit for {speeds_text(goal)} is {money(total_cost(lineup))}, with ±{percent(error)} at {tenths(goal.speeds.slowest)} m/s."
+}

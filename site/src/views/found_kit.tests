@@ -1,0 +1,99 @@
+import json
+import test_tabs { BrowserTab, css }
+import ../helpers {
+  answer, empty_the_reserve, enter, found_price, headline, open_speeds, shopping, slide, test_at,
+}
+import ../rules/study { example_study }
+
+with test_tabs
+
+fn totals(tab: BrowserTab) -> List<Text> { tab.texts(css(".totals")) }
+
+test "the example's cheapest kit is shown like the others, with a shopping list" {
+  tab = open_speeds()
+  expect answer(tab)
+    == ["The cheapest kit for 20.0 to 45.0 m/s is $1,660, with ±1.62% at 20.0 m/s."]
+  expect tab.texts(css(".found .summary")) == ["Good from 19.7 to 60.0 m/s"]
+  expect tab.texts(css(".found .coverage")) == ["Covers the test speeds"]
+  expect tab.count(css("polyline.kit-found")) == 1
+  expect shopping(tab) == [
+    "Bending beam cell | drag force | Buy | $380",
+    "Betz micromanometer | dynamic pressure | Borrow | $1,100",
+    "Digital barometer | air pressure | Buy | $85",
+    "Type K thermocouple | air temperature | Buy | $35",
+    "Steel rule | chord and span | Buy | $60",
+  ]
+  expect totals(tab) == ["$560 to buy and $1,100 to borrow"]
+}
+
+test "shares and locks play no part, but common sources do" {
+  tab = open_speeds()
+  tab.click("Budget")
+  slide(tab, "Drag force", "62.5")
+  tab.click("Lock Drag force")
+  tab.click("Wind speeds")
+  expect found_price(tab) == "$1,660"
+  tab.click("Budget")
+  for name in ["Drag force", "Dynamic pressure"] { tab.type("Source of error for {name}", "b") }
+  tab.click("Wind speeds")
+  expect found_price(tab) == "$2,060"
+}
+
+test "a tie goes to the smaller error, and a tenth more can take an instrument out of range" {
+  tab = open_speeds()
+  test_at(tab, "25", "40.8")
+  expect found_price(tab) == "$960"
+    and shopping(tab) == [
+      "Bending beam cell | drag force | Buy | $380",
+      "Pressure transducer | dynamic pressure | Buy | $520",
+      "Airport weather report | air pressure | Borrow | $0",
+      "Wall thermometer | air temperature | Borrow | $0",
+      "Steel rule | chord and span | Buy | $60",
+    ]
+  test_at(tab, "25", "40.9")
+  expect found_price(tab) == "$1,240"
+    and shopping(tab)[..2] == [
+      "Sting balance | drag force | Borrow | $900",
+      "Handheld manometer | dynamic pressure | Buy | $160",
+    ]
+}
+
+test "the kit leaves the reserve untouched" {
+  tab = open_speeds()
+  test_at(tab, "29.2", "40.8")
+  expect found_price(tab) == "$600"
+  empty_the_reserve(tab)
+  expect found_price(tab) == "$565"
+}
+
+test "one instrument for chord and span can beat the cheapest split" {
+  tab = open_speeds()
+  var own = example_study()
+  own.setup.readings.drag_a = 1.7
+  own.setup.instruments[14].is_available = false
+  own.setup.instruments[16].cost = 50
+  tab.store(:local, "study", json.encode(own))
+  test_at(tab, "30", "30")
+  expect found_price(tab) == "$105"
+    and shopping(tab)[4] == "Steel rule | chord and span | Buy | $60"
+  tab.click("Budget")
+  tab.click("Find the cheapest split")
+  expect headline(tab) == "A $155 kit tells the wings apart"
+}
+
+test "an answer is withdrawn at once by a change here or in another tab, and then worked out again" {
+  (tab, other) = (open_speeds(), open_speeds())
+  expect found_price(tab) == "$1,660"
+  enter(if each(true, false) { tab } else { other }, "Slowest in m/s", "25")
+  expect tab.count(css(".kit-found")) == 0 and totals(tab).is_empty()
+  enter(other, "Fastest in m/s", "40.8")
+  expect found_price(tab) == "$960" and found_price(other) == "$960"
+}
+
+test "nothing is found for speeds that can't be used" {
+  tab = open_speeds()
+  expect found_price(tab) == "$1,660"
+  (slowest, fastest) = each(("45", "20"), ("20", "60.1"), ("", "45"))
+  test_at(tab, slowest, fastest)
+  expect answer(tab).is_empty() and tab.count(css(".kit-found")) == 0
+}

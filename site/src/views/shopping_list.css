@@ -1,0 +1,4 @@
+.totals {
+  margin: 0;
+  text-align: end;
+}
