@@ -17,4 +17,10 @@ ul {
   padding: 0;
 }
 
+[role="status"] {
+  display: grid;
+  gap: 0.4rem;
+  justify-items: start;
+}
+
 [role="status"] > p:first-child { font-weight: 650 }

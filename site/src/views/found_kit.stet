@@ -2,8 +2,9 @@
 import ../finder
 import ../rules/covering { Goal }
 import ../rules/instrument { total_cost }
+import ../rules/measurement { Measurement }
 import ../rules/speeds { Lineup, trial }
-import ../rules/test_speeds { from_tenths }
+import ../rules/test_speeds { MetersPerSecond, from_tenths }
 import ../workspace
 import ./kit_card { KitCard }
 import ./shopping_list { ShoppingList }
@@ -16,12 +17,31 @@ pub view FoundKit(goal: Goal, probed_speed: F64) {
     await finder.catch_up()
   }
 
-  <section class="found" aria-label="The cheapest kit" aria-busy={finder.current is none}>
+  <section
+    class="found"
+    aria-label="The cheapest kit"
+    tabindex="-1"
+    aria-busy={finder.current is none}
+  >
     <div role="status">
       match finder.current {
         none => <p class="muted">"Looking for the cheapest kit for {speeds_text(goal)}…"</p>
         some(:kit(lineup)) => <p>{kit_text(goal, lineup)}</p>
-        some(_) => <p>"No kit covers {speeds_text(goal)}."</p>
+        some(:unreadable(measurements)) => {
+          <p>"No kit covers {speeds_text(goal)}."</p>
+          for measurement in measurements { <p>{unreadable_text(measurement)}</p> }
+        }
+        some(:too_slow(slowest, lineup)) => {
+          <p>"No kit covers {speeds_text(goal)}."</p>
+          <p>
+            "The lowest slowest speed that has a kit is {tenths(slowest)} m/s, and that kit is {money(total_cost(lineup))}."
+          </p>
+          <button on.click={start_at(slowest)}>"Make {tenths(slowest)} m/s the slowest"</button>
+        }
+        some(:none_even_at_fastest) => {
+          <p>"No kit covers {speeds_text(goal)}."</p>
+          <p>"Not even {tenths(goal.speeds.fastest)} m/s alone has a kit."</p>
+        }
       }
     </div>
     if finder.found_kit is some(lineup) {
@@ -36,6 +56,14 @@ pub view FoundKit(goal: Goal, probed_speed: F64) {
       <ShoppingList lineup={lineup}/>
     }
   </section>
+}
+
+fn start_at(slowest: Int) {
+  workspace.set_test_speed(:slowest, MetersPerSecond.units(slowest))
+}
+
+fn unreadable_text(measurement: Measurement) -> Text {
+  "{measurement.label} has no instrument that's available and in range at every test speed."
 }
 
 fn speeds_text(goal: Goal) -> Text {

@@ -1,7 +1,8 @@
 import json
 import test_tabs { BrowserTab, css }
 import ../helpers {
-  answer, empty_the_reserve, enter, found_price, headline, open_speeds, shopping, slide, test_at,
+  answer, empty_the_reserve, enter, entered_speeds, found_price, headline, open_speeds, shopping,
+  slide, test_at,
 }
 import ../rules/study { example_study }
 
@@ -96,4 +97,35 @@ test "nothing is found for speeds that can't be used" {
   (slowest, fastest) = each(("45", "20"), ("20", "60.1"), ("", "45"))
   test_at(tab, slowest, fastest)
   expect answer(tab).is_empty() and tab.count(css(".kit-found")) == 0
+}
+
+test "with no kit, one press takes the lowest slowest speed that has one, and one Undo goes back" {
+  tab = open_speeds()
+  test_at(tab, "15", "50")
+  expect answer(tab) == [
+    "No kit covers 15.0 to 50.0 m/s.",
+    "The lowest slowest speed that has a kit is 15.7 m/s, and that kit is $2,495.",
+  ]
+  tab.click("Make 15.7 m/s the slowest")
+  expect entered_speeds(tab) == ("15.7", "50.0") and found_price(tab) == "$2,495"
+  expect tab.is_focused(css(".found"))
+  tab.click("Undo")
+  expect entered_speeds(tab) == ("15.0", "50.0") and found_price(tab) == ""
+}
+
+test "the page says when even the fastest speed alone has no kit" {
+  tab = open_speeds()
+  test_at(tab, "5", "8")
+  expect answer(tab) == ["No kit covers 5.0 to 8.0 m/s.", "Not even 8.0 m/s alone has a kit."]
+}
+
+test "each measurement that has no instrument is named" {
+  tab = open_speeds()
+  enter(tab, "Top speed in m/s", "70")
+  enter(tab, "Span in mm", "3001")
+  test_at(tab, "20", "70")
+  expect answer(tab)[1..] == [
+    "Dynamic pressure has no instrument that's available and in range at every test speed.",
+    "Span has no instrument that's available and in range at every test speed.",
+  ]
 }
