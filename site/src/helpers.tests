@@ -1,5 +1,6 @@
 // Steps that the page tests share.
 import test_tabs { BrowserTab, becomes_true, css, open_tab }
+import ./rules/measurement { Measurement }
 
 pub fn enter(tab: BrowserTab, field: Str, text: Str) {
   tab.type(field, text)
@@ -55,4 +56,11 @@ pub fn found_price(tab: BrowserTab) -> Text {
 
 pub fn shopping(tab: BrowserTab) -> List<Text> {
   tab.texts(css(".found tbody td")).chunks(4).map(row => row.join(" | "))
+}
+
+pub fn pin(tab: BrowserTab, measurement: Str, name: Str) { tab.type("Pin for {measurement}", name) }
+
+// The pinned instruments' ids.
+pub fn pins(tab: BrowserTab) -> List<Text> {
+  Measurement.all.map(it => tab.value("Pin for {it.label}"))
 }

@@ -9,7 +9,6 @@ import ./rules/entry { Entry }
 import ./rules/instrument { Instrument, Name }
 import ./rules/kit { Kit }
 import ./rules/measurement { Measurement }
-import ./rules/pins { no_pins }
 import ./rules/plan { Plan }
 import ./rules/readings { Flow }
 import ./rules/replacement { Replacement, Reply }
@@ -49,7 +48,7 @@ pub live readiness = @current.test_speeds.readiness(@setup.readings.top_speed)
 pub live speed_range: SpeedRange? = if @readiness is :ready(range) { range } else { none }
 pub live goal =
   @speed_range.map(speeds => Goal { setup: @setup, reserve: @current_split.shares[reserve], speeds })
-pub live request = @goal.map(it => Request { goal: it, pins: no_pins })
+pub live request = @goal.map(it => Request { goal: it, pins: @current.pins })
 
 pub live is_unreadable = @store.is_unreadable
 pub live can_undo = @latest_move is not none or @history.can_undo()
@@ -114,9 +113,9 @@ pub fn set_available(id: Int, is_available: Bool) {
   })
 }
 
-pub fn remove_instrument(id: Int) {
-  change(it => it.setup.instruments.retain(other => other.id != id))
-}
+pub fn remove_instrument(id: Int) { change(it => it.remove_instrument(id)) }
+
+pub fn set_pin(measurement: Measurement, id: Int?) { change(it => it.set_pin(measurement, id)) }
 
 pub fn save_kit(name: Name) { change(it => it.save_kit(name)) }
 

@@ -4,18 +4,32 @@ import ./data_sheet { Mistake }
 import ./example { example_kits, example_setup, example_speeds, example_split }
 import ./instrument { Instrument, Name, has_distinct_ids }
 import ./kit { Kit }
+import ./measurement { Measurement }
+import ./pins { Pins, are_sound, can_pin, no_pins, without }
 import ./plan { Plan }
 import ./setup { Setup }
 import ./split { Split }
 import ./test_speeds { TestSpeeds }
 
-pub data Study { setup: Setup, split: Split, kits: List<Kit>, test_speeds: TestSpeeds = TestSpeeds {} }
-  where are_distinct(setup.instruments.map(it => it.id)) and are_distinct(kits.map(it => it.id))
+pub data Study {
+  setup: Setup,
+  split: Split,
+  kits: List<Kit>,
+  test_speeds: TestSpeeds = TestSpeeds {},
+  pins: Pins = no_pins,
+}
+  where are_distinct(setup.instruments.map(it => it.id)) and are_distinct(kits.map(it => it.id)),
+    are_sound(pins, setup), "may pin only an instrument that it lists, of the measurement's kind"
 
 pub Study is Json
 
 pub fn example_study() -> Study {
-  Study { setup: example_setup(), split: example_split(), kits: example_kits(), test_speeds: example_speeds }
+  Study {
+    setup: example_setup(),
+    split: example_split(),
+    kits: example_kits(),
+    test_speeds: example_speeds,
+  }
 }
 
 pub data PerfectInstrument { name: Name }
@@ -37,9 +51,10 @@ pub fn Study.from_file(text: Str) -> Study {
   opened
 }
 
-// Keeps the readings, the shares and the test speeds, for a group that wants to list its own instruments.
+// Keeps the readings, the shares and the test speeds, for a group that wants to list its own
+// instruments.
 pub fn Study.emptied(self) -> Study {
-  Study { ..self, setup: Setup { ..@setup, instruments: [] }, kits: [] }
+  Study { ..self, setup: Setup { ..@setup, instruments: [] }, kits: [], pins: no_pins }
 }
 
 // A removed instrument's id isn't given out again while a kit still has it.
@@ -59,10 +74,26 @@ pub fn Study.put_instrument(edit self, take offered: Instrument, seen: Instrumen
   claim if fails { self == old self } else { @setup.instruments.has(offered) }
 
   if @setup.instrument(offered.id) != seen { fail Mistake.outdated }
+  if seen?.kind != offered.kind { @pins = without(@pins, offered.id) }
   match @setup.instruments.find_where(it => it.id == offered.id) {
     some(at) => @setup.instruments[at] = offered
     none => @setup.instruments.push(offered)
   }
+}
+
+pub fn Study.remove_instrument(edit self, id: Int) {
+  @pins = without(@pins, id)
+  @setup.instruments.retain(it => it.id != id)
+}
+
+pub fn Study.pinned(self, measurement: Measurement) -> Instrument? {
+  @setup.instrument(try @pins[Int(measurement)])
+}
+
+// Nothing is pinned if the instrument has gone, as another tab may have removed it.
+pub fn Study.set_pin(edit self, measurement: Measurement, pin: Int?) {
+  if pin is some(id) and not can_pin(@setup, measurement, id) { return }
+  @pins[Int(measurement)] = pin
 }
 
 // Saves the instruments that the split chooses, if it chooses a whole kit.

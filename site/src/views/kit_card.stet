@@ -3,7 +3,7 @@ import ../rules/covering { Coverage }
 import ../rules/instrument { distinct, total_cost }
 import ../rules/speeds { Fitness, Lineup, Stretch, Trial, speed_at, stretches, sweep, trial }
 import ../workspace
-import ./wording { money, percent }
+import ./wording { marked_name, money, percent }
 
 pub view KitCard(name: Str, lineup: Lineup?, probed_speed: F64, children: view(), ...li) {
   live coverage = workspace.goal.map(goal => lineup.map(it => goal.coverage(it)) else Coverage.falls_short)
@@ -33,8 +33,7 @@ pub view KitCard(name: Str, lineup: Lineup?, probed_speed: F64, children: view()
 view Speeds(lineup: Lineup, probed_speed: F64) {
   live parts = stretches(sweep(workspace.setup, lineup))
   live probed = trial(workspace.setup, lineup, probed_speed)
-  live names =
-    distinct(lineup).map(it => if it.is_available { it.name } else { "{it.name} (not available)" })
+  live names = distinct(lineup).map(it => marked_name(it))
 
   <p class="findings">
     <strong class="summary">{good_speeds(@parts)}</strong>

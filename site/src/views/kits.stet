@@ -8,6 +8,7 @@ import ../workspace
 import ./found_kit { FoundKit }
 import ./kit_card { KitCard }
 import ./kit_naming { KitNaming }
+import ./pin_fields { PinFields }
 import ./speed_chart { Curve, SpeedChart }
 import ./speed_fields { SpeedFields }
 
@@ -24,7 +25,7 @@ pub view Kits(on.load) {
     none
   }
 
-  <div class="requirements"><SpeedFields/></div>
+  <div class="requirements"><SpeedFields/><PinFields/></div>
   <SpeedChart curves={curves(@unsaved)} probed_speed={@speed} on.probe={@picked_speed = value}/>
   if workspace.goal is some(goal) { <FoundKit goal={goal} probed_speed={@speed}/> }
   <ul class="kits">

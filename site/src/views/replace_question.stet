@@ -1,5 +1,6 @@
 // The dialog that asks before a study is replaced.
 import widgets/dialog
+import ../rules/measurement { Measurement }
 import ../rules/replacement { Replacement }
 import ../rules/study { Study }
 import ../rules/test_speeds { End }
@@ -56,6 +57,10 @@ fn losses(present: Study, next: Study) -> List<Text> {
     lost.push("The test speeds")
   }
 
+  if Measurement.all.any(it => is_lost(pin_name(present, it), pin_name(next, it))) {
+    lost.push("The pins")
+  }
+
   if instruments > 0 {
     lost.push(instruments.with_noun("instrument", "instruments"))
   }
@@ -66,11 +71,18 @@ fn losses(present: Study, next: Study) -> List<Text> {
 
 fn is_lost<T: Equal>(present: T?, next: T?) -> Bool { present is not none and present != next }
 
+// An id alone won't do, since another study may have given it to another instrument.
+fn pin_name(study: Study, measurement: Measurement) -> (Int, Text)? {
+  study.pinned(measurement).map(it => (it.id, it.name))
+}
+
 // What would change, if nothing would be lost.
 fn gain(present: Study, next: Study) -> Str {
   if present.setup.instruments != next.setup.instruments or present.kits != next.kits {
     "its list of instruments or kits would change"
-  } else {
+  } else if present.test_speeds != next.test_speeds {
     "it would gain test speeds"
+  } else {
+    "it would gain pins"
   }
 }

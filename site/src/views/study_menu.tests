@@ -1,6 +1,8 @@
 import json
 import test_tabs { BrowserTab, css, open_tab, role }
-import ../helpers { enter, entered_speeds, headline, shares, slide }
+import ../helpers {
+  enter, entered_speeds, found_price, headline, open_speeds, pin, pins, shares, slide, test_at,
+}
 import ../rules/study { Study, example_study }
 
 with test_tabs
@@ -150,7 +152,7 @@ fn outcome(replacement: Str, before: Study) -> Study {
   }
 }
 
-type Work = reading | share | lock | source | instrument | kit | test_speed
+type Work = reading | share | lock | source | instrument | kit | test_speed | pin
 
 fn example_with(work: Work) -> Study {
   var own = example_study()
@@ -162,6 +164,7 @@ fn example_with(work: Work) -> Study {
     :instrument => own.setup.instruments[4].is_available = false
     :kit => own.kits[0].name = "Ours"
     :test_speed => own.test_speeds.fastest = 50
+    :pin => own.pins[0] = 3
   }
 
   own
@@ -291,13 +294,15 @@ test "a study that the browser has saved with a perfect instrument still opens" 
 // The example, as the page saved it before it had test speeds.
 const older_study: [u8] = embed "older_study.json"
 
-test "an older file or saved study opens with no test speeds, and its kits are as they were" {
+test "an older file or saved study opens with no test speeds or pins, and its kits are as they were" {
   tab = open_tab("/")
   text = older_study.utf8_lossy()
   if each(true, false) { open_study(tab, text) } else { tab.store(:local, "study", text) }
   tab.reload()
   tab.click("Wind speeds")
-  expect entered_speeds(tab) == ("", "") and tab.count(role(:alert)) == 0
+  expect entered_speeds(tab) == ("", "")
+    and pins(tab).all(it => it == "")
+    and tab.count(role(:alert)) == 0
   expect tab.texts(css(".kits .summary"))[1..]
     == ["Good from 29.2 to 40.8 m/s", "Good from 16.2 to 60.0 m/s", "Good from 11.9 to 43.6 m/s"]
   expect tab.count(css("button", text: "Load shares")) == 3
@@ -309,4 +314,30 @@ test "a file is refused if a test speed isn't in whole tenths from 0.1 up" {
   tab = open_tab("/")
   open_study(tab, downloaded(tab).replace(`"slowest": 20.0`, `"slowest": ` + each("0", "20.05")))
   expect tab.has_text(css(".toast"), "That file isn't a study") and tab.is_disabled("Undo")
+}
+
+test "test speeds and pins are named before they're lost, and come back from a download" {
+  tab = open_speeds()
+  test_at(tab, "25", "50")
+  pin(tab, "Drag force", "Sting balance")
+  file = downloaded(tab)
+  begin(tab, "Restore")
+  expect tab.texts(css("dialog li")) == ["The test speeds", "The pins"]
+  tab.click("Restore")
+  expect entered_speeds(tab) == ("20.0", "45.0") and pins(tab)[0] == ""
+  open_study(tab, file)
+  expect entered_speeds(tab) == ("25.0", "50.0") and pins(tab)[0] == "3"
+  expect found_price(tab) == "$1,240"
+  begin(tab, "Clear")
+  expect tab.texts(css("dialog li")) == ["The pins", "18 instruments", "3 saved kits"]
+  tab.click("Clear")
+  expect saved(tab).test_speeds.slowest == 25 and saved(tab).pins.all(it => it is none)
+}
+
+test "a file is refused if it pins an instrument that's missing or of the wrong kind" {
+  tab = open_tab("/")
+  sound = json.encode(example_with(:pin))
+  open_study(tab, sound.replace(`"pins":[3,`, `"pins":[` + each("99,", "16,")))
+  expect tab.has_text(css(".toast"), "may pin only an instrument that it lists")
+  expect tab.is_disabled("Undo")
 }

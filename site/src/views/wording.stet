@@ -86,6 +86,10 @@ pub fn accuracy_text(offered: Instrument) -> Text {
   if given.is_empty() { "Exact" } else { "±{given.join(" + ")}" }
 }
 
+pub fn marked_name(offered: Instrument) -> Text {
+  if offered.is_available { offered.name } else { "{offered.name} (not available)" }
+}
+
 pub fn price_tag(offered: Instrument) -> Text {
   if offered.terms == :borrow and offered.cost == 0 { return "Borrow free" }
   "{offered.terms.label} for {money(offered.cost)}"
