@@ -63,9 +63,8 @@ fn start_at(slowest: Int) {
 }
 
 fn unreadable_text(measurement: Measurement) -> Text {
-  pinned = workspace.current.pinned(measurement) else {
-    return "{measurement.label} has no instrument that's available and in range at every test speed."
-  }
+  pinned = workspace.current.pinned(measurement)
+    else return "{measurement.label} has no instrument that's available and in range at every test speed."
 
   lack = if pinned.is_available { "in range at every test speed" } else { "available" }
   "{measurement.label} is pinned to {pinned.name}, which isn't {lack}."

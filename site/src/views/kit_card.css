@@ -82,6 +82,14 @@ h3::before {
   background: repeating-linear-gradient(135deg, var(--border) 0 2px, transparent 2px 7px);
 }
 
+/* On a phone, the name and the buttons keep the first line. */
+@container (max-width: 42rem) {
+  .judgment {
+    flex-basis: 100%;
+    order: 1;
+  }
+}
+
 /* A short stretch has no room for its words, which are also in its tooltip. */
 @container (max-width: 5.2rem) {
   .strip b { display: none }

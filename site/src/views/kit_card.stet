@@ -14,9 +14,11 @@ pub view KitCard(name: Str, lineup: Lineup?, probed_speed: F64, children: view()
         {name} if lineup is some(found) { <span class="cost">" {money(total_cost(found))}"</span> }
       </h3>
       if @coverage is some(judged) {
-        <span class="badge coverage" class.success={judged == :covers} class.warning={judged == :uses_reserve}>
-          {judged.label}
-        </span>
+        <div class="judgment">
+          <span class="badge coverage" class.success={judged == :covers} class.warning={judged == :uses_reserve}>
+            {judged.label}
+          </span>
+        </div>
       }
       <div class="buttons">children()</div>
     </header>

@@ -1,4 +1,4 @@
-fieldset { grid-template-columns: repeat(auto-fit, minmax(6.9rem, 1fr)) }
+fieldset { grid-template-columns: repeat(3, 1fr) }
 small { font-weight: 400 }
 
 select {
@@ -11,4 +11,8 @@ select {
 .pinned {
   border-color: var(--primary-text);
   color: var(--foreground);
+}
+
+@container (max-width: 30rem) {
+  fieldset { grid-template-columns: repeat(2, 1fr) }
 }
