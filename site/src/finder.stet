@@ -2,6 +2,7 @@
 import worker
 import ./rules/cheapest_kit { Request }
 import ./rules/finding { Finding, find }
+import ./rules/instrument { Name }
 import ./rules/speeds { Lineup }
 import ./workspace
 
@@ -20,4 +21,13 @@ pub fn catch_up() {
   // If the worker's script can't be loaded, a pause is better than no answer.
   found = (await worker.run(() => find(request))) else find(request)
   @latest = Answer { request, finding: found }
+}
+
+// Returns false if another tab has changed the question or saved this kit, unknown to this one.
+pub fn save(name: Name) -> Bool {
+  now = workspace.newest()
+  lineup = @found_kit else return false
+  if now.kit_with(lineup) is not none { return false }
+  workspace.save_lineup(name, lineup)
+  true
 }

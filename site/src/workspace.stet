@@ -13,6 +13,7 @@ import ./rules/plan { Plan }
 import ./rules/readings { Flow }
 import ./rules/replacement { Replacement, Reply }
 import ./rules/search { cheapest_split }
+import ./rules/speeds { Lineup }
 import ./rules/split { Part, Split, reserve }
 import ./rules/study { Study, example_study }
 import ./rules/test_speeds { End, Speed, SpeedRange }
@@ -40,9 +41,7 @@ pub live earlier_plan = @latest_move.map(move => Plan(@setup, move.from))
 pub live hopeless_error = best_kit.hopeless_error(@setup)
 
 // The saved kit that has just the instruments that are chosen now.
-pub live saved_as: Kit? = @current.kits.first_where(
-  it => it.instrument_ids == @current_plan.chosen().map(chosen => chosen.id)
-)
+pub live saved_as: Kit? = @current.kit_with(@current_plan.chosen())
 
 pub live readiness = @current.test_speeds.readiness(@setup.readings.top_speed)
 pub live speed_range: SpeedRange? = if @readiness is :ready(range) { range } else { none }
@@ -119,6 +118,8 @@ pub fn set_pin(measurement: Measurement, id: Int?) { change(it => it.set_pin(mea
 
 pub fn save_kit(name: Name) { change(it => it.save_kit(name)) }
 
+pub fn save_lineup(name: Name, lineup: Lineup) { change(it => it.save_lineup(name, lineup)) }
+
 pub fn rename_kit(id: Int, name: Name) {
   change(it => if edit it.kits.first_where(other => other.id == id) is some(found) {
     found.name = name
@@ -127,7 +128,7 @@ pub fn rename_kit(id: Int, name: Name) {
 
 pub fn remove_kit(id: Int) { change(it => it.kits.retain(other => other.id != id)) }
 
-pub fn load_shares(saved: Kit) { set_split(saved.split, :loading(saved.name)) }
+pub fn load_shares(saved: Kit) { set_split(saved.split else return, :loading(saved.name)) }
 
 pub fn set_source(measurement: Measurement, source: Source) {
   change(it => it.setup.sources[Int(measurement)] = source)

@@ -7,8 +7,9 @@ import ./setup { Setup }
 import ./speeds { Lineup }
 import ./split { Split }
 
-// A kit has only its instruments' ids, so that it follows any correction to their data sheets.
-pub data Kit { key id: Int, name: Name, instrument_ids: List<Int>, split: Split }
+// A kit has only its instruments' ids, so that it follows any correction to their data sheets. It
+// has no split if it was found for the test speeds.
+pub data Kit { key id: Int, name: Name, instrument_ids: List<Int>, split: Split? }
   where instrument_ids.size == measurement_count
 
 pub Kit is Json
@@ -17,7 +18,7 @@ pub Kit is Json
 pub fn Kit.chosen_by(setup: Setup, split: Split, id: Int, name: Name) -> Kit? {
   claim if Plan(setup, split) returns made {
     match result {
-      some(saved) => (saved.id, saved.name, saved.split) == (id, name, split)
+      some(saved) => (saved.id, saved.name, saved.split) == (id, name, some(split))
         and every i, line in made.lines { line.choice?.id == saved.instrument_ids[i] }
       none => not made.is_whole()
     }

@@ -8,6 +8,7 @@ import ./measurement { Measurement }
 import ./pins { Pins, are_sound, can_pin, no_pins, without }
 import ./plan { Plan }
 import ./setup { Setup }
+import ./speeds { Lineup }
 import ./split { Split }
 import ./test_speeds { TestSpeeds }
 
@@ -113,6 +114,19 @@ pub fn Study.save_kit(edit self, name: Name) {
 
   id = unused_id(@kits.map(it => it.id))
   if Kit.chosen_by(@setup, @split, id, name) is some(saved) { @kits.push(saved) }
+}
+
+// The saved kit that gives each measurement just these instruments.
+pub fn Study.kit_with(self, instruments: [Instrument]) -> Kit? {
+  ids = instruments.map(it => it.id)
+  @kits.first_where(it => it.instrument_ids == ids)
+}
+
+// Saves a kit that has no shares, unless its instruments are saved already.
+pub fn Study.save_lineup(edit self, name: Name, lineup: Lineup) {
+  if @kit_with(lineup) is not none { return }
+  id = unused_id(@kits.map(it => it.id))
+  @kits.push(Kit { id, name, instrument_ids: lineup.map(it => it.id), split: none })
 }
 
 fn unused_id(taken: [Int]) -> Int {

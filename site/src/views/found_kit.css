@@ -17,6 +17,12 @@ ul {
   padding: 0;
 }
 
+button {
+  height: auto;
+  overflow-wrap: anywhere;
+  white-space: normal;
+}
+
 [role="status"] {
   display: grid;
   gap: 0.4rem;

@@ -1,12 +1,15 @@
 // The cheapest kit that covers the test speeds, or why there's none.
+import icons { Icon }
+import widgets/toasts
 import ../finder
 import ../rules/covering { Goal }
-import ../rules/instrument { total_cost }
+import ../rules/instrument { Name, total_cost }
 import ../rules/measurement { Measurement }
 import ../rules/speeds { Lineup, trial }
 import ../rules/test_speeds { MetersPerSecond, from_tenths }
 import ../workspace
 import ./kit_card { KitCard }
+import ./kit_naming { KitNaming }
 import ./shopping_list { ShoppingList }
 import ./wording { money, percent, tenths }
 
@@ -51,11 +54,43 @@ pub view FoundKit(goal: Goal, probed_speed: F64) {
           name="The cheapest kit"
           lineup={lineup}
           probed_speed={probed_speed}
-        ></KitCard>
+        >
+          <SaveFound lineup={lineup}/>
+        </KitCard>
       </ul>
       <ShoppingList lineup={lineup}/>
     }
   </section>
+}
+
+view SaveFound(lineup: Lineup) {
+  var is_naming = false
+  live saved_as = workspace.current.kit_with(lineup)
+
+  fn save(name: Name) {
+    if finder.save(name) {
+      toasts.show("Saved {name}.", kind: :success)
+    } else {
+      toasts.show("Another tab has changed the study, so nothing was saved.", kind: :warning)
+    }
+  }
+
+  <button class="small" disabled={@saved_as is not none} on.click={@is_naming = true}>
+    if @saved_as is some(saved) {
+      <Icon name={icons.check}/>"Saved as {saved.name}"
+    } else {
+      <Icon name={icons.bookmark}/>"Save the cheapest kit"
+    }
+  </button>
+  if @is_naming {
+    <KitNaming
+      key="found"
+      title="Save the cheapest kit"
+      suggestion="Kit {workspace.current.kits.size + 1}"
+      on.name={save(value)}
+      on.close={@is_naming = false}
+    />
+  }
 }
 
 fn start_at(slowest: Int) {

@@ -1,10 +1,10 @@
 import json
 import test_tabs { BrowserTab, css }
 import ../helpers {
-  answer, empty_the_reserve, enter, entered_speeds, found_price, headline, open_speeds, shopping,
-  slide, test_at,
+  answer, coverages, empty_the_reserve, enter, entered_speeds, found_price, headline, open_speeds,
+  shopping, slide, test_at,
 }
-import ../rules/study { example_study }
+import ../rules/study { Study, example_study }
 
 with test_tabs
 
@@ -64,7 +64,7 @@ test "the kit leaves the reserve untouched" {
   test_at(tab, "29.2", "40.8")
   expect found_price(tab) == "$600"
   empty_the_reserve(tab)
-  expect found_price(tab) == "$565"
+  expect found_price(tab) == "$565" and tab.is_disabled("Saved as Shoestring")
 }
 
 test "one instrument for chord and span can beat the cheapest split" {
@@ -128,4 +128,47 @@ test "each measurement that has no instrument is named" {
     "Dynamic pressure has no instrument that's available and in range at every test speed.",
     "Span has no instrument that's available and in range at every test speed.",
   ]
+}
+
+test "the kit can be saved when the budget has none, and is then like any other but has no shares" {
+  tab = open_speeds()
+  enter(tab, "Wing A in N", "1.485")
+  test_at(tab, "35", "40")
+  expect answer(tab)
+    == ["The cheapest kit for 35.0 to 40.0 m/s is $3,045, with ±0.319% at 35.0 m/s."]
+  expect shopping(tab)[4..]
+    == ["Long caliper | chord | Buy | $210", "Steel rule | span | Buy | $60"]
+  tab.click("Save the cheapest kit")
+  enter(tab, "Kit name", "Fast runs")
+  tab.reload()
+  tab.click("Wind speeds")
+  expect found_price(tab) == "$3,045" and tab.is_disabled("Saved as Fast runs")
+  expect tab.texts(css(".kits h3")).last() == "Fast runs $3,045"
+  expect tab.texts(css(".kits .summary")).last() == "Good from 33.3 to 44.3 m/s"
+  expect coverages(tab).last() == "Covers the test speeds"
+  expect tab.is_visible("Load shares of Shoestring") and tab.count("Load shares of Fast runs") == 0
+  tab.click("Remove Fast runs")
+  expect tab.is_enabled("Save the cheapest kit")
+}
+
+test "the budget can't save again the instruments that were saved from the search" {
+  tab = open_speeds()
+  test_at(tab, "25.7", "40.8")
+  expect found_price(tab) == "$900"
+  tab.click("Save the cheapest kit")
+  tab.click("Save")
+  expect tab.is_disabled("Kit saved") and tab.count(css(".kits .kit-unsaved")) == 0
+}
+
+test "a kit isn't saved if, unknown to this tab, another has saved it or changed the question" {
+  tab = open_speeds()
+  test_at(tab, "25.7", "40.8")
+  expect found_price(tab) == "$900"
+  var theirs = json.decode<Study>(tab.stored(:local, "study") else "")
+  if each(true, false) { theirs.save_kit("Theirs") } else { theirs.remove_instrument(8) }
+  tab.click("Save the cheapest kit")
+  tab.store(:local, "study", json.encode(theirs), is_heard: false)
+  tab.click("Save")
+  expect tab.has_text(css(".toast"), "nothing was saved") and tab.count(css("dialog")) == 0
+  expect json.decode<Study>(tab.stored(:local, "study") else "") == theirs
 }

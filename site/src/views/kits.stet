@@ -80,9 +80,11 @@ view KitButtons(saved: Kit, on.load) {
     workspace.remove_kit(saved.id)
   }
 
-  <button class="ghost small" aria-label="Load shares of {saved.name}" on.click={load()}>
-    "Load shares"
-  </button>
+  if saved.split is not none {
+    <button class="ghost small" aria-label="Load shares of {saved.name}" on.click={load()}>
+      "Load shares"
+    </button>
+  }
   <button class="ghost icon small" aria-label="Rename {saved.name}" on.click={@is_renaming = true}>
     <Icon name={icons.pencil}/>
   </button>
