@@ -116,7 +116,13 @@ pub fn remove_instrument(id: Int) { change(it => it.remove_instrument(id)) }
 
 pub fn set_pin(measurement: Measurement, id: Int?) { change(it => it.set_pin(measurement, id)) }
 
-pub fn save_kit(name: Name) { change(it => it.save_kit(name)) }
+// Returns false if another tab has saved these instruments meanwhile.
+pub fn save_kit(name: Name) -> Bool {
+  _ = newest()
+  if @saved_as is not none { return false }
+  change(it => it.save_kit(name))
+  true
+}
 
 pub fn save_lineup(name: Name, lineup: Lineup) { change(it => it.save_lineup(name, lineup)) }
 

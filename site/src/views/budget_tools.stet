@@ -26,8 +26,11 @@ pub view SaveKit() {
   live cost = workspace.current_plan.cost()
 
   fn save(name: Name) {
-    workspace.save_kit(name)
-    toasts.show("Saved {name} under Wind speeds.", kind: :success)
+    if workspace.save_kit(name) {
+      toasts.show("Saved {name} under Wind speeds.", kind: :success)
+    } else {
+      toasts.show("Another tab has saved these instruments already.", kind: :warning)
+    }
   }
 
   <button

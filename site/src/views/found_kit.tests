@@ -172,3 +172,13 @@ test "a kit isn't saved if, unknown to this tab, another has saved it or changed
   expect tab.has_text(css(".toast"), "nothing was saved") and tab.count(css("dialog")) == 0
   expect json.decode<Study>(tab.stored(:local, "study") else "") == theirs
 }
+
+test "the budget's kit isn't saved if another tab saves it from the search while it's being named" {
+  (tab, other) = (open_speeds(), open_speeds())
+  test_at(other, "25.7", "40.8")
+  expect found_price(other) == "$900"
+  tab.click("Save this kit")
+  other.click("Save the cheapest kit")
+  for it in [other, tab] { it.click("Save") }
+  expect tab.count(css(".kits h3")) == 4 and tab.has_text(css(".toast"), "already")
+}
