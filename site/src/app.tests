@@ -83,6 +83,7 @@ test "the method opens and closes" {
   tab = open_tab("/")
   tab.click("How it works")
   expect tab.has_text(role(:dialog), "U = |A − B| / (A + B)")
+  expect tab.has_text(role(:dialog), "the cheapest that covers the test speeds")
   tab.click("Close")
   expect tab.count(role(:dialog)) == 0
 }

@@ -59,5 +59,20 @@ view Method() {
       "boundary layer is laminar. A kit is good enough where every reading is in range and its "
       "error is within all of U. The air is taken as incompressible, which is rough above 100 m/s."
     </dd>
+    <dt>"Covering the test speeds"</dt>
+    <dd>
+      "The test speeds are the slowest, the fastest and every 0.1 m/s between. A kit covers them if "
+      "at every one its instruments are in range, and its error leaves the reserve untouched. With "
+      "a reserve of 5%, that's an error whose square is at most 95% of U²."
+    </dd>
+    <dt>"The cheapest kit"</dt>
+    <dd>
+      "The search considers every kit of available instruments that keeps your pins, and takes the "
+      "cheapest that covers the test speeds. Locks and the other shares play no part. A pinned "
+      "instrument is still paid for, and one that reads both chord and span is paid for once. A tie "
+      "goes to the smaller error at the slowest speed, and then to the instrument that was added "
+      "first, taking the measurements in the budget's order. If every kit is too coarse, it raises "
+      "the slowest speed by 0.1 m/s at a time, and offers the first that has a kit."
+    </dd>
   </dl>
 }

@@ -32,7 +32,7 @@ pub view Verdict() {
         count = figures_to_tell(@entered.allowed_error() * 100.0, [best * 100.0])
         <h2>"No kit can tell these wings apart"</h2>
         <p>
-          "The best available instruments give ±{percent(best, count)}, and only ±{percent(@entered.allowed_error(), count)} is allowed. Add a better instrument."
+          "At {@entered.speed().to_fixed(1)} m/s, the best available instruments give ±{percent(best, count)}, and only ±{percent(@entered.allowed_error(), count)} is allowed. Add a better instrument, or see under Wind speeds whether running faster is enough."
         </p>
       } else {
         <h2>"{@chosen.unmet().size.with_noun("share is", "shares are")} too tight to meet"</h2>

@@ -16,7 +16,7 @@ const no_kit = "No kit can tell these wings apart"
 fn says_no_kit(tab: BrowserTab, best: Str, allowed: Str) -> Bool {
   headline(tab) == no_kit
     and tab.texts(css(".verdict p")) == [
-      "The best available instruments give ±{best}%, and only ±{allowed}% is allowed. Add a better instrument.",
+      "At 30.0 m/s, the best available instruments give ±{best}%, and only ±{allowed}% is allowed. Add a better instrument, or see under Wind speeds whether running faster is enough.",
     ]
 }
 
@@ -52,6 +52,13 @@ test "the two figures are told apart near a tie" {
   tab = open_tab("/")
   enter(tab, "Wing A in N", "1.48571")
   expect says_no_kit(tab, "0.3619", "0.3617")
+}
+
+test "the sentence names the speed of the readings, whatever that is" {
+  tab = open_tab("/")
+  enter(tab, "Wing A in N", "1.485")
+  enter(tab, "Dynamic pressure in Pa", "375")
+  expect headline(tab) == no_kit and tab.has_text(css(".verdict p"), "At 25.0 m/s, the best")
 }
 
 test "equal drags, a reading with no instrument and no instruments come first" {
