@@ -1,0 +1,97 @@
+#!/usr/bin/env python3
+"""Times the built page's search of 100 instruments in Chromium, with a real worker and clock."""
+import functools, http.server, json, os, random, shutil, subprocess, sys, tempfile, threading
+
+chromium = os.environ.get("CHROME_PATH") or shutil.which("chromium") or shutil.which("google-chrome")
+if not chromium:
+    open(os.environ["SKIP_FILE"], "w").write("Chromium isn't installed")
+    sys.exit()
+
+
+def hard_study(source):
+    """The example, with the most kits and test speeds. A cent always buys the same accuracy."""
+    study = json.load(open("site/src/views/older_study.json"))
+    study["setup"]["readings"].update(span=375, top_speed=340)
+    study["setup"]["sources"] = [source] * 6
+    study["test_speeds"] = {"slowest": 20, "fastest": 340}
+
+    # For each measurement, the error that would use all that's allowed at 20 m/s.
+    wholes = [("force", 0.0118), ("pressure_difference", 4.44), ("absolute_pressure", 16.8),
+              ("temperature", 19.2), ("length", 6.25), ("length", 6.25)]
+    drawn = random.Random(1)
+    study["setup"]["instruments"] = []
+    for number in range(100):
+        (kind, whole), part = wholes[number % 6], drawn.random()
+        error = whole * ((part / 3) ** 0.5 if source == "independent" else part / 3)
+        study["setup"]["instruments"].append({
+            "id": number, "name": f"Model {number}", "kind": kind, "low": 0, "high": 1e6,
+            "fixed_error": error, "cost": round((1 - part) * 1e5, 2),
+        })
+    return study
+
+
+# Opens Wind speeds, and gives the answer, the milliseconds that it took and the workers started.
+TIME_THE_SEARCH = """(async () => {
+  const pause = () => new Promise(done => setTimeout(done, 5));
+  const tab = () => [...document.querySelectorAll("[role=tab]")].find(it => it.textContent == "Wind speeds");
+  const answer = () => document.querySelector(".found:not([aria-busy=true]) [role=status]");
+  let workers = 0;
+  window.Worker = class extends Worker { constructor(...given) { super(...given); workers++ } };
+  while (!tab()) await pause();
+  const start = performance.now();
+  tab().click();
+  while (!answer()) await pause();
+  return [answer().textContent, performance.now() - start, workers];
+})()"""
+
+
+class Browser:
+    def __init__(self, profile):
+        (theirs_in, ours_out), (ours_in, theirs_out) = os.pipe(), os.pipe()
+        self.process = subprocess.Popen(
+            ["bash", "-c", f'exec timeout 60 "$@" 3<&{theirs_in} 4>&{theirs_out}', "-", chromium,
+             "--headless", "--no-sandbox", "--remote-debugging-pipe", f"--user-data-dir={profile}"],
+            pass_fds=[theirs_in, theirs_out], stderr=subprocess.DEVNULL)
+        os.close(theirs_in), os.close(theirs_out)
+        self.out, self.back, self.count = open(ours_out, "wb", 0), open(ours_in, "rb"), 0
+
+    def send(self, method, session=None, **params):
+        self.count += 1
+        message = {"id": self.count, "method": method, "params": params}
+        self.out.write(json.dumps(message | ({"sessionId": session} if session else {})).encode() + b"\0")
+        while True:
+            text = b""
+            while (byte := self.back.read(1)) != b"\0":
+                assert byte, "Chromium has ended"
+                text += byte
+            if (reply := json.loads(text)).get("id") == self.count:
+                return reply["result"]
+
+    def run(self, address, study, script):
+        target = self.send("Target.createTarget", url="about:blank")["targetId"]
+        session = self.send("Target.attachToTarget", targetId=target, flatten=True)["sessionId"]
+        self.send("Page.enable", session)
+        self.send("Page.addScriptToEvaluateOnNewDocument", session,
+                  source=f"localStorage.setItem('study', {json.dumps(json.dumps(study))})")
+        self.send("Page.navigate", session, url=address)
+        ran = self.send("Runtime.evaluate", session, expression=script, awaitPromise=True, returnByValue=True)
+        self.send("Target.closeTarget", targetId=target)
+        return ran["result"]["value"]
+
+
+if __name__ == "__main__":
+    handler = functools.partial(http.server.SimpleHTTPRequestHandler, directory=os.environ["SITE"])
+    server = http.server.ThreadingHTTPServer(("127.0.0.1", 0), handler)
+    threading.Thread(target=server.serve_forever, daemon=True).start()
+    with tempfile.TemporaryDirectory(ignore_cleanup_errors=True) as profile:
+        browser = Browser(profile)
+        try:
+            for source in ["independent", "a"]:
+                answer, took, workers = browser.run(
+                    f"http://127.0.0.1:{server.server_port}/", hard_study(source), TIME_THE_SEARCH)
+                print(f"{took:.0f} ms: {answer}")
+                assert answer.startswith("The cheapest kit for 20.0 to 340.0 m/s is $")
+                assert took <= 2000 and workers > 0
+        finally:
+            browser.process.terminate()
+            browser.process.wait()
