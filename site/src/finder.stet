@@ -11,7 +11,12 @@ data Answer { request: Request, finding: Finding }
 var latest: Answer? = none
 
 // An answer is withdrawn as soon as anything that it depends on has changed.
-pub live current: Finding? = if @latest?.request == workspace.request { @latest?.finding } else { none }
+pub live current: Finding? = if @latest?.request == workspace.request {
+  @latest?.finding
+} else {
+  none
+}
+
 pub live found_kit: Lineup? = if @current is some(:kit(lineup)) { lineup } else { none }
 
 pub fn catch_up() {

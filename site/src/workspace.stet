@@ -2,9 +2,7 @@
 import storage
 import extra/undo
 import ./rules/best_kit
-import ./rules/cheapest_kit { Request }
 import ./rules/combining { Source }
-import ./rules/covering { Goal }
 import ./rules/entry { Entry }
 import ./rules/instrument { Instrument, Name }
 import ./rules/kit { Kit }
@@ -14,9 +12,9 @@ import ./rules/readings { Flow }
 import ./rules/replacement { Replacement, Reply }
 import ./rules/search { cheapest_split }
 import ./rules/speeds { Lineup }
-import ./rules/split { Part, Split, reserve }
+import ./rules/split { Part, Split }
 import ./rules/study { Study, example_study }
-import ./rules/test_speeds { End, Speed, SpeedRange }
+import ./rules/test_speeds { End, Speed }
 
 // Undoing after another tab has saved would erase that tab's work.
 live store = storage.slot("study", example_study(), on.outside_change: forget_history())
@@ -44,10 +42,8 @@ pub live hopeless_error = best_kit.hopeless_error(@setup)
 pub live saved_as: Kit? = @current.kit_with(@current_plan.chosen())
 
 pub live readiness = @current.test_speeds.readiness(@setup.readings.top_speed)
-pub live speed_range: SpeedRange? = if @readiness is :ready(range) { range } else { none }
-pub live goal =
-  @speed_range.map(speeds => Goal { setup: @setup, reserve: @current_split.shares[reserve], speeds })
-pub live request = @goal.map(it => Request { goal: it, pins: @current.pins })
+pub live request = @current.request()
+pub live goal = @request?.goal
 
 pub live is_unreadable = @store.is_unreadable
 pub live can_undo = @latest_move is not none or @history.can_undo()

@@ -1,15 +1,63 @@
 // The search for the cheapest kit that covers the test speeds. It picks an instrument for each
 // measurement in turn, and drops a draft as soon as no way of finishing it could win.
-import ./combining { linked_total, contributions }
+import ./combining {
+  are_errors, combined_square, contributions, larger_errors_combine_to_more, linked_total,
+  one_error_changes, square_with,
+}
 import ./covering { Goal }
-import ./instrument { Instrument }
+import ./instrument { Instrument, cents_for, has_distinct_ids }
 import ./measurement { Measurement, measurement_count }
 import ./pins { Pins }
 import ./ppm { Ppm }
-import ./speeds { Lineup }
+import ./speeds { Lineup, errors_at }
 import ./test_speeds { from_tenths }
 
-pub data Request { goal: Goal, pins: Pins }
+part proofs/cheapest_kit
+
+pub type Request { pub readonly goal: Goal, pub readonly pins: Pins }
+  claim has_distinct_ids(@goal.setup.instruments)
+
+pub fn Request.new(take goal: Goal, take pins: Pins) -> Request {
+  proved require has_distinct_ids(goal.setup.instruments)
+
+  Request { goal, pins }
+}
+
+// It's listed, available and of the right kind, and no other is pinned for the measurement.
+pub spec fn Request.allows(self, offered: Instrument, measurement: Measurement) -> Bool {
+  (any it in @goal.setup.instruments { identical(it, offered) })
+    and offered.kind == measurement.kind
+    and offered.is_available
+    and if @pins[Int(measurement)] is some(id) { offered.id == id } else { true }
+}
+
+pub spec fn Request.is_met_by(self, kit: Lineup) -> Bool {
+  (every i, it in kit { @allows(it, Measurement.all[i]) }) and @goal.is_covered_by(kit)
+}
+
+pub spec fn Request.has_no_kit(self) -> Bool {
+  every kit: Lineup { not @is_met_by(kit) }
+}
+
+// Where the kit's instruments come in the list.
+spec fn Request.positions_of(self, kit: Lineup) -> List<Int> {
+  List.filled_by(measurement_count, i => {
+    @goal.setup.instruments.find_where(it => it.id == kit[i].id) else 0
+  })
+}
+
+// The cheaper kit wins, then the one with less error at the slowest speed, then the first listed.
+spec fn Request.ranks_no_lower(self, kit: Lineup, rival: Lineup) -> Bool {
+  slowest = @goal.speeds.slowest
+  (cents_for(kit), @goal.square_at(kit, slowest), @positions_of(kit))
+    <= (cents_for(rival), @goal.square_at(rival, slowest), @positions_of(rival))
+}
+
+pub spec fn Request.is_best_met_by(self, kit: Lineup) -> Bool {
+  @is_met_by(kit) and every rival: Lineup {
+    if @is_met_by(rival) { @ranks_no_lower(kit, rival) }
+  }
+}
 
 pub fn Request.may_use(self, offered: Instrument, measurement: Measurement) -> Bool {
   pin = @pins[Int(measurement)]
@@ -20,6 +68,11 @@ pub fn Request.may_use(self, offered: Instrument, measurement: Measurement) -> B
 // that passes there covers the rest. Only a float's rounding can spoil that, and then the search is
 // done again with every speed tried.
 pub fn cheapest_kit(request: Request) -> Lineup? {
+  claim match result {
+    some(found) => request.is_best_met_by(found)
+    none => request.has_no_kit()
+  }
+
   proposed = try best_kit(request, tries_every_speed: false)
   if request.goal.coverage(proposed) == :covers { return proposed }
   best_kit(request, tries_every_speed: true)
@@ -36,17 +89,43 @@ data Shelf { candidates: List<Candidate>, least_cents: Int, least_error: Ppm }
 data Draft { cents: Int, square: Int, positions: List<Int>, errors: List<Int> }
 
 fn Draft.beats(self, other: Draft) -> Bool {
+  proved require @positions.size == measurement_count and other.positions.size == measurement_count
+
+  claim result == (@rank() < other.rank())
+
   if @cents != other.cents { return @cents < other.cents }
   if @square != other.square { return @square < other.square }
   @positions < other.positions
 }
 
-data Search { request: Request, tries_every_speed: Bool, shelves: List<Shelf>, room: Int }
+type Search { request: Request, tries_every_speed: Bool, shelves: List<Shelf>, room: Int }
+  claim @shelves.size == measurement_count and @room == @request.goal.room(@request.goal.reserve)
+  claim every at, it in @shelves { @request.is_shelf(at, it) }
 
 const chord = Int(Measurement.chord)
 const span = Int(Measurement.span)
 
 fn best_kit(request: Request, tries_every_speed: Bool) -> Lineup? {
+  claim if result is some(found) {
+    (every i, it in found { request.allows(it, Measurement.all[i]) })
+      and (not tries_every_speed or request.goal.is_covered_by(found))
+  }
+
+  claim every rival: Lineup {
+    if request.is_met_by(rival) {
+      result is some(found) and request.ranks_no_lower(found, rival)
+    }
+  }
+
+  prove every rival: Lineup {
+    if request.is_met_by(rival) {
+      request.stands_for(request.positions_of(rival), rival)
+        and request.is_rival(request.positions_of(rival))
+    }
+  } by {
+    if request.is_met_by(rival) { a_kit_is_a_rival(request, rival) }
+  }
+
   var shelves = List<Shelf>()
   for measurement in Measurement.all { shelves.push(try shelf(request, measurement)) }
   errors: List<Int> = shelves.map(it => it.least_error)
@@ -60,16 +139,30 @@ fn best_kit(request: Request, tries_every_speed: Bool) -> Lineup? {
   room = request.goal.room(request.goal.reserve)
   var best: Draft? = none
   Search { request, tries_every_speed, shelves, room }.finish(blank, 0, edit best)
-  request.lineup((try best).positions)
+  positions = (try best).positions
+  proof a_pick_is_a_kit(request, positions)
+  request.lineup(positions)
 }
 
 // This is none if the measurement has no candidate.
 fn shelf(request: Request, measurement: Measurement) -> Shelf? {
+  claim match result {
+    some(made) => request.is_shelf(Int(measurement), made)
+    none => every position: Int { not request.is_candidate(Int(measurement), position) }
+  }
+
   Goal { setup, speeds, .. } = request.goal
   slowest = setup.readings.reading_at(measurement, from_tenths(speeds.slowest))
   fastest = setup.readings.reading_at(measurement, from_tenths(speeds.fastest))
   var candidates = List<Candidate>()
   for position, it in setup.instruments {
+    invariant every made in candidates { request.describes(Int(measurement), made) }
+    invariant every earlier in 0..position {
+      if request.is_candidate(Int(measurement), earlier) {
+        any made in candidates { made.position == earlier }
+      }
+    }
+
     if request.may_use(it, measurement) and it.covers(slowest) and it.covers(fastest) {
       candidates.push(Candidate { position, cents: it.cost.units, error: it.error(slowest) })
     }
@@ -86,7 +179,19 @@ fn shelf(request: Request, measurement: Measurement) -> Shelf? {
 
 // Tries every way to finish a draft, from the measurement `at` on.
 fn Search.finish(self, draft: Draft, at: Int, edit best: Draft?) {
+  proved require @is_draft(draft, at)
+  proved require if best is some(found) {
+    @is_answer(found) and (at < measurement_count or draft.rank() < found.rank())
+  }
+
+  claim if best is some(found) { @is_answer(found) }
+  claim improves_on(best, old best)
+  claim every rival: List<Int> {
+    if @is_rival_from(rival, draft, at) { @is_beaten(rival, best) }
+  }
+
   if at == measurement_count {
+    proof a_whole_draft_is_exact(self, draft)
     if @tries_every_speed and @request.goal.coverage(@request.lineup(draft.positions)) != :covers {
       return
     }
@@ -96,14 +201,27 @@ fn Search.finish(self, draft: Draft, at: Int, edit best: Draft?) {
   }
 
   // The loop can run millions of times, so what doesn't depend on the candidate is done first.
-  pooled = linked_total(draft.errors, @request.goal.setup.sources, at)
-  (partners, others) = (pooled - draft.errors[at], draft.square - pooled * pooled)
+  total = linked_total(draft.errors, @request.goal.setup.sources, at)
+  (partners, others) = (total - draft.errors[at], draft.square - total * total)
   other_cents = draft.cents - @shelves[at].least_cents
-  if others > @room { return }
-  loosest = (@room - others).isqrt() - partners
+  loosest = if others > @room { -1 } else { (@room - others).isqrt() - partners }
   paid_for = if at == span { draft.positions[chord] } else { -1 }
   var next = copy draft
-  for candidate in @shelves[at].candidates {
+  for tried, candidate in @shelves[at].candidates {
+    invariant next.positions.size == measurement_count and next.errors.size == measurement_count
+    invariant every i in 0..measurement_count {
+      i == at or (next.positions[i] == draft.positions[i] and next.errors[i] == draft.errors[i])
+    }
+
+    invariant improves_on(best, old best) and if best is some(found) { @is_answer(found) }
+    invariant every rival: List<Int> {
+      if @is_rival_from(rival, draft, at)
+          and any it in @shelves[at].candidates[..tried] { it.position == rival[at] } {
+        @is_beaten(rival, best)
+      }
+    }
+
+    proof rivals_are_no_better(self, draft, at, candidate)
     if candidate.error > loosest { continue }
     cents = other_cents + if candidate.position == paid_for { 0 } else { candidate.cents }
     if best is some(found) and cents > found.cents { continue }
@@ -111,11 +229,17 @@ fn Search.finish(self, draft: Draft, at: Int, edit best: Draft?) {
     next.square = others + (partners + candidate.error) * (partners + candidate.error)
     next.positions[at] = candidate.position
     next.errors[at] = candidate.error
+    proof a_pick_makes_a_draft(self, draft, at, candidate, next)
     if best is some(found) and not next.beats(found) { continue }
     @finish(next, at + 1, edit best)
   }
 }
 
 fn Request.lineup(self, positions: [Int]) -> Lineup {
+  require positions.size == measurement_count
+  require every position in positions { 0 <= position < @goal.setup.instruments.size }
+
+  claim every i, it in result { identical(it, @goal.setup.instruments[positions[i]]) }
+
   List.filled_by(measurement_count, i => @goal.setup.instruments[positions[i]])
 }

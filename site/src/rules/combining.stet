@@ -112,6 +112,31 @@ pub proof fn larger_errors_combine_to_more(less: [Int], more: [Int], sources: So
   }
 }
 
+// The combined square, once the error at `at` has been replaced. Only its own pool's part changes.
+pub spec fn square_with(errors: [Int], sources: Sources, at: Int, error: Int) -> Int {
+  before = pooled(errors, sources, at)
+  after = before - errors[at] + error
+  combined_square(errors, sources) - before * before + after * after
+}
+
+pub proof fn one_error_changes(errors: [Int], changed: [Int], sources: Sources, at: Int) {
+  require 0 <= at < measurement_count, are_errors(errors), are_errors(changed)
+  require every i, error in changed { i == at or error == errors[i] }
+
+  claim combined_square(changed, sources) == square_with(errors, sources, at, changed[at])
+
+  (was, now) = (errors[at], changed[at])
+  prove every source: Source {
+    source_total(changed, sources, source, measurement_count)
+      == source_total(errors, sources, source, measurement_count)
+        + if sources[at] == source { now - was } else { 0 }
+  }
+
+  prove independent_squares(changed, sources, measurement_count)
+    == independent_squares(errors, sources, measurement_count)
+      + if sources[at] == :independent { now * now - was * was } else { 0 }
+}
+
 // Whether a fraction of the answer is the root of a square in ppm², but for a float's rounding.
 pub spec fn is_root_of(fraction: F64, square: Int) -> Bool {
   in_ppm = fraction * F64(ppm_per_unit)

@@ -1,7 +1,7 @@
 // The cheapest kit that covers the test speeds, or why there's none.
 import ./cheapest_kit { Request, cheapest_kit }
 import ./covering { Goal }
-import ./instrument { Instrument }
+import ./instrument { Instrument, cents_for }
 import ./measurement { Measurement }
 import ./speeds { Lineup }
 import ./test_speeds { SpeedRange, from_tenths }
@@ -14,13 +14,61 @@ pub type Finding =
   | too_slow(Int, Lineup)
   | none_even_at_fastest
 
+spec fn has_instrument_for(request: Request, measurement: Measurement) -> Bool {
+  Goal { setup, speeds, .. } = request.goal
+  any it in setup.instruments {
+    request.allows(it, measurement) and every tenths in speeds.slowest..=speeds.fastest {
+      it.covers(setup.readings.reading_at(measurement, from_tenths(tenths)))
+    }
+  }
+}
+
+// Raising the slowest speed to anything below `limit` leaves no kit.
+spec fn has_no_kit_from_below(request: Request, limit: Int) -> Bool {
+  every slowest in request.goal.speeds.slowest..=request.goal.speeds.fastest {
+    if slowest < limit { starting_at(request, slowest).has_no_kit() }
+  }
+}
+
 pub fn find(request: Request) -> Finding {
-  if cheapest_kit(request) is some(found) { return :kit(found) }
+  // The page says that there's no kit only when there's none.
+  claim if result is :kit(found) { request.is_best_met_by(found) } else { request.has_no_kit() }
+
+  // The harm would be to send a group shopping for a kit when a cheaper one would do.
+  claim every rival: Lineup {
+    if request.is_met_by(rival) {
+      result is :kit(found) and cents_for(found) <= cents_for(rival)
+    }
+  }
+
+  claim every measurement: Measurement {
+    (result is :unreadable(named) and named.has(measurement))
+      == not has_instrument_for(request, measurement)
+  }
+
+  claim if result is :unreadable(named) { not named.is_empty() }
+  claim if result is :too_slow(lowest, found) {
+    request.goal.speeds.slowest < lowest <= request.goal.speeds.fastest
+      and starting_at(request, lowest).is_best_met_by(found)
+      and has_no_kit_from_below(request, lowest)
+  }
+
+  claim if result == :none_even_at_fastest {
+    has_no_kit_from_below(request, request.goal.speeds.fastest + 1)
+  }
+
+  if cheapest_kit(request) is some(found) {
+    proof a_kit_reads_everything(request, found)
+    return :kit(found)
+  }
+
   unreadable = Measurement.all.filter(measurement => not is_readable(request, measurement))
   if not unreadable.is_empty() { return :unreadable(unreadable) }
 
   // A search that has no kit to find ends at its first step, so it's cheap to try every speed.
   for slowest in request.goal.speeds.slowest + 1..=request.goal.speeds.fastest {
+    invariant has_no_kit_from_below(request, slowest)
+
     if cheapest_kit(starting_at(request, slowest)) is some(found) {
       return :too_slow(slowest, found)
     }
@@ -29,11 +77,25 @@ pub fn find(request: Request) -> Finding {
   :none_even_at_fastest
 }
 
+proof fn a_kit_reads_everything(request: Request, kit: Lineup) {
+  require request.is_met_by(kit)
+
+  claim every measurement: Measurement { has_instrument_for(request, measurement) }
+
+  Goal { setup, speeds, .. } = request.goal
+  prove every measurement: Measurement {
+    request.allows(kit[Int(measurement)], measurement)
+      and every tenths in speeds.slowest..=speeds.fastest {
+        kit[Int(measurement)].covers(setup.readings.reading_at(measurement, from_tenths(tenths)))
+      }
+  }
+}
+
 fn starting_at(request: Request, slowest: Int) -> Request {
   require 1 <= slowest <= request.goal.speeds.fastest
 
   speeds = SpeedRange { ..request.goal.speeds, slowest }
-  Request { ..request, goal: Goal { ..request.goal, speeds } }
+  Request(Goal { ..request.goal, speeds }, request.pins)
 }
 
 fn is_readable(request: Request, measurement: Measurement) -> Bool {

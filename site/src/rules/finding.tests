@@ -35,8 +35,10 @@ test "what's said when there's no kit matches trying every kit" (seed: u32) {
 
   // The wings are brought together until the kits run out, which is often within the test speeds.
   while find(request) is :kit(_) {
-    edit entered = request.goal.setup.readings
+    var goal = request.goal
+    edit entered = goal.setup.readings
     entered.drag_a = entered.drag_b + (entered.drag_a - entered.drag_b) * 0.98
+    request = Request(goal, request.pins)
   }
 
   SpeedRange { slowest, fastest } = request.goal.speeds

@@ -11,10 +11,7 @@ import ./setup { Setup }
 import ./test_speeds { SpeedRange }
 
 pub fn request_for(setup: Setup, slowest: Int, fastest: Int) -> Request {
-  Request {
-    goal: Goal { setup, reserve: 50, speeds: SpeedRange { slowest, fastest } },
-    pins: no_pins,
-  }
+  Request(Goal { setup, reserve: 50, speeds: SpeedRange { slowest, fastest } }, no_pins)
 }
 
 // The model follows the rules' words. It tries every kit, in the order of the list, at every speed.
@@ -87,7 +84,7 @@ pub fn drawn_request(seed: u32) -> Request {
     setup.instruments.last_where(it => it.kind == measurement.kind)?.id
   })
 
-  Request { goal: Goal { setup, reserve: rng.below(4) * 100, speeds }, pins }
+  Request(Goal { setup, reserve: rng.below(4) * 100, speeds }, pins)
 }
 
 // 100 instruments, divided among the kinds so as to make the most kits, of which about half cover

@@ -25,7 +25,12 @@ pub fn errors_at(setup: Setup, lineup: Lineup, speed: F64) -> List<Int> {
   )
 }
 
-pub spec fn is_in_range_at(setup: Setup, lineup: Lineup, speed: F64, measurement: Measurement) -> Bool {
+pub spec fn is_in_range_at(
+  setup: Setup,
+  lineup: Lineup,
+  speed: F64,
+  measurement: Measurement,
+) -> Bool {
   (offered, needed) = (lineup[Int(measurement)], setup.readings.reading_at(measurement, speed))
   offered.low <= needed.lowest and needed.highest <= offered.high
 }

@@ -1,5 +1,7 @@
 // Everything that the page saves.
 import json { Json }
+import ./cheapest_kit { Request }
+import ./covering { Goal }
 import ./data_sheet { Mistake }
 import ./example { example_kits, example_setup, example_speeds, example_split }
 import ./instrument { Instrument, Name, has_distinct_ids }
@@ -9,7 +11,7 @@ import ./pins { Pins, are_sound, can_pin, no_pins, without }
 import ./plan { Plan }
 import ./setup { Setup }
 import ./speeds { Lineup }
-import ./split { Split }
+import ./split { Split, reserve }
 import ./test_speeds { TestSpeeds }
 
 pub data Study {
@@ -58,6 +60,20 @@ pub fn Study.emptied(self) -> Study {
   Study { ..self, setup: Setup { ..@setup, instruments: [] }, kits: [], pins: no_pins }
 }
 
+// There's nothing to search for, or to judge a kit by, until the test speeds can be used.
+pub fn Study.request(self) -> Request? {
+  claim match @test_speeds.readiness(@setup.readings.top_speed) {
+    :ready(speeds) => result is some(asked)
+      and identical(asked.goal.setup, @setup)
+      and (asked.goal.reserve, asked.goal.speeds, asked.pins)
+        == (@split.shares[reserve], speeds, @pins)
+    else => result is none
+  }
+
+  :ready(speeds) = @test_speeds.readiness(@setup.readings.top_speed) else return none
+  Request(Goal { setup: @setup, reserve: @split.shares[reserve], speeds }, @pins)
+}
+
 // A removed instrument's id isn't given out again while a kit still has it.
 pub fn Study.unused_instrument_id(self) -> Int {
   claim every it in @setup.instruments { it.id != result }
@@ -74,6 +90,12 @@ pub fn Study.put_instrument(edit self, take offered: Instrument, seen: Instrumen
   claim fails == (old @setup.instrument(offered.id) != seen)
   claim if fails { self == old self } else { @setup.instruments.has(offered) }
 
+  // An instrument loses its pins just when it comes to measure something else.
+  claim every i, pin in old @pins {
+    is_dropped = succeeds and pin == offered.id and seen?.kind != offered.kind
+    @pins[i] == if is_dropped { none } else { pin }
+  }
+
   if @setup.instrument(offered.id) != seen { fail Mistake.outdated }
   if seen?.kind != offered.kind { @pins = without(@pins, offered.id) }
   match @setup.instruments.find_where(it => it.id == offered.id) {
@@ -83,6 +105,10 @@ pub fn Study.put_instrument(edit self, take offered: Instrument, seen: Instrumen
 }
 
 pub fn Study.remove_instrument(edit self, id: Int) {
+  claim every i, pin in old @pins {
+    @pins[i] == if pin == id { none } else { pin }
+  }
+
   @pins = without(@pins, id)
   @setup.instruments.retain(it => it.id != id)
 }
@@ -124,6 +150,19 @@ pub fn Study.kit_with(self, instruments: [Instrument]) -> Kit? {
 
 // Saves a kit that has no shares, unless its instruments are saved already.
 pub fn Study.save_lineup(edit self, name: Name, lineup: Lineup) {
+  spec ids = lineup.map(it => it.id)
+  claim identical(self, Study { ..old self, kits: @kits })
+  claim if any saved in old @kits { saved.instrument_ids == ids } {
+    @kits == old @kits
+  } else {
+    @kits.size == old @kits.size + 1
+      and @kits[..old @kits.size] == old @kits
+      and @kits.last() is some(saved)
+      and saved.name == name
+      and saved.instrument_ids == ids
+      and saved.split is none
+  }
+
   if @kit_with(lineup) is not none { return }
   id = unused_id(@kits.map(it => it.id))
   @kits.push(Kit { id, name, instrument_ids: lineup.map(it => it.id), split: none })

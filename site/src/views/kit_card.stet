@@ -6,7 +6,8 @@ import ../workspace
 import ./wording { marked_name, money, percent }
 
 pub view KitCard(name: Str, lineup: Lineup?, probed_speed: F64, children: view(), ...li) {
-  live coverage = workspace.goal.map(goal => lineup.map(it => goal.coverage(it)) else Coverage.falls_short)
+  live coverage =
+    workspace.goal.map(goal => lineup.map(it => goal.coverage(it)) else Coverage.falls_short)
 
   <li ...>
     <header>
@@ -15,7 +16,11 @@ pub view KitCard(name: Str, lineup: Lineup?, probed_speed: F64, children: view()
       </h3>
       if @coverage is some(judged) {
         <div class="judgment">
-          <span class="badge coverage" class.success={judged == :covers} class.warning={judged == :uses_reserve}>
+          <span
+            class="badge coverage"
+            class.success={judged == :covers}
+            class.warning={judged == :uses_reserve}
+          >
             {judged.label}
           </span>
         </div>

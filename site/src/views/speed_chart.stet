@@ -22,7 +22,7 @@ fn y(multiple_of_allowed: F64) -> F64 { 100.0 - multiple_of_allowed / headroom *
 
 pub view SpeedChart(curves: [Curve], probed_speed: F64, on.probe: F64) {
   live band =
-    workspace.speed_range.map(it => (x(from_tenths(it.slowest)), x(from_tenths(it.fastest))))
+    workspace.goal.map(it => (x(from_tenths(it.speeds.slowest)), x(from_tenths(it.speeds.fastest))))
 
   <figure>
     <figcaption>
