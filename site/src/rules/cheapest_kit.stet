@@ -118,10 +118,7 @@ fn best_kit(request: Request, tries_every_speed: Bool) -> Lineup? {
   }
 
   prove every rival: Lineup {
-    if request.is_met_by(rival) {
-      request.stands_for(request.positions_of(rival), rival)
-        and request.is_rival(request.positions_of(rival))
-    }
+    if request.is_met_by(rival) { request.is_rival(request.positions_of(rival)) }
   } by {
     if request.is_met_by(rival) { a_kit_is_a_rival(request, rival) }
   }
@@ -138,10 +135,19 @@ fn best_kit(request: Request, tries_every_speed: Bool) -> Lineup? {
 
   room = request.goal.room(request.goal.reserve)
   var best: Draft? = none
-  Search { request, tries_every_speed, shelves, room }.finish(blank, 0, edit best)
-  positions = (try best).positions
-  proof a_pick_is_a_kit(request, positions)
-  request.lineup(positions)
+  search = Search { request, tries_every_speed, shelves, room }
+  search.finish(blank, 0, edit best)
+  winner = try best
+  proof a_pick_is_a_kit(request, winner.positions)
+  prove every rival: Lineup {
+    if request.is_met_by(rival) {
+      request.ranks_no_lower(request.lineup(winner.positions), rival)
+    }
+  } by {
+    if request.is_met_by(rival) { an_answer_outranks(search, winner, rival) }
+  }
+
+  request.lineup(winner.positions)
 }
 
 // This is none if the measurement has no candidate.
@@ -157,11 +163,6 @@ fn shelf(request: Request, measurement: Measurement) -> Shelf? {
   var candidates = List<Candidate>()
   for position, it in setup.instruments {
     invariant every made in candidates { request.describes(Int(measurement), made) }
-    invariant every earlier in 0..position {
-      if request.is_candidate(Int(measurement), earlier) {
-        any made in candidates { made.position == earlier }
-      }
-    }
 
     if request.may_use(it, measurement) and it.covers(slowest) and it.covers(fastest) {
       candidates.push(Candidate { position, cents: it.cost.units, error: it.error(slowest) })
@@ -208,11 +209,6 @@ fn Search.finish(self, draft: Draft, at: Int, edit best: Draft?) {
   paid_for = if at == span { draft.positions[chord] } else { -1 }
   var next = copy draft
   for tried, candidate in @shelves[at].candidates {
-    invariant next.positions.size == measurement_count and next.errors.size == measurement_count
-    invariant every i in 0..measurement_count {
-      i == at or (next.positions[i] == draft.positions[i] and next.errors[i] == draft.errors[i])
-    }
-
     invariant improves_on(best, old best) and if best is some(found) { @is_answer(found) }
     invariant every rival: List<Int> {
       if @is_rival_from(rival, draft, at)

@@ -193,7 +193,6 @@ proof fn a_rival_is_no_better(
   one_error_changes(draft.errors, least, sources, at)
   errors = errors_at(goal.setup, search.request.lineup(rival), from_tenths(goal.speeds.slowest))
   larger_errors_combine_to_more(least, errors, sources)
-  prove goal.is_met_at(search.request.lineup(rival), goal.speeds.slowest, goal.reserve)
 }
 
 proof fn rivals_are_no_better(search: Search, draft: Draft, at: Int, candidate: Candidate) {
@@ -228,12 +227,6 @@ proof fn only_lengths_are_shared(kit: Lineup) {
       + kit[3].cost.units
       + kit[4].cost.units
       + for_span
-
-  prove cents_for(kit[..1]) == kit[0].cost.units
-  prove cents_for(kit[..2]) == cents_for(kit[..1]) + kit[1].cost.units
-  prove cents_for(kit[..3]) == cents_for(kit[..2]) + kit[2].cost.units
-  prove cents_for(kit[..4]) == cents_for(kit[..3]) + kit[3].cost.units
-  prove cents_for(kit[..5]) == cents_for(kit[..4]) + kit[4].cost.units
 }
 
 proof fn a_pick_is_a_kit(request: Request, positions: [Int]) {
@@ -242,6 +235,7 @@ proof fn a_pick_is_a_kit(request: Request, positions: [Int]) {
   claim request.stands_for(positions, request.lineup(positions))
   claim every i, it in request.lineup(positions) { request.allows(it, Measurement.all[i]) }
 
+  // Ids are distinct and kinds differ, so only the chord and the span can have one instrument.
   kit = request.lineup(positions)
   prove every later in 0..measurement_count {
     every earlier in 0..later {
@@ -251,6 +245,18 @@ proof fn a_pick_is_a_kit(request: Request, positions: [Int]) {
   }
 
   only_lengths_are_shared(kit)
+}
+
+proof fn an_answer_outranks(search: Search, found: Draft, rival: Lineup) {
+  spec request = search.request
+
+  require search.is_answer(found), request.is_met_by(rival)
+  require search.is_beaten(request.positions_of(rival), found)
+
+  claim request.ranks_no_lower(request.lineup(found.positions), rival)
+
+  a_pick_is_a_kit(request, found.positions)
+  a_kit_is_a_rival(request, rival)
 }
 
 proof fn a_kit_is_a_rival(request: Request, kit: Lineup) {
