@@ -8,6 +8,7 @@ tried only in Chromium.
 
     stet run --watch    # serves it at http://127.0.0.1:8080
     stet test           # needs Node 22.15 or later, and Chromium
+    stet test --scripts # also times the built page, and needs Python 3.10 or later
     stet prove
     stet release        # writes the site to site/dist
 
@@ -99,6 +100,12 @@ The page's "How it works" has the formulas.
 - **A saved kit** follows later changes to the readings, the sources and its instruments. It's good
   enough at a speed if it's in range and within the whole allowed error, reserve included. Speeds
   are tried every 0.1 m/s, up to the tunnel's top speed. The same instruments can't be saved twice.
+- **Covering goes by range and error alone,** as good speeds do. So a saved kit can cover the test
+  speeds with an instrument that's switched off, and one that has lost an instrument covers nothing.
+- **A test speed that isn't in whole tenths** is refused, and the last one stays in use, as with a
+  reading. A blank field takes the speed away.
+- **The first listed** of two instruments is the one that was added first, however the table is sorted.
+- **An instrument that's switched off** keeps its pins and can be pinned, and then there's no kit.
 
 ## The rules, and how they're checked
 
@@ -142,6 +149,15 @@ of the answer. An instrument's is rounded up, and a limit down.
 | It then goes by those instruments' ids, and has no speeds if one has gone or measures something else. The id that's offered for a new instrument isn't one that a kit has. | kit.stet, study.stet |
 | Every 0.1 m/s is tried, up to the top speed, and the stretches that are made of those leave none out. | speeds.stet |
 | A kit counts as good at a speed just when the readings there are all in range and its combined error is within what's allowed. An instrument that's named as out of range really is. | speeds.stet |
+| **The test speeds** | |
+| There's something to search for and to judge kits by just when both speeds are there, in order and within the top speed. It's then the study's own speeds, reserve, pins and instruments. | test_speeds.stet, study.stet |
+| A kit is said to cover them just when, at every one, it's in range and leaves the reserve untouched. It's said not to just when it would fail at one even with the reserve. | covering.stet |
+| The kit that's found is of available instruments, keeps the pins and covers every test speed. No such kit is cheaper, and ties go by the error at the slowest speed and then by the list. | cheapest_kit.stet, finding.stet |
+| The finding that there's no kit is made only when there's none. | finding.stet |
+| The measurements that are then named are just those with nothing available, and allowed by their pins, that's in range at every test speed. | finding.stet |
+| Otherwise the speed that's offered is the lowest above the slowest that has a kit, with the cheapest kit from there. None is offered only if none up to the fastest has a kit. | finding.stet |
+| Removing an instrument, or changing what it measures, drops its pins and no others. | study.stet |
+| Saving the kit that's found adds one kit with those instruments and no shares, or nothing if a kit has them already. | study.stet |
 
 **Where the proofs stop.** They take some things as given, which are only tested, against separate
 calculations: how strongly each reading affects the answer, the wind speed and the drag coefficient,
@@ -151,22 +167,30 @@ rules return, so page tests check that the controls call the right rule, and tha
 rounded and drawn rightly.
 
 **Also only tested** are that Even out makes the shares equal, the share that a losing instrument
-would need, how many figures a ± has, the order of the headlines, the full scale that's shown, saving
-from several tabs, undo, and the rest of the forms and files. Besides their proofs, the search is
-compared with trying every split, on drawn setups with locks and mixed sources, and the headline with
-trying every kit.
+would need, how many figures a ± has, the order of the headlines, the full scale that's shown,
+saving from several tabs, undo, that an answer for the test speeds is withdrawn after a change, its
+shopping list, how long it takes, and the rest of the forms and files. Besides their proofs, the
+search is compared with trying every split, on drawn setups with locks and mixed sources, and the
+headline with trying every kit. The search for the cheapest kit is compared with trying every kit at
+every speed. test/large_catalog.py times it on 100 instruments in the built page, where it takes
+about 0.1 s.
 
-**Checked as the page runs:** no two instruments or kits in a study have the same id, which the proof
-about saved kits relies on. A saved or opened study is refused if it breaks that, if its shares don't
-total 100.0, or if a number is outside its limits. So is a file with a field that the page doesn't know.
+**Checked as the page runs:** no two instruments or kits in a study have the same id, which the
+proof about saved kits relies on, and every pin is of a listed instrument of the right kind. A saved
+or opened study is refused if it breaks either, if its shares don't total 100.0, or if a number is
+outside its limits. So is a file with a field that the page doesn't know.
 
 ## The code
 
 site/src/rules has the rules, with no vars or views, and site/src/rules/proofs has the lemmas for the
-search and the cost steps. site/src/workspace.stet has the state, and site/src/views draws it.
+searches and the cost steps. site/src/workspace.stet has the state, and site/src/views draws it.
+site/src/finder.stet runs the search for the cheapest kit in a worker, while Wind speeds is open.
 
 The page uses Stet's look, data table, tabs, dialogs, menus, toasts, tooltips, shortcuts, file
 button, icons and undo. The budget's rows and the kits look a little like tables, but aren't
 extra/data_table: one is a fixed set of controls, and the other's strips have to line up with the
 chart above them. The question before a study is replaced is an AlertDialog, since `dialog.confirm`
-has no room for a download that leaves it open. Stet has no part for charts, so those are drawn by hand.
+has no room for a download that leaves it open. The test speeds are two fields and not a
+widgets/range_slider, which can't be empty or backward. A pin is a plain select and not a
+widgets/combobox, since it's one choice from a short list. Stet has no part for charts, so those are
+drawn by hand.
