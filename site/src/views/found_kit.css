@@ -17,7 +17,9 @@ ul {
   padding: 0;
 }
 
+/* It may hold a saved kit's name, which can be long. */
 button {
+  flex: initial;
   height: auto;
   overflow-wrap: anywhere;
   white-space: normal;

@@ -182,3 +182,16 @@ test "the budget's kit isn't saved if another tab saves it from the search while
   for it in [other, tab] { it.click("Save") }
   expect tab.count(css(".kits h3")) == 4 and tab.has_text(css(".toast"), "already")
 }
+
+test "long names fit a phone" {
+  tab = open_speeds()
+  var own = example_study()
+  own.setup.instruments[15].name = "Steel rule ".repeat(9)
+  own.set_pin(:chord, 16)
+  tab.store(:local, "study", json.encode(own))
+  tab.resize(360, 740)
+  expect found_price(tab) == "$1,660"
+  tab.click("Save the cheapest kit")
+  enter(tab, "Kit name", "The kit for all of the fast runs in the spring campaign")
+  expect not tab.overflows_horizontally(css("html"))
+}
