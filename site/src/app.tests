@@ -112,6 +112,15 @@ test "a slider stays where it is while it's dragged, whatever the page says mean
   }
 }
 
+test "the sliders stay where they are when the budget's kit becomes one that's saved" {
+  set_time_limit(120s)
+  tab = open_tab("/")
+  tab.resize(each(400, 780), 900)
+  before = slider_depth(tab)
+  tab.click("Find the cheapest split")
+  expect tab.is_visible("Budget's kit saved") and slider_depth(tab).is_near(before, 0.5)
+}
+
 test "nothing that's pressed or typed at random breaks the page" {
   set_time_limit(120s)
   tab = open_tab("/")
@@ -170,7 +179,7 @@ const presses = [
   ("Budget", "Even out"),
   ("Budget", "Find the cheapest split"),
   ("Budget", "Lock Chord"),
-  ("Save this kit", "Save"),
+  ("Save the budget's kit", "Save"),
   ("Wind speeds", "Remove Shoestring"),
   ("Instruments", "Remove Microbalance"),
   ("Instruments", "Microbalance is available"),

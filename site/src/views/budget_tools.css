@@ -1,7 +1,10 @@
+/* Its words change as a slider is dragged. If its width did, the row could wrap and move the slider. */
+.save-kit { min-width: 12rem }
+
 @container (max-width: 42rem) {
   .tools {
     flex: 1 0 100%;
-    flex-wrap: nowrap;
+    flex-wrap: wrap;
     gap: 0.3rem;
   }
 

@@ -34,20 +34,20 @@ pub view SaveKit() {
   }
 
   <button
-    class="primary"
+    class="primary save-kit"
     disabled={@cost is none or workspace.saved_as is not none}
     on.click={@is_naming = true}
   >
     if workspace.saved_as is none {
-      <Icon name={icons.bookmark}/>"Save this kit"
+      <Icon name={icons.bookmark}/>"Save the budget's kit"
     } else {
-      <Icon name={icons.check}/>"Kit saved"
+      <Icon name={icons.check}/>"Budget's kit saved"
     }
   </button>
   if @is_naming and @cost is not none {
     <KitNaming
       key="new"
-      title="Save this kit"
+      title="Save the budget's kit"
       suggestion="Kit {workspace.current.kits.size + 1}"
       on.name={save(value)}
       on.close={@is_naming = false}

@@ -157,7 +157,7 @@ test "the budget can't save again the instruments that were saved from the searc
   expect found_price(tab) == "$900"
   tab.click("Save the cheapest kit")
   tab.click("Save")
-  expect tab.is_disabled("Kit saved") and tab.count(css(".kits .kit-unsaved")) == 0
+  expect tab.is_disabled("Budget's kit saved") and tab.count(css(".kits .kit-unsaved")) == 0
 }
 
 test "a kit isn't saved if, unknown to this tab, another has saved it or changed the question" {
@@ -177,7 +177,7 @@ test "the budget's kit isn't saved if another tab saves it from the search while
   (tab, other) = (open_speeds(), open_speeds())
   test_at(other, "25.7", "40.8")
   expect found_price(other) == "$900"
-  tab.click("Save this kit")
+  tab.click("Save the budget's kit")
   other.click("Save the cheapest kit")
   for it in [other, tab] { it.click("Save") }
   expect tab.count(css(".kits h3")) == 4 and tab.has_text(css(".toast"), "already")

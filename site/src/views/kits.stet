@@ -50,7 +50,7 @@ pub view Kits(on.load) {
   </ul>
   if workspace.current.kits.is_empty() {
     <p class="empty">
-      "No kits are saved. Set the shares under Budget, and then press Save this kit."
+      "No kits are saved. Set the shares under Budget, and then press Save the budget's kit."
     </p>
   }
 }

@@ -1,5 +1,7 @@
 import test_tabs { BrowserTab, css, open_tab }
-import ../helpers { coverages, empty_the_reserve, enter, headline, shares, slide, test_at }
+import ../helpers {
+  coverages, empty_the_reserve, enter, found_price, headline, shares, slide, test_at,
+}
 
 with test_tabs
 
@@ -57,17 +59,27 @@ test "a strip is drawn to scale" {
 
 test "a kit is saved once, keeps its instruments as the shares move on, and outlasts a reload" {
   tab = open_tab("/")
-  tab.click("Save this kit")
+  tab.click("Save the budget's kit")
   tab.type("Kit name", " ")
   expect tab.is_disabled("Save")
   enter(tab, "Kit name", "First try")
-  expect tab.is_disabled("Kit saved")
+  expect tab.is_disabled("Budget's kit saved")
   slide(tab, "Drag force", "1")
-  expect tab.is_disabled("Save this kit")
+  expect tab.is_disabled("Save the budget's kit")
   tab.reload()
   tab.click("Wind speeds")
   expect titles(tab)[3..] == ["First try $900"]
   expect summaries(tab)[3] == "Good from 25.1 to 40.8 m/s"
+}
+
+test "under Wind speeds, the button above the cheapest kit saves the budget's, and says so" {
+  tab = open_kits()
+  expect found_price(tab) == "$1,660"
+  tab.click("Save the budget's kit")
+  expect tab.texts(css("dialog h2")) == ["Save the budget's kit"]
+  enter(tab, "Kit name", "First try")
+  expect titles(tab).last() == "First try $900"
+  expect tab.is_disabled("Budget's kit saved") and tab.is_enabled("Save the cheapest kit")
 }
 
 test "loading a kit's shares goes back to the budget" {
@@ -109,6 +121,7 @@ test "kits can be renamed and removed, down to none" {
   enter(tab, "Kit name", "Cheap")
   for name in ["Cheap", "All-rounder", "Light winds"] { tab.click("Remove {name}") }
   expect tab.has_text(css(".empty"), "No kits are saved.")
+  expect tab.has_text(css(".empty"), "press Save the budget's kit.")
   tab.click("Undo")
   expect titles(tab)[1..] == ["Light winds $2,730"]
 }
