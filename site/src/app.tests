@@ -84,6 +84,7 @@ test "the method opens and closes" {
   tab.click("How it works")
   expect tab.has_text(role(:dialog), "U = |A − B| / (A + B)")
   expect tab.has_text(role(:dialog), "the cheapest that covers the test speeds")
+  expect tab.has_text(role(:dialog), "a line of shares for the dot's speed")
   tab.click("Close")
   expect tab.count(role(:dialog)) == 0
 }

@@ -2,7 +2,9 @@
 import ../rules/covering { Coverage }
 import ../rules/instrument { distinct, total_cost }
 import ../rules/speeds { Fitness, Lineup, Stretch, Trial, speed_at, stretches, sweep, trial }
+import ../rules/usage { usage_at }
 import ../workspace
+import ./kit_shares { KitShares }
 import ./wording { marked_name, money, percent }
 
 pub view KitCard(name: Str, lineup: Lineup?, probed_speed: F64, children: view(), ...li) {
@@ -40,6 +42,7 @@ pub view KitCard(name: Str, lineup: Lineup?, probed_speed: F64, children: view()
 view Speeds(lineup: Lineup, probed_speed: F64) {
   live parts = stretches(sweep(workspace.setup, lineup))
   live probed = trial(workspace.setup, lineup, probed_speed)
+  live shares = usage_at(workspace.setup, lineup, probed_speed)
   live names = distinct(lineup).map(it => marked_name(it))
 
   <p class="findings">
@@ -60,6 +63,7 @@ view Speeds(lineup: Lineup, probed_speed: F64) {
       </span>
     }
   </div>
+  if @shares is some(shares) { <KitShares shares={shares}/> }
   <small class="names">{@names.join(" · ")}</small>
 }
 

@@ -59,6 +59,14 @@ view Method() {
       "boundary layer is laminar. A kit is good enough where every reading is in range and its "
       "error is within all of U. The air is taken as incompressible, which is rough above 100 m/s."
     </dd>
+    <dt>"Where a kit's error goes"</dt>
+    <dd>
+      "Under Wind speeds, each kit that's in range has a line of shares for the dot's speed. They're "
+      "what its own instruments use of U², and the reserve counts as unused. If the kit is too "
+      "coarse there, they're shares of its own error. The measurement that uses the most is "
+      "underlined. Each is rounded to the nearest percent, unless they then wouldn't total 100, "
+      "when those nearest to a half go the other way."
+    </dd>
     <dt>"Covering the test speeds"</dt>
     <dd>
       "The test speeds are the slowest, the fastest and every 0.1 m/s between. A kit covers them if "

@@ -1,0 +1,81 @@
+// Where a kit's error goes at one wind speed.
+import ./apportion { apportion }
+import ./combining { Sources, are_errors, combined_square, contributions, pooled }
+import ./measurement { Measurement, measurement_count }
+import ./setup { Setup }
+import ./speeds { Lineup, errors_at, is_in_range_at, trial }
+
+pub data Usage {
+  // If it is, the shares are of the kit's own error. Otherwise they're of what's allowed.
+  is_too_coarse: Bool,
+  // Each measurement's share, and then what's unused, unless the kit is too coarse.
+  percents: List<Int>,
+  // The position of the measurement that uses the most.
+  largest: Int,
+}
+
+// There's none if an instrument is out of range.
+pub fn usage_at(setup: Setup, lineup: Lineup, speed: F64) -> Usage? {
+  claim (result is not none)
+    == every i in 0..measurement_count { is_in_range_at(setup, lineup, speed, Measurement.all[i]) }
+  claim if result is some(found) {
+    is_right_usage(errors_at(setup, lineup, speed), setup.sources, setup.allowed(), found)
+  }
+
+  // The harm would be shares that don't add up, or allowance to spare in a kit that has none.
+  claim if result is some(found) {
+    square = combined_square(errors_at(setup, lineup, speed), setup.sources)
+    found.percents.sum() == 100
+      and (every percent in found.percents { percent >= 0 })
+      and (found.percents.size > measurement_count) == (square <= setup.allowed() * setup.allowed())
+  }
+
+  if trial(setup, lineup, speed).fitness is :out_of_range(_) { return none }
+  squares = contributions(errors_at(setup, lineup, speed), setup.sources)
+  budget = setup.allowed() * setup.allowed()
+  is_too_coarse = squares.sum() > budget
+  largest = squares.find_max_by(square => square) else panic("there are no measurements")
+
+  // With nothing allowed nothing can be used, so all of it is shown as unused.
+  weights = if is_too_coarse { squares } else { squares + [max(budget, 1) - squares.sum()] }
+  Usage { is_too_coarse, percents: whole_percents(weights), largest }
+}
+
+spec fn is_right_usage(errors: [Int], sources: Sources, allowed: Int, found: Usage) -> Bool {
+  used = range_list(0, measurement_count).map(i => errors[i] * pooled(errors, sources, i))
+  square = combined_square(errors, sources)
+  unused = max(allowed * allowed, 1) - square
+  found.is_too_coarse == (square > allowed * allowed)
+    and are_percents_of(found.percents, if found.is_too_coarse { used } else { used + [unused] })
+    and 0 <= found.largest < measurement_count
+    and (every part in used { part <= used[found.largest] })
+    and every i in 0..found.largest { used[i] < used[found.largest] }
+}
+
+// Each weight's nearest whole percent of their total, with halves going up.
+spec fn nearest_percents(weights: [Int]) -> [Int] {
+  total = weights.sum()
+  weights.map(it => 100 * it / total + if 2 * (100 * it % total) >= total { 1 } else { 0 })
+}
+
+// They're the nearest if those total 100, and are always less than one from their exact values.
+spec fn are_percents_of(percents: [Int], weights: [Int]) -> Bool {
+  total = weights.sum()
+  total > 0
+    and percents.size == weights.size
+    and (every i, percent in percents { (percent * total - 100 * weights[i]).abs() < total })
+    and if nearest_percents(weights).sum() == 100 { percents == nearest_percents(weights) }
+}
+
+fn whole_percents(weights: [Int]) -> List<Int> {
+  require weights.sum() > 0, every weight in weights { weight >= 0 }
+
+  claim are_percents_of(result, weights)
+  claim result.sum() == 100 and every percent in result { percent >= 0 }
+
+  total = weights.sum()
+  nearest = weights.map(weight => (200 * weight + total) / (2 * total))
+
+  // Displayed shares have to total exactly 100, and the nearest don't always.
+  if nearest.sum() == 100 { nearest } else { apportion(100, weights) }
+}
