@@ -53,10 +53,13 @@ pub fn Instrument.uncertainty(self, value: F64) -> F64 {
   (@percent_of_reading * value.abs() + @percent_of_scale * scale) / 100.0 + @fixed_error
 }
 
-// The error that it would cause in the answer.
-pub fn Instrument.error(self, reading: Reading) -> Ppm {
-  ppm_rounded_up(@uncertainty(reading.lowest) * reading.effect_per_unit)
+// The fraction by which it could put the answer off.
+pub fn Instrument.effect(self, reading: Reading) -> F64 {
+  @uncertainty(reading.lowest) * reading.effect_per_unit
 }
+
+// The error that it would cause in the answer.
+pub fn Instrument.error(self, reading: Reading) -> Ppm { ppm_rounded_up(@effect(reading)) }
 
 pub spec fn has_distinct_ids(instruments: [Instrument]) -> Bool {
   every later in 0..instruments.size {

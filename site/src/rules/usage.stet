@@ -2,6 +2,7 @@
 import ./apportion { apportion }
 import ./combining { Sources, are_errors, combined_square, contributions, pooled }
 import ./measurement { Measurement, measurement_count }
+import ./ppm { fraction_of, max_error, ppm_rounded_up }
 import ./setup { Setup }
 import ./speeds { Lineup, errors_at, is_in_range_at, trial }
 
@@ -19,7 +20,12 @@ pub fn usage_at(setup: Setup, lineup: Lineup, speed: F64) -> Usage? {
   claim (result is not none)
     == every i in 0..measurement_count { is_in_range_at(setup, lineup, speed, Measurement.all[i]) }
   claim if result is some(found) {
-    is_right_usage(errors_at(setup, lineup, speed), setup.sources, setup.allowed(), found)
+    is_right_usage(
+      errors_in_proportion(setup, lineup, speed),
+      setup.sources,
+      setup.allowed(),
+      found,
+    )
   }
 
   // The harm would be shares that don't add up, or allowance to spare in a kit that has none.
@@ -31,7 +37,7 @@ pub fn usage_at(setup: Setup, lineup: Lineup, speed: F64) -> Usage? {
   }
 
   if trial(setup, lineup, speed).fitness is :out_of_range(_) { return none }
-  squares = contributions(errors_at(setup, lineup, speed), setup.sources)
+  squares = contributions(errors_in_proportion(setup, lineup, speed), setup.sources)
   budget = setup.allowed() * setup.allowed()
   is_too_coarse = squares.sum() > budget
   largest = squares.find_max_by(square => square) else panic("there are no measurements")
@@ -39,6 +45,25 @@ pub fn usage_at(setup: Setup, lineup: Lineup, speed: F64) -> Usage? {
   // With nothing allowed nothing can be used, so all of it is shown as unused.
   weights = if is_too_coarse { squares } else { squares + [max(budget, 1) - squares.sum()] }
   Usage { is_too_coarse, percents: whole_percents(weights), largest }
+}
+
+// In a very light wind, errors pass the largest that's counted, and would all look alike. Only
+// their proportions matter then, so they're scaled down together.
+fn errors_in_proportion(setup: Setup, lineup: Lineup, speed: F64) -> List<Int> {
+  claim are_errors(result)
+  claim result == errors_at(setup, lineup, speed)
+    or (result.has(max_error) and errors_at(setup, lineup, speed).has(max_error))
+
+  errors = errors_at(setup, lineup, speed)
+  effects = Measurement.all.map(it => lineup[Int(it)].effect(setup.readings.reading_at(it, speed)))
+  worst = effects.find_max_by(effect => effect) else panic("there are no measurements")
+  if errors[worst] < max_error { return errors }
+  scale = fraction_of(max_error) / effects[worst]
+  List.filled_by(measurement_count, i => if i == worst {
+    max_error
+  } else {
+    ppm_rounded_up(effects[i] * scale)
+  })
 }
 
 spec fn is_right_usage(errors: [Int], sources: Sources, allowed: Int, found: Usage) -> Bool {

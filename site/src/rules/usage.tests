@@ -1,4 +1,4 @@
-import ./example { example_setup, example_split }
+import ./example { example_kits, example_setup, example_split }
 import ./plan { Plan }
 
 fn first_lineup() -> Lineup { Plan(example_setup(), example_split()).chosen() }
@@ -44,4 +44,44 @@ test "with equal drags, only a kit with no error has anything unused" {
   setup.readings.drag_a = setup.readings.drag_b
   expect usage_at(setup, first_lineup(), 30.0)?.percents == [33, 24, 3, 6, 23, 11]
   expect usage_at(setup, rulers(0.0, 0.0), 30.0)?.percents == [0, 0, 0, 0, 0, 0, 100]
+}
+
+// The exact shares, from the rules' words. It has no parts per million, and no largest error.
+fn model_shares(setup: Setup, lineup: Lineup, speed: F64) -> List<F64>? {
+  var errors = List<F64>(), totals = [0.0; 4]
+  for i, it in lineup {
+    reading = setup.readings.reading_at(Measurement.all[i], speed)
+    if reading.lowest < it.low or reading.highest > it.high { return none }
+    errors.push(it.uncertainty(reading.lowest) * reading.effect_per_unit)
+    totals[Int(setup.sources[i])] += errors[i]
+  }
+
+  var parts = List<F64>()
+  for i, source in setup.sources {
+    parts.push(errors[i] * if source == :independent { errors[i] } else { totals[Int(source)] })
+  }
+
+  unused = setup.readings.allowed_error().powi(2) - parts.sum()
+  if unused >= 0.0 { parts.push(unused) }
+  parts.map(part => part * 100.0 / parts.sum())
+}
+
+test "the example's kits have the model's shares at every speed" {
+  var setup = example_setup()
+  if each(false, true) { setup.sources = [:b, :b, :c, :independent, :b, :c] }
+  lineup = example_kits()[each(0..3)].lineup(setup) else panic("the example has its instruments")
+  for tenths in 1..=600 {
+    speed = F64(tenths) / 10.0
+    (found, modeled) = (usage_at(setup, lineup, speed), model_shares(setup, lineup, speed))
+    expect found?.percents.size == modeled?.size
+    (some(shown), some(exact)) = (found, modeled) else continue
+    for i, share in exact { expect F64(shown.percents[i]).is_near(share, 1.0) }
+    expect exact[..measurement_count].all(share => share <= exact[shown.largest])
+  }
+}
+
+test "in a very light wind, errors of over 1000% keep their proportions" {
+  expect usage_at(example_setup(), first_lineup(), 0.1)
+    == Usage { is_too_coarse: true, percents: [10, 90, 0, 0, 0, 0], largest: 1 }
+  expect usage_at(example_setup(), first_lineup(), 0.7)?.percents == [19, 81, 0, 0, 0, 0]
 }
