@@ -9,6 +9,7 @@
   --thumb: 14px;
   position: relative;
   height: 3.3rem;
+  isolation: isolate;
 }
 
 [type="range"] {
