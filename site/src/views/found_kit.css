@@ -9,7 +9,7 @@
 }
 
 /* It keeps about a kit's room while it searches, so that the kits below don't leap up and back. */
-.found[aria-busy="true"] { min-height: 27rem }
+.found[aria-busy="true"] { min-height: 28.5rem }
 
 p,
 ul {

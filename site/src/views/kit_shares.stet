@@ -4,7 +4,7 @@ import ../rules/usage { Usage }
 
 pub view KitShares(shares: Usage) {
   <p class="kit-shares">
-    <span class="basis">
+    <span>
       if shares.is_too_coarse {
         "Shares of the kit's own error:"
       } else {
