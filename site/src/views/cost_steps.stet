@@ -57,12 +57,16 @@ type Rank = flag | lead | other
 // `room` is how wide the track has to be for it to clear the prices that it gives way to.
 data Price { step: Step, text: Text, label: Label, rank: Rank, room: Int = 0 }
 
+// No track is wide enough for a narrower step to have room, and drawing their prices slows a drag.
+const least_priced_percent = 4.0
+
 fn prices(steps: [Step], cost_now: Dollars?) -> List<Price> {
   cheapest = cheapest_saving(steps, cost_now)
   lead = cheapest_saving(steps.filter(step => step.first < step.last), cost_now)
   all = steps.filter_map(step => {
-    text = money(try step.cost)
     rank: Rank = if step == lead { :lead } else if step == cheapest { :flag } else { :other }
+    if rank == :other and width(step) < least_priced_percent { return none }
+    text = money(try step.cost)
     Price {
       step,
       text,
