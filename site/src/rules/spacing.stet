@@ -22,11 +22,22 @@ pub fn room_for(left: Label, right: Label) -> Int {
   }
 
   apart = left.reach + gap + right.reach
-  both_centered = (apart * track_places).ceil_div(right.place - left.place)
-  left_at_end = ((apart + left.reach) * track_places).ceil_div(right.place)
-  right_at_end = ((apart + right.reach) * track_places).ceil_div(track_places - left.place)
+  both_centered = width_to_fit(apart, right.place - left.place)
+  left_at_end = width_to_fit(apart + left.reach, right.place)
+  right_at_end = width_to_fit(apart + right.reach, track_places - left.place)
   both_at_ends = apart + left.reach + right.reach
   max(max(both_centered, both_at_ends), max(left_at_end, right_at_end))
+}
+
+// How wide the track has to be for a length to fit in so many places.
+fn width_to_fit(length: Int, places: Int) -> Int {
+  require places > 0
+
+  claim every width: Int {
+    if width >= result { places * width >= length * track_places }
+  }
+
+  (length * track_places).ceil_div(places)
 }
 
 // Where cost_steps.css puts a label's middle, times `track_places`.

@@ -2,7 +2,7 @@
 import ./apportion { apportion }
 import ./combining { Sources, are_errors, combined_square, contributions, pooled }
 import ./measurement { Measurement, measurement_count }
-import ./ppm { fraction_of, max_error, ppm_rounded_up }
+import ./ppm { fraction_of, max_error, ppm_per_unit, ppm_rounded_up }
 import ./setup { Setup }
 import ./speeds { Lineup, errors_at, is_in_range_at, trial }
 
@@ -37,7 +37,14 @@ pub fn usage_at(setup: Setup, lineup: Lineup, speed: F64) -> Usage? {
   }
 
   if trial(setup, lineup, speed).fitness is :out_of_range(_) { return none }
-  squares = contributions(errors_in_proportion(setup, lineup, speed), setup.sources)
+  errors = errors_in_proportion(setup, lineup, speed)
+  proof the_largest_error_is_too_coarse(errors, setup.sources, setup.allowed())
+  proof the_largest_error_is_too_coarse(
+    errors_at(setup, lineup, speed),
+    setup.sources,
+    setup.allowed(),
+  )
+  squares = contributions(errors, setup.sources)
   budget = setup.allowed() * setup.allowed()
   is_too_coarse = squares.sum() > budget
   largest = squares.find_max_by(square => square) else panic("there are no measurements")
@@ -77,10 +84,13 @@ spec fn is_right_usage(errors: [Int], sources: Sources, allowed: Int, found: Usa
     and every i in 0..found.largest { used[i] < used[found.largest] }
 }
 
-// Each weight's nearest whole percent of their total, with halves going up.
+// Halves go up.
+spec fn nearest_percent(weight: Int, total: Int) -> Int {
+  100 * weight / total + if 2 * (100 * weight % total) >= total { 1 } else { 0 }
+}
+
 spec fn nearest_percents(weights: [Int]) -> [Int] {
-  total = weights.sum()
-  weights.map(it => 100 * it / total + if 2 * (100 * it % total) >= total { 1 } else { 0 })
+  weights.map(weight => nearest_percent(weight, weights.sum()))
 }
 
 // They're the nearest if those total 100, and are always less than one from their exact values.
@@ -100,7 +110,24 @@ fn whole_percents(weights: [Int]) -> List<Int> {
 
   total = weights.sum()
   nearest = weights.map(weight => (200 * weight + total) / (2 * total))
+  prove every i, weight in weights { nearest[i] == nearest_percent(weight, total) } by {
+    adding_a_half_rounds(weight, total)
+  }
+
+  prove nearest == nearest_percents(weights)
 
   // Displayed shares have to total exactly 100, and the nearest don't always.
   if nearest.sum() == 100 { nearest } else { apportion(100, weights) }
+}
+
+proof fn adding_a_half_rounds(weight: Int, total: Int) {
+  require weight >= 0, total > 0
+
+  claim (200 * weight + total) / (2 * total) == nearest_percent(weight, total)
+}
+
+proof fn the_largest_error_is_too_coarse(errors: [Int], sources: Sources, allowed: Int) {
+  require are_errors(errors), 0 <= allowed <= ppm_per_unit
+
+  claim if errors.has(max_error) { combined_square(errors, sources) > allowed * allowed }
 }
