@@ -33,7 +33,8 @@ It opens on a made-up example, whose instruments and prices aren't real products
    share to hold it, mark errors that have a common source, press an instrument to see why the
    others lost, or have the page find the cheapest split.
 4. Save the kits that you like, and compare them under **Wind speeds**. Enter the speeds that you
-   test at there, and the page finds the cheapest kit that covers them.
+   test at there, and the page finds the cheapest kit that covers them. Drag the chart's dot to see
+   where each kit's error goes at that speed.
 
 The last 200 changes can be undone, until the page is reloaded or another tab makes a change. A study
 can be downloaded and opened on another machine. A form won't save over an instrument that another
@@ -169,6 +170,8 @@ of the answer. An instrument's is rounded up, and a limit down.
 | In one adjustment of a slider, a higher position never gives another part a larger share. | split.stet |
 | Nor does it tighten its own limit, or loosen another. The exception is a measurement whose partner in a common source has lost share, when the slider isn't of that source. Most moves make both partners lose share, so then all that's proved is that their total share doesn't grow. | trade_off.stet |
 | The cost steps take in every position that a slider can reach, and give the cost that the kit really has there. | cost_curve.stet |
+| The step that's picked as the cheapest solid one is solid, and no step is cheaper. None is picked just when none is solid. Which steps are solid is only tested. | savings.stet |
+| Two prices don't overlap on a track that has the room that's worked out for them. Their widths, which one gives way, and hiding it are only tested. | spacing.stet |
 | **The cheapest split** | |
 | The search and Even out leave the reserve, the locks and the locked shares as they are. | search.stet, split.stet |
 | No split with that reserve and those locked shares has a cheaper kit than the one that's found. The search finds none just when none of them has a whole kit. | search.stet |
@@ -178,6 +181,8 @@ of the answer. An instrument's is rounded up, and a limit down.
 | It then goes by those instruments' ids, and has no speeds if one has gone or measures something else. The id that's offered for a new instrument isn't one that a kit has. | kit.stet, study.stet |
 | Every 0.1 m/s is tried, up to the top speed, and the stretches that are made of those leave none out. | speeds.stet |
 | A kit counts as good at a speed just when the readings there are all in range and its combined error is within what's allowed. An instrument that's named as out of range really is. | speeds.stet |
+| A kit with all its instruments has shares at a speed just when they're in range there. The shares total exactly 100, and have an unused part just when the kit isn't too coarse. | usage.stet |
+| Each is less than 1 from its exact share of the allowed error, or of the kit's own if it's too coarse. They're the nearest percents, with halves going up, whenever those total 100. The one that stands out is the first of the largest before rounding. If an error reaches 1000%, all are scaled down first, and that they keep their proportions is only tested. | usage.stet |
 | **The test speeds** | |
 | There's something to search for and to judge kits by just when both speeds are there, in order and within the top speed. It's then the study's own speeds, reserve, pins and instruments. | test_speeds.stet, study.stet |
 | A kit is said to cover them just when, at every one, it's in range and leaves the reserve untouched. It's said not to just when it would fail at one even with the reserve. | covering.stet |
@@ -202,7 +207,8 @@ shopping list, how long it takes, and the rest of the forms and files. Besides t
 search is compared with trying every split, on drawn setups with locks and mixed sources, and the
 headline with trying every kit. The search for the cheapest kit is compared with trying every kit at
 every speed. test/large_catalog.py times it on 100 instruments in the built page, where it takes
-about 0.1 s.
+about 0.1 s. The example kits' shares are compared with a plain model at every speed. Which shares are
+rounded the other way to total 100 is only tested.
 
 **Checked as the page runs:** no two instruments or kits in a study have the same id, which the
 proof about saved kits relies on, and every pin is of a listed instrument of the right kind. A saved
