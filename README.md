@@ -139,9 +139,13 @@ The page's "How it works" has the formulas.
 
 ## The rules, and how they're checked
 
-These are proved for every input, in site/src/rules. The proofs are about calls that return, and
-don't rule out a panic or a search that takes too long. Errors are counted in whole parts per million
-of the answer. An instrument's is rounded up, and a limit down.
+These are proved for every input, in site/src/rules. The proofs don't rule out a panic or a search
+that takes too long, and "Find the cheapest split" can take over a minute (see REVIEWS.md).
+
+Errors are counted in whole parts per million of the answer. An instrument's is rounded up, and a
+limit down. An instrument's error of over 1000% counts as 1000%, so a ± that large is understated. A
+measurement's *allowance* is the most error that it may cause in the answer. Until "Kits and speeds",
+the rules are about the readings' own speed.
 
 | Rule | Where |
 |-|-|
@@ -150,46 +154,47 @@ of the answer. An instrument's is rounded up, and a limit down.
 | The choice is the cheapest available instrument that's in range and within its allowance. A tie goes to the more accurate, and then to the first listed. A share goes without only if there's no such instrument. | setup.stet, plan.stet |
 | An allowance is exactly the largest error that its share has room for. | allowances.stet |
 | An instrument is within its allowance just when its ± is within the limit in the reading's own unit, except within a thousandth of a part per million of a tie. That's before either is rounded to be shown. | setup.stet |
-| An unmet share says that none is in range just when that's so, counting instruments that are switched off. | options.stet |
+| A row says "None is in range" just when no instrument is, not even one that's switched off. | options.stet |
 | Saving an instrument replaces no data sheet but the one that was being edited. | study.stet |
 | An instrument from the form or from a file has some part of its accuracy above zero. That a sound one is accepted, and which one is named, are only tested. | data_sheet.stet, study.stet |
 | **Replacing a study** | |
-| Open, Clear and Restore change a study only if it's the unchanged example, or the very one that was agreed to. They need agreement in no other case. The dialog that gets it is only tested. | replacement.stet |
+| Open, Clear and Restore replace a study only if you've agreed to lose that very one, or it's the unchanged example. They don't ask about the example, or if nothing would change. The dialog is only tested. | replacement.stet |
 | **The totals** | |
 | Errors that have a common source are added before they're squared and mixed with the independent ones. The ± in the headline is the root of that total. | combining.stet, plan.stet |
 | The chosen instruments' errors together stay within what's allowed, and leave the reserve untouched. | allowances.stet, plan.stet |
 | The wings' error bars touch at the allowed error, and never overlap at the headline's ±, but for a float's rounding. | readings.stet, plan.stet |
 | The shares and the reserve total exactly 100.0, whatever is done to them. | split.stet |
 | The shares that are really used and the unused rest total exactly 100.0. Each is within 0.1 of its exact value, and no measurement shows as using more than it was given. | plan.stet |
-| A plan has a cost just when every share is met. It's the total of the chosen instruments' prices, with each paid for once. | instrument.stet, plan.stet |
-| The finding that no kit can tell the wings apart is made just when the most accurate available instruments in range come to more than what's allowed. The figure that's given is their combined error. | best_kit.stet |
-| It's made only if every kit of available instruments in range is over what's allowed, with each instrument's error rounded up as above. | best_kit.stet |
+| The budget's kit has a cost just when every share is met. It's the total of the chosen instruments' prices, with each paid for once. | instrument.stet, plan.stet |
+| The page finds that no kit can tell the wings apart just when the most accurate available instruments in range come to more than what's allowed. It gives their combined error. | best_kit.stet |
+| Every other kit of available instruments in range is then over what's allowed too. | best_kit.stet |
 | **The sliders** | |
 | A slider gets the share that's asked for, unless the other unlocked ones have run out. A locked share doesn't move. | split.stet |
-| The other unlocked shares keep their proportions, each to within 0.25. If they were all empty, they end up within 0.5 of each other. | split.stet |
+| The other unlocked shares keep their proportions, each to within 0.25 of a percentage point. If they were all empty, they end up within 0.5 of each other. | split.stet |
 | In one adjustment of a slider, a higher position never gives another part a larger share. | split.stet |
-| Nor does it tighten its own limit, or loosen another. The exception is a measurement whose partner in a common source has lost share, when the slider isn't of that source. Most moves make both partners lose share, so then all that's proved is that their total share doesn't grow. | trade_off.stet |
+| Nor does it tighten its own limit, or loosen another. The exception is a common source that the slider isn't part of. One of its limits may loosen if a partner loses share, as partners do in most moves, but the source's total share doesn't grow. | trade_off.stet |
 | The cost steps take in every position that a slider can reach, and give the cost that the kit really has there. | cost_curve.stet |
-| The step that's picked as the cheapest solid one is solid, and no step is cheaper. None is picked just when none is solid. Which steps are solid is only tested. | savings.stet |
-| Two prices don't overlap on a track that has the room that's worked out for them. Their widths, which one gives way, and hiding it are only tested. | spacing.stet |
+| If a slider has solid steps, one is picked as the cheapest, and no step costs less. Which steps are solid, and that its price shows, are only tested. | savings.stet |
+| The width that a slider needs for two prices is enough to keep them apart. That no prices overlap on the page is only tested, since it also takes sizing them and hiding those that don't fit. | spacing.stet |
 | **The cheapest split** | |
 | The search and Even out leave the reserve, the locks and the locked shares as they are. | search.stet, split.stet |
 | No split with that reserve and those locked shares has a cheaper kit than the one that's found. The search finds none just when none of them has a whole kit. | search.stet |
 | If there's a whole kit already, the search changes the shares only to save money. | search.stet |
 | **Kits and speeds** | |
-| A kit can be saved only when every share is met, and gives each measurement the instrument that was chosen for it. | kit.stet, study.stet |
-| It then goes by those instruments' ids, and has no speeds if one has gone or measures something else. The id that's offered for a new instrument isn't one that a kit has. | kit.stet, study.stet |
-| Every 0.1 m/s is tried, up to the top speed, and the stretches that are made of those leave none out. | speeds.stet |
+| The budget's kit can be saved only when every share is met, and gives each measurement the instrument that was chosen for it. | kit.stet, study.stet |
+| A saved kit follows its instruments, and has no speeds if one has gone or measures something else. A new instrument never gets the id of one that a kit has lost. | kit.stet, study.stet |
+| Every 0.1 m/s is tried, up to the top speed, and a kit's strip leaves none out. | speeds.stet |
 | A kit counts as good at a speed just when the readings there are all in range and its combined error is within what's allowed. An instrument that's named as out of range really is. | speeds.stet |
 | A kit with all its instruments has shares at a speed just when they're in range there. The shares total exactly 100, and have an unused part just when the kit isn't too coarse. | usage.stet |
-| Each is less than 1 from its exact share of the allowed error, or of the kit's own if it's too coarse. They're the nearest percents, with halves going up, whenever those total 100. The one that stands out is the first of the largest before rounding. If an error reaches 1000%, all are scaled down first, and that they keep their proportions is only tested. | usage.stet |
+| Each share is less than a percentage point from its exact part of the allowed error, or of the kit's own if it's too coarse. They're the nearest percents, with halves going up, whenever those total 100. | usage.stet |
+| The measurement that stands out uses the most before rounding, and a tie goes to the first. Once an instrument's error reaches 1000%, as in a very light wind, this rule and the one above are only tested. | usage.stet |
 | **The test speeds** | |
-| There's something to search for and to judge kits by just when both speeds are there, in order and within the top speed. It's then the study's own speeds, reserve, pins and instruments. | test_speeds.stet, study.stet |
+| Kits are searched for and judged just when both speeds are there, in order and within the top speed. That goes by the study's own speeds, reserve, pins and instruments. | test_speeds.stet, study.stet |
 | A kit is said to cover them just when, at every one, it's in range and leaves the reserve untouched. It's said not to just when it would fail at one even with the reserve. | covering.stet |
 | The kit that's found is of available instruments, keeps the pins and covers every test speed. No such kit is cheaper, and ties go by the error at the slowest speed and then by the list. | cheapest_kit.stet, finding.stet |
-| The finding that there's no kit is made only when there's none. | finding.stet |
-| The measurements that are then named are just those with nothing available, and allowed by their pins, that's in range at every test speed. | finding.stet |
-| Otherwise the speed that's offered is the lowest above the slowest that has a kit, with the cheapest kit from there. None is offered only if none up to the fastest has a kit. | finding.stet |
+| The search says that there's no kit only when there's none. | finding.stet |
+| It then names just the measurements that have no available instrument in range at every test speed. For a pinned measurement, only the pinned instrument counts. | finding.stet |
+| Otherwise the speed that's offered is the lowest above the slowest that has a kit, with the cheapest kit from there. If no speed is offered, none up to the fastest has a kit. That only the slowest speed changes between these tries is only tested. | finding.stet |
 | Removing an instrument, or changing what it measures, drops its pins and no others. | study.stet |
 | Saving the kit that's found adds one kit with those instruments and no shares, or nothing if a kit has them already. | study.stet |
 
@@ -203,12 +208,13 @@ rounded and drawn rightly.
 **Also only tested** are that Even out makes the shares equal, the share that a losing instrument
 would need, how many figures a ± has, the order of the headlines, the full scale that's shown,
 saving from several tabs, undo, that an answer for the test speeds is withdrawn after a change, its
-shopping list, how long it takes, and the rest of the forms and files. Besides their proofs, the
-search is compared with trying every split, on drawn setups with locks and mixed sources, and the
-headline with trying every kit. The search for the cheapest kit is compared with trying every kit at
-every speed. test/large_catalog.py times it on 100 instruments in the built page, where it takes
-about 0.1 s. The example kits' shares are compared with a plain model at every speed. Which shares are
-rounded the other way to total 100 is only tested.
+shopping list, how long it takes, and the rest of the forms and files.
+
+Besides their proofs, the cheapest split is compared with trying every split, on drawn setups with
+locks and mixed sources, and the headline with trying every kit. The search for the cheapest kit is
+compared with trying every kit at every speed. test/large_catalog.py times that search on 100
+instruments in the built page, where it takes about 0.1 s. The example kits' shares are compared with
+a plain model at every speed. Which shares are rounded the other way to total 100 is only tested.
 
 **Checked as the page runs:** no two instruments or kits in a study have the same id, which the
 proof about saved kits relies on, and every pin is of a listed instrument of the right kind. A saved
