@@ -61,3 +61,68 @@ All of this was in the released page, in Chromium, and I found nothing else wron
   damaged saved study.
 - Undo and Redo through twelve mixed changes that ended in Clear and Open, a download opened again,
   and a second tab that changed the study under an open dialog.
+
+## 2027-01-09, of a2dee5e
+
+The code is the same as in the review above, so its bug and questions are still open.
+
+### Bug 1: on a phone, scrolling the budget changes the shares
+
+**Input.** Open the example at 390 × 800, with touch. Type 47.9 as drag force's percent, which gives
+a $625 kit. Then scroll with a straight upward swipe that starts on drag force's slider, four fifths
+of the way along, well clear of its thumb.
+
+**The right answer** is that the page scrolls and the study stays as it was, since nothing was
+dragged sideways or tapped. The page is meant for phones, and the sliders are hard to avoid there:
+of 21 swipes that started at even steps down the middle of the budget, 9 changed the study.
+
+**What it did.** It scrolled, and also took drag force to 82%, changed the five other unlocked shares
+to match, and saved that. The kit became a $1,430 one. The hint reports the move, but **Undo can't
+bring back the 47.9%**: it goes to the example's 30%, and Redo goes to 82%.
+
+This was with Chromium's emulated touch, and not a real phone. A bare slider does the same there. A
+swipe over the chart moves its dot too, which loses nothing.
+
+### Bug 2: a kit can be "good enough" at a speed where it's out of range
+
+**Input.** In the example, enter a dynamic pressure of 999 Pa and a temperature of 21 °C. Open Wind
+speeds, and leave the dot alone.
+
+**The right answer** for the Shoestring at 40.9 m/s is "Pressure transducer out of range", with no
+line of shares. The transducer stops at 1000 Pa, and that speed gives 1000.5 Pa.
+
+**What it did.** It said "At 40.9 m/s: ±1.50%, good enough", with a line of shares, right beside "Good
+from 37.6 to 40.8 m/s". Move the dot one step left and back, and the same 40.9 m/s is out of range.
+
+It also goes the other way. In the example with Wing A at 1.523 N and 542 Pa, the Shoestring is "Good
+from 30.1" and "At 30.1 m/s: ±1.60%, too coarse". This is a small bug. I saw it only before the dot
+had been moved, with the readings' speed within 0.1 m/s of an end of a kit's good speeds.
+
+### For the owner to decide
+
+1. **Should "Load shares" replace the reserve and the locks without saying so?** Lock drag force in the
+   example, and load Light winds. Drag force goes from 30% to 6% and is unlocked, and the locked reserve
+   goes from 5% to 77%. Wind speeds had a $1,660 kit, and now says "No kit covers 20.0 to 45.0 m/s".
+   It doesn't show the reserve, or name it as the reason.
+2. **Should "Give it …%" be offered for an instrument that no share would choose?** Add a force
+   instrument to the example, of 0 to 10 N and ±0.02 N, at $100. Its row in drag force's list offers
+   "Give it 66.2%". That chooses the Hobby load cell instead, and takes the kit from $900 to $1,325,
+   though the Hobby load cell needs only 47.9%, for a $625 kit.
+3. **Should the hint say "tightens the rest" when only the reserve gave way?** Unlock the example's
+   reserve, lock every measurement but drag force, and take that to 34%. No other limit changes.
+
+### What I tried
+
+All of this was in the released page, in Chromium, and I found nothing else wrong.
+
+- "Find the cheapest split" on 521 drawn studies, with locks, mixed sources and an allowed error from
+  0.01% to 95%. A separate model agreed on each cost, and 40,000 random moves from each answer found
+  nothing cheaper.
+- 510 mixed actions in all three sections, with every second one compared with a freshly loaded tab.
+  Each run of 30 was undone to its start and redone to its end. Undo keeps just 200 changes.
+- Ctrl+Z in fields, on a slider and in dialogs, a double click on a kit's Remove, and an entry that's
+  ended by pressing another control.
+- Odd names and extreme numbers through a reload, full storage, the same file opened twice, sorting
+  and searching the instruments, and long names and lists on small screens.
+- The cheapest kit on eight lists of 100 instruments that were built to be hard, each in under a
+  second, and the chart with 50 kits up to 340 m/s.
