@@ -12,17 +12,6 @@ tried only in Chromium.
     stet prove
     stet release        # writes the site to site/dist
 
-## Questions for the owner
-
-**May a kit's line of shares total 99 or 101?** Rounding each to the nearest percent often gives
-that, but SPEC.md says that the displayed shares total exactly one hundred. For now SPEC.md wins, so
-in just those lines the shares that are nearest to a half are rounded the other way.
-
-**Should a step that's too thin to see count as the cheapest solid one?** The example's drag force
-slider is meant to show $660 at its cheapest solid step. But at exactly 47.9% the kit costs $625, on
-a solid step that's under a pixel wide. For now the page shows both: $660 under its step, and $625
-on a flag over the thin one.
-
 ## Using it
 
 It opens on a made-up example, whose instruments and prices aren't real products'.
@@ -70,7 +59,8 @@ tab has changed since it opened.
 - **The hint** under the budget covers nothing until a share has moved. It then stays in sight, to
   say what the move did.
 - **The cheapest solid step** behind each slider always shows its price. Other prices give way, so
-  that none overlap.
+  that none overlap. A cheapest step of one position has its price on a flag over it, and the
+  cheapest wider step is priced too.
 - **"Save the budget's kit"** is called that everywhere, and reads "Budget's kit saved" once it is.
 
 ### The cheapest kit for the test speeds
@@ -101,8 +91,9 @@ tab has changed since it opened.
   has lost an instrument, has none.
 - **The shares are of the allowed error,** in the budget's order, and then comes Unused, which takes in
   the reserve. If the kit is too coarse, the line says that they're of its own error, and has no Unused.
-- **Each is rounded to the nearest whole percent,** with halves going up, and may be 0%. If those
-  wouldn't total 100, as few as possible are rounded the other way, so 0.4 can then show as 1%.
+- **A kit's line always totals exactly 100.** Each share is rounded to the nearest whole percent, with
+  halves going up, and may be 0%. If those wouldn't total 100, as few as possible are rounded the
+  other way, so 0.4 can then show as 1%.
 - **The measurement that uses the most,** before rounding, stands out by more than color. A tie goes to
   the first.
 
@@ -133,9 +124,8 @@ The page's "How it works" has the formulas.
   reading. A blank field takes the speed away.
 - **The first listed** of two instruments is the one that was added first, however the table is sorted.
 - **An instrument that's switched off** keeps its pins and can be pinned, and then there's no kit.
-- **Of equally cheap solid steps,** the widest is sure to show its price. If the cheapest is a single
-  position, its price is on a flag over it, and the cheapest wider one shows its price too. Any other
-  price needs a wide enough step, and gives way to that one and to those of wider steps.
+- **Of equally cheap solid steps,** the widest is sure to show its price. Any other price needs a
+  wide enough step, and gives way to that one and to those of wider steps.
 
 ## The rules, and how they're checked
 
