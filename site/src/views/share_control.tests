@@ -1,5 +1,7 @@
+import random
 import test_tabs { BrowserTab, css, open_blank_tab }
-import ../helpers { enter, headline, shares }
+import ../helpers { answer, enter, headline, shares, slide }
+import ../rules/split { part_count, part_label }
 
 with test_tabs
 
@@ -69,4 +71,40 @@ test "a sideways drag moves a share as the finger goes, and a tap sets it" {
   expect shares(tab)[0] == "50.0"
   tab.click("Undo")
   expect shares(tab)[0] == "30.0" and tab.is_disabled("Undo")
+}
+
+// What's saved, what can be undone and redone, and all that the page says.
+fn everything(tab: BrowserTab) -> (Text?, Bool, Bool, Text) {
+  (tab.stored(:local, "study"), tab.is_enabled("Undo"), tab.is_enabled("Redo"), tab.screen())
+}
+
+test "no touch that scrolls changes anything, even for a moment, on any of the page's sliders" {
+  set_time_limit(120s)
+  tab = open_phone()
+  tab.click("Lock Reserve")
+  for part in ["Span", "Chord"] { slide(tab, part, "12") }
+  tab.click("Undo")
+  (section, sliders): (Str, List<Text>) = each(
+    ("Budget", List.filled_by(part_count, part => "Share for {part_label(part)}")),
+    ("Wind speeds", [dot]),
+    ("Instruments", []),
+  )
+  tab.click(section)
+  _ = answer(tab)
+  expect tab.count(css("[type=range]")) == sliders.size
+  before = everything(tab)
+  var rng = random.new(1)
+  for slider in sliders {
+    for _ in 0..2 {
+      value = tab.value(slider)
+      x = touch(tab, slider, 0.2 + 0.6 * rng.float())
+
+      // A finger rolls a little as it lands, and then goes up or down at a slant.
+      tab.finger_move(slider, x + 16.0 * (rng.float() - 0.5), 20.0)
+      expect everything(tab) == before
+      tab.finger_move(slider, x + 70.0 * (rng.float() - 0.5), [-80.0, 120.0][rng.below(2)])
+      tab.finger_up()
+      expect everything(tab) == before and tab.value(slider) == value
+    }
+  }
 }
