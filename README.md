@@ -58,6 +58,8 @@ tab has changed since it opened.
   it. So the cheapest split isn't always the cheapest kit that would do.
 - **The hint** under the budget covers nothing until a share has moved. It then stays in sight, to
   say what the move did.
+- **A touch that scrolls changes nothing,** even if it starts on a slider or the chart. So under a
+  finger, a slider waits until that has gone sideways by more than 15 pixels, or is lifted.
 - **The cheapest solid step** behind each slider always shows its price. Other prices give way, so
   that none overlap. A cheapest step of one position has its price on a flag over it, and the
   cheapest wider step is priced too.
@@ -197,7 +199,7 @@ rounded and drawn rightly.
 
 **Also only tested** are that Even out makes the shares equal, the share that a losing instrument
 would need, how many figures a ± has, the order of the headlines, the full scale that's shown,
-saving from several tabs, undo, that an answer for the test speeds is withdrawn after a change, its
+saving from several tabs, undo, scrolling by touch (emulated, and not on a real phone), that an answer for the test speeds is withdrawn after a change, its
 shopping list, how long it takes, and the rest of the forms and files.
 
 Besides their proofs, the cheapest split is compared with trying every split, on drawn setups with

@@ -12,7 +12,7 @@
   isolation: isolate;
 }
 
-[type="range"] {
+.slider {
   position: absolute;
   inset: 0;
   width: 100%;
@@ -21,17 +21,16 @@
   background: none;
   appearance: none;
   cursor: ew-resize;
-  touch-action: pan-y;
 }
 
-[type="range"]:disabled { cursor: not-allowed }
+.slider:disabled { cursor: not-allowed }
 
-[type="range"]::-webkit-slider-runnable-track {
+.slider::-webkit-slider-runnable-track {
   height: 100%;
   background: none;
 }
 
-[type="range"]::-webkit-slider-thumb {
+.slider::-webkit-slider-thumb {
   width: var(--thumb);
   height: 100%;
   margin: 0;
@@ -43,7 +42,7 @@
   appearance: none;
 }
 
-[type="range"]::-moz-range-thumb {
+.slider::-moz-range-thumb {
   box-sizing: border-box;
   width: var(--thumb);
   height: 100%;

@@ -3,6 +3,7 @@ import icons { Icon }
 import ../rules/split { Part, part_label, whole }
 import ../workspace
 import ./cost_steps { CostSteps }
+import ./slider { Slider }
 
 pub view ShareControl(part: Part) {
   live label = part_label(part)
@@ -17,15 +18,15 @@ pub view ShareControl(part: Part) {
   <div class="share">
     <div class="track">
       <CostSteps part={part}/>
-      <input
-        type="range"
+      <Slider
+        class="slider"
         aria-label="Share for {@label}"
         min="0"
         max="100"
         step="0.1"
         disabled={@is_stuck}
-        value={@percent}
-        on.input={move_to(value)}
+        position={@percent}
+        on.slide={move_to(value)}
       />
     </div>
     <span class="input">

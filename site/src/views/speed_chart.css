@@ -59,7 +59,7 @@ polyline.kit-found { stroke-dasharray: 7 6 }
 }
 
 /* The slider covers the plot, so that a press anywhere moves the line. Its thumb is on the axis. */
-input {
+.slider {
   position: absolute;
   inset: 0 -8px -8px;
   width: calc(100% + 16px);
@@ -69,15 +69,14 @@ input {
   background: none;
   appearance: none;
   cursor: ew-resize;
-  touch-action: pan-y;
 }
 
-input::-webkit-slider-runnable-track {
+.slider::-webkit-slider-runnable-track {
   height: 100%;
   background: none;
 }
 
-input::-webkit-slider-thumb {
+.slider::-webkit-slider-thumb {
   width: 16px;
   height: 100%;
   margin: 0;
@@ -88,7 +87,7 @@ input::-webkit-slider-thumb {
   appearance: none;
 }
 
-input::-moz-range-thumb {
+.slider::-moz-range-thumb {
   width: 16px;
   height: 100%;
   border: 0;

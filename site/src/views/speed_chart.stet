@@ -2,6 +2,7 @@
 import ../rules/speeds { Lineup, speed_at, sweep }
 import ../rules/test_speeds { from_tenths }
 import ../workspace
+import ./slider { Slider }
 import ./wording { percent, plain }
 
 // This picks the class that the kit's card has too.
@@ -55,14 +56,14 @@ pub view SpeedChart(curves: [Curve], probed_speed: F64, on.probe: F64) {
       </svg>
       <span class="level" style.top="{y(2.0)}%">"±{percent(@allowed * 2.0)}"</span>
       <span class="level allowed" style.top="{y(1.0)}%">"±{percent(@allowed)} allowed"</span>
-      <input
-        type="range"
+      <Slider
+        class="slider"
         aria-label="Wind speed to look at"
         min="0.1"
         max={@top_speed}
         step="0.1"
-        value={probed_speed}
-        on.input={on.probe(value)}
+        position={probed_speed}
+        on.slide={on.probe(value)}
       />
     </div>
     <div class="axis" aria-hidden="true">

@@ -99,10 +99,11 @@ test "no touch that scrolls changes anything, even for a moment, on any of the p
       value = tab.value(slider)
       x = touch(tab, slider, 0.2 + 0.6 * rng.float())
 
-      // A finger rolls a little as it lands, and then goes up or down at a slant.
+      // A finger rolls a little as it lands, and then goes at a slant toward the screen's middle.
       tab.finger_move(slider, x + 16.0 * (rng.float() - 0.5), 20.0)
       expect everything(tab) == before
-      tab.finger_move(slider, x + 70.0 * (rng.float() - 0.5), [-80.0, 120.0][rng.below(2)])
+      y = if tab.bounding_box(slider).y > 400.0 { -80.0 } else { 120.0 }
+      tab.finger_move(slider, x + 70.0 * (rng.float() - 0.5), y)
       tab.finger_up()
       expect everything(tab) == before and tab.value(slider) == value
     }
