@@ -1,5 +1,5 @@
 #!/usr/bin/env python3
-"""Times the built page's search of 100 instruments in Chromium, with a real worker and clock."""
+"""Times the built page's searches of about 100 instruments in Chromium, with a real worker and clock."""
 import functools, http.server, json, os, random, shutil, subprocess, sys, tempfile, threading
 
 chromium = os.environ.get("CHROME_PATH") or shutil.which("chromium") or shutil.which("google-chrome")
@@ -45,6 +45,43 @@ TIME_THE_SEARCH = """(async () => {
 })()"""
 
 
+def graded_study(count, source, locked=None):
+    """The example, with four kinds of instrument in which more money buys more accuracy."""
+    study = json.load(open("site/src/views/older_study.json"))
+    setup = study["setup"]
+    setup["sources"][4:] = [source] * 2
+    setup["instruments"] = [it for it in setup["instruments"] if it["name"] in ("Long caliper", "Measuring arm")]
+    kinds = [("force", 10, 0.001), ("pressure_difference", 2000, 0.25),
+             ("absolute_pressure", 110, 0.25), ("temperature", 100, 0.25)]
+    for grade in range(1, count + 1):
+        for kind, high, error in kinds:
+            setup["instruments"].append({
+                "id": 100 + len(setup["instruments"]), "name": f"Grade {grade}", "kind": kind, "low": 0,
+                "high": high, "fixed_error": error * grade, "cost": 20 + 5 * (count - grade),
+            })
+    if locked is not None:
+        study["split"]["locked"][locked] = True
+    return study
+
+
+# Finds the cheapest split, and gives the price before, after and once that's undone, whether it's
+# said to be the cheapest already, and the milliseconds that it took.
+TIME_THE_SPLIT = """(async () => {
+  const pause = () => new Promise(done => setTimeout(done, 5));
+  const button = text => [...document.querySelectorAll("button")].find(it => (it.ariaLabel ?? it.textContent) == text);
+  const price = () => document.querySelector(".verdict h2").textContent.split(" ")[1];
+  const isCheapest = () => document.body.textContent.includes("No split is cheaper");
+  while (!button("Find the cheapest split")) await pause();
+  const before = price(), start = performance.now();
+  button("Find the cheapest split").click();
+  while (price() == before && !isCheapest()) await pause();
+  const took = performance.now() - start, after = price();
+  button("Undo").click();
+  await pause();
+  return [[before, after, price()], isCheapest(), took];
+})()"""
+
+
 class Browser:
     def __init__(self, profile):
         (theirs_in, ours_out), (ours_in, theirs_out) = os.pipe(), os.pipe()
@@ -83,15 +120,27 @@ if __name__ == "__main__":
     handler = functools.partial(http.server.SimpleHTTPRequestHandler, directory=os.environ["SITE"])
     server = http.server.ThreadingHTTPServer(("127.0.0.1", 0), handler)
     threading.Thread(target=server.serve_forever, daemon=True).start()
+    address = f"http://127.0.0.1:{server.server_port}/"
     with tempfile.TemporaryDirectory(ignore_cleanup_errors=True) as profile:
         browser = Browser(profile)
         try:
             for source in ["independent", "a"]:
-                answer, took, workers = browser.run(
-                    f"http://127.0.0.1:{server.server_port}/", hard_study(source), TIME_THE_SEARCH)
+                answer, took, workers = browser.run(address, hard_study(source), TIME_THE_SEARCH)
                 print(f"{took:.0f} ms: {answer}")
                 assert answer.startswith("The cheapest kit for 20.0 to 340.0 m/s is $")
                 assert took <= 2000 and workers > 0
+
+            chord = 4
+            for study, before, after in [
+                (graded_study(10, "independent"), "$940", "$940"),
+                (graded_study(12, "a", locked=chord), "$940", "$940"),
+                (graded_study(24, "independent"), "$1,095", "$990"),
+                (graded_study(24, "a"), "$1,095", "$780"),
+            ]:
+                prices, is_cheapest, took = browser.run(address, study, TIME_THE_SPLIT)
+                print(f"{took:.0f} ms: the cheapest split takes the kit from {prices[0]} to {prices[1]}")
+                assert prices == [before, after, before] and is_cheapest == (before == after)
+                assert took <= 5000
         finally:
             browser.process.terminate()
             browser.process.wait()

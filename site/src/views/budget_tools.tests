@@ -1,4 +1,4 @@
-import test_tabs { css, open_tab }
+import test_tabs { css, open_tab, wait }
 import ../helpers { choices, enter, headline, shares }
 
 with test_tabs
@@ -13,6 +13,21 @@ test "the cheapest split is found once, and can be undone" {
   expect tab.has_text(css(".toast"), "No split is cheaper")
   tab.click("Undo")
   expect headline(tab) == "A $900 kit tells the wings apart"
+}
+
+const searching = "Searching for the cheapest split…"
+
+test "the page says that it's searching, in any section, and cancelling changes nothing" {
+  tab = open_tab("/")
+  enter(tab, "Span in mm", "900")
+  tab.click("Undo")
+  tab.click("Find the cheapest split")
+  tab.click(each("Budget", "Wind speeds", "Instruments"))
+  expect tab.is_visible(searching)
+  tab.click(each("Cancel", "Dismiss"))
+  wait(1s)
+  expect not tab.is_visible(searching) and headline(tab) == "A $900 kit tells the wings apart"
+  expect tab.is_disabled("Undo") and tab.is_enabled("Redo")
 }
 
 test "the search says so when nothing would do" {
