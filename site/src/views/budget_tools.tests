@@ -1,5 +1,7 @@
-import test_tabs { css, open_tab, wait }
-import ../helpers { choices, enter, headline, shares }
+import json
+import test_tabs { BrowserTab, css, open_tab, wait }
+import ../helpers { choices, enter, headline, shares, slide }
+import ../rules/study { Study, example_study }
 
 with test_tabs
 
@@ -16,6 +18,7 @@ test "the cheapest split is found once, and can be undone" {
 }
 
 const searching = "Searching for the cheapest split…"
+const stopped = "The budget has changed, so the search was stopped."
 
 test "the page says that it's searching, in any section, and cancelling changes nothing" {
   tab = open_tab("/")
@@ -53,4 +56,62 @@ test "the search advises freeing a share or the reserve only if the best instrum
   tab.click("Find the cheapest split")
   expect tab.has_text(css(".toast"), "Free a locked share or some reserve") == could_fit
   expect tab.has_text(css(".toast"), "Even the best instruments are too coarse.") != could_fit
+}
+
+type Change = reading | top_speed | source | instrument | share | lock | test_speed | pin | kit
+
+fn changed_example(change: Change) -> Study {
+  var study = example_study()
+  match change {
+    :reading => study.setup.readings.span = 900.0
+    :top_speed => study.setup.readings.top_speed = 50.0
+    :source => study.setup.sources[0] = :b
+    :instrument => study.setup.instruments[0].cost = 5000
+    :share => study.split = study.split.moved(0, 310)
+    :lock => study.split.set_locked(1, true)
+    :test_speed => study.test_speeds.slowest = 25
+    :pin => study.pins[0] = 3
+    :kit => study.kits.clear()
+  }
+
+  study
+}
+
+fn saved(tab: BrowserTab) -> Study? { json.try_decode<Study>(try tab.stored(:local, "study")) }
+
+test "an answer is applied just to the budget that it's for, whatever another tab does meanwhile" {
+  set_time_limit(120s)
+  tab = open_tab("/")
+  (change, is_heard) = (Change.all[each(0..Change.all.size)], each(true, false))
+  expected = changed_example(change)
+  tab.click("Find the cheapest split")
+  tab.store(:local, "study", json.encode(expected), is_heard: is_heard)
+  is_dropped = change is not :test_speed | :pin | :kit
+  expect tab.is_visible(searching) == not (is_dropped and is_heard)
+  wait(1s)
+  expect not tab.is_visible(searching) and tab.is_visible(stopped) == is_dropped
+  if not is_dropped {
+    expect headline(tab) == "A $565 kit tells the wings apart"
+    tab.click("Undo")
+  }
+
+  expect saved(tab) == expected and tab.is_disabled("Undo")
+}
+
+test "a change in this tab ends the search, even if it's undone before the answer would come" {
+  set_time_limit(120s)
+  tab = open_tab("/")
+  tab.click("Find the cheapest split")
+  match each(0..5) {
+    0 => enter(tab, "Span in mm", "900")
+    1 => tab.type("Source of error for Span", "b")
+    2 => for step in ["Instruments", "Microbalance is available"] { tab.click(step) }
+    3 => slide(tab, "Drag force", "31")
+    else => tab.click("Lock Chord")
+  }
+
+  expect not tab.is_visible(searching) and tab.is_visible(stopped)
+  tab.click("Undo")
+  wait(1s)
+  expect saved(tab) == example_study() and tab.is_disabled("Undo")
 }
