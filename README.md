@@ -65,6 +65,16 @@ tab has changed since it opened.
   cheapest wider step is priced too.
 - **"Save the budget's kit"** is called that everywhere, and reads "Budget's kit saved" once it is.
 
+### The search for the cheapest split
+
+- **The page stays usable** in every section while it searches, and a notice says so and offers
+  Cancel. Cancelling changes nothing, and the notice's × cancels too.
+- **The answer is only for the budget that was asked about,** and is one step to undo. If the readings,
+  sources, instruments, shares or locks change first, here or in another tab, the search ends and says
+  so. Changes to the test speeds, the pins and the saved kits leave it running, and are kept.
+- **If the search's script can't be loaded,** as when the connection has gone, the page says so and
+  doesn't search, since searching without it could freeze the page.
+
 ### The cheapest kit for the test speeds
 
 - **The test speeds** are the slowest, the fastest and every 0.1 m/s between. Each is in whole tenths,
@@ -172,6 +182,7 @@ the rules are about the readings' own speed.
 | The search and Even out leave the reserve, the locks and the locked shares as they are. | search.stet, split.stet |
 | No split with that reserve and those locked shares has a cheaper kit than the one that's found. The search finds none just when none of them has a whole kit. | search.stet |
 | If there's a whole kit already, the search changes the shares only to save money. | search.stet |
+| An answer gives its split only for the readings, sources, instruments, shares and locks that it was worked out for. Cancelling, ending at a change, and Undo are only tested. | search.stet |
 | **Kits and speeds** | |
 | The budget's kit can be saved only when every share is met, and gives each measurement the instrument that was chosen for it. | kit.stet, study.stet |
 | A saved kit follows its instruments, and has no speeds if one has gone or measures something else. A new instrument never gets the id of one that a kit has lost. | kit.stet, study.stet |
@@ -217,7 +228,8 @@ outside its limits. So is a file with a field that the page doesn't know.
 
 site/src/rules has the rules, with no vars or views, and site/src/rules/proofs has the lemmas for the
 searches and the cost steps. site/src/workspace.stet has the state, and site/src/views draws it.
-site/src/finder.stet runs the search for the cheapest kit in a worker, while Wind speeds is open.
+site/src/finder.stet runs the search for the cheapest kit in a worker, while Wind speeds is open, and
+site/src/split_finder.stet runs the one for the cheapest split in another.
 
 The page uses Stet's look, data table, tabs, dialogs, menus, toasts, tooltips, shortcuts, file
 button, icons and undo. The budget's rows and the kits look a little like tables, but aren't

@@ -1,5 +1,5 @@
 import json
-import test_tabs { BrowserTab, css, open_tab, role }
+import test_tabs { BrowserTab, css, open_tab, role, wait }
 import ./helpers { enter, headline, slide }
 import ./rules/study { Study }
 
@@ -113,13 +113,15 @@ test "a slider stays where it is while it's dragged, whatever the page says mean
   }
 }
 
-test "the sliders stay where they are when the budget's kit becomes one that's saved" {
+test "the sliders stay where they are while the search makes the budget's kit one that's saved" {
   set_time_limit(120s)
   tab = open_tab("/")
   tab.resize(each(400, 780), 900)
-  before = slider_depth(tab)
+  before = (slider_depth(tab), tab.bounding_box("Find the cheapest split").width)
   tab.click("Find the cheapest split")
-  expect tab.is_visible("Budget's kit saved") and slider_depth(tab).is_near(before, 0.5)
+  expect tab.bounding_box("Find the cheapest split").width.is_near(before.1, 0.5)
+  wait(1s)
+  expect tab.is_visible("Budget's kit saved") and slider_depth(tab).is_near(before.0, 0.5)
 }
 
 test "nothing that's pressed or typed at random breaks the page" {
@@ -196,6 +198,7 @@ test "whichever control is used next, it keeps a change that the tab wasn't told
     miss_a_change(tab)
     tab.click(control)
     if opener == "More" { tab.click("Clear") }
+    if control == "Find the cheapest split" { wait(1s) }
   } else {
     miss_a_change(tab)
     slide(tab, "Drag force", "32")

@@ -19,6 +19,13 @@ pub fn limits(tab: BrowserTab) -> List<Text> { tab.texts(css(".limit strong")) }
 
 pub fn choices(tab: BrowserTab) -> List<Text> { tab.texts(css(".choice strong")) }
 
+pub const searching = "Searching for the cheapest split…"
+
+pub fn find_cheapest(tab: BrowserTab) {
+  tab.click("Find the cheapest split")
+  expect becomes_true(2s, () => not tab.is_visible(searching))
+}
+
 pub fn open_speeds() -> BrowserTab {
   tab = open_tab("/")
   tab.click("Wind speeds")

@@ -10,7 +10,7 @@ import ./rules/measurement { Measurement }
 import ./rules/plan { Plan }
 import ./rules/readings { Flow }
 import ./rules/replacement { Replacement, Reply }
-import ./rules/search { cheapest_split }
+import ./rules/search { Answer, Outcome }
 import ./rules/speeds { Lineup }
 import ./rules/split { Part, Split }
 import ./rules/study { Study, example_study }
@@ -162,14 +162,11 @@ pub fn move_share(part: Part, wanted: Int) {
 
 pub fn even_out() { set_split(newest().split.evened(), :evening) }
 
-pub type Outcome = improved | already_cheapest | impossible
-
-pub fn find_cheapest() -> Outcome {
+pub fn take_answer(answer: Answer) -> Outcome {
   now = newest()
-  cheapest = cheapest_split(now.setup, now.split) else return :impossible
-  if cheapest == now.split { return :already_cheapest }
-  set_split(cheapest, :search)
-  :improved
+  outcome = answer.outcome(now.setup, now.split)
+  if outcome is :improved(cheapest) { set_split(cheapest, :search) }
+  outcome
 }
 
 fn set_split(to: Split, cause: Cause) {

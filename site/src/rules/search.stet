@@ -62,6 +62,39 @@ pub fn cheapest_split(setup: Setup, start: Split) -> Split? {
   search.best?.split
 }
 
+// What the search found, and the budget that it was for.
+pub type Answer { setup: Setup, start: Split, found: Split? }
+  claim if @found is some(found) {
+    keeps_what_is_held(@start, found) and kit_cost(@setup, found) is not none
+  }
+  claim every rival: Split {
+    if keeps_what_is_held(@start, rival) and kit_cost(@setup, rival) is some(cost) {
+      @found is some(found) and kit_cost(@setup, found) is some(least) and least <= cost
+    }
+  }
+
+pub fn Answer.new(take setup: Setup, take start: Split) -> Answer {
+  found = cheapest_split(setup, start)
+  Answer { setup, start, found }
+}
+
+pub type Outcome = improved(Split) | already_cheapest | impossible | outdated
+
+// What an answer means for the budget as it is now. This is the only way to get at its split.
+pub fn Answer.outcome(self, setup: Setup, split: Split) -> Outcome {
+  claim (result == :outdated) == (setup != @setup or split != @start)
+  claim match result {
+    :improved(found) => found == @found and found != split
+    :already_cheapest => split == @found
+    :impossible => @found is none
+    :outdated => true
+  }
+
+  if setup != @setup or split != @start { return :outdated }
+  found = @found else return :impossible
+  if found == split { :already_cheapest } else { :improved(found) }
+}
+
 // The instruments that some share would choose: each is dearer and more accurate than the last.
 fn ladder(setup: Setup, measurement: Measurement) -> List<Rung> {
   claim is_ladder(setup, measurement, result)

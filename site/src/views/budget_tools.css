@@ -14,5 +14,7 @@
     font-size: 0.88rem;
   }
 
-  .tools :global(svg) { display: none }
+  /* The spinner goes too, since it would widen its button. */
+  .tools :global(svg),
+  .tools button::before { display: none }
 }

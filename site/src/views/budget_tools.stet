@@ -2,6 +2,7 @@
 import icons { Icon }
 import widgets/toasts
 import ../rules/instrument { Name }
+import ../split_finder
 import ../workspace
 import ./kit_naming { KitNaming }
 
@@ -14,7 +15,7 @@ pub view BudgetTools() {
     >
       <Icon name={icons.equal}/>"Even out"
     </button>
-    <button on.click={find_cheapest()}>
+    <button aria-busy={split_finder.find_cheapest.running} on.click={split_finder.find_cheapest()}>
       <Icon name={icons.sparkles}/>"Find the cheapest split"
     </button>
     <SaveKit/>
@@ -52,21 +53,5 @@ pub view SaveKit() {
       on.name={save(value)}
       on.close={@is_naming = false}
     />
-  }
-}
-
-fn find_cheapest() {
-  match workspace.find_cheapest() {
-    :improved => {}
-    :already_cheapest =>
-      toasts.show("No split is cheaper, with the reserve and the locked shares as they are.")
-    :impossible if workspace.hopeless_error is not none => toasts.show(
-      "No split has a whole kit. Even the best instruments are too coarse.",
-      kind: :warning,
-    )
-    :impossible => toasts.show(
-      "No split has a whole kit. Free a locked share or some reserve, or add an instrument.",
-      kind: :warning,
-    )
   }
 }

@@ -1,26 +1,26 @@
 import json
 import test_tabs { BrowserTab, css, open_tab, wait }
-import ../helpers { choices, enter, headline, shares, slide }
+import ../helpers { choices, enter, find_cheapest, headline, searching, shares, slide }
 import ../rules/study { Study, example_study }
 
 with test_tabs
 
 test "the cheapest split is found once, and can be undone" {
   tab = open_tab("/")
-  tab.click("Find the cheapest split")
+  find_cheapest(tab)
   expect headline(tab) == "A $565 kit tells the wings apart"
   expect choices(tab)[..2] == ["Hobby load cell", "Pressure transducer"]
   expect tab.texts(css(".trade-off"))[0] == "This is the cheapest split. The kit costs $335 less."
-  tab.click("Find the cheapest split")
+  find_cheapest(tab)
   expect tab.has_text(css(".toast"), "No split is cheaper")
   tab.click("Undo")
   expect headline(tab) == "A $900 kit tells the wings apart"
 }
 
-const searching = "Searching for the cheapest split…"
 const stopped = "The budget has changed, so the search was stopped."
 
 test "the page says that it's searching, in any section, and cancelling changes nothing" {
+  set_time_limit(120s)
   tab = open_tab("/")
   enter(tab, "Span in mm", "900")
   tab.click("Undo")
@@ -36,7 +36,7 @@ test "the page says that it's searching, in any section, and cancelling changes 
 test "the search says so when nothing would do" {
   tab = open_tab("/")
   enter(tab, "Wing A in N", "1.48")
-  tab.click("Find the cheapest split")
+  find_cheapest(tab)
   expect tab.has_text(css(".toast"), "No split has a whole kit.")
   expect shares(tab)[0] == "30.0"
 }
@@ -53,7 +53,7 @@ test "the search advises freeing a share or the reserve only if the best instrum
   tab = open_tab("/")
   (drag, could_fit) = each(("1.4857", false), ("1.4858", true))
   enter(tab, "Wing A in N", drag)
-  tab.click("Find the cheapest split")
+  find_cheapest(tab)
   expect tab.has_text(css(".toast"), "Free a locked share or some reserve") == could_fit
   expect tab.has_text(css(".toast"), "Even the best instruments are too coarse.") != could_fit
 }
@@ -114,4 +114,12 @@ test "a change in this tab ends the search, even if it's undone before the answe
   tab.click("Undo")
   wait(1s)
   expect saved(tab) == example_study() and tab.is_disabled("Undo")
+}
+
+test "an answer that comes while the page asks about replacing the study isn't blamed on a tab" {
+  tab = open_tab("/")
+  slide(tab, "Drag force", "31")
+  for step in ["Find the cheapest split", "More", "Restore the example"] { tab.click(step) }
+  wait(1s)
+  expect tab.has_text(css("dialog [role=alert]"), "The search has changed the study since")
 }

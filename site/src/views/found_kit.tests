@@ -1,8 +1,8 @@
 import json
 import test_tabs { BrowserTab, css }
 import ../helpers {
-  answer, coverages, empty_the_reserve, enter, entered_speeds, found_price, headline, open_speeds,
-  shopping, slide, test_at,
+  answer, coverages, empty_the_reserve, enter, entered_speeds, find_cheapest, found_price, headline,
+  open_speeds, shopping, slide, test_at,
 }
 import ../rules/study { Study, example_study }
 
@@ -78,7 +78,7 @@ test "one instrument for chord and span can beat the cheapest split" {
   expect found_price(tab) == "$105"
     and shopping(tab)[4] == "Steel rule | chord and span | Buy | $60"
   tab.click("Budget")
-  tab.click("Find the cheapest split")
+  find_cheapest(tab)
   expect headline(tab) == "A $155 kit tells the wings apart"
 }
 
