@@ -72,6 +72,14 @@ tab has changed since it opened.
 - **The answer is only for the budget that was asked about,** and is one step to undo. If the readings,
   sources, instruments, shares or locks change first, here or in another tab, the search ends and says
   so. Changes to the test speeds, the pins and the saved kits leave it running, and are kept.
+- **Most lists of 100 instruments take a second or two at most. Some can still be slow,** if they have
+  many grades of most kinds, each dearer and more accurate than the last:
+  - With a locked share in a common source, it may take several seconds. It takes far longer if one
+    instrument could read both chord and span, but is chosen only when the locked one's partner has a
+    very large share. With 24 grades of four kinds, the Long caliper and the Measuring arm, and the
+    chord locked at 1% in source A, it takes about 30 s.
+  - Otherwise the time grows with the number of kits that would do, most of all if even the cheapest
+    instrument for chord or span is dear. That list takes about 4 s with 50 grades.
 - **If the search's script can't be loaded,** as when the connection has gone, the page says so and
   doesn't search, since searching without it could freeze the page.
 
@@ -142,7 +150,7 @@ The page's "How it works" has the formulas.
 ## The rules, and how they're checked
 
 These are proved for every input, in site/src/rules. The proofs don't rule out a panic or a search
-that takes too long, and "Find the cheapest split" can take over a minute (see REVIEWS.md).
+that takes too long.
 
 Errors are counted in whole parts per million of the answer. An instrument's is rounded up, and a
 limit down. An instrument's error of over 1000% counts as 1000%, so a ± that large is understated. A
@@ -216,7 +224,8 @@ shopping list, how long it takes, and the rest of the forms and files.
 Besides their proofs, the cheapest split is compared with trying every split, on drawn setups with
 locks and mixed sources, and the headline with trying every kit. The search for the cheapest kit is
 compared with trying every kit at every speed. test/large_catalog.py times that search on 100
-instruments in the built page, where it takes about 0.1 s. The example kits' shares are compared with
+instruments in the built page, where it takes about 0.1 s. It also holds the cheapest split to five
+seconds on four lists of up to 98, and cancels a slow one. The example kits' shares are compared with
 a plain model at every speed. Which shares are rounded the other way to total 100 is only tested.
 
 **Checked as the page runs:** no two instruments or kits in a study have the same id, which the

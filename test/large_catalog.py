@@ -64,21 +64,39 @@ def graded_study(count, source, locked=None):
     return study
 
 
-# Finds the cheapest split, and gives the price before, after and once that's undone, whether it's
-# said to be the cheapest already, and the milliseconds that it took.
-TIME_THE_SPLIT = """(async () => {
+BUDGET_HELPERS = """
   const pause = () => new Promise(done => setTimeout(done, 5));
   const button = text => [...document.querySelectorAll("button")].find(it => (it.ariaLabel ?? it.textContent) == text);
   const price = () => document.querySelector(".verdict h2").textContent.split(" ")[1];
-  const isCheapest = () => document.body.textContent.includes("No split is cheaper");
+  const says = text => document.body.textContent.includes(text);
   while (!button("Find the cheapest split")) await pause();
   const before = price(), start = performance.now();
+"""
+
+# Finds the cheapest split, and gives the price before, after and once that's undone, whether it's
+# said to be the cheapest already, and the milliseconds that it took.
+TIME_THE_SPLIT = "(async () => {" + BUDGET_HELPERS + """
   button("Find the cheapest split").click();
-  while (price() == before && !isCheapest()) await pause();
+  while (price() == before && !says("No split is cheaper")) await pause();
   const took = performance.now() - start, after = price();
   button("Undo").click();
   await pause();
-  return [[before, after, price()], isCheapest(), took];
+  return [[before, after, price()], says("No split is cheaper"), took];
+})()"""
+
+# Cancels a search after a while, and gives the longest that the page didn't respond for, and
+# whether it's then as it was.
+CANCEL_THE_SPLIT = "(async () => {" + BUDGET_HELPERS + """
+  let longest = 0, last = start;
+  button("Find the cheapest split").click();
+  while (last - start < 2000) {
+    await pause();
+    longest = Math.max(longest, performance.now() - last);
+    last = performance.now();
+  }
+  button("Cancel").click();
+  while (says("Searching for")) await pause();
+  return [longest, price() == before && button("Undo").disabled];
 })()"""
 
 
@@ -141,6 +159,13 @@ if __name__ == "__main__":
                 print(f"{took:.0f} ms: the cheapest split takes the kit from {prices[0]} to {prices[1]}")
                 assert prices == [before, after, before] and is_cheapest == (before == after)
                 assert took <= 5000
+
+            # This is one of the lists that README.md says are slow.
+            slow = graded_study(24, "a", locked=chord)
+            slow["split"]["shares"][chord:] = [10, 240, 50]
+            longest, is_unchanged = browser.run(address, slow, CANCEL_THE_SPLIT)
+            print(f"{longest:.0f} ms: the longest pause during a slow search")
+            assert longest <= 1000 and is_unchanged
         finally:
             browser.process.terminate()
             browser.process.wait()

@@ -1,6 +1,6 @@
 // Runs the search for the cheapest split in a worker, so that it never holds up the page.
-import widgets/toasts
 import worker
+import widgets/toasts
 import ./rules/search { Answer, Outcome }
 import ./workspace
 
@@ -23,7 +23,11 @@ pub action find_cheapest() {
         Ending.outdated
       },
       () => {
-        _ = await toasts.show_with_button("Searching for the cheapest split…", "Cancel", duration: 0s)
+        _ = await toasts.show_with_button(
+          "Searching for the cheapest split…",
+          "Cancel",
+          duration: 0s,
+        )
         Ending.canceled
       },
     ),
@@ -32,7 +36,10 @@ pub action find_cheapest() {
   match ending {
     :answered(answer) => report(workspace.take_answer(answer))
     :outdated => report(:outdated)
-    :no_worker => toasts.show("The search couldn't be loaded. Check your connection, and try again.", kind: :error)
+    :no_worker => toasts.show(
+      "The search couldn't be loaded. Check your connection, and try again.",
+      kind: :error,
+    )
     :canceled => {}
   }
 }

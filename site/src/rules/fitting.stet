@@ -82,6 +82,26 @@ pub fn Fitting.split(self) -> Split? {
   found
 }
 
+// A quick check that looks at one measurement's pool alone. If it fails, no split fits.
+pub fn Fitting.could_fit(self, part: Int) -> Bool {
+  require 0 <= part < measurement_count
+
+  claim every other: Split {
+    if @is_met_by(other) and has_at_least(other, @needed) { result }
+  }
+
+  first = first_in_pool(@sources, part)
+  least = linked_total(@needed, @sources, first)
+  for total in least..=least + whole - @needed.sum() {
+    invariant every tried in least..total { not @can_divide(first, tried) }
+
+    if @divided(first, total) is not none { return true }
+  }
+
+  proof any_fit_divides_the_pool(self, first)
+  false
+}
+
 fn first_in_pool(sources: Sources, part: Int) -> Int {
   require 0 <= part < measurement_count
 

@@ -16,7 +16,7 @@ data Rung { instrument: Instrument, window: Window }
 data Found { split: Split, cost: Dollars }
 
 type Search { setup: Setup, start: Split, ladders: List<List<Rung>>, best: Found? }
-  claim are_ladders(@setup, @ladders)
+  claim are_ladders(@setup, @start, @ladders)
   claim if @best is some(found) {
     keeps_what_is_held(@start, found.split) and kit_cost(@setup, found.split) == found.cost
   }
@@ -54,7 +54,7 @@ pub fn cheapest_split(setup: Setup, start: Split) -> Split? {
     }
   }
 
-  ladders = Measurement.all.map(measurement => ladder(setup, measurement))
+  ladders = Measurement.all.map(measurement => ladder(setup, start, measurement))
   if ladders.any(rungs => rungs.is_empty()) { return none }
   best = kit_cost(setup, start).map(cost => Found { split: start, cost })
   var search = Search { setup, start, ladders, best }
@@ -95,20 +95,52 @@ pub fn Answer.outcome(self, setup: Setup, split: Split) -> Outcome {
   if found == split { :already_cheapest } else { :improved(found) }
 }
 
-// The instruments that some share would choose: each is dearer and more accurate than the last.
-fn ladder(setup: Setup, measurement: Measurement) -> List<Rung> {
-  claim is_ladder(setup, measurement, result)
+// The instruments that some split might choose: each is dearer and more accurate than the last.
+// Leaving out the rest matters, since every cheap kit that had one would be tried in vain.
+fn ladder(setup: Setup, start: Split, measurement: Measurement) -> List<Rung> {
+  claim is_ladder(setup, start, measurement, result)
 
   var rungs = List<Rung>(), most = max_error
   while most >= 0 and setup.cheapest(measurement, most) is some(chosen) {
-    invariant -1 <= most <= max_error and most == lowest(rungs) - 1
+    invariant -1 <= most <= max_error and most < lowest(rungs)
+    invariant every rung in rungs { is_rung(setup, measurement, rung) }
+    invariant every rival: Split {
+      limit = limit_for(setup, rival, Int(measurement))
+      if keeps_what_is_held(start, rival) and limit > most {
+        has_rung_for(rungs, limit) and lowest(rungs) <= limit
+      }
+    }
 
     least = setup.error(chosen, measurement)
-    rungs.push(Rung { instrument: chosen, window: Window { least, most } })
+    window = Window { least, most }
+    if could_land_in(setup, start, measurement, window) {
+      rungs.push(Rung { instrument: chosen, window })
+    }
+
     most = least - 1
   }
 
   rungs
+}
+
+// This is false only if no split gives the measurement an allowance in the window.
+fn could_land_in(setup: Setup, start: Split, measurement: Measurement, window: Window) -> Bool {
+  claim every rival: Split {
+    limit = limit_for(setup, rival, Int(measurement))
+    if keeps_what_is_held(start, rival) and window.least <= limit <= window.most { result }
+  }
+
+  at = Int(measurement)
+  windows = List.filled_by(measurement_count, i => if i == at {
+    window
+  } else {
+    Window { least: 0, most: max_error }
+  })
+
+  held =
+    List.filled_by(part_count, part => if start.is_free(part) { 0 } else { start.shares[part] })
+  proof sums_keep_order(held, start.shares)
+  Fitting(setup.allowed(), setup.sources, start, windows, held).could_fit(at)
 }
 
 // Tries every kit that begins with `taken`, unless it's too dear already or couldn't fit even with

@@ -228,6 +228,23 @@ proof fn spends_its_pool_next(fitting: Fitting, other: Split, first: Int) {
   }
 }
 
+proof fn any_fit_divides_the_pool(fitting: Fitting, first: Int) {
+  require 0 <= first < measurement_count, first_in_pool(fitting.sources, first) == first
+
+  claim every other: Split {
+    if fitting.is_met_by(other) and has_at_least(other, fitting.needed) {
+      total = pooled(other.shares, fitting.sources, first)
+      fitting.can_divide(first, total)
+        and 0
+          <= total - pooled(fitting.needed, fitting.sources, first)
+          <= whole - fitting.needed.sum()
+    }
+  } by {
+    spends_its_pool_next(fitting, other, first)
+    sums_keep_order(fitting.needed, fitting.blend(other, first))
+  }
+}
+
 proof fn ranges_hold_any_division(fitting: Fitting, first: Int, total: Int, ranges: [(Int, Int)]) {
   require 0 <= first < measurement_count, 0 <= total <= whole, ranges.size == part_count
   require every part, range in ranges {

@@ -27,16 +27,20 @@ spec fn has_rung_for(rungs: [Rung], limit: Int) -> Bool {
   any rung in rungs { rung.window.least <= limit <= rung.window.most }
 }
 
-// Every limit from the lowest rung up has a rung, and no instrument meets a tighter one.
-spec fn is_ladder(setup: Setup, measurement: Measurement, rungs: [Rung]) -> Bool {
-  (every rung in rungs { is_rung(setup, measurement, rung) })
-    and (every limit in lowest(rungs)..=max_error { has_rung_for(rungs, limit) })
-    and every it in setup.instruments { not meets(setup, it, measurement, lowest(rungs) - 1) }
+// If an instrument meets the limit that a split gives the measurement, that limit has a rung.
+spec fn is_ladder(setup: Setup, start: Split, measurement: Measurement, rungs: [Rung]) -> Bool {
+  (every rung in rungs { is_rung(setup, measurement, rung) }) and every rival: Split {
+    limit = limit_for(setup, rival, Int(measurement))
+    if keeps_what_is_held(start, rival)
+        and any it in setup.instruments { meets(setup, it, measurement, limit) } {
+      has_rung_for(rungs, limit) and lowest(rungs) <= limit
+    }
+  }
 }
 
-spec fn are_ladders(setup: Setup, ladders: [List<Rung>]) -> Bool {
+spec fn are_ladders(setup: Setup, start: Split, ladders: [List<Rung>]) -> Bool {
   ladders.size == measurement_count and every i, rungs in ladders {
-    rungs.size > 0 and is_ladder(setup, Measurement.all[i], rungs)
+    rungs.size > 0 and is_ladder(setup, start, Measurement.all[i], rungs)
   }
 }
 
