@@ -63,6 +63,9 @@ tab has changed since it opened.
 - **The cheapest solid step** behind each slider always shows its price. Other prices give way, so
   that none overlap. A cheapest step of one position has its price on a flag over it, and the
   cheapest wider step is priced too.
+- **A kit warns if one instrument reads both chord and span,** and they aren't in the same common
+  source. That goes for the budget's kit and every kit that's listed under Wind speeds, the cheapest
+  included, even one that has lost another instrument. It changes no figure or choice.
 - **"Save the budget's kit"** is called that everywhere, and reads "Budget's kit saved" once it is.
 
 ### The search for the cheapest split
@@ -194,6 +197,7 @@ the rules are about the readings' own speed.
 | **Kits and speeds** | |
 | The budget's kit can be saved only when every share is met, and gives each measurement the instrument that was chosen for it. | kit.stet, study.stet |
 | A saved kit follows its instruments, and has no speeds if one has gone or measures something else. A new instrument never gets the id of one that a kit has lost. | kit.stet, study.stet |
+| A kit's instruments for chord and span get a warning just when they're the same one, and the two aren't in one common source. It names that instrument. That every kit shows it is only tested. | setup.stet |
 | Every 0.1 m/s is tried, up to the top speed, and a kit's strip leaves none out. | speeds.stet |
 | A kit counts as good at a speed just when the readings there are all in range and its combined error is within what's allowed. An instrument that's named as out of range really is. | speeds.stet |
 | A kit with all its instruments has shares at a speed just when they're in range there. The shares total exactly 100, and have an unused part just when the kit isn't too coarse. | usage.stet |

@@ -2,7 +2,7 @@
 import ./allowances { allowance, allowances_suffice }
 import ./apportion { apportion }
 import ./combining {
-  Sources, are_linked, combined_error, combined_square, contributions, is_root_of, pooled,
+  combined_error, combined_square, contributions, is_root_of, pooled,
 }
 import ./instrument { Dollars, Instrument, cents_for, total_cost }
 import ./measurement { Measurement, measurement_count }
@@ -167,12 +167,4 @@ pub fn Plan.cost(self) -> Dollars? {
   claim if result is some(cost) { cost.units == cents_for(@chosen()) }
 
   if @unmet().is_empty() { total_cost(@chosen()) } else { none }
-}
-
-// Chord and span are the only two readings that one instrument can take. This gives that
-// instrument, if their errors haven't been marked as having a common source.
-pub fn Plan.unmarked_sharing(self, sources: Sources) -> Instrument? {
-  (chord, span) = (Int(Measurement.chord), Int(Measurement.span))
-  if are_linked(sources, chord, span) { return none }
-  if @lines[chord].choice == @lines[span].choice { @lines[chord].choice } else { none }
 }

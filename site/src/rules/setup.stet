@@ -1,6 +1,6 @@
 // What's to be measured and what there is to measure it with, and the choice of one instrument.
 import json { Json }
-import ./combining { Sources }
+import ./combining { Sources, are_linked }
 import ./instrument { Instrument }
 import ./measurement { Measurement }
 import ./ppm { Ppm, fraction_of, ppm_per_unit, ppm_rounded_down, ppm_rounded_up }
@@ -17,6 +17,28 @@ pub fn Setup.instrument(self, id: Int) -> Instrument? {
   }
 
   @instruments.first_where(it => it.id == id)
+}
+
+// Chord and span are the only two readings that one instrument can take. Given a kit's ids for
+// them, this is that instrument, if their errors haven't been marked as having a common source.
+pub fn Setup.unmarked_sharing(self, chord_id: Int?, span_id: Int?) -> Instrument? {
+  spec source = @sources[Int(Measurement.chord)]
+  spec is_marked = source != :independent and source == @sources[Int(Measurement.span)]
+  claim if result is some(shared) {
+    @instruments.has(shared) and chord_id == shared.id and span_id == shared.id
+  }
+
+  claim (result is not none) == (
+    not is_marked and chord_id is some(id) and span_id == id and @instrument(id)?.kind == :length
+  )
+
+  if chord_id != span_id or are_linked(@sources, Int(Measurement.chord), Int(Measurement.span)) {
+    return none
+  }
+
+  // A saved kit's instrument may have gone, or have come to measure something else.
+  shared = try @instrument(try chord_id)
+  if shared.kind == :length { shared } else { none }
 }
 
 pub fn Setup.allowed(self) -> Ppm {

@@ -109,5 +109,3 @@ small { color: var(--muted-foreground) }
     justify-content: space-between;
   }
 }
-
-.shared-warning { margin: 0.5rem 0 }

@@ -7,6 +7,7 @@ import ../workspace
 import ./choice { Choice }
 import ./share_bars { ShareBars }
 import ./share_control { ShareControl }
+import ./shared_warning { SharedWarning }
 import ./trade_off { TradeOff }
 import ./wording { figures, plus_minus, row_figures }
 
@@ -26,12 +27,12 @@ pub view Budget() {
       <p class="reserve-note">"Unused allowance, kept for errors that nobody foresaw."</p>
     </li>
   </ul>
-  if workspace.current_plan.unmarked_sharing(workspace.setup.sources) is some(shared) {
-    <p class="alert warning shared-warning">
-      "{shared.name} reads both chord and span, so their errors probably have a common source. Mark them with the same one."
-    </p>
-  }
+  <SharedWarning chord_id={chosen_id(:chord)} span_id={chosen_id(:span)}/>
   <TradeOff/>
+}
+
+fn chosen_id(measurement: Measurement) -> Int? {
+  workspace.current_plan.lines[Int(measurement)].choice?.id
 }
 
 view MeasurementLine(line: Line) {

@@ -52,6 +52,7 @@ pub view FoundKit(goal: Goal, probed_speed: F64) {
         <KitCard
           class="kit-found"
           name="The cheapest kit"
+          instrument_ids={lineup.map(it => it.id)}
           lineup={lineup}
           probed_speed={probed_speed}
         >

@@ -1,13 +1,24 @@
 // One kit's instruments, and a strip that shows the speeds at which it's good enough.
 import ../rules/covering { Coverage }
 import ../rules/instrument { distinct, total_cost }
+import ../rules/measurement { Measurement }
 import ../rules/speeds { Fitness, Lineup, Stretch, Trial, speed_at, stretches, sweep, trial }
 import ../rules/usage { usage_at }
 import ../workspace
 import ./kit_shares { KitShares }
+import ./shared_warning { SharedWarning }
 import ./wording { marked_name, money, percent }
 
-pub view KitCard(name: Str, lineup: Lineup?, probed_speed: F64, children: view(), ...li) {
+// `lineup` is none if one of the instruments has been lost, but the others may still need a
+// warning.
+pub view KitCard(
+  name: Str,
+  instrument_ids: [Int],
+  lineup: Lineup?,
+  probed_speed: F64,
+  children: view(),
+  ...li,
+) {
   live coverage =
     workspace.goal.map(goal => lineup.map(it => goal.coverage(it)) else Coverage.falls_short)
 
@@ -29,6 +40,10 @@ pub view KitCard(name: Str, lineup: Lineup?, probed_speed: F64, children: view()
       }
       <div class="buttons">children()</div>
     </header>
+    <SharedWarning
+      chord_id={instrument_ids[Int(Measurement.chord)]}
+      span_id={instrument_ids[Int(Measurement.span)]}
+    />
     if lineup is some(found) {
       <Speeds lineup={found} probed_speed={probed_speed}/>
     } else {

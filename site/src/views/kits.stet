@@ -29,11 +29,12 @@ pub view Kits(on.load) {
   <SpeedChart curves={curves(@unsaved)} probed_speed={@speed} on.probe={@picked_speed = value}/>
   if workspace.goal is some(goal) { <FoundKit goal={goal} probed_speed={@speed}/> }
   <ul class="kits">
-    if @unsaved is not none {
+    if @unsaved is some(lineup) {
       <KitCard
         class="kit-unsaved"
         name="The budget's kit, not yet saved"
-        lineup={@unsaved}
+        instrument_ids={lineup.map(it => it.id)}
+        lineup={lineup}
         probed_speed={@speed}
       ></KitCard>
     }
@@ -41,6 +42,7 @@ pub view Kits(on.load) {
       <KitCard
         class="kit-{color(saved)}"
         name={saved.name}
+        instrument_ids={saved.instrument_ids}
         lineup={saved.lineup(workspace.setup)}
         probed_speed={@speed}
       >

@@ -1,0 +1,4 @@
+.shared-warning {
+  margin: 0.5rem 0;
+  overflow-wrap: anywhere;
+}
