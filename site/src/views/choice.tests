@@ -4,7 +4,7 @@ import ../helpers { choices, enter, headline, limits, shares, slide }
 import ../rules/instrument { Instrument }
 import ../rules/measurement { Measurement }
 import ../rules/plan { Plan }
-import ../rules/study { example_study }
+import ../rules/study { Study, example_study }
 
 with test_tabs
 
@@ -163,4 +163,47 @@ test "six figures don't run into the instrument beside them" {
   expect not tab.overflows_horizontally(note)
   expect tab.bounding_box(note).x + tab.bounding_box(note).width
     < tab.bounding_box(css(".part-0 .choice small")).x
+}
+
+// The example, with a cell that's both dearer and coarser than the Hobby load cell.
+fn with_budget_cell() -> Study {
+  var study = example_study()
+  study.setup.instruments.push(Instrument {
+    id: 99,
+    name: "Budget cell",
+    kind: :force,
+    low: 0.0,
+    high: 10.0,
+    fixed_error: 0.02,
+    cost: 100,
+  })
+
+  study
+}
+
+test "an instrument that another would beat has no button, and names the winner" {
+  tab = open_tab("/")
+  tab.store(:local, "study", json.encode(with_budget_cell()))
+  tab.click(css(".part-0 .choice"))
+  expect standings(tab)[1..3] == ["Give it 47.9%", "Hobby load cell would win"]
+  expect tab.count(css(".options button")) == 1
+  tab.click("Give it 47.9%")
+  expect headline(tab) == "A $625 kit tells the wings apart"
+  for step in ["Undo", "Instruments", "Hobby load cell is available", "Budget"] { tab.click(step) }
+  tab.click(css(".part-0 .choice"))
+  tab.click("Give it 66.2%")
+  expect choices(tab)[0] == "Budget cell"
+}
+
+test "a share isn't given if, unknown to this tab, another has made it choose something else" {
+  tab = open_tab("/")
+  var own = with_budget_cell()
+  own.setup.instruments[0].is_available = false
+  tab.store(:local, "study", json.encode(own))
+  tab.click(css(".part-0 .choice"))
+  tab.store(:local, "study", json.encode(with_budget_cell()), is_heard: false)
+  tab.click("Give it 66.2%")
+  expect shares(tab)[0] == "30.0" and tab.is_disabled("Undo")
+  expect tab.has_text(css(".toast"), "Another tab has changed the study")
+  expect standings(tab)[2] == "Hobby load cell would win"
 }
