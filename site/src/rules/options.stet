@@ -2,7 +2,7 @@
 import ./allowances { allowance }
 import ./instrument { Instrument }
 import ./measurement { Measurement }
-import ./plan { Line }
+import ./plan { Line, Plan }
 import ./setup { Setup, is_in_range }
 import ./split { Split, whole }
 
@@ -18,6 +18,15 @@ pub data Option { instrument: Instrument, standing: Standing }
 
 // The cheapest come first. `slid_from` is the split that the measurement's slider starts from.
 pub fn options(setup: Setup, line: Line, slid_from: Split) -> List<Option> {
+  // A share is offered for an instrument only if the budget would then choose that very one.
+  claim every option in result {
+    if option.standing is :needs_share(share)
+        and slid_from.moved(Int(line.measurement), share) returns moved
+        and Plan(setup, moved) returns made {
+      made.lines[Int(line.measurement)].choice?.id == option.instrument.id
+    }
+  }
+
   setup.instruments
     .filter(it => it.kind == line.measurement.kind)
     .sorted_by(it => it.cost)
