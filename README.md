@@ -56,6 +56,9 @@ tab has changed since it opened.
   ±2.12 to ±2.58 mm. It can happen without locks too. The total is still kept.
 - **Each share gets its own cheapest instrument,** even where another in the kit could stand in for
   it. So the cheapest split isn't always the cheapest kit that would do.
+- **"Give it …%" always chooses the instrument that it's beside.** If an instrument could be given
+  enough share but another would then be chosen, its row has no button, and names the one that wins at
+  the least such share.
 - **The hint** under the budget covers nothing until a share has moved. It then stays in sight, to
   say what the move did.
 - **A touch that scrolls changes nothing,** even if it starts on a slider or the chart. So under a
@@ -168,6 +171,7 @@ the rules are about the readings' own speed.
 | An allowance is exactly the largest error that its share has room for. | allowances.stet |
 | An instrument is within its allowance just when its ± is within the limit in the reading's own unit, except within a thousandth of a part per million of a tie. That's before either is rounded to be shown. | setup.stet |
 | A row says "None is in range" just when no instrument is, not even one that's switched off. | options.stet |
+| A share is offered for an instrument only if moving the slider there chooses that very one. That it's offered whenever one would, that it's the least, and which winner is named otherwise, are only tested. | options.stet |
 | Saving an instrument replaces no data sheet but the one that was being edited. | study.stet |
 | An instrument from the form or from a file has some part of its accuracy above zero. That a sound one is accepted, and which one is named, are only tested. | data_sheet.stet, study.stet |
 | **Replacing a study** | |
@@ -220,8 +224,8 @@ and the readings and each instrument's error at other speeds. The proofs end at 
 rules return, so page tests check that the controls call the right rule, and that its figures are
 rounded and drawn rightly.
 
-**Also only tested** are that Even out makes the shares equal, the share that a losing instrument
-would need, how many figures a ± has, the order of the headlines, the full scale that's shown,
+**Also only tested** are that Even out makes the shares equal,
+how many figures a ± has, the order of the headlines, the full scale that's shown,
 saving from several tabs, undo, scrolling by touch (emulated, and not on a real phone), that an answer for the test speeds is withdrawn after a change, its
 shopping list, how long it takes, and the rest of the forms and files.
 

@@ -7,6 +7,7 @@ import ./rules/entry { Entry }
 import ./rules/instrument { Instrument, Name }
 import ./rules/kit { Kit }
 import ./rules/measurement { Measurement }
+import ./rules/options { chosen_at }
 import ./rules/plan { Plan }
 import ./rules/readings { Flow }
 import ./rules/replacement { Replacement, Reply }
@@ -158,6 +159,15 @@ pub fn move_share(part: Part, wanted: Int) {
   if from == now.split { return set_split(to, :slider(part)) }
   if to == from { @latest_move = none }
   @store.set(Study { ..now, split: to })
+}
+
+// Returns false if that share no longer chooses the instrument, as another tab has changed the study.
+pub fn give_share(measurement: Measurement, share: Int, instrument_id: Int) -> Bool {
+  now = newest()
+  chosen = chosen_at(now.setup, starting_split(Int(measurement)), measurement, share)
+  if chosen?.id != instrument_id { return false }
+  move_share(Int(measurement), share)
+  true
 }
 
 pub fn even_out() { set_split(newest().split.evened(), :evening) }

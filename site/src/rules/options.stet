@@ -10,7 +10,8 @@ pub type Standing =
   | chosen
   | also_meets
   | needs_share(Int)
-  | too_coarse  // No share that the slider can reach would be enough.
+  | beaten_by(Instrument)  // This is chosen instead, as soon as the share is enough.
+  | too_coarse             // No share that the slider can reach would be enough.
   | out_of_range
   | unavailable
 
@@ -46,7 +47,22 @@ fn standing(setup: Setup, line: Line, slid_from: Split, offered: Instrument) -> 
     allowance(setup.allowed(), slid_from.moved(part, share).shares, setup.sources, part) < error
   })
 
-  if needed <= whole { :needs_share(needed) } else { :too_coarse }
+  if needed > whole { return :too_coarse }
+
+  // A larger share would only let in more rivals.
+  winner =
+    chosen_at(setup, slid_from, measurement, needed) else panic("that share is enough for one")
+  if winner.id == offered.id { :needs_share(needed) } else { :beaten_by(winner) }
+}
+
+// The instrument that's chosen once a measurement's slider has been moved to a share.
+pub fn chosen_at(
+  setup: Setup,
+  slid_from: Split,
+  measurement: Measurement,
+  share: Int,
+) -> Instrument? {
+  Plan(setup, slid_from.moved(Int(measurement), share)).lines[Int(measurement)].choice
 }
 
 pub table Shortfall | label: Str {

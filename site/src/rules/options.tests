@@ -30,7 +30,7 @@ fn expect_right_offers(seed: u32) {
     if lines.find_where(it => it.choice == option.instrument) is some(share) {
       expect option.standing == :needs_share(share)
     } else if lines.first_where(it => error <= it.allowance) is some(enough) {
-      expect option.standing is not :needs_share(_) | :too_coarse and enough.choice is not none
+      expect option.standing is :beaten_by(winner) and winner == enough.choice
     } else {
       expect option.standing == :too_coarse
     }

@@ -52,3 +52,9 @@ li div {
 
 li > :last-child { flex: none }
 b { font-weight: 600 }
+
+.winner {
+  max-width: 45%;
+  overflow-wrap: anywhere;
+  text-align: right;
+}

@@ -2,6 +2,7 @@
 import icons { Icon }
 import widgets/floating
 import widgets/menus
+import widgets/toasts
 import ../rules/measurement { Measurement }
 import ../rules/options { Option, options, shortfall }
 import ../rules/plan { Line }
@@ -56,20 +57,23 @@ view OptionRow(option: Option, measurement: Measurement, figure_count: Int) {
     plus_minus(workspace.setup.uncertainty(@offered, measurement), measurement, figure_count)
   }
 
+  fn give(share: Int) {
+    if workspace.give_share(measurement, share, @offered.id) {
+      menus.close_popover()
+    } else {
+      toasts.show("Another tab has changed the study, so no share was moved.", kind: :warning)
+    }
+  }
+
   <li>
     <div><b>{@offered.name}</b><small>"{@detail} · {price_tag(@offered)}"</small></div>
     match option.standing {
       :chosen => <span class="badge success">"Chosen"</span>
       :also_meets => <span class="badge">"Good enough"</span>
-      :needs_share(share) => <button
-        class="small"
-        on.click={
-          workspace.move_share(Int(measurement), share)
-          menus.close_popover()
-        }
-      >
+      :needs_share(share) => <button class="small" on.click={give(share)}>
         "Give it {tenths(share)}%"
       </button>
+      :beaten_by(winner) => <small class="winner">"{winner.name} would win"</small>
       :too_coarse => <span class="badge warning">"Too coarse"</span>
       :out_of_range => <span class="badge danger">"Out of range"</span>
       :unavailable => <span class="badge">"Not available"</span>
