@@ -43,3 +43,26 @@ test "with nothing allowed, there's nothing to draw" {
   enter(tab, "Wing A in N", "1.475")
   expect drawn(tab, "1") == [""]
 }
+
+fn shoestring(tab: BrowserTab, part: Str) -> Text { tab.texts(css(".kit-1 .{part}")).join("") }
+
+test "before the dot is moved, a kit that's out of range at its speed says so" {
+  tab = open_tab("/")
+  enter(tab, "Dynamic pressure in Pa", "999")
+  enter(tab, "Temperature in °C", "21")
+  tab.click("Wind speeds")
+  expect shoestring(tab, "probed") == "At 40.9 m/s: Pressure transducer out of range"
+  expect shoestring(tab, "summary") == "Good from 37.6 to 40.8 m/s"
+  expect shoestring(tab, "kit-shares") == ""
+}
+
+test "before the dot is moved, a kit that's good enough at its speed says so" {
+  tab = open_tab("/")
+  enter(tab, "Wing A in N", "1.523")
+  enter(tab, "Dynamic pressure in Pa", "542")
+  tab.click("Wind speeds")
+  expect shoestring(tab, "probed") == "At 30.1 m/s: ±1.60%, good enough"
+  expect shoestring(tab, "summary") == "Good from 30.1 to 40.8 m/s"
+  expect shoestring(tab, "kit-shares")
+    == "Shares of the allowed error: Drag force 52% (the most) · Dynamic pressure 17% · Air pressure 2% · Air temperature 5% · Chord 16% · Span 8% · Unused 0%"
+}
