@@ -1,5 +1,8 @@
+import json
+import random
 import test_tabs { BrowserTab, css, open_tab }
 import ../helpers { answer, enter }
+import ../rules/study { example_study }
 
 with test_tabs
 
@@ -65,4 +68,45 @@ test "before the dot is moved, a kit that's good enough at its speed says so" {
   expect shoestring(tab, "summary") == "Good from 30.1 to 40.8 m/s"
   expect shoestring(tab, "kit-shares")
     == "Shares of the allowed error: Drag force 52% (the most) · Dynamic pressure 17% · Air pressure 2% · Air temperature 5% · Chord 16% · Span 8% · Unused 0%"
+}
+
+// The numbers in a text, apart from percentages.
+fn speeds_in(text: Str) -> List<F64> { text.split(' ').list().filter_map(it => it.to_float()) }
+
+test "wherever the readings or the top speed put the dot, all is said of just the speed that's shown" {
+  set_time_limit(120s)
+  var rng = random.new(1)
+  tab = open_tab("/")
+  for round in 0..16 {
+    // These are near an end of a kit's good speeds, or below the slowest that's tried.
+    var study = example_study()
+    edit entered = study.setup.readings
+    entered.temperature = 15.0 + 10.0 * rng.float()
+    match round % 4 {
+      0 => entered.dynamic_pressure = 998.0 + 4.0 * rng.float()
+      1 => (entered.drag_a, entered.dynamic_pressure) = (1.523, 541.0 + 2.0 * rng.float())
+      2 => entered.top_speed = 29.0 + 0.4 * rng.float()
+      else => (entered.dynamic_pressure, entered.air_pressure, entered.temperature) =
+        (0.1, 2000.0, -200.0)
+    }
+
+    nearest = List
+        .filled_by(600, i => F64(i + 1) / 10.0)
+        .filter(it => it <= entered.top_speed)
+        .min_by(it => (it - entered.speed()).abs())
+      else panic("no speed is tried")
+    tab.store(:local, "study", json.encode(study))
+    for section in ["Budget", "Wind speeds"] { tab.click(section) }
+    _ = answer(tab)
+    for kit in [".kit-1", ".kit-2", ".kit-3"] {
+      verdict = tab.texts(css("{kit} .probed")).join("")
+      ends = speeds_in(tab.texts(css("{kit} .summary")).join(""))
+      expect speeds_in(verdict) == [nearest]
+      expect verdict.ends_with("good enough") == ends.chunks(2).any(it => it[0] <= nearest <= it[1])
+    }
+
+    unmoved = tab.texts(css(".findings, .kit-shares"))
+    for speed in ["5", nearest.to_fixed(1)] { tab.type("Wind speed to look at", speed) }
+    expect tab.texts(css(".findings, .kit-shares")) == unmoved
+  }
 }
