@@ -115,6 +115,8 @@ tab has changed since it opened.
 - **Every kit under Wind speeds has a line of shares,** the cheapest kit included. It's of that kit's
   own instruments at the dot's speed, whatever the sliders say. A kit that's out of range there, or
   has lost an instrument, has none.
+- **All that's said of a kit at the dot is worked out at exactly the speed that's shown.** The dot is
+  always at one of the speeds that are tried. Until it's moved, that's the nearest to the readings' speed.
 - **The shares are of the allowed error,** in the budget's order, and then comes Unused, which takes in
   the reserve. If the kit is too coarse, the line says that they're of its own error, and has no Unused.
 - **A kit's line always totals exactly 100.** Each share is rounded to the nearest whole percent, with
@@ -204,6 +206,7 @@ the rules are about the readings' own speed.
 | A kit's instruments for chord and span get a warning just when they're the same one, and the two aren't in one common source. It names that instrument. That every kit shows it is only tested. | setup.stet |
 | Every 0.1 m/s is tried, up to the top speed, and a kit's strip leaves none out. | speeds.stet |
 | A kit counts as good at a speed just when the readings there are all in range and its combined error is within what's allowed. An instrument that's named as out of range really is. | speeds.stet |
+| The dot goes to the nearest speed that's tried, but for a float's rounding, and a kit is good enough there just when that's among its good speeds. That the cards use the dot's speed is only tested. | speeds.stet |
 | A kit with all its instruments has shares at a speed just when they're in range there. The shares total exactly 100, and have an unused part just when the kit isn't too coarse. | usage.stet |
 | Each share is less than a percentage point from its exact part of the allowed error, or of the kit's own if it's too coarse. They're the nearest percents, with halves going up, whenever those total 100. | usage.stet |
 | The measurement that stands out uses the most before rounding, and a tie goes to the first. Once an instrument's error reaches 1000%, as in a very light wind, this rule and the one above are only tested. | usage.stet |

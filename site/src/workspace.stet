@@ -161,7 +161,8 @@ pub fn move_share(part: Part, wanted: Int) {
   @store.set(Study { ..now, split: to })
 }
 
-// Returns false if that share no longer chooses the instrument, as another tab has changed the study.
+// Returns false if that share no longer chooses the instrument, as another tab has changed the
+// study.
 pub fn give_share(measurement: Measurement, share: Int, instrument_id: Int) -> Bool {
   now = newest()
   chosen = chosen_at(now.setup, starting_split(Int(measurement)), measurement, share)

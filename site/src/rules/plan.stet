@@ -1,9 +1,7 @@
 // What a split of the budget comes to: a limit and an instrument for each measurement.
 import ./allowances { allowance, allowances_suffice }
 import ./apportion { apportion }
-import ./combining {
-  combined_error, combined_square, contributions, is_root_of, pooled,
-}
+import ./combining { combined_error, combined_square, contributions, is_root_of, pooled }
 import ./instrument { Dollars, Instrument, cents_for, total_cost }
 import ./measurement { Measurement, measurement_count }
 import ./ppm { Ppm, ppm_per_unit }

@@ -28,9 +28,11 @@ pub fn Setup.unmarked_sharing(self, chord_id: Int?, span_id: Int?) -> Instrument
     @instruments.has(shared) and chord_id == shared.id and span_id == shared.id
   }
 
-  claim (result is not none) == (
-    not is_marked and chord_id is some(id) and span_id == id and @instrument(id)?.kind == :length
-  )
+  claim (result is not none)
+    == (not is_marked
+      and chord_id is some(id)
+      and span_id == id
+      and @instrument(id)?.kind == :length)
 
   if chord_id != span_id or are_linked(@sources, Int(Measurement.chord), Int(Measurement.span)) {
     return none

@@ -76,6 +76,19 @@ pub fn speed_count(top: TopSpeed) -> Int {
   (top * 10.0).floor().to_int_clamped(0, 10_000)
 }
 
+// The position in a sweep whose speed is nearest to this one.
+pub fn nearest_position(speed: F64, top: TopSpeed) -> Int {
+  spec tenths = speed * 10.0
+  claim 0 <= result < speed_count(top)
+  claim every other in 0..speed_count(top) {
+    if 0.0 <= tenths <= 1e9 {
+      (F64(result + 1) - tenths).abs() <= (F64(other + 1) - tenths).abs() + 1e-6
+    }
+  }
+
+  (speed * 10.0).round().to_int_clamped(1, speed_count(top)) - 1
+}
+
 pub fn sweep(setup: Setup, lineup: Lineup) -> List<Trial> {
   // It ends at the last tenth that isn't past the top speed.
   claim F64(result.size) == (setup.readings.top_speed * 10.0).floor()
@@ -112,4 +125,15 @@ pub fn stretches(trials: [Trial]) -> List<Stretch> {
   }
 
   found
+}
+
+// The harm would be to call a kit good enough at the dot when its good speeds say otherwise.
+pub proof fn the_dot_agrees_with_the_good_speeds(setup: Setup, lineup: Lineup, speed: F64) {
+  spec dot = nearest_position(speed, setup.readings.top_speed)
+  claim if trial(setup, lineup, speed_at(dot)) returns tried
+      and sweep(setup, lineup) returns trials
+      and stretches(trials) returns parts {
+    (tried.fitness == :good)
+      == any part in parts { part.fitness == :good and part.first <= dot <= part.last }
+  }
 }

@@ -13,7 +13,7 @@ import ./kit_naming { KitNaming }
 import ./shopping_list { ShoppingList }
 import ./wording { money, percent, tenths }
 
-pub view FoundKit(goal: Goal, probed_speed: F64) {
+pub view FoundKit(goal: Goal, dot: Int) {
   task search {
     restart on workspace.request
 
@@ -54,7 +54,7 @@ pub view FoundKit(goal: Goal, probed_speed: F64) {
           name="The cheapest kit"
           instrument_ids={lineup.map(it => it.id)}
           lineup={lineup}
-          probed_speed={probed_speed}
+          dot={dot}
         >
           <SaveFound lineup={lineup}/>
         </KitCard>

@@ -15,7 +15,7 @@ pub view KitCard(
   name: Str,
   instrument_ids: [Int],
   lineup: Lineup?,
-  probed_speed: F64,
+  dot: Int,
   children: view(),
   ...li,
 ) {
@@ -45,7 +45,7 @@ pub view KitCard(
       span_id={instrument_ids[Int(Measurement.span)]}
     />
     if lineup is some(found) {
-      <Speeds lineup={found} probed_speed={probed_speed}/>
+      <Speeds lineup={found} dot={dot}/>
     } else {
       <p class="danger summary">
         "One of its instruments has been removed, or now measures something else."
@@ -54,16 +54,16 @@ pub view KitCard(
   </li>
 }
 
-view Speeds(lineup: Lineup, probed_speed: F64) {
+view Speeds(lineup: Lineup, dot: Int) {
   live parts = stretches(sweep(workspace.setup, lineup))
-  live probed = trial(workspace.setup, lineup, probed_speed)
-  live shares = usage_at(workspace.setup, lineup, probed_speed)
+  live probed = trial(workspace.setup, lineup, speed_at(dot))
+  live shares = usage_at(workspace.setup, lineup, speed_at(dot))
   live names = distinct(lineup).map(it => marked_name(it))
 
   <p class="findings">
     <strong class="summary">{good_speeds(@parts)}</strong>
     <span class="probed" class.danger={@probed.fitness != :good}>
-      "At {probed_speed.to_fixed(1)} m/s: {outcome(@probed, lineup)}"
+      "At {speed_at(dot).to_fixed(1)} m/s: {outcome(@probed, lineup)}"
     </span>
   </p>
   <div class="strip">

@@ -3,7 +3,7 @@ import icons { Icon }
 import widgets/toasts
 import ../finder
 import ../rules/kit { Kit }
-import ../rules/speeds { Lineup }
+import ../rules/speeds { Lineup, nearest_position }
 import ../workspace
 import ./found_kit { FoundKit }
 import ./kit_card { KitCard }
@@ -15,10 +15,11 @@ import ./speed_fields { SpeedFields }
 const color_count = 6
 
 pub view Kits(on.load) {
-  // Until the slider is moved, it's at the speed of the readings.
+  // The dot is a position in a sweep, so it's always at a speed that's tried. Until it's moved,
+  // that's the nearest to the readings' speed.
   var picked_speed: F64? = none
   live entered = workspace.setup.readings
-  live speed = min(@picked_speed else @entered.speed(), @entered.top_speed)
+  live dot = nearest_position(@picked_speed else @entered.speed(), @entered.top_speed)
   live unsaved = if workspace.saved_as is none {
     Lineup.of(workspace.current_plan.chosen())
   } else {
@@ -26,8 +27,8 @@ pub view Kits(on.load) {
   }
 
   <div class="requirements"><SpeedFields/><PinFields/></div>
-  <SpeedChart curves={curves(@unsaved)} probed_speed={@speed} on.probe={@picked_speed = value}/>
-  if workspace.goal is some(goal) { <FoundKit goal={goal} probed_speed={@speed}/> }
+  <SpeedChart curves={curves(@unsaved)} dot={@dot} on.probe={@picked_speed = value}/>
+  if workspace.goal is some(goal) { <FoundKit goal={goal} dot={@dot}/> }
   <ul class="kits">
     if @unsaved is some(lineup) {
       <KitCard
@@ -35,7 +36,7 @@ pub view Kits(on.load) {
         name="The budget's kit, not yet saved"
         instrument_ids={lineup.map(it => it.id)}
         lineup={lineup}
-        probed_speed={@speed}
+        dot={@dot}
       ></KitCard>
     }
     for saved in workspace.current.kits {
@@ -44,7 +45,7 @@ pub view Kits(on.load) {
         name={saved.name}
         instrument_ids={saved.instrument_ids}
         lineup={saved.lineup(workspace.setup)}
-        probed_speed={@speed}
+        dot={@dot}
       >
         <KitButtons saved={saved} on.load={on.load()}/>
       </KitCard>

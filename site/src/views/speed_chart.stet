@@ -21,7 +21,8 @@ fn x(speed: F64) -> F64 { speed / @top_speed * 100.0 }
 
 fn y(multiple_of_allowed: F64) -> F64 { 100.0 - multiple_of_allowed / headroom * 100.0 }
 
-pub view SpeedChart(curves: [Curve], probed_speed: F64, on.probe: F64) {
+pub view SpeedChart(curves: [Curve], dot: Int, on.probe: F64) {
+  live speed = speed_at(dot)
   live band =
     workspace.goal.map(it => (x(from_tenths(it.speeds.slowest)), x(from_tenths(it.speeds.fastest))))
 
@@ -52,7 +53,7 @@ pub view SpeedChart(curves: [Curve], probed_speed: F64, on.probe: F64) {
         <line class="grid" x1="0" x2="100" y1={y(2.0)} y2={y(2.0)}/>
         <line class="limit-line" x1="0" x2="100" y1={y(1.0)} y2={y(1.0)}/>
         for i, curve in curves key i { <ErrorLine curve={curve}/> }
-        <line class="probe" x1={x(probed_speed)} x2={x(probed_speed)} y1="0" y2="100"/>
+        <line class="probe" x1={x(@speed)} x2={x(@speed)} y1="0" y2="100"/>
       </svg>
       <span class="level" style.top="{y(2.0)}%">"±{percent(@allowed * 2.0)}"</span>
       <span class="level allowed" style.top="{y(1.0)}%">"±{percent(@allowed)} allowed"</span>
@@ -62,7 +63,7 @@ pub view SpeedChart(curves: [Curve], probed_speed: F64, on.probe: F64) {
         min="0.1"
         max={@top_speed}
         step="0.1"
-        position={probed_speed}
+        position={@speed}
         on.slide={on.probe(value)}
       />
     </div>
