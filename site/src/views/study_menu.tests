@@ -338,6 +338,8 @@ test "a file is refused if it pins an instrument that's missing or of the wrong 
   tab = open_tab("/")
   sound = json.encode(example_with(:pin))
   open_study(tab, sound.replace(`"pins":[3,`, `"pins":[` + each("99,", "16,")))
-  expect tab.has_text(css(".toast"), "may pin only an instrument that it lists")
+  expect tab.texts(css(".toast span")) == [
+    "That file isn't a study from this page, so nothing has changed. The file may pin only an instrument that it lists, of the measurement's kind.",
+  ]
   expect tab.is_disabled("Undo")
 }
