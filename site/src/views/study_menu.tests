@@ -343,3 +343,18 @@ test "a file is refused if it pins an instrument that's missing or of the wrong 
   ]
   expect tab.is_disabled("Undo")
 }
+
+test "whatever is wrong with a file, the reason starts with the field or with the file" {
+  tab = open_tab("/")
+  sound = json.encode(example_study())
+  (text, reason): (Text, Str) = each(
+    ("", ". The file must be JSON, but is empty."),
+    ("hello", ". The file must be JSON, but has a syntax error at byte 0."),
+    ("[]", ". The file must be an object."),
+    (sound.replace(`"id":12`, `"id":11`), `. The file breaks a rule on "setup" and "kits".`),
+    (sound.replace(`"pins":[null,`, `"pins":[`), `: "pins": must have exactly 6 items`),
+  )
+  open_study(tab, text)
+  expect tab.texts(css(".toast span"))
+    == ["That file isn't a study from this page, so nothing has changed{reason}"]
+}
