@@ -70,6 +70,8 @@ action open_file(file: File) {
   opened = Study.from_file(text) catch e {
     reason = match e {
       PerfectInstrument(found) => "That file gives {found.name} no error, so nothing has changed. No instrument is perfect, so give it at least one part of its accuracy."
+      json.Error(fault) if fault.path.is_empty() =>
+        "That file isn't a study from this page, so nothing has changed. The file {fault.reason}."
       json.Error(fault) => "That file isn't a study from this page, so nothing has changed: {fault}"
     }
 
