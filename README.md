@@ -78,6 +78,8 @@ tab has changed since it opened.
 - **The answer is only for the budget that was asked about,** and is one step to undo. If the readings,
   sources, instruments, shares or locks change first, here or in another tab, the search ends and says
   so. Changes to the test speeds, the pins and the saved kits leave it running, and are kept.
+- **If the answer comes while the budget's kit is being named,** that dialog closes and says why, so
+  that the name doesn't go to another kit.
 - **Most lists of 100 instruments take a second or two at most. Some can still be slow,** if they have
   many grades of most kinds, each dearer and more accurate than the last:
   - With a locked share in a common source, it may take several seconds. It takes far longer if one

@@ -26,6 +26,16 @@ pub view SaveKit() {
   var is_naming = false
   live cost = workspace.current_plan.cost()
 
+  // Otherwise the name would go to a kit that had taken this one's place behind the dialog.
+  task close_on_answer {
+    run while @is_naming
+
+    seen = workspace.current_split
+    await until workspace.current_split != seen and workspace.latest_move?.cause == :search
+    toasts.show("The search has changed the budget's kit, so nothing was saved.", kind: :warning)
+    @is_naming = false
+  }
+
   fn save(name: Name) {
     if workspace.save_kit(name) {
       toasts.show("Saved {name} under Wind speeds.", kind: :success)

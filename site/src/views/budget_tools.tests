@@ -123,3 +123,17 @@ test "an answer that comes while the page asks about replacing the study isn't b
   wait(1s)
   expect tab.has_text(css("dialog [role=alert]"), "The search has changed the study since")
 }
+
+test "a name that's meant for the kit before an answer doesn't go to the one after it" {
+  tab = open_tab("/")
+  enter(tab, "Wing A in N", "1.488")
+  find_cheapest(tab)
+  enter(tab, "Wing A in N", "1.5")
+  for step in ["Find the cheapest split", "Save the budget's kit"] { tab.click(step) }
+  expect tab.is_visible("Kit name")
+  wait(1s)
+  expect not tab.is_visible("Kit name") and tab.has_text(css(".toast"), "nothing was saved")
+  tab.click("Save the budget's kit")
+  enter(tab, "Kit name", "Cheapest")
+  expect saved(tab)?.kits.last()?.name == "Cheapest"
+}
