@@ -99,6 +99,14 @@ CANCEL_THE_SPLIT = "(async () => {" + BUDGET_HELPERS + """
   return [longest, price() == before && button("Undo").disabled];
 })()"""
 
+# Searches when the worker's script is missing, and gives whether the price is then as it was.
+LOSE_THE_WORKER = "(async () => {" + BUDGET_HELPERS + """
+  window.Worker = class extends Worker { constructor(_, options) { super("/missing.js", options) } };
+  button("Find the cheapest split").click();
+  while (!says("The search couldn't be loaded") || says("Searching for")) await pause();
+  return price() == before;
+})()"""
+
 
 class Browser:
     def __init__(self, profile):
@@ -166,6 +174,7 @@ if __name__ == "__main__":
             longest, is_unchanged = browser.run(address, slow, CANCEL_THE_SPLIT)
             print(f"{longest:.0f} ms: the longest pause during a slow search")
             assert longest <= 1000 and is_unchanged
+            assert browser.run(address, slow, LOSE_THE_WORKER)
         finally:
             browser.process.terminate()
             browser.process.wait()
