@@ -85,9 +85,9 @@ tab has changed since it opened.
   - With a locked share in a common source, it may take several seconds. It takes far longer if one
     instrument could read both chord and span, but is chosen only when the locked one's partner has a
     very large share. With 24 grades of four kinds, the Long caliper and the Measuring arm, and the
-    chord locked at 1% in source A, it takes about 30 s.
+    chord locked at 1% in source A with the span, it takes about 30 s.
   - Otherwise the time grows with the number of kits that would do, most of all if even the cheapest
-    instrument for chord or span is dear. That list takes about 4 s with 50 grades.
+    instrument for chord or span is dear. That list, unlocked, takes 1.3 s, and 4 s with 50 grades.
 - **If the search's script can't be loaded,** as when the connection has gone, the page says so and
   doesn't search, since searching without it could freeze the page.
 
@@ -208,7 +208,7 @@ the rules are about the readings' own speed.
 | A kit's instruments for chord and span get a warning just when they're the same one, and the two aren't in one common source. It names that instrument. That every kit shows it is only tested. | setup.stet |
 | Every 0.1 m/s is tried, up to the top speed, and a kit's strip leaves none out. | speeds.stet |
 | A kit counts as good at a speed just when the readings there are all in range and its combined error is within what's allowed. An instrument that's named as out of range really is. | speeds.stet |
-| The dot goes to the nearest speed that's tried, but for a float's rounding, and a kit is good enough there just when that's among its good speeds. That the cards use the dot's speed is only tested. | speeds.stet |
+| The dot goes to the nearest speed that's tried, but for a float's rounding, and a kit is good enough there just when that's among its good speeds. That it starts from the readings' speed, and that the cards use it, are only tested. | speeds.stet |
 | A kit with all its instruments has shares at a speed just when they're in range there. The shares total exactly 100, and have an unused part just when the kit isn't too coarse. | usage.stet |
 | Each share is less than a percentage point from its exact part of the allowed error, or of the kit's own if it's too coarse. They're the nearest percents, with halves going up, whenever those total 100. | usage.stet |
 | The measurement that stands out uses the most before rounding, and a tie goes to the first. Once an instrument's error reaches 1000%, as in a very light wind, this rule and the one above are only tested. | usage.stet |
@@ -229,17 +229,18 @@ and the readings and each instrument's error at other speeds. The proofs end at 
 rules return, so page tests check that the controls call the right rule, and that its figures are
 rounded and drawn rightly.
 
-**Also only tested** are that Even out makes the shares equal,
-how many figures a ± has, the order of the headlines, the full scale that's shown,
-saving from several tabs, undo, scrolling by touch (emulated, and not on a real phone), that an answer for the test speeds is withdrawn after a change, its
-shopping list, how long it takes, and the rest of the forms and files.
+**Also only tested** are that Even out makes the shares equal, how many figures a ± has, the order of
+the headlines, the full scale that's shown, saving from several tabs, undo, scrolling by touch
+(emulated, and not on a real phone), that an answer for the test speeds is withdrawn after a change,
+its shopping list, how long the searches take, and the rest of the forms and files.
 
 Besides their proofs, the cheapest split is compared with trying every split, on drawn setups with
 locks and mixed sources, and the headline with trying every kit. The search for the cheapest kit is
 compared with trying every kit at every speed. test/large_catalog.py times that search on 100
 instruments in the built page, where it takes about 0.1 s. It also holds the cheapest split to five
 seconds on four lists of up to 98, and cancels a slow one. The example kits' shares are compared with
-a plain model at every speed. Which shares are rounded the other way to total 100 is only tested.
+a plain model at every speed, and each "Give it …%" with trying every position of its slider. Which
+shares are rounded the other way to total 100 is only tested.
 
 **Checked as the page runs:** no two instruments or kits in a study have the same id, which the
 proof about saved kits relies on, and every pin is of a listed instrument of the right kind. A saved
@@ -260,4 +261,5 @@ chart above them. The question before a study is replaced is an AlertDialog, sin
 has no room for a download that leaves it open. The test speeds are two fields and not a
 widgets/range_slider, which can't be empty or backward. A pin is a plain select and not a
 widgets/combobox, since it's one choice from a short list. Stet has no part for charts, so those are
-drawn by hand.
+drawn by hand. Every slider is the browser's own, wrapped in views/slider.stet so that a finger can
+scroll over it.

@@ -102,8 +102,7 @@ fn ladder(setup: Setup, start: Split, measurement: Measurement) -> List<Rung> {
 
   var rungs = List<Rung>(), most = max_error
   while most >= 0 and setup.cheapest(measurement, most) is some(chosen) {
-    invariant -1 <= most <= max_error and most < lowest(rungs)
-    invariant every rung in rungs { is_rung(setup, measurement, rung) }
+    // Every limit above `most` that a split can give has a rung already.
     invariant every rival: Split {
       limit = limit_for(setup, rival, Int(measurement))
       if keeps_what_is_held(start, rival) and limit > most {
