@@ -175,7 +175,7 @@ the rules are about the readings' own speed.
 | An allowance is exactly the largest error that its share has room for. | allowances.stet |
 | An instrument is within its allowance just when its ± is within the limit in the reading's own unit, except within a thousandth of a part per million of a tie. That's before either is rounded to be shown. | setup.stet |
 | A row says "None is in range" just when no instrument is, not even one that's switched off. | options.stet |
-| A share is offered for an instrument only if moving the slider there chooses that very one. That it's offered whenever one would, that it's the least, and which winner is named otherwise, are only tested. | options.stet |
+| A share is offered for an instrument only if moving the slider there chooses that very one, which is checked on every call. That it's offered whenever one would, that it's the least, and which winner is named otherwise, are only tested. | options.stet |
 | Saving an instrument replaces no data sheet but the one that was being edited. | study.stet |
 | An instrument from the form or from a file has some part of its accuracy above zero. That a sound one is accepted, and which one is named, are only tested. | data_sheet.stet, study.stet |
 | **Replacing a study** | |
