@@ -19,6 +19,8 @@ pub fn limits(tab: BrowserTab) -> List<Text> { tab.texts(css(".limit strong")) }
 
 pub fn choices(tab: BrowserTab) -> List<Text> { tab.texts(css(".choice strong")) }
 
+pub fn hint(tab: BrowserTab) -> Text { tab.texts(css(".gist")).join("") }
+
 pub const searching = "Searching for the cheapest split…"
 
 pub fn find_cheapest(tab: BrowserTab) {

@@ -1,6 +1,6 @@
 import json
 import test_tabs { BrowserTab, css, open_tab, wait }
-import ../helpers { choices, enter, find_cheapest, headline, searching, shares, slide }
+import ../helpers { choices, enter, find_cheapest, headline, hint, searching, shares, slide }
 import ../rules/study { Study, example_study }
 
 with test_tabs
@@ -136,4 +136,12 @@ test "a name that's meant for the kit before an answer doesn't go to the one aft
   tab.click("Save the budget's kit")
   enter(tab, "Kit name", "Cheapest")
   expect saved(tab)?.kits.last()?.name == "Cheapest"
+}
+
+test "evening out the example says what that costs, and gives a kit that's saved already" {
+  tab = open_tab("/")
+  tab.click("Even out")
+  expect shares(tab) == ["15.8", "15.8", "15.9", "15.8", "15.9", "15.8", "5.0"]
+  expect hint(tab) == "The unlocked measurements now have even shares. The kit costs $1,160 more."
+  expect tab.is_disabled("Budget's kit saved")
 }

@@ -207,3 +207,12 @@ test "a share isn't given if, unknown to this tab, another has made it choose so
   expect tab.has_text(css(".toast"), "Another tab has changed the study")
   expect standings(tab)[2] == "Hobby load cell would win"
 }
+
+test "an instrument that's switched off says so, and has no button" {
+  tab = open_tab("/")
+  enter(tab, "Percent for Drag force", "1")
+  for step in ["Undo", "Instruments", "Hobby load cell is available", "Budget"] { tab.click(step) }
+  tab.click(css(".part-0 .choice"))
+  expect tab.texts(css(".options b"))[1] == "Hobby load cell"
+  expect standings(tab)[1] == "Not available" and tab.count(css(".options button")) == 0
+}

@@ -195,3 +195,11 @@ test "long names fit a phone" {
   enter(tab, "Kit name", "The kit for all of the fast runs in the spring campaign")
   expect not tab.overflows_horizontally(css("html"))
 }
+
+test "equal test speeds are named as one" {
+  tab = open_speeds()
+  test_at(tab, "30", "30")
+  expect answer(tab) == ["The cheapest kit for 30.0 m/s is $565, with ±1.60% at 30.0 m/s."]
+  expect tab.is_disabled("Saved as Shoestring")
+  expect coverages(tab) == List.filled(4, Text("Covers the test speeds"))
+}

@@ -1,7 +1,8 @@
 import test_tabs { BrowserTab, css, open_tab }
 import ../helpers {
-  coverages, empty_the_reserve, enter, found_price, headline, shares, slide, test_at,
+  coverages, empty_the_reserve, enter, found_price, headline, hint, shares, slide, test_at,
 }
+import ../rules/split { part_count, part_label }
 
 with test_tabs
 
@@ -14,6 +15,11 @@ fn open_kits() -> BrowserTab {
 fn titles(tab: BrowserTab) -> List<Text> { tab.texts(css(".kits h3")) }
 
 fn summaries(tab: BrowserTab) -> List<Text> { tab.texts(css(".kits .summary")) }
+
+fn locked(tab: BrowserTab) -> List<Text> {
+  labels = List.filled_by(part_count, part => Text(part_label(part)))
+  labels.filter(label => tab.attribute("Lock {label}", "aria-pressed") == "true")
+}
 
 test "each kit's good speeds match a calculation by hand" {
   tab = open_kits()
@@ -134,4 +140,31 @@ test "a kit doesn't use an instrument that now measures something else" {
   tab.click("Save")
   tab.click("Wind speeds")
   expect summaries(tab)[1].ends_with("or now measures something else.")
+}
+
+test "loading a kit's shares brings its locks too, says what that costs, and is one step to undo" {
+  tab = open_tab("/")
+  for step in ["Lock Drag force", "Wind speeds", "Load shares of Light winds"] { tab.click(step) }
+  expect shares(tab) == ["6.0", "6.0", "2.0", "3.0", "4.0", "2.0", "77.0"]
+  expect locked(tab) == ["Reserve"]
+  expect hint(tab)
+    == "These are the shares that Light winds was saved with. The kit costs $1,830 more."
+  tab.click("Undo")
+  expect shares(tab) == ["30.0", "30.0", "4.0", "6.0", "17.0", "8.0", "5.0"]
+  expect locked(tab) == ["Drag force", "Reserve"]
+}
+
+test "both kits are saved under the names that are suggested, and a new name is trimmed" {
+  tab = open_kits()
+  for step in ["Save the budget's kit", "Save"] { tab.click(step) }
+  expect tab.is_visible("Saved Kit 4 under Wind speeds.")
+  expect found_price(tab) == "$1,660"
+  for step in ["Save the cheapest kit", "Save"] { tab.click(step) }
+  expect tab.is_visible("Saved Kit 5.")
+  expect titles(tab)[3..] == ["Kit 4 $900", "Kit 5 $1,660"]
+  tab.click("Rename Kit 4")
+  enter(tab, "Kit name", "  Spring runs ")
+  expect tab.stored(:local, "study")?.contains(`"name":"Spring runs"`) == true
+  tab.click("Undo")
+  expect titles(tab)[3..] == ["Kit 4 $900", "Kit 5 $1,660"]
 }

@@ -110,3 +110,13 @@ test "wherever the readings or the top speed put the dot, all is said of just th
     expect tab.texts(css(".findings, .kit-shares")) == unmoved
   }
 }
+
+test "a lower top speed holds the dot back, and a higher one lets it return to where it was put" {
+  tab = open_chart()
+  tab.type("Wind speed to look at", "45")
+  enter(tab, "Top speed in m/s", "29.16")
+  expect tab.texts(css(".kit-2 .findings > *"))
+    == ["Good from 16.2 to 29.1 m/s", "At 29.1 m/s: ±0.876%, good enough"]
+  enter(tab, "Top speed in m/s", "60")
+  expect tab.texts(css(".kit-2 .probed")) == ["At 45.0 m/s: ±0.719%, good enough"]
+}

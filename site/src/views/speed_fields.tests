@@ -60,3 +60,19 @@ test "test speeds are undone, kept by Clear and saved" {
   tab.click("Wind speeds")
   expect entered_speeds(tab) == ("25.5", "45.0")
 }
+
+test "Undo takes away a refusal only from the field whose value it changes" {
+  tab = open_speeds()
+  for (slowest, chord) in [("25", "310"), ("20.05", "wide")] {
+    enter(tab, "Slowest in m/s", slowest)
+    enter(tab, "Chord in mm", chord)
+  }
+
+  bad_speed = "Enter a speed in whole tenths, from 0.1 up. Still using 25.0."
+  expect tab.texts(role(:alert)) == ["Enter a number from 1 to 100000. Still using 310.", bad_speed]
+  tab.click("Undo")
+  expect tab.value("Chord in mm") == "300" and tab.value("Slowest in m/s") == "20.05"
+  expect tab.texts(role(:alert)) == [bad_speed]
+  tab.click("Undo")
+  expect tab.value("Slowest in m/s") == "20.0" and tab.count(role(:alert)) == 0
+}

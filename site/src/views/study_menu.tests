@@ -3,6 +3,7 @@ import test_tabs { BrowserTab, css, open_tab, role }
 import ../helpers {
   enter, entered_speeds, found_price, headline, open_speeds, pin, pins, shares, slide, test_at,
 }
+import ../rules/instrument { Instrument }
 import ../rules/study { Study, example_study }
 
 with test_tabs
@@ -357,4 +358,20 @@ test "whatever is wrong with a file, the reason starts with the field or with th
   open_study(tab, text)
   expect tab.texts(css(".toast span"))
     == ["That file isn't a study from this page, so nothing has changed{reason}"]
+}
+
+test "if nothing would be lost, the question says what would change" {
+  tab = open_tab("/")
+  enter(tab, "Span in mm", "900")
+  var file = saved(tab)
+  file.set_pin(:drag, 3)
+  open_study(tab, json.encode(file))
+  expect tab.is_visible("Nothing in this study would be lost, but it would gain pins.")
+  tab.click("Open")
+  expect tab.is_visible("Opened the study. Undo brings back what was here.") and saved(tab) == file
+  file.setup.instruments.push(Instrument { ..file.setup.instruments[0], id: 19, name: "Spare" })
+  open_study(tab, json.encode(file))
+  expect tab.is_visible(
+    "Nothing in this study would be lost, but its list of instruments or kits would change."
+  )
 }

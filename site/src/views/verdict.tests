@@ -101,3 +101,11 @@ test "the headline says that no kit can just when trying every kit finds none" {
 
   expect headlines.has(no_kit) and headlines.any(it => it.ends_with("too tight to meet"))
 }
+
+test "one share that's too tight is named" {
+  tab = open_tab("/")
+  enter(tab, "Percent for Drag force", "1")
+  expect headline(tab) == "1 share is too tight to meet"
+  expect tab.texts(css(".verdict p"))
+    == ["Give drag force more of the ±1.67% that's allowed, or add a better instrument."]
+}
