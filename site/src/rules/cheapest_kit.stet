@@ -10,7 +10,6 @@ import ./measurement { Measurement, measurement_count }
 import ./pins { Pins }
 import ./ppm { Ppm }
 import ./speeds { Lineup, errors_at }
-import ./test_speeds { from_tenths }
 
 part proofs/cheapest_kit
 
@@ -158,8 +157,8 @@ fn shelf(request: Request, measurement: Measurement) -> Shelf? {
   }
 
   Goal { setup, speeds, .. } = request.goal
-  slowest = setup.readings.reading_at(measurement, from_tenths(speeds.slowest))
-  fastest = setup.readings.reading_at(measurement, from_tenths(speeds.fastest))
+  slowest = setup.readings.reading_at(measurement, speeds.slowest.meters_per_second())
+  fastest = setup.readings.reading_at(measurement, speeds.fastest.meters_per_second())
   var candidates = List<Candidate>()
   for position, it in setup.instruments {
     invariant every made in candidates { request.describes(Int(measurement), made) }

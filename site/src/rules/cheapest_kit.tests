@@ -3,6 +3,7 @@ import ./example { example_setup }
 import ./measurement { Kind }
 import ./kit_model { drawn_request, hard_setup, model_cheapest, model_covers, request_for }
 import ./setup { Setup }
+import ./tenths { Tenths }
 
 fn ids(request: Request) -> List<Int>? { (try cheapest_kit(request)).map(it => it.id) }
 
@@ -38,7 +39,7 @@ test "a kit that rounding lets through at the slowest speed, but not at the next
   })
 
   var near_misses = 0
-  for slowest in 200..300 {
+  for slowest in Tenths(200)..Tenths(300) {
     var request = request_for(setup, slowest, slowest + 2)
     request.goal.reserve = 0
     expect ids(request) == model_cheapest(request).map(kit => kit.map(it => it.id))

@@ -4,21 +4,22 @@ import ./measurement { Measurement, measurement_count }
 import ./setup { Setup }
 import ./speeds { Lineup, errors_at, is_in_range_at }
 import ./split { whole }
-import ./test_speeds { SpeedRange, from_tenths }
+import ./tenths { Tenths }
+import ./test_speeds { SpeedRange }
 
 pub type Share = Int where 0 <= it <= whole
 
 // What a kit is judged by. Of the budget, only the reserve comes into it.
 pub data Goal { setup: Setup, reserve: Share, speeds: SpeedRange }
 
-pub spec fn Goal.square_at(self, lineup: Lineup, tenths: Int) -> Int {
-  combined_square(errors_at(@setup, lineup, from_tenths(tenths)), @setup.sources)
+pub spec fn Goal.square_at(self, lineup: Lineup, tenths: Tenths) -> Int {
+  combined_square(errors_at(@setup, lineup, tenths.meters_per_second()), @setup.sources)
 }
 
 // Every instrument is in range, and their combined error leaves the `kept` share untouched.
-pub spec fn Goal.is_met_at(self, lineup: Lineup, tenths: Int, kept: Int) -> Bool {
+pub spec fn Goal.is_met_at(self, lineup: Lineup, tenths: Tenths, kept: Int) -> Bool {
   (every i in 0..measurement_count {
-    is_in_range_at(@setup, lineup, from_tenths(tenths), Measurement.all[i])
+    is_in_range_at(@setup, lineup, tenths.meters_per_second(), Measurement.all[i])
   }) and @square_at(lineup, tenths) * whole <= @setup.allowed() * @setup.allowed() * (whole - kept)
 }
 
@@ -32,10 +33,10 @@ pub fn Goal.room(self, kept: Share) -> Int {
   @setup.allowed() * @setup.allowed() * (whole - kept) / whole
 }
 
-pub fn Goal.fits_at(self, lineup: Lineup, tenths: Int, kept: Share) -> Bool {
+pub fn Goal.fits_at(self, lineup: Lineup, tenths: Tenths, kept: Share) -> Bool {
   claim result == @is_met_at(lineup, tenths, kept)
 
-  speed = from_tenths(tenths)
+  speed = tenths.meters_per_second()
   for i, offered in lineup {
     if not offered.covers(@setup.readings.reading_at(Measurement.all[i], speed)) { return false }
   }

@@ -1,11 +1,11 @@
 import ./example { example_kits, example_setup }
-import ./speeds { sweep }
+import ./speeds { Sweep }
 
 fn shoestring() -> Lineup {
   example_kits()[0].lineup(example_setup()) else panic("it's whole")
 }
 
-fn judged(lineup: Lineup, slowest: Int, fastest: Int, reserve: Share) -> Coverage {
+fn judged(lineup: Lineup, slowest: Tenths, fastest: Tenths, reserve: Share) -> Coverage {
   Goal { setup: example_setup(), reserve, speeds: SpeedRange { slowest, fastest } }.coverage(lineup)
 }
 
@@ -23,9 +23,13 @@ test "a kit falls short just when a test speed isn't among its good speeds" (
   count: u8,
   reserve: Share,
 ) {
-  slowest = 250 + Int(first) % 200
-  fastest = slowest + count % 150
-  trials = sweep(example_setup(), shoestring())[slowest - 1..fastest]
-  expect (judged(shoestring(), slowest, fastest, reserve) == :falls_short)
-    == trials.any(it => it.fitness != :good)
+  slowest = Tenths(250 + Int(first) % 200)
+  fastest = slowest + Tenths(count % 150)
+  sweep = Sweep(example_setup(), shoestring())
+  var is_good_throughout = true
+  for speed in slowest..=fastest {
+    if sweep.at(speed).fitness != :good { is_good_throughout = false }
+  }
+
+  expect (judged(shoestring(), slowest, fastest, reserve) == :falls_short) != is_good_throughout
 }

@@ -4,27 +4,28 @@ import ./covering { Goal }
 import ./instrument { Instrument, cents_for }
 import ./measurement { Measurement }
 import ./speeds { Lineup }
-import ./test_speeds { SpeedRange, from_tenths }
+import ./tenths { Tenths }
+import ./test_speeds { SpeedRange }
 
 pub type Finding =
   | kit(Lineup)
   // These have nothing that may be used and is in range at every test speed.
   | unreadable(List<Measurement>)
-  // The lowest slowest speed that has a kit, in tenths of a m/s, and its cheapest kit.
-  | too_slow(Int, Lineup)
+  // The lowest slowest speed that has a kit, and its cheapest kit.
+  | too_slow(Tenths, Lineup)
   | none_even_at_fastest
 
 spec fn has_instrument_for(request: Request, measurement: Measurement) -> Bool {
   Goal { setup, speeds, .. } = request.goal
   any it in setup.instruments {
-    request.allows(it, measurement) and every tenths in speeds.slowest..=speeds.fastest {
-      it.covers(setup.readings.reading_at(measurement, from_tenths(tenths)))
+    request.allows(it, measurement) and every speed in speeds.slowest..=speeds.fastest {
+      it.covers(setup.readings.reading_at(measurement, speed.meters_per_second()))
     }
   }
 }
 
 // Raising the slowest speed to anything below `limit` leaves no kit.
-spec fn has_no_kit_from_below(request: Request, limit: Int) -> Bool {
+spec fn has_no_kit_from_below(request: Request, limit: Tenths) -> Bool {
   every slowest in request.goal.speeds.slowest..=request.goal.speeds.fastest {
     if slowest < limit { starting_at(request, slowest).has_no_kit() }
   }
@@ -85,13 +86,15 @@ proof fn a_kit_reads_everything(request: Request, kit: Lineup) {
   Goal { setup, speeds, .. } = request.goal
   prove every measurement: Measurement {
     request.allows(kit[Int(measurement)], measurement)
-      and every tenths in speeds.slowest..=speeds.fastest {
-        kit[Int(measurement)].covers(setup.readings.reading_at(measurement, from_tenths(tenths)))
+      and every speed in speeds.slowest..=speeds.fastest {
+        kit[Int(measurement)].covers(
+          setup.readings.reading_at(measurement, speed.meters_per_second())
+        )
       }
   }
 }
 
-fn starting_at(request: Request, slowest: Int) -> Request {
+fn starting_at(request: Request, slowest: Tenths) -> Request {
   require 1 <= slowest <= request.goal.speeds.fastest
 
   speeds = SpeedRange { ..request.goal.speeds, slowest }
@@ -105,8 +108,8 @@ fn is_readable(request: Request, measurement: Measurement) -> Bool {
 }
 
 fn stays_in_range(goal: Goal, offered: Instrument, measurement: Measurement) -> Bool {
-  for tenths in goal.speeds.slowest..=goal.speeds.fastest {
-    reading = goal.setup.readings.reading_at(measurement, from_tenths(tenths))
+  for speed in goal.speeds.slowest..=goal.speeds.fastest {
+    reading = goal.setup.readings.reading_at(measurement, speed.meters_per_second())
     if not offered.covers(reading) { return false }
   }
 

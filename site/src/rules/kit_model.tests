@@ -8,9 +8,10 @@ import ./instrument { Dollars, Instrument, total_cost }
 import ./measurement { Measurement }
 import ./pins { no_pins }
 import ./setup { Setup }
+import ./tenths { Tenths }
 import ./test_speeds { SpeedRange }
 
-pub fn request_for(setup: Setup, slowest: Int, fastest: Int) -> Request {
+pub fn request_for(setup: Setup, slowest: Tenths, fastest: Tenths) -> Request {
   Request(Goal { setup, reserve: 50, speeds: SpeedRange { slowest, fastest } }, no_pins)
 }
 
@@ -24,7 +25,7 @@ fn every_kit(request: Request, taken: [Instrument]) -> List<List<Instrument>> {
 }
 
 // The square of a kit's error, which is none if an instrument is out of range.
-fn model_square(setup: Setup, kit: [Instrument], tenths: Int) -> Int? {
+fn model_square(setup: Setup, kit: [Instrument], tenths: Tenths) -> Int? {
   var square = 0, totals = [0, 0, 0, 0]
   for i, it in kit {
     reading = setup.readings.reading_at(Measurement.all[i], F64(tenths) / 10.0)
@@ -64,7 +65,7 @@ pub fn drawn_request(seed: u32) -> Request {
   setup.readings.flow = if rng.below(2) == 0 { :laminar } else { :turbulent }
   setup.sources = List.filled_by(6, _ => Source.all[rng.below(4)])
   slowest = 150 + rng.below(280)
-  speeds = SpeedRange { slowest, fastest: slowest + rng.below(12) }
+  speeds = SpeedRange { slowest: Tenths(slowest), fastest: Tenths(slowest + rng.below(12)) }
   for edit it in setup.instruments {
     it.cost = Dollars.units(rng.below(4) * 5000)
     it.is_available = rng.below(8) > 0

@@ -2,8 +2,8 @@
 import ./combining { combined_error, combined_square, contributions, is_root_of }
 import ./instrument { Instrument }
 import ./measurement { Measurement, measurement_count }
-import ./readings { TopSpeed }
 import ./setup { Setup }
+import ./tenths { Tenths, fastest_tried, nearest_tried, slowest_tried }
 
 // There's one for each measurement, in order.
 pub type Lineup = List<Instrument> where it.size == measurement_count
@@ -67,60 +67,50 @@ pub fn trial(setup: Setup, lineup: Lineup, speed: F64) -> Trial {
   }
 }
 
-// A sweep tries every tenth of a meter a second, from 0.1 up.
-pub fn speed_at(position: Int) -> F64 { F64(position + 1) / 10.0 }
+// How a kit does at every speed that's tried.
+pub type Sweep { trials: List<Trial> }
 
-pub fn speed_count(top: TopSpeed) -> Int {
-  claim 10 <= result <= 3400 and F64(result) == (top * 10.0).floor()
-
-  (top * 10.0).floor().to_int_clamped(0, 10_000)
-}
-
-// The position in a sweep whose speed is nearest to this one.
-pub fn nearest_position(speed: F64, top: TopSpeed) -> Int {
-  spec tenths = speed * 10.0
-  claim 0 <= result < speed_count(top)
-  claim every other in 0..speed_count(top) {
-    if 0.0 <= tenths <= 1e9 {
-      (F64(result + 1) - tenths).abs() <= (F64(other + 1) - tenths).abs() + 1e-6
-    }
-  }
-
-  (speed * 10.0).round().to_int_clamped(1, speed_count(top)) - 1
-}
-
-pub fn sweep(setup: Setup, lineup: Lineup) -> List<Trial> {
+pub fn Sweep.new(setup: Setup, lineup: Lineup) -> Sweep {
   // It ends at the last tenth that isn't past the top speed.
-  claim F64(result.size) == (setup.readings.top_speed * 10.0).floor()
-  claim every position, tried in result {
-    is_right_trial(setup, lineup, F64(position + 1) / 10.0, tried)
+  claim F64(result.fastest()) == (setup.readings.top_speed * 10.0).floor()
+  claim every speed in Tenths(1)..=result.fastest() {
+    is_right_trial(setup, lineup, F64(speed) / 10.0, result.at(speed))
   }
 
-  count = speed_count(setup.readings.top_speed)
-  List.filled_by(count, position => trial(setup, lineup, speed_at(position)))
+  var trials = List<Trial>()
+  for speed in slowest_tried..=fastest_tried(setup.readings.top_speed) {
+    trials.push(trial(setup, lineup, speed.meters_per_second()))
+  }
+
+  Sweep { trials }
 }
 
-// The positions in a sweep from `first` to `last`, which all came out the same way.
-pub data Stretch { key first: Int, last: Int, fitness: Fitness }
+pub fn Sweep.fastest(self) -> Tenths { Tenths(@trials.size) }
 
-pub fn stretches(trials: [Trial]) -> List<Stretch> {
+pub fn Sweep.at(self, speed: Tenths) -> read Trial { @trials[Int(speed - slowest_tried)] }
+
+// The speeds from `first` to `last`, which all came out the same way.
+pub data Stretch { key first: Tenths, last: Tenths, fitness: Fitness }
+
+pub fn Sweep.stretches(self) -> List<Stretch> {
   claim every stretch in result {
-    0 <= stretch.first <= stretch.last < trials.size
-      and every at in stretch.first..=stretch.last { trials[at].fitness == stretch.fitness }
+    1 <= stretch.first <= stretch.last <= @fastest()
+      and every speed in stretch.first..=stretch.last { @at(speed).fitness == stretch.fitness }
   }
 
   // They follow on from each other, are as long as they can be, and leave no speed out.
   claim every i in 1..result.size { result[i].first == result[i - 1].last + 1 }
   claim every i in 1..result.size { result[i].fitness != result[i - 1].fitness }
-  claim trials.is_empty() or (result.first()?.first == 0 and result.last()?.last == trials.size - 1)
+  claim @trials.is_empty() or (result.first()?.first == 1 and result.last()?.last == @fastest())
 
-  var found = List<Stretch>(), first = 0
-  for at, tried in trials {
-    invariant 0 <= first <= at and (at < trials.size or first == at)
+  var found = List<Stretch>(), first = slowest_tried
+  for speed in slowest_tried..=@fastest() {
+    invariant 1 <= first <= speed and (speed <= @fastest() or first == speed)
 
-    if trials.get(at + 1)?.fitness != tried.fitness {
-      found.push(Stretch { first, last: at, fitness: tried.fitness })
-      first = at + 1
+    fitness = @at(speed).fitness
+    if speed == @fastest() or @at(speed + 1).fitness != fitness {
+      found.push(Stretch { first, last: speed, fitness })
+      first = speed + 1
     }
   }
 
@@ -129,10 +119,10 @@ pub fn stretches(trials: [Trial]) -> List<Stretch> {
 
 // The harm would be to call a kit good enough at the dot when its good speeds say otherwise.
 pub proof fn the_dot_agrees_with_the_good_speeds(setup: Setup, lineup: Lineup, speed: F64) {
-  spec dot = nearest_position(speed, setup.readings.top_speed)
-  claim if trial(setup, lineup, speed_at(dot)) returns tried
-      and sweep(setup, lineup) returns trials
-      and stretches(trials) returns parts {
+  spec dot = nearest_tried(speed, setup.readings.top_speed)
+  claim if trial(setup, lineup, dot.meters_per_second()) returns tried
+      and Sweep(setup, lineup) returns sweep
+      and sweep.stretches() returns parts {
     (tried.fitness == :good)
       == any part in parts { part.fitness == :good and part.first <= dot <= part.last }
   }

@@ -4,7 +4,9 @@ import ./plan { Plan }
 fn first_lineup() -> Lineup { Plan(example_setup(), example_split()).chosen() }
 
 fn outline(setup: Setup, lineup: Lineup) -> List<(F64, F64, Fitness)> {
-  stretches(sweep(setup, lineup)).map(it => (speed_at(it.first), speed_at(it.last), it.fitness))
+  Sweep(setup, lineup)
+    .stretches()
+    .map(it => (it.first.meters_per_second(), it.last.meters_per_second(), it.fitness))
 }
 
 test "a kit is too coarse in a light wind, and runs out of range in a strong one" {
@@ -38,9 +40,5 @@ test "a common source raises the lowest good speed" {
 test "a sweep ends at the top speed" {
   var setup = example_setup()
   setup.readings.top_speed = each(1.0, 32.3, 340.0)
-  expect speed_at(sweep(setup, first_lineup()).size - 1) == setup.readings.top_speed
-}
-
-test "no top speed in tenths loses its last step to rounding" {
-  for tenths in 10..=3400 { expect speed_count(F64(tenths) / 10.0) == tenths }
+  expect Sweep(setup, first_lineup()).fastest().meters_per_second() == setup.readings.top_speed
 }

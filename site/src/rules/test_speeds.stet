@@ -1,8 +1,9 @@
 // The wind speeds that the group tests at.
 import json { Json }
 import ./readings { TopSpeed }
-import ./speeds { speed_count }
+import ./tenths { Tenths, fastest_tried }
 
+// A test speed as it's entered and saved.
 pub type MetersPerSecond = Decimal(1)
 pub type Speed = MetersPerSecond where it >= 0.1
 
@@ -26,24 +27,23 @@ pub fn TestSpeeds.set(edit self, end: End, speed: Speed?) {
   if end == :slowest { @slowest = speed } else { @fastest = speed }
 }
 
-// Speeds that a kit can be judged by: these two and every one between, in tenths of a m/s.
-pub data SpeedRange { slowest: Int, fastest: Int } where 1 <= slowest <= fastest <= 3400
-
-pub fn from_tenths(tenths: Int) -> F64 { F64(tenths) / 10.0 }
+// Speeds that a kit can be judged by: these two and every one between.
+pub data SpeedRange { slowest: Tenths, fastest: Tenths } where 1 <= slowest <= fastest <= 3400
 
 pub type Readiness = ready(SpeedRange) | missing | backward | past_top_speed
 
 pub fn TestSpeeds.readiness(self, top: TopSpeed) -> Readiness {
   claim if (@slowest, @fastest) is (some(slowest), some(fastest))
       and slowest <= fastest
-      and fastest.units <= speed_count(top) {
-    result is :ready(range) and (range.slowest, range.fastest) == (slowest.units, fastest.units)
+      and Tenths(fastest.units) <= fastest_tried(top) {
+    result is :ready(range)
+      and (range.slowest, range.fastest) == (Tenths(slowest.units), Tenths(fastest.units))
   } else {
     result is not :ready(_)
   }
 
   (some(slowest), some(fastest)) = (@slowest, @fastest) else return :missing
   if slowest > fastest { return :backward }
-  if fastest.units > speed_count(top) { return :past_top_speed }
-  :ready(SpeedRange { slowest: slowest.units, fastest: fastest.units })
+  if Tenths(fastest.units) > fastest_tried(top) { return :past_top_speed }
+  :ready(SpeedRange { slowest: Tenths(slowest.units), fastest: Tenths(fastest.units) })
 }

@@ -6,14 +6,15 @@ import ../rules/covering { Goal }
 import ../rules/instrument { Name, total_cost }
 import ../rules/measurement { Measurement }
 import ../rules/speeds { Lineup, trial }
-import ../rules/test_speeds { MetersPerSecond, from_tenths }
+import ../rules/tenths { Tenths }
+import ../rules/test_speeds { MetersPerSecond }
 import ../workspace
 import ./kit_card { KitCard }
 import ./kit_naming { KitNaming }
 import ./shopping_list { ShoppingList }
-import ./wording { money, percent, tenths }
+import ./wording { money, percent, speed_text }
 
-pub view FoundKit(goal: Goal, dot: Int) {
+pub view FoundKit(goal: Goal, dot: Tenths) {
   task search {
     restart on workspace.request
 
@@ -28,22 +29,22 @@ pub view FoundKit(goal: Goal, dot: Int) {
   >
     <div role="status">
       match finder.current {
-        none => <p class="muted">"Looking for the cheapest kit for {speeds_text(goal)}…"</p>
+        none => <p class="muted">"Looking for the cheapest kit for {test_speeds_text(goal)}…"</p>
         some(:kit(lineup)) => <p>{kit_text(goal, lineup)}</p>
         some(:unreadable(measurements)) => {
-          <p>"No kit covers {speeds_text(goal)}."</p>
+          <p>"No kit covers {test_speeds_text(goal)}."</p>
           for measurement in measurements { <p>{unreadable_text(measurement)}</p> }
         }
         some(:too_slow(slowest, lineup)) => {
-          <p>"No kit covers {speeds_text(goal)}."</p>
+          <p>"No kit covers {test_speeds_text(goal)}."</p>
           <p>
-            "The lowest slowest speed that has a kit is {tenths(slowest)} m/s, and that kit is {money(total_cost(lineup))}."
+            "The lowest slowest speed that has a kit is {speed_text(slowest)} m/s, and that kit is {money(total_cost(lineup))}."
           </p>
-          <button on.click={start_at(slowest)}>"Make {tenths(slowest)} m/s the slowest"</button>
+          <button on.click={start_at(slowest)}>"Make {speed_text(slowest)} m/s the slowest"</button>
         }
         some(:none_even_at_fastest) => {
-          <p>"No kit covers {speeds_text(goal)}."</p>
-          <p>"Not even {tenths(goal.speeds.fastest)} m/s alone has a kit."</p>
+          <p>"No kit covers {test_speeds_text(goal)}."</p>
+          <p>"Not even {speed_text(goal.speeds.fastest)} m/s alone has a kit."</p>
         }
       }
     </div>
@@ -94,8 +95,8 @@ view SaveFound(lineup: Lineup) {
   }
 }
 
-fn start_at(slowest: Int) {
-  workspace.set_test_speed(:slowest, MetersPerSecond.units(slowest))
+fn start_at(slowest: Tenths) {
+  workspace.set_test_speed(:slowest, MetersPerSecond.units(Int(slowest)))
 }
 
 fn unreadable_text(measurement: Measurement) -> Text {
@@ -106,13 +107,13 @@ fn unreadable_text(measurement: Measurement) -> Text {
   "{measurement.label} is pinned to {pinned.name}, which isn't {lack}."
 }
 
-fn speeds_text(goal: Goal) -> Text {
-  (slowest, fastest) = (tenths(goal.speeds.slowest), tenths(goal.speeds.fastest))
+fn test_speeds_text(goal: Goal) -> Text {
+  (slowest, fastest) = (speed_text(goal.speeds.slowest), speed_text(goal.speeds.fastest))
   if slowest == fastest { "{slowest} m/s" } else { "{slowest} to {fastest} m/s" }
 }
 
 fn kit_text(goal: Goal, lineup: Lineup) -> Text {
-  error = trial(goal.setup, lineup, from_tenths(goal.speeds.slowest)).error
+  error = trial(goal.setup, lineup, goal.speeds.slowest.meters_per_second()).error
     else panic("a kit that covers the test speeds is in range at the slowest")
-  "The cheapest kit for {speeds_text(goal)} is {money(total_cost(lineup))}, with ±{percent(error)} at {tenths(goal.speeds.slowest)} m/s."
+  "The cheapest kit for {test_speeds_text(goal)} is {money(total_cost(lineup))}, with ±{percent(error)} at {speed_text(goal.speeds.slowest)} m/s."
 }

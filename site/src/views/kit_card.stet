@@ -2,12 +2,13 @@
 import ../rules/covering { Coverage }
 import ../rules/instrument { distinct, total_cost }
 import ../rules/measurement { Measurement }
-import ../rules/speeds { Fitness, Lineup, Stretch, Trial, speed_at, stretches, sweep, trial }
+import ../rules/speeds { Fitness, Lineup, Stretch, Sweep, Trial, trial }
+import ../rules/tenths { Tenths }
 import ../rules/usage { usage_at }
 import ../workspace
 import ./kit_shares { KitShares }
 import ./shared_warning { SharedWarning }
-import ./wording { marked_name, money, percent }
+import ./wording { marked_name, money, percent, speed_text }
 
 // `lineup` is none if one of the instruments has been lost, but the others may still need a
 // warning.
@@ -15,7 +16,7 @@ pub view KitCard(
   name: Str,
   instrument_ids: [Int],
   lineup: Lineup?,
-  dot: Int,
+  dot: Tenths,
   children: view(),
   ...li,
 ) {
@@ -54,16 +55,16 @@ pub view KitCard(
   </li>
 }
 
-view Speeds(lineup: Lineup, dot: Int) {
-  live parts = stretches(sweep(workspace.setup, lineup))
-  live probed = trial(workspace.setup, lineup, speed_at(dot))
-  live shares = usage_at(workspace.setup, lineup, speed_at(dot))
+view Speeds(lineup: Lineup, dot: Tenths) {
+  live parts = Sweep(workspace.setup, lineup).stretches()
+  live probed = trial(workspace.setup, lineup, dot.meters_per_second())
+  live shares = usage_at(workspace.setup, lineup, dot.meters_per_second())
   live names = distinct(lineup).map(it => marked_name(it))
 
   <p class="findings">
     <strong class="summary">{good_speeds(@parts)}</strong>
     <span class="probed" class.danger={@probed.fitness != :good}>
-      "At {speed_at(dot).to_fixed(1)} m/s: {outcome(@probed, lineup)}"
+      "At {speed_text(dot)} m/s: {outcome(@probed, lineup)}"
     </span>
   </p>
   <div class="strip">
@@ -71,7 +72,7 @@ view Speeds(lineup: Lineup, dot: Int) {
       <span
         class.good={part.fitness == :good}
         class.beyond={part.fitness is :out_of_range(_)}
-        style.flex-grow={part.last - part.first + 1}
+        style.flex-grow={Int(part.last - part.first) + 1}
         data-tip="{reason(part.fitness, lineup)} {between(part)}"
       >
         <b>{reason(part.fitness, lineup)}</b>
@@ -83,7 +84,7 @@ view Speeds(lineup: Lineup, dot: Int) {
 }
 
 fn between(part: Stretch) -> Text {
-  "from {speed_at(part.first).to_fixed(1)} to {speed_at(part.last).to_fixed(1)} m/s"
+  "from {speed_text(part.first)} to {speed_text(part.last)} m/s"
 }
 
 fn good_speeds(parts: [Stretch]) -> Text {

@@ -3,7 +3,8 @@ import icons { Icon }
 import widgets/toasts
 import ../finder
 import ../rules/kit { Kit }
-import ../rules/speeds { Lineup, nearest_position }
+import ../rules/speeds { Lineup }
+import ../rules/tenths { nearest_tried }
 import ../workspace
 import ./found_kit { FoundKit }
 import ./kit_card { KitCard }
@@ -15,11 +16,10 @@ import ./speed_fields { SpeedFields }
 const color_count = 6
 
 pub view Kits(on.load) {
-  // The dot is a position in a sweep, so it's always at a speed that's tried. Until it's moved,
-  // that's the nearest to the readings' speed.
+  // Until it's moved, the dot follows the readings' speed.
   var picked_speed: F64? = none
   live entered = workspace.setup.readings
-  live dot = nearest_position(@picked_speed else @entered.speed(), @entered.top_speed)
+  live dot = nearest_tried(@picked_speed else @entered.speed(), @entered.top_speed)
   live unsaved = if workspace.saved_as is none {
     Lineup.of(workspace.current_plan.chosen())
   } else {

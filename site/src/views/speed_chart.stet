@@ -1,6 +1,6 @@
 // Each kit's error against the wind speed, with a slider that picks a speed to look at.
-import ../rules/speeds { Lineup, speed_at, sweep }
-import ../rules/test_speeds { from_tenths }
+import ../rules/speeds { Lineup, Sweep }
+import ../rules/tenths { Tenths, slowest_tried }
 import ../workspace
 import ./slider { Slider }
 import ./wording { percent, plain }
@@ -21,10 +21,11 @@ fn x(speed: F64) -> F64 { speed / @top_speed * 100.0 }
 
 fn y(multiple_of_allowed: F64) -> F64 { 100.0 - multiple_of_allowed / headroom * 100.0 }
 
-pub view SpeedChart(curves: [Curve], dot: Int, on.probe: F64) {
-  live speed = speed_at(dot)
-  live band =
-    workspace.goal.map(it => (x(from_tenths(it.speeds.slowest)), x(from_tenths(it.speeds.fastest))))
+pub view SpeedChart(curves: [Curve], dot: Tenths, on.probe: F64) {
+  live speed = dot.meters_per_second()
+  live band = workspace.goal.map(
+    it => (x(it.speeds.slowest.meters_per_second()), x(it.speeds.fastest.meters_per_second()))
+  )
 
   <figure>
     <figcaption>
@@ -85,13 +86,14 @@ view ErrorLine(curve: Curve) {
 }
 
 fn points(lineup: Lineup) -> Text {
+  sweep = Sweep(workspace.setup, lineup)
   var drawn = List<Text>()
-  for position, tried in sweep(workspace.setup, lineup) {
-    error = tried.error else continue
+  for speed in slowest_tried..=sweep.fastest() {
+    error = sweep.at(speed).error else continue
 
     // A point that's just over the top is kept, so that the line comes in from the edge.
     if error < @allowed * headroom * 1.5 {
-      drawn.push("{x(speed_at(position)).to_fixed(2)},{y(error / @allowed).to_fixed(2)}")
+      drawn.push("{x(speed.meters_per_second()).to_fixed(2)},{y(error / @allowed).to_fixed(2)}")
     }
   }
 

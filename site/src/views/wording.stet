@@ -3,6 +3,7 @@ import ../rules/instrument { Dollars, Instrument }
 import ../rules/measurement { Measurement }
 import ../rules/plan { Line }
 import ../rules/setup { Setup }
+import ../rules/tenths { Tenths }
 
 // A number to so many significant figures, though it never rounds away whole units.
 pub fn figures(number: F64, count: Int = 3) -> Text {
@@ -53,8 +54,12 @@ expect (plain(540.0), plain(0.0001), plain(-1.5)) == ("540", "0.0001", "-1.5")
 
 pub fn percent(fraction: F64, count: Int = 3) -> Text { "{figures(fraction * 100.0, count)}%" }
 
-// A share or a test speed, which is counted in tenths.
+// A share, which is counted in tenths of a percent.
 pub fn tenths(count: Int) -> Text { "{count / 10}.{count % 10}" }
+
+pub fn speed_text(speed: Tenths) -> Text { speed.meters_per_second().to_fixed(1) }
+
+expect (speed_text(1), speed_text(300)) == ("0.1", "30.0")
 
 pub fn money(amount: Dollars) -> Text {
   (dollars, cents) = (amount.units / 100, amount.units % 100)

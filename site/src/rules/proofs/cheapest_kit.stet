@@ -6,7 +6,7 @@ part of cheapest_kit
 spec fn Request.listed(self, position: Int) -> Instrument { @goal.setup.instruments[position] }
 
 spec fn Request.error_of(self, at: Int, position: Int) -> Int {
-  slowest = from_tenths(@goal.speeds.slowest)
+  slowest = @goal.speeds.slowest.meters_per_second()
   @listed(position).error(@goal.setup.readings.reading_at(Measurement.all[at], slowest))
 }
 
@@ -14,8 +14,10 @@ spec fn Request.is_candidate(self, at: Int, position: Int) -> Bool {
   (entered, measurement) = (@goal.setup.readings, Measurement.all[at])
   0 <= position < @goal.setup.instruments.size
     and @may_use(@listed(position), measurement)
-    and @listed(position).covers(entered.reading_at(measurement, from_tenths(@goal.speeds.slowest)))
-    and @listed(position).covers(entered.reading_at(measurement, from_tenths(@goal.speeds.fastest)))
+    and @listed(position)
+      .covers(entered.reading_at(measurement, @goal.speeds.slowest.meters_per_second()))
+    and @listed(position)
+      .covers(entered.reading_at(measurement, @goal.speeds.fastest.meters_per_second()))
 }
 
 spec fn Request.describes(self, at: Int, candidate: Candidate) -> Bool {
@@ -191,7 +193,8 @@ proof fn a_rival_is_no_better(
   least =
     List.filled_by(measurement_count, i => if i == at { candidate.error } else { draft.errors[i] })
   one_error_changes(draft.errors, least, sources, at)
-  errors = errors_at(goal.setup, search.request.lineup(rival), from_tenths(goal.speeds.slowest))
+  errors =
+    errors_at(goal.setup, search.request.lineup(rival), goal.speeds.slowest.meters_per_second())
   larger_errors_combine_to_more(least, errors, sources)
 }
 
