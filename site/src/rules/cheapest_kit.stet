@@ -98,7 +98,7 @@ fn Draft.beats(self, other: Draft) -> Bool {
 }
 
 type Search { request: Request, tries_every_speed: Bool, shelves: List<Shelf>, room: Int }
-  claim @shelves.size == measurement_count and @room == @request.goal.room(@request.goal.reserve)
+  claim @shelves.size == measurement_count and @room == @request.goal.room()
   claim every at, it in @shelves { @request.is_shelf(at, it) }
 
 const chord = Int(Measurement.chord)
@@ -132,7 +132,7 @@ fn best_kit(request: Request, tries_every_speed: Bool) -> Lineup? {
     errors,
   }
 
-  room = request.goal.room(request.goal.reserve)
+  room = request.goal.room()
   var best: Draft? = none
   search = Search { request, tries_every_speed, shelves, room }
   search.finish(blank, 0, edit best)

@@ -145,11 +145,20 @@ pub spec fn is_root_of(fraction: F64, square: Int) -> Bool {
     and (in_ppm * in_ppm - F64(square)).abs() <= F64(square) * 1e-12 + 1e-12
 }
 
+// The error whose square in ppm² this is, as a fraction of the answer.
+pub fn root_of(square: Int) -> F64 {
+  require square >= 0
+
+  claim is_root_of(result, square)
+
+  F64(square).sqrt() / F64(ppm_per_unit)
+}
+
 // The error in the answer, as a fraction of it.
 pub fn combined_error(errors: [Int], sources: Sources) -> F64 {
   proved require are_errors(errors)
 
   claim is_root_of(result, combined_square(errors, sources))
 
-  F64(contributions(errors, sources).sum()).sqrt() / F64(ppm_per_unit)
+  root_of(contributions(errors, sources).sum())
 }

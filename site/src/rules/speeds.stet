@@ -1,5 +1,5 @@
 // The wind speeds at which a set of instruments can tell the two wings apart.
-import ./combining { combined_error, combined_square, contributions, is_root_of }
+import ./combining { combined_square, contributions, is_root_of, root_of }
 import ./instrument { Instrument }
 import ./measurement { Measurement, measurement_count }
 import ./setup { Setup }
@@ -10,8 +10,19 @@ pub type Lineup = List<Instrument> where it.size == measurement_count
 
 pub type Fitness = good | too_coarse | out_of_range(Measurement)
 
-// There's no error to give if an instrument is outside its range.
-pub data Trial { fitness: Fitness, error: F64? }
+// How a kit does at one speed. `square` is that of its combined error, and is none if an instrument
+// is outside its range.
+pub data Trial { fitness: Fitness, square: Int? }
+
+// As a fraction of the answer.
+pub fn Trial.error(self) -> F64? {
+  claim match @square {
+    some(square) => result is some(error) and is_root_of(error, square)
+    none => result is none
+  }
+
+  root_of(try @square)
+}
 
 pub fn errors_at(setup: Setup, lineup: Lineup, speed: F64) -> List<Int> {
   claim result.size == measurement_count
@@ -39,14 +50,13 @@ pub spec fn is_in_range_at(
 // allowed. If it's out of range, the measurement that's named really is.
 spec fn is_right_trial(setup: Setup, lineup: Lineup, speed: F64, tried: Trial) -> Bool {
   if tried.fitness is :out_of_range(named) {
-    return not is_in_range_at(setup, lineup, speed, named) and tried.error is none
+    return not is_in_range_at(setup, lineup, speed, named) and tried.square is none
   }
 
   square = combined_square(errors_at(setup, lineup, speed), setup.sources)
   (every i in 0..measurement_count { is_in_range_at(setup, lineup, speed, Measurement.all[i]) })
     and (tried.fitness == :good) == (square <= setup.allowed() * setup.allowed())
-    and tried.error is some(error)
-    and is_root_of(error, square)
+    and tried.square == square
 }
 
 pub fn trial(setup: Setup, lineup: Lineup, speed: F64) -> Trial {
@@ -55,16 +65,13 @@ pub fn trial(setup: Setup, lineup: Lineup, speed: F64) -> Trial {
   for i, offered in lineup {
     measurement = Measurement.all[i]
     if not offered.covers(setup.readings.reading_at(measurement, speed)) {
-      return Trial { fitness: :out_of_range(measurement), error: none }
+      return Trial { fitness: :out_of_range(measurement), square: none }
     }
   }
 
-  errors = errors_at(setup, lineup, speed)
-  is_good = contributions(errors, setup.sources).sum() <= setup.allowed() * setup.allowed()
-  Trial {
-    fitness: if is_good { :good } else { :too_coarse },
-    error: combined_error(errors, setup.sources),
-  }
+  square = contributions(errors_at(setup, lineup, speed), setup.sources).sum()
+  is_good = square <= setup.allowed() * setup.allowed()
+  Trial { fitness: if is_good { :good } else { :too_coarse }, square }
 }
 
 // How a kit does at every speed that's tried.

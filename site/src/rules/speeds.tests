@@ -28,7 +28,7 @@ test "a range that doesn't start at zero rules out the low speeds" {
 test "at the readings' own speed, a kit has its plan's error" {
   setup = example_setup()
   tried = trial(setup, first_lineup(), setup.readings.speed())
-  expect tried == Trial { fitness: :good, error: Plan(setup, example_split()).error }
+  expect tried.fitness == :good and tried.error() == Plan(setup, example_split()).error
 }
 
 test "a common source raises the lowest good speed" {

@@ -113,7 +113,7 @@ fn test_speeds_text(goal: Goal) -> Text {
 }
 
 fn kit_text(goal: Goal, lineup: Lineup) -> Text {
-  error = trial(goal.setup, lineup, goal.speeds.slowest.meters_per_second()).error
+  error = trial(goal.setup, lineup, goal.speeds.slowest.meters_per_second()).error()
     else panic("a kit that covers the test speeds is in range at the slowest")
   "The cheapest kit for {test_speeds_text(goal)} is {money(total_cost(lineup))}, with ±{percent(error)} at {speed_text(goal.speeds.slowest)} m/s."
 }

@@ -102,6 +102,6 @@ fn reason(fitness: Fitness, lineup: Lineup) -> Text {
 }
 
 fn outcome(tried: Trial, lineup: Lineup) -> Text {
-  error = tried.error else return reason(tried.fitness, lineup)
+  error = tried.error() else return reason(tried.fitness, lineup)
   "±{percent(error)}, {reason(tried.fitness, lineup).lower_ascii()}"
 }

@@ -89,7 +89,7 @@ fn points(lineup: Lineup) -> Text {
   sweep = Sweep(workspace.setup, lineup)
   var drawn = List<Text>()
   for speed in slowest_tried..=sweep.fastest() {
-    error = sweep.at(speed).error else continue
+    error = sweep.at(speed).error() else continue
 
     // A point that's just over the top is kept, so that the line comes in from the edge.
     if error < @allowed * headroom * 1.5 {
