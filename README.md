@@ -187,8 +187,8 @@ the rules are about the readings' own speed.
 | The shares and the reserve total exactly 100.0, whatever is done to them. | split.stet |
 | The shares that are really used and the unused rest total exactly 100.0. Each is within 0.1 of its exact value, and no measurement shows as using more than it was given. | plan.stet |
 | The budget's kit has a cost just when every share is met. It's the total of the chosen instruments' prices, with each paid for once. | instrument.stet, plan.stet |
-| The page finds that no kit can tell the wings apart just when the most accurate available instruments in range come to more than what's allowed. It gives their combined error. | best_kit.stet |
-| Every other kit of available instruments in range is then over what's allowed too. | best_kit.stet |
+| The page finds that no kit can tell the wings apart just when the most accurate available instruments in range come to more than what's allowed. It gives their combined error. | most_accurate_kit.stet |
+| Every other kit of available instruments in range is then over what's allowed too. | most_accurate_kit.stet |
 | **The sliders** | |
 | A slider gets the share that's asked for, unless the other unlocked ones have run out. A locked share doesn't move. | split.stet |
 | The other unlocked shares keep their proportions, each to within 0.25 of a percentage point. If they were all empty, they end up within 0.5 of each other. | split.stet |
@@ -198,10 +198,10 @@ the rules are about the readings' own speed.
 | If a slider has solid steps, one is picked as the cheapest, and no step costs less. Which steps are solid, and that its price shows, are only tested. | savings.stet |
 | The width that a slider needs for two prices is enough to keep them apart. That no prices overlap on the page is only tested, since it also takes sizing them and hiding those that don't fit. | spacing.stet |
 | **The cheapest split** | |
-| The search and Even out leave the reserve, the locks and the locked shares as they are. | search.stet, split.stet |
-| No split with that reserve and those locked shares has a cheaper kit than the one that's found. The search finds none just when none of them has a whole kit. | search.stet |
-| If there's a whole kit already, the search changes the shares only to save money. | search.stet |
-| An answer gives its split only for the readings, sources, instruments, shares and locks that it was worked out for. Cancelling, ending at a change, and Undo are only tested. | search.stet |
+| The search and Even out leave the reserve, the locks and the locked shares as they are. | cheapest_split.stet, split.stet |
+| No split with that reserve and those locked shares has a cheaper kit than the one that's found. The search finds none just when none of them has a whole kit. | cheapest_split.stet |
+| If there's a whole kit already, the search changes the shares only to save money. | cheapest_split.stet |
+| An answer gives its split only for the readings, sources, instruments, shares and locks that it was worked out for. Cancelling, ending at a change, and Undo are only tested. | cheapest_split.stet |
 | **Kits and speeds** | |
 | The budget's kit can be saved only when every share is met, and gives each measurement the instrument that was chosen for it. | kit.stet, study.stet |
 | A saved kit follows its instruments, and has no speeds if one has gone or measures something else. A new instrument never gets the id of one that a kit has lost. | kit.stet, study.stet |
@@ -215,10 +215,10 @@ the rules are about the readings' own speed.
 | **The test speeds** | |
 | Kits are searched for and judged just when both speeds are there, in order and within the top speed. That goes by the study's own speeds, reserve, pins and instruments. | test_speeds.stet, study.stet |
 | A kit is said to cover them just when, at every one, it's in range and leaves the reserve untouched. It's said not to just when it would fail at one even with the reserve. | covering.stet |
-| The kit that's found is of available instruments, keeps the pins and covers every test speed. No such kit is cheaper, and ties go by the error at the slowest speed and then by the list. | cheapest_kit.stet, finding.stet |
-| The search says that there's no kit only when there's none. | finding.stet |
-| It then names just the measurements that have no available instrument in range at every test speed. For a pinned measurement, only the pinned instrument counts. | finding.stet |
-| Otherwise the speed that's offered is the lowest above the slowest that has a kit, with the cheapest kit from there. If no speed is offered, none up to the fastest has a kit. That only the slowest speed changes between these tries is only tested. | finding.stet |
+| The kit that's found is of available instruments, keeps the pins and covers every test speed. No such kit is cheaper, and ties go by the error at the slowest speed and then by the list. | cheapest_kit.stet, kit_finding.stet |
+| The search says that there's no kit only when there's none. | kit_finding.stet |
+| It then names just the measurements that have no available instrument in range at every test speed. For a pinned measurement, only the pinned instrument counts. | kit_finding.stet |
+| Otherwise the speed that's offered is the lowest above the slowest that has a kit, with the cheapest kit from there. If no speed is offered, none up to the fastest has a kit. That only the slowest speed changes between these tries is only tested. | kit_finding.stet |
 | Removing an instrument, or changing what it measures, drops its pins and no others. | study.stet |
 | Saving the kit that's found adds one kit with those instruments and no shares, or nothing if a kit has them already. | study.stet |
 
@@ -251,7 +251,7 @@ outside its limits. So is a file with a field that the page doesn't know.
 
 site/src/rules has the rules, with no vars or views, and site/src/rules/proofs has the lemmas for the
 searches and the cost steps. site/src/workspace.stet has the state, and site/src/views draws it.
-site/src/finder.stet runs the search for the cheapest kit in a worker, while Wind speeds is open, and
+site/src/kit_finder.stet runs the search for the cheapest kit in a worker, while Wind speeds is open, and
 site/src/split_finder.stet runs the one for the cheapest split in another.
 
 The page uses Stet's look, data table, tabs, dialogs, menus, toasts, tooltips, shortcuts, file

@@ -23,7 +23,7 @@ pub fn hint(tab: BrowserTab) -> Text { tab.texts(css(".gist")).join("") }
 
 pub const searching = "Searching for the cheapest split…"
 
-pub fn find_cheapest(tab: BrowserTab) {
+pub fn find_cheapest_split(tab: BrowserTab) {
   tab.click("Find the cheapest split")
   expect becomes_true(2s, () => not tab.is_visible(searching))
 }
@@ -53,13 +53,13 @@ pub fn empty_the_reserve(tab: BrowserTab) {
 }
 
 // What the page says about the cheapest kit, once the search has ended.
-pub fn answer(tab: BrowserTab) -> List<Text> {
+pub fn kit_answer(tab: BrowserTab) -> List<Text> {
   expect becomes_true(2s, () => tab.count(css(".found[aria-busy=true]")) == 0)
   tab.texts(css(".found [role=status] p"))
 }
 
 pub fn found_price(tab: BrowserTab) -> Text {
-  _ = answer(tab)
+  _ = kit_answer(tab)
   tab.texts(css(".found .cost")).join("")
 }
 

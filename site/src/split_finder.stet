@@ -1,20 +1,20 @@
 // Runs the search for the cheapest split in a worker, so that it never holds up the page.
 import worker
 import widgets/toasts
-import ./rules/search { Answer, Outcome }
+import ./rules/cheapest_split { SplitAnswer, SplitOutcome }
 import ./workspace
 
-type Ending = answered(Answer) | no_worker | canceled | outdated
+type Ending = answered(SplitAnswer) | no_worker | canceled | outdated
 
 // This outlasts a move to another section, and so does its toast.
-pub action find_cheapest() {
+pub action find_cheapest_split() {
   skip if running
 
   asked = workspace.newest()
   (setup, start) = (asked.setup, asked.split)
   ending = await race(
     () => {
-      answer = (await worker.run(() => Answer(setup, start))) else return Ending.no_worker
+      answer = (await worker.run(() => SplitAnswer(setup, start))) else return Ending.no_worker
       Ending.answered(answer)
     },
     () => await race(
@@ -34,7 +34,7 @@ pub action find_cheapest() {
   )
 
   match ending {
-    :answered(answer) => report(workspace.take_answer(answer))
+    :answered(answer) => report(workspace.take_split_answer(answer))
     :outdated => report(:outdated)
     :no_worker => toasts.show(
       "The search couldn't be loaded. Check your connection, and try again.",
@@ -44,7 +44,7 @@ pub action find_cheapest() {
   }
 }
 
-fn report(outcome: Outcome) {
+fn report(outcome: SplitOutcome) {
   match outcome {
     :improved(_) => {}
     :outdated => toasts.show("The budget has changed, so the search was stopped.")

@@ -1,17 +1,17 @@
 // The study that's open. It's saved in the browser, and views change it only through this file.
 import storage
 import extra/undo
-import ./rules/best_kit
+import ./rules/cheapest_split { SplitAnswer, SplitOutcome }
 import ./rules/combining { Source }
 import ./rules/entry { Entry }
 import ./rules/instrument { Instrument, Name }
 import ./rules/kit { Kit }
 import ./rules/measurement { Measurement }
+import ./rules/most_accurate_kit
 import ./rules/options { chosen_at }
 import ./rules/plan { Plan }
 import ./rules/readings { Flow }
 import ./rules/replacement { Replacement, Reply }
-import ./rules/search { Answer, Outcome }
 import ./rules/speeds { Lineup }
 import ./rules/split { Part, Split }
 import ./rules/study { Study, example_study }
@@ -22,7 +22,7 @@ live store = storage.slot("study", example_study(), on.outside_change: forget_hi
 
 var history = undo.History<Study>.new(max_steps: 200)
 
-pub type Cause = slider(Part) | evening | search | loading(kit_name: Text)
+pub type Cause = slider(Part) | evening | cheapest_split | loading(kit_name: Text)
 
 // What last changed the shares, and the split from before it began.
 pub data Move { cause: Cause, from: Split }
@@ -37,14 +37,14 @@ pub live current_plan = Plan(@setup, @current_split)
 pub live earlier_plan = @latest_move.map(move => Plan(@setup, move.from))
 
 // The best instruments' error, if it's so large that no split can help.
-pub live hopeless_error = best_kit.hopeless_error(@setup)
+pub live hopeless_error = most_accurate_kit.hopeless_error(@setup)
 
 // The saved kit that has just the instruments that are chosen now.
 pub live saved_as: Kit? = @current.kit_with(@current_plan.chosen())
 
 pub live readiness = @current.test_speeds.readiness(@setup.readings.top_speed)
-pub live request = @current.request()
-pub live goal = @request?.goal
+pub live kit_request = @current.kit_request()
+pub live goal = @kit_request?.goal
 
 pub live is_unreadable = @store.is_unreadable
 pub live can_undo = @latest_move is not none or @history.can_undo()
@@ -173,10 +173,10 @@ pub fn give_share(measurement: Measurement, share: Int, instrument_id: Int) -> B
 
 pub fn even_out() { set_split(newest().split.evened(), :evening) }
 
-pub fn take_answer(answer: Answer) -> Outcome {
+pub fn take_split_answer(answer: SplitAnswer) -> SplitOutcome {
   now = newest()
   outcome = answer.outcome(now.setup, now.split)
-  if outcome is :improved(cheapest) { set_split(cheapest, :search) }
+  if outcome is :improved(cheapest) { set_split(cheapest, :cheapest_split) }
   outcome
 }
 

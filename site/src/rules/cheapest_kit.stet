@@ -13,52 +13,52 @@ import ./speeds { Lineup, errors_at }
 
 part proofs/cheapest_kit
 
-pub type Request { pub readonly goal: Goal, pub readonly pins: Pins }
+pub type KitRequest { pub readonly goal: Goal, pub readonly pins: Pins }
   claim has_distinct_ids(@goal.setup.instruments)
 
-pub fn Request.new(take goal: Goal, take pins: Pins) -> Request {
+pub fn KitRequest.new(take goal: Goal, take pins: Pins) -> KitRequest {
   proved require has_distinct_ids(goal.setup.instruments)
 
-  Request { goal, pins }
+  KitRequest { goal, pins }
 }
 
 // It's listed, available and of the right kind, and no other is pinned for the measurement.
-pub spec fn Request.allows(self, offered: Instrument, measurement: Measurement) -> Bool {
+pub spec fn KitRequest.allows(self, offered: Instrument, measurement: Measurement) -> Bool {
   (any it in @goal.setup.instruments { identical(it, offered) })
     and offered.kind == measurement.kind
     and offered.is_available
     and if @pins[Int(measurement)] is some(id) { offered.id == id } else { true }
 }
 
-pub spec fn Request.is_met_by(self, kit: Lineup) -> Bool {
+pub spec fn KitRequest.is_met_by(self, kit: Lineup) -> Bool {
   (every i, it in kit { @allows(it, Measurement.all[i]) }) and @goal.is_covered_by(kit)
 }
 
-pub spec fn Request.has_no_kit(self) -> Bool {
+pub spec fn KitRequest.has_no_kit(self) -> Bool {
   every kit: Lineup { not @is_met_by(kit) }
 }
 
 // Where the kit's instruments come in the list.
-spec fn Request.positions_of(self, kit: Lineup) -> List<Int> {
+spec fn KitRequest.positions_of(self, kit: Lineup) -> List<Int> {
   List.filled_by(measurement_count, i => {
     @goal.setup.instruments.find_where(it => it.id == kit[i].id) else 0
   })
 }
 
 // The cheaper kit wins, then the one with less error at the slowest speed, then the first listed.
-spec fn Request.ranks_no_lower(self, kit: Lineup, rival: Lineup) -> Bool {
+spec fn KitRequest.ranks_no_lower(self, kit: Lineup, rival: Lineup) -> Bool {
   slowest = @goal.speeds.slowest
   (cents_for(kit), @goal.square_at(kit, slowest), @positions_of(kit))
     <= (cents_for(rival), @goal.square_at(rival, slowest), @positions_of(rival))
 }
 
-pub spec fn Request.is_best_met_by(self, kit: Lineup) -> Bool {
+pub spec fn KitRequest.is_best_met_by(self, kit: Lineup) -> Bool {
   @is_met_by(kit) and every rival: Lineup {
     if @is_met_by(rival) { @ranks_no_lower(kit, rival) }
   }
 }
 
-pub fn Request.may_use(self, offered: Instrument, measurement: Measurement) -> Bool {
+pub fn KitRequest.may_use(self, offered: Instrument, measurement: Measurement) -> Bool {
   pin = @pins[Int(measurement)]
   offered.kind == measurement.kind and offered.is_available and (pin is none or pin == offered.id)
 }
@@ -66,15 +66,15 @@ pub fn Request.may_use(self, offered: Instrument, measurement: Measurement) -> B
 // Errors are largest at the slowest speed, and readings are most extreme at the two ends, so a kit
 // that passes there covers the rest. Only a float's rounding can spoil that, and then the search is
 // done again with every speed tried.
-pub fn cheapest_kit(request: Request) -> Lineup? {
+pub fn cheapest_kit(request: KitRequest) -> Lineup? {
   claim match result {
     some(found) => request.is_best_met_by(found)
     none => request.has_no_kit()
   }
 
-  proposed = try best_kit(request, tries_every_speed: false)
+  proposed = try search_for_kit(request, tries_every_speed: false)
   if request.goal.coverage(proposed) == :covers { return proposed }
-  best_kit(request, tries_every_speed: true)
+  search_for_kit(request, tries_every_speed: true)
 }
 
 // `position` is its place in the list of instruments, and `error` is at the slowest speed.
@@ -97,14 +97,14 @@ fn Draft.beats(self, other: Draft) -> Bool {
   @positions < other.positions
 }
 
-type Search { request: Request, tries_every_speed: Bool, shelves: List<Shelf>, room: Int }
+type KitSearch { request: KitRequest, tries_every_speed: Bool, shelves: List<Shelf>, room: Int }
   claim @shelves.size == measurement_count and @room == @request.goal.room()
   claim every at, it in @shelves { @request.is_shelf(at, it) }
 
 const chord = Int(Measurement.chord)
 const span = Int(Measurement.span)
 
-fn best_kit(request: Request, tries_every_speed: Bool) -> Lineup? {
+fn search_for_kit(request: KitRequest, tries_every_speed: Bool) -> Lineup? {
   claim if result is some(found) {
     (every i, it in found { request.allows(it, Measurement.all[i]) })
       and (not tries_every_speed or request.goal.is_covered_by(found))
@@ -134,7 +134,7 @@ fn best_kit(request: Request, tries_every_speed: Bool) -> Lineup? {
 
   room = request.goal.room()
   var best: Draft? = none
-  search = Search { request, tries_every_speed, shelves, room }
+  search = KitSearch { request, tries_every_speed, shelves, room }
   search.finish(blank, 0, edit best)
   winner = try best
   proof a_pick_is_a_kit(request, winner.positions)
@@ -150,7 +150,7 @@ fn best_kit(request: Request, tries_every_speed: Bool) -> Lineup? {
 }
 
 // This is none if the measurement has no candidate.
-fn shelf(request: Request, measurement: Measurement) -> Shelf? {
+fn shelf(request: KitRequest, measurement: Measurement) -> Shelf? {
   claim match result {
     some(made) => request.is_shelf(Int(measurement), made)
     none => every position: Int { not request.is_candidate(Int(measurement), position) }
@@ -178,7 +178,7 @@ fn shelf(request: Request, measurement: Measurement) -> Shelf? {
 }
 
 // Tries every way to finish a draft, from the measurement `at` on.
-fn Search.finish(self, draft: Draft, at: Int, edit best: Draft?) {
+fn KitSearch.finish(self, draft: Draft, at: Int, edit best: Draft?) {
   proved require @is_draft(draft, at)
   proved require if best is some(found) {
     @is_answer(found) and (at < measurement_count or draft.rank() < found.rank())
@@ -230,7 +230,7 @@ fn Search.finish(self, draft: Draft, at: Int, edit best: Draft?) {
   }
 }
 
-fn Request.lineup(self, positions: [Int]) -> Lineup {
+fn KitRequest.lineup(self, positions: [Int]) -> Lineup {
   require positions.size == measurement_count
   require every position in positions { 0 <= position < @goal.setup.instruments.size }
 

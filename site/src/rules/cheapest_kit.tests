@@ -1,11 +1,11 @@
 import ./combining { Source }
 import ./example { example_setup }
-import ./measurement { Kind }
 import ./kit_model { drawn_request, hard_setup, model_cheapest, model_covers, request_for }
+import ./measurement { Kind }
 import ./setup { Setup }
 import ./tenths { Tenths }
 
-fn ids(request: Request) -> List<Int>? { (try cheapest_kit(request)).map(it => it.id) }
+fn ids(request: KitRequest) -> List<Int>? { (try cheapest_kit(request)).map(it => it.id) }
 
 test "of two kits at one price, the one with the smaller error wins" {
   // The free tape measure, which is listed before the steel rule, could read the span.
@@ -43,7 +43,9 @@ test "a kit that rounding lets through at the slowest speed, but not at the next
     var request = request_for(setup, slowest, slowest + 2)
     request.goal.reserve = 0
     expect ids(request) == model_cheapest(request).map(kit => kit.map(it => it.id))
-    if best_kit(request, tries_every_speed: false) != cheapest_kit(request) { near_misses += 1 }
+    if search_for_kit(request, tries_every_speed: false) != cheapest_kit(request) {
+      near_misses += 1
+    }
   }
 
   expect near_misses > 0

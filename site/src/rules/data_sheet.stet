@@ -1,5 +1,7 @@
 // An instrument's details as they're typed, and the checks that turn them into an Instrument.
-import ./instrument { Dollars, Instrument, Limit, Name, Offset, Percent, Price, Terms, full_scale }
+import ./instrument {
+  Dollars, Instrument, RangeEnd, Name, Offset, Percent, Price, Terms, full_scale,
+}
 import ./measurement { Kind }
 
 pub data DataSheet {
@@ -65,9 +67,9 @@ pub fn DataSheet.instrument(self, id: Int) -> Instrument {
   }
 }
 
-fn DataSheet.range(self) -> (Limit, Limit) {
-  low = read_limit(@low) else fail Mistake.range
-  high = read_limit(@high) else fail Mistake.range
+fn DataSheet.range(self) -> (RangeEnd, RangeEnd) {
+  low = read_range_end(@low) else fail Mistake.range
+  high = read_range_end(@high) else fail Mistake.range
   if high <= low { fail Mistake.backward_range }
   (low, high)
 }
@@ -86,7 +88,7 @@ fn zero_if_blank(text: Str) -> F64? {
   if text.is_blank() { 0.0 } else { text.trim().to_float() }
 }
 
-fn read_limit(text: Str) -> Limit? { Limit.of(try text.trim().to_float()) }
+fn read_range_end(text: Str) -> RangeEnd? { RangeEnd.of(try text.trim().to_float()) }
 
 fn read_percent(text: Str) -> Percent? { Percent.of(try zero_if_blank(text)) }
 

@@ -8,7 +8,7 @@ pub type Dollars = Decimal(2)
 
 pub type Name = Text where not it.is_blank(), "can't be blank"
 pub type Price = Dollars where 0 <= it <= 100_000_000
-pub type Limit = F64 where -1e9 <= it <= 1e9
+pub type RangeEnd = F64 where -1e9 <= it <= 1e9
 pub type Percent = F64 where 0.0 <= it <= 100.0
 pub type Offset = F64 where 0.0 <= it <= 1e9
 
@@ -22,8 +22,8 @@ pub data Instrument {
   key id: Int,
   name: Name,
   kind: Kind,
-  low: Limit,
-  high: Limit,
+  low: RangeEnd,
+  high: RangeEnd,
   percent_of_reading: Percent = 0.0,
   percent_of_scale: Percent = 0.0,
   fixed_error: Offset = 0.0,
@@ -45,7 +45,7 @@ pub fn Instrument.covers(self, reading: Reading) -> Bool {
 }
 
 // The size of the end of a range that's further from zero, and not the range's whole width.
-pub fn full_scale(low: Limit, high: Limit) -> F64 { max(low.abs(), high.abs()) }
+pub fn full_scale(low: RangeEnd, high: RangeEnd) -> F64 { max(low.abs(), high.abs()) }
 
 // How far off it may be, in its own unit.
 pub fn Instrument.uncertainty(self, value: F64) -> F64 {

@@ -1,6 +1,6 @@
 // A slow model of the search for the cheapest kit, and requests to try the search on.
 import random
-import ./cheapest_kit { Request }
+import ./cheapest_kit { KitRequest }
 import ./combining { Source }
 import ./covering { Goal }
 import ./example { example_setup }
@@ -11,12 +11,12 @@ import ./setup { Setup }
 import ./tenths { Tenths }
 import ./test_speeds { SpeedRange }
 
-pub fn request_for(setup: Setup, slowest: Tenths, fastest: Tenths) -> Request {
-  Request(Goal { setup, reserve: 50, speeds: SpeedRange { slowest, fastest } }, no_pins)
+pub fn request_for(setup: Setup, slowest: Tenths, fastest: Tenths) -> KitRequest {
+  KitRequest(Goal { setup, reserve: 50, speeds: SpeedRange { slowest, fastest } }, no_pins)
 }
 
 // The model follows the rules' words. It tries every kit, in the order of the list, at every speed.
-fn every_kit(request: Request, taken: [Instrument]) -> List<List<Instrument>> {
+fn every_kit(request: KitRequest, taken: [Instrument]) -> List<List<Instrument>> {
   next = Measurement.all.get(taken.size) else return [copy taken]
   request.goal.setup.instruments
     .filter(it => it.kind == next.kind and it.is_available)
@@ -51,7 +51,7 @@ pub fn model_covers(goal: Goal, kit: [Instrument]) -> Bool {
   true
 }
 
-pub fn model_cheapest(request: Request) -> List<Instrument>? {
+pub fn model_cheapest(request: KitRequest) -> List<Instrument>? {
   goal = request.goal
   every_kit(request, [])
     .filter(kit => model_covers(goal, kit))
@@ -59,7 +59,7 @@ pub fn model_cheapest(request: Request) -> List<Instrument>? {
 }
 
 // Few prices and some twins make ties common, and the ranges end near the test speeds' readings.
-pub fn drawn_request(seed: u32) -> Request {
+pub fn drawn_request(seed: u32) -> KitRequest {
   var rng = random.new(seed), setup = example_setup()
   setup.readings.drag_a = 1.5 + rng.float() * 0.1
   setup.readings.flow = if rng.below(2) == 0 { :laminar } else { :turbulent }
@@ -85,7 +85,7 @@ pub fn drawn_request(seed: u32) -> Request {
     setup.instruments.last_where(it => it.kind == measurement.kind)?.id
   })
 
-  Request(Goal { setup, reserve: rng.below(4) * 100, speeds }, pins)
+  KitRequest(Goal { setup, reserve: rng.below(4) * 100, speeds }, pins)
 }
 
 // 100 instruments, divided among the kinds so as to make the most kits, of which about half cover

@@ -1,6 +1,6 @@
 // Everything that the page saves.
 import json { Json }
-import ./cheapest_kit { Request }
+import ./cheapest_kit { KitRequest }
 import ./covering { Goal }
 import ./data_sheet { Mistake }
 import ./example { example_kits, example_setup, example_speeds, example_split }
@@ -61,7 +61,7 @@ pub fn Study.emptied(self) -> Study {
 }
 
 // There's nothing to search for, or to judge a kit by, until the test speeds can be used.
-pub fn Study.request(self) -> Request? {
+pub fn Study.kit_request(self) -> KitRequest? {
   claim match @test_speeds.readiness(@setup.readings.top_speed) {
     :ready(speeds) => result is some(asked)
       and identical(asked.goal.setup, @setup)
@@ -71,7 +71,7 @@ pub fn Study.request(self) -> Request? {
   }
 
   :ready(speeds) = @test_speeds.readiness(@setup.readings.top_speed) else return none
-  Request(Goal { setup: @setup, reserve: @split.shares[reserve], speeds }, @pins)
+  KitRequest(Goal { setup: @setup, reserve: @split.shares[reserve], speeds }, @pins)
 }
 
 // A removed instrument's id isn't given out again while a kit still has it.

@@ -15,7 +15,10 @@ pub view BudgetTools() {
     >
       <Icon name={icons.equal}/>"Even out"
     </button>
-    <button aria-busy={split_finder.find_cheapest.running} on.click={split_finder.find_cheapest()}>
+    <button
+      aria-busy={split_finder.find_cheapest_split.running}
+      on.click={split_finder.find_cheapest_split()}
+    >
       <Icon name={icons.sparkles}/>"Find the cheapest split"
     </button>
     <SaveKit/>
@@ -31,7 +34,7 @@ pub view SaveKit() {
     run while @is_naming
 
     seen = workspace.current_split
-    await until workspace.current_split != seen and workspace.latest_move?.cause == :search
+    await until workspace.current_split != seen and workspace.latest_move?.cause == :cheapest_split
     toasts.show("The search has changed the budget's kit, so nothing was saved.", kind: :warning)
     @is_naming = false
   }

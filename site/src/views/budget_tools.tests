@@ -1,17 +1,17 @@
 import json
 import test_tabs { BrowserTab, css, open_tab, wait }
-import ../helpers { choices, enter, find_cheapest, headline, hint, searching, shares, slide }
+import ../helpers { choices, enter, find_cheapest_split, headline, hint, searching, shares, slide }
 import ../rules/study { Study, example_study }
 
 with test_tabs
 
 test "the cheapest split is found once, and can be undone" {
   tab = open_tab("/")
-  find_cheapest(tab)
+  find_cheapest_split(tab)
   expect headline(tab) == "A $565 kit tells the wings apart"
   expect choices(tab)[..2] == ["Hobby load cell", "Pressure transducer"]
   expect tab.texts(css(".trade-off"))[0] == "This is the cheapest split. The kit costs $335 less."
-  find_cheapest(tab)
+  find_cheapest_split(tab)
   expect tab.has_text(css(".toast"), "No split is cheaper")
   tab.click("Undo")
   expect headline(tab) == "A $900 kit tells the wings apart"
@@ -36,7 +36,7 @@ test "the page says that it's searching, in any section, and cancelling changes 
 test "the search says so when nothing would do" {
   tab = open_tab("/")
   enter(tab, "Wing A in N", "1.48")
-  find_cheapest(tab)
+  find_cheapest_split(tab)
   expect tab.has_text(css(".toast"), "No split has a whole kit.")
   expect shares(tab)[0] == "30.0"
 }
@@ -53,7 +53,7 @@ test "the search advises freeing a share or the reserve only if the best instrum
   tab = open_tab("/")
   (drag, could_fit) = each(("1.4857", false), ("1.4858", true))
   enter(tab, "Wing A in N", drag)
-  find_cheapest(tab)
+  find_cheapest_split(tab)
   expect tab.has_text(css(".toast"), "Free a locked share or some reserve") == could_fit
   expect tab.has_text(css(".toast"), "Even the best instruments are too coarse.") != could_fit
 }
@@ -127,7 +127,7 @@ test "an answer that comes while the page asks about replacing the study isn't b
 test "a name that's meant for the kit before an answer doesn't go to the one after it" {
   tab = open_tab("/")
   enter(tab, "Wing A in N", "1.488")
-  find_cheapest(tab)
+  find_cheapest_split(tab)
   enter(tab, "Wing A in N", "1.5")
   for step in ["Find the cheapest split", "Save the budget's kit"] { tab.click(step) }
   expect tab.is_visible("Kit name")

@@ -1,7 +1,7 @@
 // The cheapest kit that covers the test speeds, or why there's none.
 import icons { Icon }
 import widgets/toasts
-import ../finder
+import ../kit_finder
 import ../rules/covering { Goal }
 import ../rules/instrument { Name, total_cost }
 import ../rules/measurement { Measurement }
@@ -15,20 +15,20 @@ import ./shopping_list { ShoppingList }
 import ./wording { money, percent, speed_text }
 
 pub view FoundKit(goal: Goal, dot: Tenths) {
-  task search {
-    restart on workspace.request
+  task search_for_kit {
+    restart on workspace.kit_request
 
-    await finder.catch_up()
+    await kit_finder.catch_up()
   }
 
   <section
     class="found"
     aria-label="The cheapest kit"
     tabindex="-1"
-    aria-busy={finder.current is none}
+    aria-busy={kit_finder.current is none}
   >
     <div role="status">
-      match finder.current {
+      match kit_finder.current {
         none => <p class="muted">"Looking for the cheapest kit for {test_speeds_text(goal)}…"</p>
         some(:kit(lineup)) => <p>{kit_text(goal, lineup)}</p>
         some(:unreadable(measurements)) => {
@@ -48,7 +48,7 @@ pub view FoundKit(goal: Goal, dot: Tenths) {
         }
       }
     </div>
-    if finder.found_kit is some(lineup) {
+    if kit_finder.found_kit is some(lineup) {
       <ul>
         <KitCard
           class="kit-found"
@@ -70,7 +70,7 @@ view SaveFound(lineup: Lineup) {
   live saved_as = workspace.current.kit_with(lineup)
 
   fn save(name: Name) {
-    if finder.save(name) {
+    if kit_finder.save(name) {
       toasts.show("Saved {name}.", kind: :success)
     } else {
       toasts.show("Another tab has changed the study, so nothing was saved.", kind: :warning)

@@ -1,8 +1,8 @@
 import json
 import test_tabs { BrowserTab, css }
 import ../helpers {
-  answer, coverages, empty_the_reserve, enter, entered_speeds, find_cheapest, found_price, headline,
-  open_speeds, shopping, slide, test_at,
+  coverages, empty_the_reserve, enter, entered_speeds, find_cheapest_split, found_price, headline,
+  kit_answer, open_speeds, shopping, slide, test_at,
 }
 import ../rules/study { Study, example_study }
 
@@ -12,7 +12,7 @@ fn totals(tab: BrowserTab) -> List<Text> { tab.texts(css(".totals")) }
 
 test "the example's cheapest kit is shown like the others, with a shopping list" {
   tab = open_speeds()
-  expect answer(tab)
+  expect kit_answer(tab)
     == ["The cheapest kit for 20.0 to 45.0 m/s is $1,660, with ±1.62% at 20.0 m/s."]
   expect tab.texts(css(".found .summary")) == ["Good from 19.7 to 60.0 m/s"]
   expect tab.texts(css(".found .coverage")) == ["Covers the test speeds"]
@@ -78,7 +78,7 @@ test "one instrument for chord and span can beat the cheapest split" {
   expect found_price(tab) == "$105"
     and shopping(tab)[4] == "Steel rule | chord and span | Buy | $60"
   tab.click("Budget")
-  find_cheapest(tab)
+  find_cheapest_split(tab)
   expect headline(tab) == "A $155 kit tells the wings apart"
 }
 
@@ -96,13 +96,13 @@ test "nothing is found for speeds that can't be used" {
   expect found_price(tab) == "$1,660"
   (slowest, fastest) = each(("45", "20"), ("20", "60.1"), ("", "45"))
   test_at(tab, slowest, fastest)
-  expect answer(tab).is_empty() and tab.count(css(".kit-found")) == 0
+  expect kit_answer(tab).is_empty() and tab.count(css(".kit-found")) == 0
 }
 
 test "with no kit, one press takes the lowest slowest speed that has one, and one Undo goes back" {
   tab = open_speeds()
   test_at(tab, "15", "50")
-  expect answer(tab) == [
+  expect kit_answer(tab) == [
     "No kit covers 15.0 to 50.0 m/s.",
     "The lowest slowest speed that has a kit is 15.7 m/s, and that kit is $2,495.",
   ]
@@ -116,7 +116,7 @@ test "with no kit, one press takes the lowest slowest speed that has one, and on
 test "the page says when even the fastest speed alone has no kit" {
   tab = open_speeds()
   test_at(tab, "5", "8")
-  expect answer(tab) == ["No kit covers 5.0 to 8.0 m/s.", "Not even 8.0 m/s alone has a kit."]
+  expect kit_answer(tab) == ["No kit covers 5.0 to 8.0 m/s.", "Not even 8.0 m/s alone has a kit."]
 }
 
 test "each measurement that has no instrument is named" {
@@ -124,7 +124,7 @@ test "each measurement that has no instrument is named" {
   enter(tab, "Top speed in m/s", "70")
   enter(tab, "Span in mm", "3001")
   test_at(tab, "20", "70")
-  expect answer(tab)[1..] == [
+  expect kit_answer(tab)[1..] == [
     "Dynamic pressure has no instrument that's available and in range at every test speed.",
     "Span has no instrument that's available and in range at every test speed.",
   ]
@@ -134,7 +134,7 @@ test "the kit can be saved when the budget has none, and is then like any other 
   tab = open_speeds()
   enter(tab, "Wing A in N", "1.485")
   test_at(tab, "35", "40")
-  expect answer(tab)
+  expect kit_answer(tab)
     == ["The cheapest kit for 35.0 to 40.0 m/s is $3,045, with ±0.319% at 35.0 m/s."]
   expect shopping(tab)[4..]
     == ["Long caliper | chord | Buy | $210", "Steel rule | span | Buy | $60"]
@@ -199,7 +199,7 @@ test "long names fit a phone" {
 test "equal test speeds are named as one" {
   tab = open_speeds()
   test_at(tab, "30", "30")
-  expect answer(tab) == ["The cheapest kit for 30.0 m/s is $565, with ±1.60% at 30.0 m/s."]
+  expect kit_answer(tab) == ["The cheapest kit for 30.0 m/s is $565, with ±1.60% at 30.0 m/s."]
   expect tab.is_disabled("Saved as Shoestring")
   expect coverages(tab) == List.filled(4, Text("Covers the test speeds"))
 }

@@ -1,5 +1,5 @@
 import test_tabs { BrowserTab, css }
-import ../helpers { answer, enter, open_speeds, slide }
+import ../helpers { enter, kit_answer, open_speeds, slide }
 
 with test_tabs
 
@@ -10,7 +10,7 @@ const all_rounder = ".kit-2"
 const light_winds = ".kit-3"
 
 fn pick(tab: BrowserTab, speed: Str) {
-  _ = answer(tab)
+  _ = kit_answer(tab)
   tab.type("Wind speed to look at", speed)
 }
 

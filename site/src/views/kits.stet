@@ -1,7 +1,7 @@
 // The saved kits, and the wind speeds at which each is good enough.
 import icons { Icon }
 import widgets/toasts
-import ../finder
+import ../kit_finder
 import ../rules/kit { Kit }
 import ../rules/speeds { Lineup }
 import ../rules/tenths { nearest_tried }
@@ -66,7 +66,7 @@ fn curves(unsaved: Lineup?) -> List<Curve> {
   })
 
   if unsaved is some(lineup) { found.push(Curve { look: :unsaved, lineup }) }
-  if finder.found_kit is some(lineup) { found.push(Curve { look: :found, lineup }) }
+  if kit_finder.found_kit is some(lineup) { found.push(Curve { look: :found, lineup }) }
   found
 }
 

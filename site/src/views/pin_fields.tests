@@ -1,6 +1,6 @@
 import json
 import test_tabs { BrowserTab, css }
-import ../helpers { answer, found_price, headline, open_speeds, pin, pins, shopping }
+import ../helpers { found_price, headline, kit_answer, open_speeds, pin, pins, shopping }
 import ../rules/study { example_study }
 
 with test_tabs
@@ -30,14 +30,14 @@ test "a pin outlasts switching its instrument off, but goes with it in one step 
   tab = open_speeds()
   pin(tab, "Chord", "Measuring arm")
   under_instruments(tab, "Measuring arm is available")
-  expect answer(tab) == [
+  expect kit_answer(tab) == [
     "No kit covers 20.0 to 45.0 m/s.",
     "Chord is pinned to Measuring arm, which isn't available.",
   ]
   under_instruments(tab, "Remove Measuring arm")
   expect found_price(tab) == "$1,660" and pins(tab) == ["", "", "", "", "", ""]
   tab.click("Undo")
-  expect pins(tab) == ["", "", "", "", "18", ""] and answer(tab)[1].contains("Measuring arm")
+  expect pins(tab) == ["", "", "", "", "18", ""] and kit_answer(tab)[1].contains("Measuring arm")
 }
 
 test "an edit keeps an instrument's pins, unless it now measures something else" {
@@ -58,12 +58,12 @@ test "an edit keeps an instrument's pins, unless it now measures something else"
 test "a pin that's out of range is named, and one that's coarse needs a faster speed" {
   tab = open_speeds()
   pin(tab, "Dynamic pressure", "Pressure transducer")
-  expect answer(tab)[1..] == [
+  expect kit_answer(tab)[1..] == [
     "Dynamic pressure is pinned to Pressure transducer, which isn't in range at every test speed.",
   ]
   tab.type("Pin for Dynamic pressure", "Not pinned")
   pin(tab, "Drag force", "Hobby load cell")
-  expect answer(tab)[1..]
+  expect kit_answer(tab)[1..]
     == ["The lowest slowest speed that has a kit is 25.1 m/s, and that kit is $2,020."]
 }
 

@@ -1,6 +1,6 @@
 import random
 import test_tabs { BrowserTab, css, open_blank_tab }
-import ../helpers { answer, enter, headline, shares, slide }
+import ../helpers { enter, headline, kit_answer, shares, slide }
 import ../rules/split { part_count, part_label }
 
 with test_tabs
@@ -90,7 +90,7 @@ test "no touch that scrolls changes anything, even for a moment, on any of the p
     ("Instruments", []),
   )
   tab.click(section)
-  _ = answer(tab)
+  _ = kit_answer(tab)
   expect tab.count(css("[type=range]")) == sliders.size
   before = everything(tab)
   var rng = random.new(1)

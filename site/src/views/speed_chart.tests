@@ -1,7 +1,7 @@
 import json
 import random
 import test_tabs { BrowserTab, css, open_tab }
-import ../helpers { answer, enter }
+import ../helpers { enter, kit_answer }
 import ../rules/study { example_study }
 
 with test_tabs
@@ -18,7 +18,7 @@ fn drawn(tab: BrowserTab, kit: Str) -> List<Text> {
 
 test "a line goes through its kit's errors, and ends where a range does" {
   tab = open_chart()
-  _ = answer(tab)
+  _ = kit_answer(tab)
   expect tab.count(css("polyline")) == 5
   expect tab.attribute(css(".limit-line"), "y1") == "60"
 
@@ -97,7 +97,7 @@ test "wherever the readings or the top speed put the dot, all is said of just th
       else panic("no speed is tried")
     tab.store(:local, "study", json.encode(study))
     for section in ["Budget", "Wind speeds"] { tab.click(section) }
-    _ = answer(tab)
+    _ = kit_answer(tab)
     for kit in [".kit-1", ".kit-2", ".kit-3"] {
       verdict = tab.texts(css("{kit} .probed")).join("")
       ends = speeds_in(tab.texts(css("{kit} .summary")).join(""))

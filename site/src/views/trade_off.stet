@@ -27,7 +27,7 @@ pub view TradeOff() {
 fn what_moved(move: Move, before: Plan) -> Text {
   match move.cause {
     :evening => "The unlocked measurements now have even shares."
-    :search => "This is the cheapest split."
+    :cheapest_split => "This is the cheapest split."
     :loading(kit_name) => "These are the shares that {kit_name} was saved with."
     :slider(part) => {
       (from, to) = (move.from.shares[part], workspace.current_split.shares[part])

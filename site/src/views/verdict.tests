@@ -1,7 +1,7 @@
 import json
 import random
 import test_tabs { BrowserTab, css, open_tab }
-import ../helpers { enter, find_cheapest, headline }
+import ../helpers { enter, find_cheapest_split, headline }
 import ../rules/combining { Source }
 import ../rules/instrument { Instrument }
 import ../rules/measurement { Measurement }
@@ -26,7 +26,7 @@ test "nobody is sent to the sliders unless the best instruments would fit" {
   expect says_no_kit(tab, "0.362", "0.338")
   enter(tab, "Wing A in N", "1.488")
   expect headline(tab) == "2 shares are too tight to meet"
-  find_cheapest(tab)
+  find_cheapest_split(tab)
   expect headline(tab) == "A $2,940 kit tells the wings apart"
 }
 

@@ -3,14 +3,14 @@
 // with.
 part of cheapest_kit
 
-spec fn Request.listed(self, position: Int) -> Instrument { @goal.setup.instruments[position] }
+spec fn KitRequest.listed(self, position: Int) -> Instrument { @goal.setup.instruments[position] }
 
-spec fn Request.error_of(self, at: Int, position: Int) -> Int {
+spec fn KitRequest.error_of(self, at: Int, position: Int) -> Int {
   slowest = @goal.speeds.slowest.meters_per_second()
   @listed(position).error(@goal.setup.readings.reading_at(Measurement.all[at], slowest))
 }
 
-spec fn Request.is_candidate(self, at: Int, position: Int) -> Bool {
+spec fn KitRequest.is_candidate(self, at: Int, position: Int) -> Bool {
   (entered, measurement) = (@goal.setup.readings, Measurement.all[at])
   0 <= position < @goal.setup.instruments.size
     and @may_use(@listed(position), measurement)
@@ -20,13 +20,13 @@ spec fn Request.is_candidate(self, at: Int, position: Int) -> Bool {
       .covers(entered.reading_at(measurement, @goal.speeds.fastest.meters_per_second()))
 }
 
-spec fn Request.describes(self, at: Int, candidate: Candidate) -> Bool {
+spec fn KitRequest.describes(self, at: Int, candidate: Candidate) -> Bool {
   @is_candidate(at, candidate.position)
     and candidate.cents == @listed(candidate.position).cost.units
     and candidate.error == @error_of(at, candidate.position)
 }
 
-spec fn Request.is_shelf(self, at: Int, made: Shelf) -> Bool {
+spec fn KitRequest.is_shelf(self, at: Int, made: Shelf) -> Bool {
   (at != span or made.least_cents == 0)
     and (every it in made.candidates {
       @describes(at, it) and made.least_cents <= it.cents and made.least_error <= it.error
@@ -38,16 +38,16 @@ spec fn Request.is_shelf(self, at: Int, made: Shelf) -> Bool {
     }
 }
 
-spec fn Request.is_pick(self, positions: [Int]) -> Bool {
+spec fn KitRequest.is_pick(self, positions: [Int]) -> Bool {
   positions.size == measurement_count
     and every at, position in positions { @is_candidate(at, position) }
 }
 
-spec fn Request.is_rival(self, positions: [Int]) -> Bool {
+spec fn KitRequest.is_rival(self, positions: [Int]) -> Bool {
   @is_pick(positions) and @goal.is_covered_by(@lineup(positions))
 }
 
-spec fn Request.price(self, positions: [Int], at: Int) -> Int {
+spec fn KitRequest.price(self, positions: [Int], at: Int) -> Int {
   if at == span and positions[span] == positions[chord] {
     0
   } else {
@@ -55,7 +55,7 @@ spec fn Request.price(self, positions: [Int], at: Int) -> Int {
   }
 }
 
-spec fn Request.cents_of(self, positions: [Int]) -> Int {
+spec fn KitRequest.cents_of(self, positions: [Int]) -> Int {
   @price(positions, 0)
     + @price(positions, 1)
     + @price(positions, 2)
@@ -64,11 +64,11 @@ spec fn Request.cents_of(self, positions: [Int]) -> Int {
     + @price(positions, 5)
 }
 
-spec fn Request.square_of(self, positions: [Int]) -> Int {
+spec fn KitRequest.square_of(self, positions: [Int]) -> Int {
   @goal.square_at(@lineup(positions), @goal.speeds.slowest)
 }
 
-spec fn Request.stands_for(self, positions: [Int], kit: Lineup) -> Bool {
+spec fn KitRequest.stands_for(self, positions: [Int], kit: Lineup) -> Bool {
   @cents_of(positions) == cents_for(kit)
     and @square_of(positions) == @goal.square_at(kit, @goal.speeds.slowest)
     and @positions_of(kit) == positions
@@ -82,11 +82,11 @@ spec fn Draft.rank(self) -> (Int, Int, (Int, Int, Int, Int, Int, Int)) {
   (@cents, @square, in_order(@positions))
 }
 
-spec fn Search.least_price(self, positions: [Int], picked: Int, at: Int) -> Int {
+spec fn KitSearch.least_price(self, positions: [Int], picked: Int, at: Int) -> Int {
   if at < picked { @request.price(positions, at) } else { @shelves[at].least_cents }
 }
 
-spec fn Search.is_draft(self, draft: Draft, picked: Int) -> Bool {
+spec fn KitSearch.is_draft(self, draft: Draft, picked: Int) -> Bool {
   0 <= picked <= measurement_count
     and draft.positions.size == measurement_count
     and are_errors(draft.errors)
@@ -107,18 +107,18 @@ spec fn Search.is_draft(self, draft: Draft, picked: Int) -> Bool {
         + @least_price(draft.positions, picked, 5)
 }
 
-spec fn Search.is_answer(self, found: Draft) -> Bool {
+spec fn KitSearch.is_answer(self, found: Draft) -> Bool {
   @request.is_pick(found.positions)
     and found.cents == @request.cents_of(found.positions)
     and found.square == @request.square_of(found.positions)
     and (not @tries_every_speed or @request.is_rival(found.positions))
 }
 
-spec fn Search.is_rival_from(self, rival: [Int], draft: Draft, picked: Int) -> Bool {
+spec fn KitSearch.is_rival_from(self, rival: [Int], draft: Draft, picked: Int) -> Bool {
   @request.is_rival(rival) and every at in 0..picked { rival[at] == draft.positions[at] }
 }
 
-spec fn Search.is_beaten(self, rival: [Int], best: Draft?) -> Bool {
+spec fn KitSearch.is_beaten(self, rival: [Int], best: Draft?) -> Bool {
   best is some(found)
     and found.rank() <= (@request.cents_of(rival), @request.square_of(rival), in_order(rival))
 }
@@ -127,13 +127,13 @@ spec fn improves_on(best: Draft?, earlier: Draft?) -> Bool {
   if earlier is some(was) { best is some(now) and now.rank() <= was.rank() } else { true }
 }
 
-spec fn Search.cents_with(self, draft: Draft, at: Int, candidate: Candidate) -> Int {
+spec fn KitSearch.cents_with(self, draft: Draft, at: Int, candidate: Candidate) -> Int {
   is_paid_for = at == span and candidate.position == draft.positions[chord]
   draft.cents - @shelves[at].least_cents + if is_paid_for { 0 } else { candidate.cents }
 }
 
 proof fn a_pick_makes_a_draft(
-  search: Search,
+  search: KitSearch,
   draft: Draft,
   at: Int,
   candidate: Candidate,
@@ -160,7 +160,7 @@ proof fn a_pick_makes_a_draft(
   one_error_changes(draft.errors, next.errors, search.request.goal.setup.sources, at)
 }
 
-proof fn a_whole_draft_is_exact(search: Search, draft: Draft) {
+proof fn a_whole_draft_is_exact(search: KitSearch, draft: Draft) {
   require search.is_draft(draft, measurement_count)
 
   claim search.request.is_pick(draft.positions)
@@ -172,7 +172,7 @@ proof fn a_whole_draft_is_exact(search: Search, draft: Draft) {
 }
 
 proof fn a_rival_is_no_better(
-  search: Search,
+  search: KitSearch,
   draft: Draft,
   at: Int,
   candidate: Candidate,
@@ -198,7 +198,7 @@ proof fn a_rival_is_no_better(
   larger_errors_combine_to_more(least, errors, sources)
 }
 
-proof fn rivals_are_no_better(search: Search, draft: Draft, at: Int, candidate: Candidate) {
+proof fn rivals_are_no_better(search: KitSearch, draft: Draft, at: Int, candidate: Candidate) {
   require at < measurement_count,
     search.is_draft(draft, at),
     search.request.describes(at, candidate)
@@ -232,7 +232,7 @@ proof fn only_lengths_are_shared(kit: Lineup) {
       + for_span
 }
 
-proof fn a_pick_is_a_kit(request: Request, positions: [Int]) {
+proof fn a_pick_is_a_kit(request: KitRequest, positions: [Int]) {
   require request.is_pick(positions)
 
   claim request.stands_for(positions, request.lineup(positions))
@@ -250,7 +250,7 @@ proof fn a_pick_is_a_kit(request: Request, positions: [Int]) {
   only_lengths_are_shared(kit)
 }
 
-proof fn an_answer_outranks(search: Search, found: Draft, rival: Lineup) {
+proof fn an_answer_outranks(search: KitSearch, found: Draft, rival: Lineup) {
   spec request = search.request
 
   require search.is_answer(found), request.is_met_by(rival)
@@ -262,7 +262,7 @@ proof fn an_answer_outranks(search: Search, found: Draft, rival: Lineup) {
   a_kit_is_a_rival(request, rival)
 }
 
-proof fn a_kit_is_a_rival(request: Request, kit: Lineup) {
+proof fn a_kit_is_a_rival(request: KitRequest, kit: Lineup) {
   require request.is_met_by(kit)
 
   claim request.is_rival(request.positions_of(kit))

@@ -1,5 +1,5 @@
 // The cheapest kit that covers the test speeds, or why there's none.
-import ./cheapest_kit { Request, cheapest_kit }
+import ./cheapest_kit { KitRequest, cheapest_kit }
 import ./covering { Goal }
 import ./instrument { Instrument, cents_for }
 import ./measurement { Measurement }
@@ -7,7 +7,7 @@ import ./speeds { Lineup }
 import ./tenths { Tenths }
 import ./test_speeds { SpeedRange }
 
-pub type Finding =
+pub type KitFinding =
   | kit(Lineup)
   // These have nothing that may be used and is in range at every test speed.
   | unreadable(List<Measurement>)
@@ -15,7 +15,7 @@ pub type Finding =
   | too_slow(Tenths, Lineup)
   | none_even_at_fastest
 
-spec fn has_instrument_for(request: Request, measurement: Measurement) -> Bool {
+spec fn has_instrument_for(request: KitRequest, measurement: Measurement) -> Bool {
   Goal { setup, speeds, .. } = request.goal
   any it in setup.instruments {
     request.allows(it, measurement) and every speed in speeds.slowest..=speeds.fastest {
@@ -25,13 +25,13 @@ spec fn has_instrument_for(request: Request, measurement: Measurement) -> Bool {
 }
 
 // Raising the slowest speed to anything below `limit` leaves no kit.
-spec fn has_no_kit_from_below(request: Request, limit: Tenths) -> Bool {
+spec fn has_no_kit_from_below(request: KitRequest, limit: Tenths) -> Bool {
   every slowest in request.goal.speeds.slowest..=request.goal.speeds.fastest {
     if slowest < limit { starting_at(request, slowest).has_no_kit() }
   }
 }
 
-pub fn find(request: Request) -> Finding {
+pub fn find_kit(request: KitRequest) -> KitFinding {
   // The page says that there's no kit only when there's none.
   claim if result is :kit(found) { request.is_best_met_by(found) } else { request.has_no_kit() }
 
@@ -78,7 +78,7 @@ pub fn find(request: Request) -> Finding {
   :none_even_at_fastest
 }
 
-proof fn a_kit_reads_everything(request: Request, kit: Lineup) {
+proof fn a_kit_reads_everything(request: KitRequest, kit: Lineup) {
   require request.is_met_by(kit)
 
   claim every measurement: Measurement { has_instrument_for(request, measurement) }
@@ -94,14 +94,14 @@ proof fn a_kit_reads_everything(request: Request, kit: Lineup) {
   }
 }
 
-fn starting_at(request: Request, slowest: Tenths) -> Request {
+fn starting_at(request: KitRequest, slowest: Tenths) -> KitRequest {
   require 1 <= slowest <= request.goal.speeds.fastest
 
   speeds = SpeedRange { ..request.goal.speeds, slowest }
-  Request(Goal { ..request.goal, speeds }, request.pins)
+  KitRequest(Goal { ..request.goal, speeds }, request.pins)
 }
 
-fn is_readable(request: Request, measurement: Measurement) -> Bool {
+fn is_readable(request: KitRequest, measurement: Measurement) -> Bool {
   request.goal.setup.instruments.any(
     it => request.may_use(it, measurement) and stays_in_range(request.goal, it, measurement)
   )

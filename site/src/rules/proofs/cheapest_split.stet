@@ -1,6 +1,6 @@
 // Why the search misses no cheaper split. A rival is any split that has a whole kit, and the same
 // reserve and locked shares. Each kit that the search skips is one that no cheaper rival chooses.
-part of search
+part of cheapest_split
 
 spec fn limit_for(setup: Setup, split: Split, at: Int) -> Int {
   require 0 <= at < measurement_count
@@ -75,13 +75,13 @@ spec fn is_priced_by(taken: [Rung], cost: Dollars?) -> Bool {
   }
 }
 
-spec fn Search.is_rival(self, rival: Split, taken: [Rung]) -> Bool {
+spec fn SplitSearch.is_rival(self, rival: Split, taken: [Rung]) -> Bool {
   keeps_what_is_held(@start, rival)
     and kit_cost(@setup, rival) is not none
     and chooses(@setup, rival, taken)
 }
 
-spec fn Search.beats(self, rival: Split) -> Bool {
+spec fn SplitSearch.beats(self, rival: Split) -> Bool {
   if kit_cost(@setup, rival) is some(cost) {
     @best is some(found) and found.cost <= cost
   } else {
@@ -90,13 +90,13 @@ spec fn Search.beats(self, rival: Split) -> Bool {
 }
 
 // No rival whose kit begins with `taken` is cheaper than the best so far.
-spec fn Search.beats_all_with(self, taken: [Rung]) -> Bool {
+spec fn SplitSearch.beats_all_with(self, taken: [Rung]) -> Bool {
   every rival: Split {
     if @is_rival(rival, taken) { @beats(rival) }
   }
 }
 
-spec fn Search.improves_on(self, earlier: Search) -> Bool {
+spec fn SplitSearch.improves_on(self, earlier: SplitSearch) -> Bool {
   identical(@setup, earlier.setup)
     and identical(@start, earlier.start)
     and identical(@ladders, earlier.ladders)
@@ -147,7 +147,7 @@ proof fn rungs_price_a_plan(setup: Setup, split: Split, made: Plan, cost: Dollar
   }
 }
 
-proof fn rivals_allow_the_errors(search: Search, taken: [Rung], errors: [Int]) {
+proof fn rivals_allow_the_errors(search: SplitSearch, taken: [Rung], errors: [Int]) {
   require errors.size == measurement_count
   require every i, error in errors {
     error == if i < taken.size { taken[i].window.least } else { lowest(search.ladders[i]) }
@@ -162,7 +162,7 @@ proof fn rivals_allow_the_errors(search: Search, taken: [Rung], errors: [Int]) {
   }
 }
 
-proof fn rivals_take_some_rung(search: Search, taken: [Rung], loosest: Int) {
+proof fn rivals_take_some_rung(search: SplitSearch, taken: [Rung], loosest: Int) {
   require taken.size < measurement_count
   require every rival: Split {
     if search.is_rival(rival, taken) { limit_for(search.setup, rival, taken.size) <= loosest }

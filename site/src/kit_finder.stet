@@ -1,17 +1,17 @@
 // Runs the search for the cheapest kit in a worker, so that it never holds up the page.
 import worker
-import ./rules/cheapest_kit { Request }
-import ./rules/finding { Finding, find }
+import ./rules/cheapest_kit { KitRequest }
 import ./rules/instrument { Name }
+import ./rules/kit_finding { KitFinding, find_kit }
 import ./rules/speeds { Lineup }
 import ./workspace
 
-data Answer { request: Request, finding: Finding }
+data KitAnswer { request: KitRequest, finding: KitFinding }
 
-var latest: Answer? = none
+var latest: KitAnswer? = none
 
 // An answer is withdrawn as soon as anything that it depends on has changed.
-pub live current: Finding? = if @latest?.request == workspace.request {
+pub live current: KitFinding? = if @latest?.request == workspace.kit_request {
   @latest?.finding
 } else {
   none
@@ -21,11 +21,11 @@ pub live found_kit: Lineup? = if @current is some(:kit(lineup)) { lineup } else 
 
 pub fn catch_up() {
   if @current is not none { return }
-  request = workspace.request else return
+  request = workspace.kit_request else return
 
   // If the worker's script can't be loaded, a pause is better than no answer.
-  found = (await worker.run(() => find(request))) else find(request)
-  @latest = Answer { request, finding: found }
+  found = (await worker.run(() => find_kit(request))) else find_kit(request)
+  @latest = KitAnswer { request, finding: found }
 }
 
 // Returns false if another tab has changed the question or saved this kit, unknown to this one.

@@ -10,12 +10,12 @@ import ./ppm { max_error }
 import ./setup { Setup, is_preferred, meets }
 import ./split { Split, keeps_what_is_held, part_count, whole }
 
-part proofs/search
+part proofs/cheapest_split
 
 data Rung { instrument: Instrument, window: Window }
-data Found { split: Split, cost: Dollars }
+data PricedSplit { split: Split, cost: Dollars }
 
-type Search { setup: Setup, start: Split, ladders: List<List<Rung>>, best: Found? }
+type SplitSearch { setup: Setup, start: Split, ladders: List<List<Rung>>, best: PricedSplit? }
   claim are_ladders(@setup, @start, @ladders)
   claim if @best is some(found) {
     keeps_what_is_held(@start, found.split) and kit_cost(@setup, found.split) == found.cost
@@ -56,14 +56,14 @@ pub fn cheapest_split(setup: Setup, start: Split) -> Split? {
 
   ladders = Measurement.all.map(measurement => ladder(setup, start, measurement))
   if ladders.any(rungs => rungs.is_empty()) { return none }
-  best = kit_cost(setup, start).map(cost => Found { split: start, cost })
-  var search = Search { setup, start, ladders, best }
+  best = kit_cost(setup, start).map(cost => PricedSplit { split: start, cost })
+  var search = SplitSearch { setup, start, ladders, best }
   search.explore([])
   search.best?.split
 }
 
 // What the search found, and the budget that it was for.
-pub type Answer { setup: Setup, start: Split, found: Split? }
+pub type SplitAnswer { setup: Setup, start: Split, found: Split? }
   claim if @found is some(found) {
     keeps_what_is_held(@start, found) and kit_cost(@setup, found) is not none
   }
@@ -73,15 +73,15 @@ pub type Answer { setup: Setup, start: Split, found: Split? }
     }
   }
 
-pub fn Answer.new(take setup: Setup, take start: Split) -> Answer {
+pub fn SplitAnswer.new(take setup: Setup, take start: Split) -> SplitAnswer {
   found = cheapest_split(setup, start)
-  Answer { setup, start, found }
+  SplitAnswer { setup, start, found }
 }
 
-pub type Outcome = improved(Split) | already_cheapest | impossible | outdated
+pub type SplitOutcome = improved(Split) | already_cheapest | impossible | outdated
 
 // What an answer means for the budget as it is now. This is the only way to get at its split.
-pub fn Answer.outcome(self, setup: Setup, split: Split) -> Outcome {
+pub fn SplitAnswer.outcome(self, setup: Setup, split: Split) -> SplitOutcome {
   claim (result == :outdated) == (setup != @setup or split != @start)
   claim match result {
     :improved(found) => found == @found and found != split
@@ -144,7 +144,7 @@ fn could_land_in(setup: Setup, start: Split, measurement: Measurement, window: W
 
 // Tries every kit that begins with `taken`, unless it's too dear already or couldn't fit even with
 // the most accurate instruments for the rest.
-fn Search.explore(edit self, taken: [Rung]) {
+fn SplitSearch.explore(edit self, taken: [Rung]) {
   proved require are_rungs(@setup, taken)
 
   claim @improves_on(old self)
@@ -228,7 +228,7 @@ fn least_shares(setup: Setup, start: Split, errors: [Int]) -> List<Int>? {
 
 // Spare allowance is best spread evenly. But that can tighten a measurement whose partner gets
 // some, or tempt one away from an instrument that another has paid for already.
-fn Search.hand_out_slack(edit self, taken: [Rung], needed: [Int]) {
+fn SplitSearch.hand_out_slack(edit self, taken: [Rung], needed: [Int]) {
   proved require taken.size == measurement_count,
     are_needs(@start, needed),
     are_rungs(@setup, taken)
@@ -246,7 +246,7 @@ fn Search.hand_out_slack(edit self, taken: [Rung], needed: [Int]) {
 }
 
 // Whether the best kit so far costs no more than these instruments.
-fn Search.has_matched(self, taken: [Rung]) -> Bool {
+fn SplitSearch.has_matched(self, taken: [Rung]) -> Bool {
   proved require are_rungs(@setup, taken)
 
   claim if result { @beats_all_with(taken) }
@@ -261,7 +261,7 @@ fn is_met(setup: Setup, shares: [Int], errors: [Int], at: Int) -> Bool {
   errors[at] <= allowance(setup.allowed(), shares, setup.sources, at)
 }
 
-fn Search.consider(edit self, proposed: Split) {
+fn SplitSearch.consider(edit self, proposed: Split) {
   proved require keeps_what_is_held(@start, proposed)
 
   claim @improves_on(old self)
@@ -275,5 +275,5 @@ fn Search.consider(edit self, proposed: Split) {
 
   cost = kit_cost(@setup, proposed) else return
   if @best is some(found) and found.cost <= cost { return }
-  @best = Found { split: proposed, cost }
+  @best = PricedSplit { split: proposed, cost }
 }

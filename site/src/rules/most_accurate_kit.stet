@@ -45,7 +45,7 @@ fn most_accurate(setup: Setup, measurement: Measurement) -> Instrument? {
 }
 
 // This is none if a reading has no instrument.
-fn best_kit(setup: Setup) -> Lineup? {
+fn most_accurate_kit(setup: Setup) -> Lineup? {
   claim match result {
     some(best) => every i, it in best { is_most_accurate(setup, Measurement.all[i], it) }
     none => every kit: Lineup { not is_kit_on_offer(setup, kit) }
@@ -61,9 +61,9 @@ spec fn is_over_allowed(setup: Setup, kit: Lineup) -> Bool {
     and combined_error(errors, setup.sources) > setup.readings.allowed_error()
 }
 
-// The best kit's error, if that's more than the whole allowed error, reserve included.
+// The most accurate kit's error, if that's more than the whole allowed error, reserve included.
 pub fn hopeless_error(setup: Setup) -> F64? {
-  claim match best_kit(setup) {
+  claim match most_accurate_kit(setup) {
     some(best) => (result is not none) == is_over_allowed(setup, best)
       and if result is some(error) {
         is_root_of(error, combined_square(errors_of(setup, best), setup.sources))
@@ -78,7 +78,7 @@ pub fn hopeless_error(setup: Setup) -> F64? {
     }
   }
 
-  errors = errors_of(setup, try best_kit(setup))
+  errors = errors_of(setup, try most_accurate_kit(setup))
   prove every kit: Lineup {
     if is_kit_on_offer(setup, kit) {
       combined_square(errors, setup.sources)
