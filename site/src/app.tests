@@ -1,7 +1,5 @@
-import json
 import test_tabs { BrowserTab, css, open_tab, role, wait }
-import ./helpers { enter, headline, slide }
-import ./rules/study { Study }
+import ./helpers { enter, headline, slide, store_study, stored_study }
 
 with test_tabs
 
@@ -154,16 +152,12 @@ test "a laminar boundary layer makes the air count for more" {
 
 // Another tab changes the span and locks its share, while this one is frozen and isn't told.
 fn miss_a_change(tab: BrowserTab) {
-  var theirs = saved_study(tab)
+  var theirs = stored_study(tab)
   theirs.setup.readings.span = 900.0
   theirs.split.set_locked(5, true)
   tab.hide()
-  tab.store(:local, "study", json.encode(theirs), is_heard: false)
+  store_study(tab, theirs, is_heard: false)
   tab.show()
-}
-
-fn saved_study(tab: BrowserTab) -> Study {
-  json.try_decode<Study>(tab.stored(:local, "study") else "") else panic("no study is saved")
 }
 
 test "a tab that was asleep doesn't save its old study over another's work" {
@@ -204,7 +198,7 @@ test "whichever control is used next, it keeps a change that the tab wasn't told
     slide(tab, "Drag force", "32")
   }
 
-  saved = saved_study(tab)
+  saved = stored_study(tab)
   expect saved.setup.readings.span == 900.0 and saved.split.locked[5]
 }
 

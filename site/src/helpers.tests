@@ -1,6 +1,58 @@
 // Steps that the page tests share.
+import json
 import test_tabs { BrowserTab, becomes_true, css, open_tab }
 import ./rules/measurement { Measurement }
+import ./rules/study { Study, example_study }
+
+// The study that the browser has saved.
+pub fn stored_study(tab: BrowserTab) -> Study {
+  json.decode<Study>(tab.stored(:local, "study") else panic("no study is saved"))
+}
+
+// Saves a study as another tab would. Unless it's heard, this tab isn't told, as if it were frozen.
+pub fn store_study(tab: BrowserTab, study: Study, is_heard: Bool = true) {
+  store_text(tab, json.encode(study), is_heard: is_heard)
+}
+
+// The same, for text that this version of the page wouldn't write.
+pub fn store_text(tab: BrowserTab, text: Str, is_heard: Bool = true) {
+  tab.store(:local, "study", text, is_heard: is_heard)
+}
+
+// Each kind of work that a person can do on a study.
+pub type Change =
+  | reading
+  | top_speed
+  | source
+  | availability
+  | price
+  | share
+  | lock
+  | slowest
+  | fastest
+  | pin
+  | kit_name
+  | no_kits
+
+pub fn example_with(change: Change) -> Study {
+  var study = example_study()
+  match change {
+    :reading => study.setup.readings.span = 900.0
+    :top_speed => study.setup.readings.top_speed = 50.0
+    :source => study.setup.sources[0] = :b
+    :availability => study.setup.instruments[4].is_available = false
+    :price => study.setup.instruments[0].cost = 5000
+    :share => study.split = study.split.moved(0, 301)
+    :lock => study.split.set_locked(0, true)
+    :slowest => study.test_speeds.slowest = 25
+    :fastest => study.test_speeds.fastest = 50
+    :pin => study.pins[0] = 3
+    :kit_name => study.kits[0].name = "Ours"
+    :no_kits => study.kits.clear()
+  }
+
+  study
+}
 
 pub fn enter(tab: BrowserTab, field: Str, text: Str) {
   tab.type(field, text)

@@ -1,7 +1,6 @@
 import ./example { example_setup, example_split }
+import ./helpers { first_lineup }
 import ./plan { Plan }
-
-fn first_lineup() -> Lineup { Plan(example_setup(), example_split()).chosen() }
 
 fn outline(setup: Setup, lineup: Lineup) -> List<(F64, F64, Fitness)> {
   Sweep(setup, lineup)

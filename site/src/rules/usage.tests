@@ -1,7 +1,5 @@
-import ./example { example_kits, example_setup, example_split }
-import ./plan { Plan }
-
-fn first_lineup() -> Lineup { Plan(example_setup(), example_split()).chosen() }
+import ./example { example_kits, example_setup }
+import ./helpers { first_lineup }
 
 // A kit whose only errors are these, in millimeters of chord and of span.
 fn rulers(chord: F64, span: F64) -> Lineup {

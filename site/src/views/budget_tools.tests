@@ -1,7 +1,9 @@
-import json
-import test_tabs { BrowserTab, css, open_tab, wait }
-import ../helpers { choices, enter, find_cheapest_split, headline, hint, searching, shares, slide }
-import ../rules/study { Study, example_study }
+import test_tabs { css, open_tab, wait }
+import ../helpers {
+  Change, choices, enter, example_with, find_cheapest_split, headline, hint, searching, shares,
+  slide, store_study, stored_study,
+}
+import ../rules/study { example_study }
 
 with test_tabs
 
@@ -58,35 +60,14 @@ test "the search advises freeing a share or the reserve only if the best instrum
   expect tab.has_text(css(".toast"), "Even the best instruments are too coarse.") != could_fit
 }
 
-type Change = reading | top_speed | source | instrument | share | lock | test_speed | pin | kit
-
-fn changed_example(change: Change) -> Study {
-  var study = example_study()
-  match change {
-    :reading => study.setup.readings.span = 900.0
-    :top_speed => study.setup.readings.top_speed = 50.0
-    :source => study.setup.sources[0] = :b
-    :instrument => study.setup.instruments[0].cost = 5000
-    :share => study.split = study.split.moved(0, 310)
-    :lock => study.split.set_locked(1, true)
-    :test_speed => study.test_speeds.slowest = 25
-    :pin => study.pins[0] = 3
-    :kit => study.kits.clear()
-  }
-
-  study
-}
-
-fn saved(tab: BrowserTab) -> Study? { json.try_decode<Study>(try tab.stored(:local, "study")) }
-
 test "an answer is applied just to the budget that it's for, whatever another tab does meanwhile" {
   set_time_limit(120s)
   tab = open_tab("/")
   (change, is_heard) = (Change.all[each(0..Change.all.size)], each(true, false))
-  expected = changed_example(change)
+  expected = example_with(change)
   tab.click("Find the cheapest split")
-  tab.store(:local, "study", json.encode(expected), is_heard: is_heard)
-  is_dropped = change is not :test_speed | :pin | :kit
+  store_study(tab, expected, is_heard: is_heard)
+  is_dropped = change is not :slowest | :fastest | :pin | :kit_name | :no_kits
   expect tab.is_visible(searching) == not (is_dropped and is_heard)
   wait(1s)
   expect not tab.is_visible(searching) and tab.is_visible(stopped) == is_dropped
@@ -95,7 +76,7 @@ test "an answer is applied just to the budget that it's for, whatever another ta
     tab.click("Undo")
   }
 
-  expect saved(tab) == expected and tab.is_disabled("Undo")
+  expect stored_study(tab) == expected and tab.is_disabled("Undo")
 }
 
 test "a change in this tab ends the search, even if it's undone before the answer would come" {
@@ -113,7 +94,7 @@ test "a change in this tab ends the search, even if it's undone before the answe
   expect not tab.is_visible(searching) and tab.is_visible(stopped)
   tab.click("Undo")
   wait(1s)
-  expect saved(tab) == example_study() and tab.is_disabled("Undo")
+  expect stored_study(tab) == example_study() and tab.is_disabled("Undo")
 }
 
 test "an answer that comes while the page asks about replacing the study isn't blamed on a tab" {
@@ -135,7 +116,7 @@ test "a name that's meant for the kit before an answer doesn't go to the one aft
   expect not tab.is_visible("Kit name") and tab.has_text(css(".toast"), "nothing was saved")
   tab.click("Save the budget's kit")
   enter(tab, "Kit name", "Cheapest")
-  expect saved(tab)?.kits.last()?.name == "Cheapest"
+  expect stored_study(tab).kits.last()?.name == "Cheapest"
 }
 
 test "evening out the example says what that costs, and gives a kit that's saved already" {

@@ -1,6 +1,5 @@
-import json
 import test_tabs { BrowserTab, css, open_tab }
-import ../helpers { choices, enter, headline, limits, shares, slide }
+import ../helpers { choices, enter, headline, limits, shares, slide, store_study }
 import ../rules/instrument { Instrument }
 import ../rules/measurement { Measurement }
 import ../rules/plan { Plan }
@@ -118,7 +117,7 @@ test "in any row, a near miss gets the fewest figures that show it, up to six" {
 
     var changed = copy example
     changed.setup.instruments.push(near)
-    tab.store(:local, "study", json.encode(changed))
+    store_study(tab, changed)
     extra = [0, 1, 2].first_where(
       it => missed.to_fixed(first_decimals + it) != limit.to_fixed(first_decimals + it)
     ) else 3
@@ -146,7 +145,7 @@ test "a row keeps three figures if the near miss is switched off or out of range
     else => tape.fixed_error = 1.997
   }
 
-  tab.store(:local, "study", json.encode(changed))
+  store_study(tab, changed)
   expect limits(tab)[4] == "±2.00 mm"
 }
 
@@ -156,7 +155,7 @@ test "six figures don't run into the instrument beside them" {
   var changed = example_study()
   changed.setup.instruments[0].percent_of_scale = 0.0673195
   changed.split = changed.split.moved(0, 400)
-  tab.store(:local, "study", json.encode(changed))
+  store_study(tab, changed)
   slide(tab, "Drag force", "30")
   expect limits(tab)[0] == "±0.0134638 N"
   note = css(".part-0 .limit small")
@@ -183,7 +182,7 @@ fn with_budget_cell() -> Study {
 
 test "an instrument that another would beat has no button, and names the winner" {
   tab = open_tab("/")
-  tab.store(:local, "study", json.encode(with_budget_cell()))
+  store_study(tab, with_budget_cell())
   tab.click(css(".part-0 .choice"))
   expect standings(tab)[1..3] == ["Give it 47.9%", "Hobby load cell would win"]
   expect tab.count(css(".options button")) == 1
@@ -199,9 +198,9 @@ test "a share isn't given if, unknown to this tab, another has made it choose so
   tab = open_tab("/")
   var own = with_budget_cell()
   own.setup.instruments[0].is_available = false
-  tab.store(:local, "study", json.encode(own))
+  store_study(tab, own)
   tab.click(css(".part-0 .choice"))
-  tab.store(:local, "study", json.encode(with_budget_cell()), is_heard: false)
+  store_study(tab, with_budget_cell(), is_heard: false)
   tab.click("Give it 66.2%")
   expect shares(tab)[0] == "30.0" and tab.is_disabled("Undo")
   expect tab.has_text(css(".toast"), "Another tab has changed the study")

@@ -1,6 +1,5 @@
-import json
 import test_tabs { BrowserTab, css, open_tab }
-import ../helpers { headline, slide }
+import ../helpers { headline, slide, store_study }
 import ../rules/study { example_study }
 
 with test_tabs
@@ -81,7 +80,7 @@ test "long prices give way to the cheapest and to each other, and the cheapest s
   var dear = example_study()
   for edit it in dear.setup.instruments { it.cost = it.cost * 10_000 + 0.01 }
   dear.split.set_locked(6, false)
-  tab.store(:local, "study", json.encode(dear))
+  store_study(tab, dear)
 
   // The cheapest step is then at the very start of the reserve's track.
   slide(tab, "Reserve", "60")

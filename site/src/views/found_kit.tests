@@ -1,10 +1,9 @@
-import json
 import test_tabs { BrowserTab, css }
 import ../helpers {
   coverages, empty_the_reserve, enter, entered_speeds, find_cheapest_split, found_price, headline,
-  kit_answer, open_speeds, shopping, slide, test_at,
+  kit_answer, open_speeds, shopping, slide, store_study, stored_study, test_at,
 }
-import ../rules/study { Study, example_study }
+import ../rules/study { example_study }
 
 with test_tabs
 
@@ -73,7 +72,7 @@ test "one instrument for chord and span can beat the cheapest split" {
   own.setup.readings.drag_a = 1.7
   own.setup.instruments[14].is_available = false
   own.setup.instruments[16].cost = 50
-  tab.store(:local, "study", json.encode(own))
+  store_study(tab, own)
   test_at(tab, "30", "30")
   expect found_price(tab) == "$105"
     and shopping(tab)[4] == "Steel rule | chord and span | Buy | $60"
@@ -164,13 +163,13 @@ test "a kit isn't saved if, unknown to this tab, another has saved it or changed
   tab = open_speeds()
   test_at(tab, "25.7", "40.8")
   expect found_price(tab) == "$900"
-  var theirs = json.decode<Study>(tab.stored(:local, "study") else "")
+  var theirs = stored_study(tab)
   if each(true, false) { theirs.save_kit("Theirs") } else { theirs.remove_instrument(8) }
   tab.click("Save the cheapest kit")
-  tab.store(:local, "study", json.encode(theirs), is_heard: false)
+  store_study(tab, theirs, is_heard: false)
   tab.click("Save")
   expect tab.has_text(css(".toast"), "nothing was saved") and tab.count(css("dialog")) == 0
-  expect json.decode<Study>(tab.stored(:local, "study") else "") == theirs
+  expect stored_study(tab) == theirs
 }
 
 test "the budget's kit isn't saved if another tab saves it from the search while it's being named" {
@@ -188,7 +187,7 @@ test "long names fit a phone" {
   var own = example_study()
   own.setup.instruments[15].name = "Steel rule ".repeat(9)
   own.set_pin(:chord, 16)
-  tab.store(:local, "study", json.encode(own))
+  store_study(tab, own)
   tab.resize(360, 740)
   expect found_price(tab) == "$1,660"
   tab.click("Save the cheapest kit")

@@ -1,7 +1,6 @@
-import json
 import random
 import test_tabs { BrowserTab, css, open_tab }
-import ../helpers { choices, enter, found_price, shopping }
+import ../helpers { choices, enter, found_price, shopping, store_study }
 import ../rules/combining { Source }
 import ../rules/study { example_study }
 
@@ -51,7 +50,7 @@ test "with any sources, every kit warns just if one instrument reads both, whate
         if rng.below(3) == 0 { saved.instrument_ids[0] = 99 }
       }
 
-      tab.store(:local, "study", json.encode(study))
+      store_study(tab, study)
       tab.click("Budget")
       budgets = choices(tab)[4..]
       tab.click("Wind speeds")

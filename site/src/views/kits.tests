@@ -1,16 +1,11 @@
 import test_tabs { BrowserTab, css, open_tab }
 import ../helpers {
-  coverages, empty_the_reserve, enter, found_price, headline, hint, shares, slide, test_at,
+  coverages, empty_the_reserve, enter, found_price, headline, hint, open_speeds, shares, slide,
+  stored_study, test_at,
 }
 import ../rules/split { part_count, part_label }
 
 with test_tabs
-
-fn open_kits() -> BrowserTab {
-  tab = open_tab("/")
-  tab.click("Wind speeds")
-  tab
-}
 
 fn titles(tab: BrowserTab) -> List<Text> { tab.texts(css(".kits h3")) }
 
@@ -22,7 +17,7 @@ fn locked(tab: BrowserTab) -> List<Text> {
 }
 
 test "each kit's good speeds match a calculation by hand" {
-  tab = open_kits()
+  tab = open_speeds()
   expect titles(tab) == [
     "The budget's kit, not yet saved $900",
     "Shoestring $565",
@@ -46,7 +41,7 @@ const covers = "Covers the test speeds"
 const falls_short = "Doesn't cover the test speeds"
 
 test "each kit says whether it covers the test speeds, and whether that takes the reserve" {
-  tab = open_kits()
+  tab = open_speeds()
   expect coverages(tab) == [falls_short, falls_short, covers, falls_short]
   test_at(tab, "29.2", "40.8")
   expect coverages(tab)
@@ -57,7 +52,7 @@ test "each kit says whether it covers the test speeds, and whether that takes th
 }
 
 test "a strip is drawn to scale" {
-  tab = open_kits()
+  tab = open_speeds()
   (strip, good) = (tab.bounding_box(css(".kit-3 .strip")), tab.bounding_box(css(".kit-3 .good")))
   expect ((good.x - strip.x) / strip.width * 60.0).is_near(11.9, 0.15)
   expect ((good.x + good.width - strip.x) / strip.width * 60.0).is_near(43.6, 0.15)
@@ -79,7 +74,7 @@ test "a kit is saved once, keeps its instruments as the shares move on, and outl
 }
 
 test "under Wind speeds, the button above the cheapest kit saves the budget's, and says so" {
-  tab = open_kits()
+  tab = open_speeds()
   expect found_price(tab) == "$1,660"
   tab.click("Save the budget's kit")
   expect tab.texts(css("dialog h2")) == ["Save the budget's kit"]
@@ -89,14 +84,14 @@ test "under Wind speeds, the button above the cheapest kit saves the budget's, a
 }
 
 test "loading a kit's shares goes back to the budget" {
-  tab = open_kits()
+  tab = open_speeds()
   tab.click("Load shares of Shoestring")
   expect shares(tab)[..2] == ["48.5", "16.5"]
   expect headline(tab) == "A $565 kit tells the wings apart"
 }
 
 test "the kits follow the readings" {
-  tab = open_kits()
+  tab = open_speeds()
   enter(tab, "Top speed in m/s", "25")
   expect summaries(tab)[1..3]
     == ["Not good enough at any of the tunnel's speeds", "Good from 16.2 to 25.0 m/s"]
@@ -122,7 +117,7 @@ test "a kit says when an instrument has gone, and never takes a new one for it" 
 }
 
 test "kits can be renamed and removed, down to none" {
-  tab = open_kits()
+  tab = open_speeds()
   tab.click("Rename Shoestring")
   enter(tab, "Kit name", "Cheap")
   for name in ["Cheap", "All-rounder", "Light winds"] { tab.click("Remove {name}") }
@@ -155,7 +150,7 @@ test "loading a kit's shares brings its locks too, says what that costs, and is 
 }
 
 test "both kits are saved under the names that are suggested, and a new name is trimmed" {
-  tab = open_kits()
+  tab = open_speeds()
   for step in ["Save the budget's kit", "Save"] { tab.click(step) }
   expect tab.is_visible("Saved Kit 4 under Wind speeds.")
   expect found_price(tab) == "$1,660"
@@ -164,7 +159,7 @@ test "both kits are saved under the names that are suggested, and a new name is 
   expect titles(tab)[3..] == ["Kit 4 $900", "Kit 5 $1,660"]
   tab.click("Rename Kit 4")
   enter(tab, "Kit name", "  Spring runs ")
-  expect tab.stored(:local, "study")?.contains(`"name":"Spring runs"`) == true
+  expect stored_study(tab).kits[3].name == "Spring runs"
   tab.click("Undo")
   expect titles(tab)[3..] == ["Kit 4 $900", "Kit 5 $1,660"]
 }

@@ -1,6 +1,7 @@
-import json
 import test_tabs { BrowserTab, css }
-import ../helpers { found_price, headline, kit_answer, open_speeds, pin, pins, shopping }
+import ../helpers {
+  found_price, headline, kit_answer, open_speeds, pin, pins, shopping, store_study,
+}
 import ../rules/study { example_study }
 
 with test_tabs
@@ -71,7 +72,7 @@ test "an instrument that another tab has removed isn't pinned, even if this tab 
   tab = open_speeds()
   var theirs = example_study()
   theirs.remove_instrument(18)
-  tab.store(:local, "study", json.encode(theirs), is_heard: false)
+  store_study(tab, theirs, is_heard: false)
   pin(tab, "Chord", "Measuring arm")
   expect pins(tab) == ["", "", "", "", "", ""] and found_price(tab) == "$1,660"
   expect tab.count(css(".toast")) == 0 and tab.is_disabled("Undo")

@@ -1,23 +1,16 @@
-import json
 import random
 import test_tabs { BrowserTab, css, open_tab }
-import ../helpers { enter, kit_answer }
+import ../helpers { enter, kit_answer, open_speeds, store_study }
 import ../rules/study { example_study }
 
 with test_tabs
-
-fn open_chart() -> BrowserTab {
-  tab = open_tab("/")
-  tab.click("Wind speeds")
-  tab
-}
 
 fn drawn(tab: BrowserTab, kit: Str) -> List<Text> {
   (tab.attribute(css("polyline.kit-{kit}"), "points") else "").split(' ').list().map(it => Text(it))
 }
 
 test "a line goes through its kit's errors, and ends where a range does" {
-  tab = open_chart()
+  tab = open_speeds()
   _ = kit_answer(tab)
   expect tab.count(css("polyline")) == 5
   expect tab.attribute(css(".limit-line"), "y1") == "60"
@@ -30,7 +23,7 @@ test "a line goes through its kit's errors, and ends where a range does" {
 }
 
 test "the slider reads off every kit at one speed" {
-  tab = open_chart()
+  tab = open_speeds()
   expect tab.texts(css(".kits .probed"))[0] == "At 30.0 m/s: ±1.36%, good enough"
   tab.type("Wind speed to look at", "20")
   expect tab.texts(css(".kits .probed"))[0] == "At 20.0 m/s: ±2.31%, too coarse"
@@ -42,7 +35,7 @@ test "the slider reads off every kit at one speed" {
 }
 
 test "with nothing allowed, there's nothing to draw" {
-  tab = open_chart()
+  tab = open_speeds()
   enter(tab, "Wing A in N", "1.475")
   expect drawn(tab, "1") == [""]
 }
@@ -95,7 +88,7 @@ test "wherever the readings or the top speed put the dot, all is said of just th
         .filter(it => it <= entered.top_speed)
         .min_by(it => (it - entered.speed()).abs())
       else panic("no speed is tried")
-    tab.store(:local, "study", json.encode(study))
+    store_study(tab, study)
     for section in ["Budget", "Wind speeds"] { tab.click(section) }
     _ = kit_answer(tab)
     for kit in [".kit-1", ".kit-2", ".kit-3"] {
@@ -112,7 +105,7 @@ test "wherever the readings or the top speed put the dot, all is said of just th
 }
 
 test "a lower top speed holds the dot back, and a higher one lets it return to where it was put" {
-  tab = open_chart()
+  tab = open_speeds()
   tab.type("Wind speed to look at", "45")
   enter(tab, "Top speed in m/s", "29.16")
   expect tab.texts(css(".kit-2 .findings > *"))

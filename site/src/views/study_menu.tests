@@ -1,7 +1,8 @@
 import json
 import test_tabs { BrowserTab, css, open_tab, role }
 import ../helpers {
-  enter, entered_speeds, found_price, headline, open_speeds, pin, pins, shares, slide, test_at,
+  Change, enter, entered_speeds, example_with, found_price, headline, open_speeds, pin, pins,
+  shares, slide, store_study, store_text, stored_study, test_at,
 }
 import ../rules/instrument { Instrument }
 import ../rules/study { Study, example_study }
@@ -64,7 +65,7 @@ test "with no instruments, every section says what to do" {
 
 test "a saved study that can't be read isn't passed off as the example" {
   tab = open_tab("/")
-  tab.store(:local, "study", "\{\"setup\": 1}")
+  store_text(tab, "\{\"setup\": 1}")
   tab.reload()
   expect tab.has_text(role(:alert), "Your saved study couldn't be read")
 }
@@ -132,8 +133,6 @@ fn another_study() -> Study {
   other
 }
 
-fn saved(tab: BrowserTab) -> Study { json.decode<Study>(tab.stored(:local, "study") else "") }
-
 // Each is the label of the button that goes ahead.
 const replacements = ["Open", "Clear", "Restore"]
 
@@ -153,40 +152,22 @@ fn outcome(replacement: Str, before: Study) -> Study {
   }
 }
 
-type Work = reading | share | lock | source | instrument | kit | test_speed | pin
-
-fn example_with(work: Work) -> Study {
-  var own = example_study()
-  match work {
-    :reading => own.setup.readings.top_speed = 50.0
-    :share => own.split = own.split.moved(0, 301)
-    :lock => own.split.set_locked(0, true)
-    :source => own.setup.sources[0] = :b
-    :instrument => own.setup.instruments[4].is_available = false
-    :kit => own.kits[0].name = "Ours"
-    :test_speed => own.test_speeds.fastest = 50
-    :pin => own.pins[0] = 3
-  }
-
-  own
-}
-
 test "no kind of work is replaced until that's agreed, even if the tab wasn't told of it" {
   set_time_limit(120s)
   tab = open_tab("/")
-  own = example_with(Work.all[each(0..Work.all.size)])
+  own = example_with(Change.all[each(0..Change.all.size)])
   for replacement in replacements {
-    tab.store(:local, "study", json.encode(example_study()))
-    tab.store(:local, "study", json.encode(own), is_heard: false)
+    store_study(tab, example_study())
+    store_study(tab, own, is_heard: false)
     begin(tab, replacement)
-    expect saved(tab) == own
+    expect stored_study(tab) == own
     tab.click("Cancel")
-    expect saved(tab) == own and tab.is_disabled("Undo")
+    expect stored_study(tab) == own and tab.is_disabled("Undo")
     begin(tab, replacement)
     tab.click(replacement)
-    expect saved(tab) == outcome(replacement, own)
+    expect stored_study(tab) == outcome(replacement, own)
     tab.click("Undo")
-    expect saved(tab) == own and tab.is_disabled("Undo")
+    expect stored_study(tab) == own and tab.is_disabled("Undo")
   }
 }
 
@@ -195,12 +176,13 @@ test "an answer doesn't cover work that the tab hadn't heard of when it was give
   replacement = replacements[each(0..3)]
   enter(tab, "Span in mm", "900")
   begin(tab, replacement)
-  theirs = example_with(:reading)
-  tab.store(:local, "study", json.encode(theirs), is_heard: false)
+  theirs = example_with(:top_speed)
+  store_study(tab, theirs, is_heard: false)
   if is_asking(tab) { tab.click(replacement) }
-  expect saved(tab) == theirs and tab.has_text(css("dialog"), "Another tab has changed the study")
+  expect stored_study(tab) == theirs
+    and tab.has_text(css("dialog"), "Another tab has changed the study")
   tab.click(replacement)
-  expect saved(tab) == outcome(replacement, theirs)
+  expect stored_study(tab) == outcome(replacement, theirs)
 }
 
 test "declining leaves what can be undone and redone, and a drag that's under way" {
@@ -219,21 +201,21 @@ test "declining leaves what can be undone and redone, and a drag that's under wa
   tab.click("Redo")
   expect tab.value("Chord in mm") == "310"
   for _ in 0..2 { tab.click("Undo") }
-  expect saved(tab) == example_study() and tab.is_disabled("Undo")
+  expect stored_study(tab) == example_study() and tab.is_disabled("Undo")
 }
 
 test "the question says what would be lost, and no more" {
   tab = open_tab("/")
-  (work, named) = each(
-    (Work.reading, "The readings"),
-    (Work.share, "The shares and their locks"),
-    (Work.lock, "The shares and their locks"),
-    (Work.source, "The choice of common sources"),
-    (Work.instrument, "1 instrument"),
-    (Work.kit, "1 saved kit"),
-    (Work.test_speed, "The test speeds"),
+  (change, named) = each(
+    (Change.top_speed, "The readings"),
+    (Change.share, "The shares and their locks"),
+    (Change.lock, "The shares and their locks"),
+    (Change.source, "The choice of common sources"),
+    (Change.availability, "1 instrument"),
+    (Change.kit_name, "1 saved kit"),
+    (Change.fastest, "The test speeds"),
   )
-  tab.store(:local, "study", json.encode(example_with(work)))
+  store_study(tab, example_with(change))
   begin(tab, "Restore")
   expect tab.texts(css("dialog li")) == [named]
   tab.click("Cancel")
@@ -244,7 +226,7 @@ test "the question says what would be lost, and no more" {
 test "nothing is asked if nothing would change" {
   tab = open_tab("/")
   replacement = replacements[each(0..3)]
-  tab.store(:local, "study", json.encode(outcome(replacement, another_study())))
+  store_study(tab, outcome(replacement, another_study()))
   begin(tab, replacement)
   expect not is_asking(tab) and tab.is_disabled("Undo")
   expect tab.has_text(css(".toast"), "That's the same as what's here already.")
@@ -254,7 +236,7 @@ test "the download that's offered has what another tab has saved meanwhile" {
   tab = open_tab("/")
   enter(tab, "Span in mm", "900")
   begin(tab, "Restore")
-  tab.store(:local, "study", json.encode(another_study()), is_heard: each(true, false))
+  store_study(tab, another_study(), is_heard: each(true, false))
   tab.click("Download this study")
   expect json.decode<Study>(tab.downloads()[0].text()) == another_study()
   expect tab.has_text(css("dialog"), "Another tab has changed the study")
@@ -287,7 +269,7 @@ test "a file is refused if an instrument's accuracy is zero or left out" {
 
 test "a study that the browser has saved with a perfect instrument still opens" {
   tab = open_tab("/")
-  tab.store(:local, "study", example_file_with(each(hobby_accuracy.replace("0.085", "0"), "")))
+  store_text(tab, example_file_with(each(hobby_accuracy.replace("0.085", "0"), "")))
   tab.reload()
   expect headline(tab) == "A $565 kit tells the wings apart" and tab.count(role(:alert)) == 0
 }
@@ -298,7 +280,7 @@ const older_study: [u8] = embed "older_study.json"
 test "an older file or saved study opens with no test speeds or pins, and its kits are as they were" {
   tab = open_tab("/")
   text = older_study.utf8_lossy()
-  if each(true, false) { open_study(tab, text) } else { tab.store(:local, "study", text) }
+  if each(true, false) { open_study(tab, text) } else { store_text(tab, text) }
   tab.reload()
   tab.click("Wind speeds")
   expect entered_speeds(tab) == ("", "")
@@ -332,7 +314,8 @@ test "test speeds and pins are named before they're lost, and come back from a d
   begin(tab, "Clear")
   expect tab.texts(css("dialog li")) == ["The pins", "18 instruments", "3 saved kits"]
   tab.click("Clear")
-  expect saved(tab).test_speeds.slowest == 25 and saved(tab).pins.all(it => it is none)
+  expect stored_study(tab).test_speeds.slowest == 25
+    and stored_study(tab).pins.all(it => it is none)
 }
 
 test "a file is refused if it pins an instrument that's missing or of the wrong kind" {
@@ -363,12 +346,13 @@ test "whatever is wrong with a file, the reason starts with the field or with th
 test "if nothing would be lost, the question says what would change" {
   tab = open_tab("/")
   enter(tab, "Span in mm", "900")
-  var file = saved(tab)
+  var file = stored_study(tab)
   file.set_pin(:drag, 3)
   open_study(tab, json.encode(file))
   expect tab.is_visible("Nothing in this study would be lost, but it would gain pins.")
   tab.click("Open")
-  expect tab.is_visible("Opened the study. Undo brings back what was here.") and saved(tab) == file
+  expect tab.is_visible("Opened the study. Undo brings back what was here.")
+    and stored_study(tab) == file
   file.setup.instruments.push(Instrument { ..file.setup.instruments[0], id: 19, name: "Spare" })
   open_study(tab, json.encode(file))
   expect tab.is_visible(

@@ -1,7 +1,6 @@
-import json
 import random
 import test_tabs { BrowserTab, css, open_tab }
-import ../helpers { enter, find_cheapest_split, headline }
+import ../helpers { enter, find_cheapest_split, headline, store_study }
 import ../rules/combining { Source }
 import ../rules/instrument { Instrument }
 import ../rules/measurement { Measurement }
@@ -94,7 +93,7 @@ test "the headline says that no kit can just when trying every kit finds none" {
     drawn.setup.sources = List.filled_by(6, _ => Source.all[rng.below(4)])
     drawn.split = drawn.split.moved(rng.below(6), rng.below(500))
     drawn.setup.instruments[rng.below(18)].is_available = false
-    tab.store(:local, "study", json.encode(drawn))
+    store_study(tab, drawn)
     expect (headline(tab) == no_kit) == not is_any_kit_good(drawn.setup, [])
     headlines.push(headline(tab))
   }
