@@ -69,6 +69,18 @@ test "a change outlasts a reload, and can be undone and redone before that" {
   expect tab.value("Wing A in N") == "1.5"
 }
 
+test "the keyboard undoes and redoes, but leaves a field its own undo" {
+  tab = open_tab("/")
+  enter(tab, "Span in mm", "900")
+  tab.focus("Share for Span")
+  tab.press("ctrl+z")
+  expect tab.value("Span in mm") == "800"
+  tab.press("ctrl+shift+z")
+  expect tab.value("Span in mm") == "900"
+  tab.press_in("Chord in mm", "ctrl+z")
+  expect tab.is_disabled("Redo")
+}
+
 test "one tab can't undo over another's work" {
   (first, second) = (open_tab("/"), open_tab("/"))
   enter(first, "Wing A in N", "1.5")

@@ -125,3 +125,28 @@ pub fn pin(tab: BrowserTab, measurement: Str, name: Str) { tab.type("Pin for {me
 pub fn pins(tab: BrowserTab) -> List<Text> {
   Measurement.all.map(it => tab.value("Pin for {it.label}"))
 }
+
+pub fn pick_from_menu(tab: BrowserTab, item: Str) {
+  tab.click("More")
+  tab.click(item)
+}
+
+pub fn downloaded(tab: BrowserTab) -> Text {
+  pick_from_menu(tab, "Download this study")
+  tab.downloads()[0].text()
+}
+
+pub fn open_study(tab: BrowserTab, text: Str) {
+  tab.add_file("study.json", "application/json", text.bytes)
+  tab.type(css("input[type=file]"), "study.json")
+}
+
+pub fn is_asking(tab: BrowserTab) -> Bool { tab.count(css("dialog")) == 1 }
+
+// The example's text, with the Hobby load cell's accuracy all zero or left out.
+pub fn with_perfect_hobby_cell(is_left_out: Bool = false) -> Text {
+  accuracy = `"percent_of_reading":0,"percent_of_scale":0.085,"fixed_error":0,`
+  sound = json.encode(example_study())
+  expect sound.contains(accuracy)
+  sound.replace(accuracy, if is_left_out { "" } else { accuracy.replace("0.085", "0") })
+}
