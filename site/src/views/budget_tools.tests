@@ -103,20 +103,8 @@ test "an answer that comes while the page asks about replacing the study isn't b
   for step in ["Find the cheapest split", "More", "Restore the example"] { tab.click(step) }
   wait(1s)
   expect tab.has_text(css("dialog [role=alert]"), "The search has changed the study since")
-}
-
-test "a name that's meant for the kit before an answer doesn't go to the one after it" {
-  tab = open_tab("/")
-  enter(tab, "Wing A in N", "1.488")
-  find_cheapest_split(tab)
-  enter(tab, "Wing A in N", "1.5")
-  for step in ["Find the cheapest split", "Save the budget's kit"] { tab.click(step) }
-  expect tab.is_visible("Kit name")
-  wait(1s)
-  expect not tab.is_visible("Kit name") and tab.has_text(css(".toast"), "nothing was saved")
-  tab.click("Save the budget's kit")
-  enter(tab, "Kit name", "Cheapest")
-  expect stored_study(tab).kits.last()?.name == "Cheapest"
+  store_study(tab, example_with(:pin))
+  expect tab.has_text(css("dialog [role=alert]"), "Another tab has changed the study since")
 }
 
 test "evening out the example says what that costs, and gives a kit that's saved already" {

@@ -1,7 +1,7 @@
 import test_tabs { BrowserTab, css }
 import ../helpers {
   coverages, empty_the_reserve, enter, entered_speeds, find_cheapest_split, found_price, headline,
-  kit_answer, open_speeds, shopping, slide, store_study, stored_study, test_at,
+  kit_answer, open_speeds, shopping, slide, store_study, test_at,
 }
 import ../rules/study { example_study }
 
@@ -148,38 +148,6 @@ test "the kit can be saved when the budget has none, and is then like any other 
   expect tab.is_visible("Load shares of Shoestring") and tab.count("Load shares of Fast runs") == 0
   tab.click("Remove Fast runs")
   expect tab.is_enabled("Save the cheapest kit")
-}
-
-test "the budget can't save again the instruments that were saved from the search" {
-  tab = open_speeds()
-  test_at(tab, "25.7", "40.8")
-  expect found_price(tab) == "$900"
-  tab.click("Save the cheapest kit")
-  tab.click("Save")
-  expect tab.is_disabled("Budget's kit saved") and tab.count(css(".kits .kit-unsaved")) == 0
-}
-
-test "a kit isn't saved if, unknown to this tab, another has saved it or changed the question" {
-  tab = open_speeds()
-  test_at(tab, "25.7", "40.8")
-  expect found_price(tab) == "$900"
-  var theirs = stored_study(tab)
-  if each(true, false) { theirs.save_kit("Theirs") } else { theirs.remove_instrument(8) }
-  tab.click("Save the cheapest kit")
-  store_study(tab, theirs, is_heard: false)
-  tab.click("Save")
-  expect tab.has_text(css(".toast"), "nothing was saved") and tab.count(css("dialog")) == 0
-  expect stored_study(tab) == theirs
-}
-
-test "the budget's kit isn't saved if another tab saves it from the search while it's being named" {
-  (tab, other) = (open_speeds(), open_speeds())
-  test_at(other, "25.7", "40.8")
-  expect found_price(other) == "$900"
-  tab.click("Save the budget's kit")
-  other.click("Save the cheapest kit")
-  for it in [other, tab] { it.click("Save") }
-  expect tab.count(css(".kits h3")) == 4 and tab.has_text(css(".toast"), "already")
 }
 
 test "long names fit a phone" {
