@@ -5,7 +5,7 @@ import widgets/tabs
 import widgets/toasts
 import widgets/tooltips
 import ./views/budget { Budget }
-import ./views/budget_tools { BudgetTools, SaveKit }
+import ./views/budget_tools { BudgetTools, SaveBudgetsKit }
 import ./views/catalog { Catalog }
 import ./views/kits { Kits }
 import ./views/method { MethodButton }
@@ -68,7 +68,7 @@ view Page() {
           view label(it) { {it.label} }
         </tabs.Tabs>
         if @section == :budget { <BudgetTools/> }
-        if @section == :speeds { <SaveKit/> }
+        if @section == :speeds { <SaveBudgetsKit/> }
       </div>
       <tabs.Panel id="sections">
         match @section {

@@ -1,7 +1,6 @@
 // Runs the search for the cheapest kit in a worker, so that it never holds up the page.
 import worker
 import ./rules/cheapest_kit { KitRequest }
-import ./rules/instrument { Name }
 import ./rules/kit_finding { KitFinding, find_kit }
 import ./rules/speeds { Lineup }
 import ./workspace
@@ -26,13 +25,4 @@ pub fn catch_up() {
   // If the worker's script can't be loaded, a pause is better than no answer.
   found = (await worker.run(() => find_kit(request))) else find_kit(request)
   @latest = KitAnswer { request, finding: found }
-}
-
-// Returns false if another tab has changed the question or saved this kit, unknown to this one.
-pub fn save(name: Name) -> Bool {
-  now = workspace.newest()
-  lineup = @found_kit else return false
-  if now.kit_with(lineup) is not none { return false }
-  workspace.save_lineup(name, lineup)
-  true
 }

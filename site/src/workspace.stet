@@ -12,9 +12,8 @@ import ./rules/options { chosen_at }
 import ./rules/plan { Plan }
 import ./rules/readings { Flow }
 import ./rules/replacement { Replacement, Reply }
-import ./rules/speeds { Lineup }
 import ./rules/split { Part, Split }
-import ./rules/study { Study, example_study }
+import ./rules/study { KitToSave, Saving, Study, example_study }
 import ./rules/test_speeds { End, Speed }
 
 // Undoing after another tab has saved would erase that tab's work.
@@ -113,15 +112,13 @@ pub fn remove_instrument(id: Int) { change(it => it.remove_instrument(id)) }
 
 pub fn set_pin(measurement: Measurement, id: Int?) { change(it => it.set_pin(measurement, id)) }
 
-// Returns false if another tab has saved these instruments meanwhile.
-pub fn save_kit(name: Name) -> Bool {
-  _ = newest()
-  if @saved_as is not none { return false }
-  change(it => it.save_kit(name))
-  true
+// Unless the kit is saved, this leaves the history and the latest move as they are.
+pub fn save_kit(name: Name, offered: KitToSave) -> Saving {
+  var next = newest()
+  saving = next.save_kit(name, offered)
+  if saving == :saved { change(it => it = copy next) }
+  saving
 }
-
-pub fn save_lineup(name: Name, lineup: Lineup) { change(it => it.save_lineup(name, lineup)) }
 
 pub fn rename_kit(id: Int, name: Name) {
   change(it => if edit it.kits.first_where(other => other.id == id) is some(found) {

@@ -123,49 +123,59 @@ pub fn Study.set_pin(edit self, measurement: Measurement, pin: Int?) {
   @pins[Int(measurement)] = pin
 }
 
-// Saves the instruments that the split chooses, if it chooses a whole kit.
-pub fn Study.save_kit(edit self, name: Name) {
-  claim @setup == old @setup and @split == old @split
-  claim @kits.size >= old @kits.size and @kits[..old @kits.size] == old @kits
-  claim if Plan(@setup, @split) returns made {
-    if made.is_whole() {
-      @kits.size == old @kits.size + 1
-        and @kits.last() is some(saved)
-        and saved.name == name
-        and every i, line in made.lines { line.choice?.id == saved.instrument_ids[i] }
-    } else {
-      @kits == old @kits
-    }
-  }
-
-  id = unused_id(@kits.map(it => it.id))
-  if Kit.chosen_by(@setup, @split, id, name) is some(saved) { @kits.push(saved) }
-}
-
 // The saved kit that gives each measurement just these instruments.
 pub fn Study.kit_with(self, instruments: [Instrument]) -> Kit? {
   ids = instruments.map(it => it.id)
   @kits.first_where(it => it.instrument_ids == ids)
 }
 
-// Saves a kit that has no shares, unless its instruments are saved already.
-pub fn Study.save_lineup(edit self, name: Name, lineup: Lineup) {
-  spec ids = lineup.map(it => it.id)
+// The budget's kit is whichever the shares choose, and is saved with them. One that was found for
+// the test speeds has no shares, and is only good for the request that it answered.
+pub type KitToSave = budgets | found(KitRequest, Lineup)
+
+pub type Saving = saved | saved_already | outdated | not_whole
+
+spec fn Study.has_kit_of(self, instruments: [Instrument]) -> Bool {
+  any saved in @kits { saved.instrument_ids == instruments.map(it => it.id) }
+}
+
+pub fn Study.save_kit(edit self, name: Name, offered: KitToSave) -> Saving {
+  // Nothing changes, but that a kit that's saved is added under its name.
   claim identical(self, Study { ..old self, kits: @kits })
-  claim if any saved in old @kits { saved.instrument_ids == ids } {
-    @kits == old @kits
-  } else {
+  claim if result == :saved {
     @kits.size == old @kits.size + 1
       and @kits[..old @kits.size] == old @kits
-      and @kits.last() is some(saved)
-      and saved.name == name
-      and saved.instrument_ids == ids
-      and saved.split is none
+      and @kits.last()?.name == name
+  } else {
+    @kits == old @kits
   }
 
-  if @kit_with(lineup) is not none { return }
+  claim if offered == :budgets and Plan(@setup, @split) returns made {
+    (result == :not_whole) == not made.is_whole()
+      and (result == :saved) == (made.is_whole() and not (old self).has_kit_of(made.chosen()))
+      and if result == :saved and @kits.last() is some(saved) {
+        saved.split == @split
+          and every i, line in made.lines { line.choice?.id == saved.instrument_ids[i] }
+      }
+  }
+
+  claim if offered is :found(request, lineup) and (old self).kit_request() returns asked {
+    (result == :saved) == (asked == request and not (old self).has_kit_of(lineup))
+      and if result == :saved and @kits.last() is some(saved) {
+        saved.split is none and saved.instrument_ids == lineup.map(it => it.id)
+      }
+  }
+
   id = unused_id(@kits.map(it => it.id))
-  @kits.push(Kit { id, name, instrument_ids: lineup.map(it => it.id), split: none })
+  made = match offered {
+    :budgets => Kit.chosen_by(@setup, @split, id, name) else return :not_whole
+    :found(request, _) if @kit_request() != request => return :outdated
+    :found(_, lineup) => Kit { id, name, instrument_ids: lineup.map(it => it.id), split: none }
+  }
+
+  if @kits.any(it => it.instrument_ids == made.instrument_ids) { return :saved_already }
+  @kits.push(made)
+  :saved
 }
 
 fn unused_id(taken: [Int]) -> Int {

@@ -1,3 +1,5 @@
+import ./helpers { first_lineup }
+
 test "a saved study in which two kits have one id is refused" {
   saved = json.encode(example_study())
   expect json.try_decode<Study>(saved) == example_study()
@@ -31,4 +33,13 @@ test "of two perfect instruments the first is named, even if it's switched off" 
   for at in [5, 14] { written.setup.instruments[at].fixed_error = 0.0 }
   written.setup.instruments[5].is_available = false
   expect Study.from_file(json.encode(written)) fails PerfectInstrument { name: "U-tube manometer" }
+}
+
+test "neither way of saving a kit adds instruments that are saved already" {
+  var study = example_study()
+  request = study.kit_request() else panic("the example has test speeds")
+  ways = [KitToSave.budgets, :found(request, first_lineup())]
+  expect study.save_kit("First", ways[each(0, 1)]) == :saved
+  expect study.save_kit("Second", ways[each(0, 1)]) == :saved_already
+  expect study.kits[3..].map(it => it.name) == ["First"]
 }

@@ -1,25 +1,26 @@
 // The cheapest kit that covers the test speeds, or why there's none.
-import icons { Icon }
-import widgets/toasts
 import ../kit_finder
+import ../rules/cheapest_kit { KitRequest }
 import ../rules/covering { Goal }
-import ../rules/instrument { Name, total_cost }
+import ../rules/instrument { total_cost }
 import ../rules/measurement { Measurement }
 import ../rules/speeds { Lineup, trial }
 import ../rules/tenths { Tenths }
 import ../rules/test_speeds { MetersPerSecond }
 import ../workspace
 import ./kit_card { KitCard }
-import ./kit_naming { KitNaming }
+import ./save_kit { SaveKit }
 import ./shopping_list { ShoppingList }
 import ./wording { money, percent, speed_text }
 
-pub view FoundKit(goal: Goal, dot: Tenths) {
+pub view FoundKit(request: KitRequest, dot: Tenths) {
   task search_for_kit {
-    restart on workspace.kit_request
+    restart on request
 
     await kit_finder.catch_up()
   }
+
+  goal = request.goal
 
   <section
     class="found"
@@ -57,7 +58,7 @@ pub view FoundKit(goal: Goal, dot: Tenths) {
           lineup={lineup}
           dot={dot}
         >
-          <SaveFound lineup={lineup}/>
+          <SaveFoundKit request={request} lineup={lineup}/>
         </KitCard>
       </ul>
       <ShoppingList lineup={lineup}/>
@@ -65,34 +66,8 @@ pub view FoundKit(goal: Goal, dot: Tenths) {
   </section>
 }
 
-view SaveFound(lineup: Lineup) {
-  var is_naming = false
-  live saved_as = workspace.current.kit_with(lineup)
-
-  fn save(name: Name) {
-    if kit_finder.save(name) {
-      toasts.show("Saved {name}.", kind: :success)
-    } else {
-      toasts.show("Another tab has changed the study, so nothing was saved.", kind: :warning)
-    }
-  }
-
-  <button class="small" disabled={@saved_as is not none} on.click={@is_naming = true}>
-    if @saved_as is some(saved) {
-      <Icon name={icons.check}/>"Saved as {saved.name}"
-    } else {
-      <Icon name={icons.bookmark}/>"Save the cheapest kit"
-    }
-  </button>
-  if @is_naming {
-    <KitNaming
-      key="found"
-      title="Save the cheapest kit"
-      suggestion="Kit {workspace.current.kits.size + 1}"
-      on.name={save(value)}
-      on.close={@is_naming = false}
-    />
-  }
+view SaveFoundKit(request: KitRequest, lineup: Lineup) {
+  <SaveKit class="small" kit={:found(request, lineup)}/>
 }
 
 fn start_at(slowest: Tenths) {

@@ -28,7 +28,7 @@ pub view Kits(on.load) {
 
   <div class="requirements"><SpeedFields/><PinFields/></div>
   <SpeedChart curves={curves(@unsaved)} dot={@dot} on.probe={@picked_speed = value}/>
-  if workspace.goal is some(goal) { <FoundKit goal={goal} dot={@dot}/> }
+  if workspace.kit_request is some(request) { <FoundKit request={request} dot={@dot}/> }
   <ul class="kits">
     if @unsaved is some(lineup) {
       <KitCard

@@ -22,7 +22,12 @@ test "a kit isn't saved if, unknown to this tab, another has saved it or changed
   test_at(tab, "25.7", "40.8")
   expect found_price(tab) == "$900"
   var theirs = stored_study(tab)
-  if each(true, false) { theirs.save_kit("Theirs") } else { theirs.remove_instrument(8) }
+  if each(true, false) {
+    _ = theirs.save_kit("Theirs", :budgets)
+  } else {
+    theirs.remove_instrument(8)
+  }
+
   tab.click("Save the cheapest kit")
   store_study(tab, theirs, is_heard: false)
   tab.click("Save")
@@ -84,7 +89,12 @@ test "the budget's kit isn't saved if, unknown to this tab, another has saved it
   tab.click("Save the budget's kit")
   var theirs = example_study()
   is_saved = each(true, false)
-  if is_saved { theirs.save_kit("Theirs") } else { theirs.split = theirs.split.moved(0, 10) }
+  if is_saved {
+    _ = theirs.save_kit("Theirs", :budgets)
+  } else {
+    theirs.split = theirs.split.moved(0, 10)
+  }
+
   store_study(tab, theirs, is_heard: false)
   tab.click("Save")
   expect stored_study(tab) == theirs and tab.is_disabled("Undo") and tab.count(css("dialog")) == 0
