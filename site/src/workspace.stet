@@ -16,8 +16,7 @@ import ./rules/split { Part, Split }
 import ./rules/study { KitToSave, Saving, Study, example_study }
 import ./rules/test_speeds { End, Speed }
 
-// Undoing after another tab has saved would erase that tab's work.
-live store = storage.slot("study", example_study(), on.outside_change: forget_history())
+live store = storage.slot("study", example_study(), on.outside_change: note_outside_change())
 
 var history = undo.History<Study>.new(max_steps: 200)
 
@@ -28,6 +27,11 @@ pub data Move { cause: Cause, from: Split }
 
 // This is the newest step to undo, but stays out of the history while a slider may yet go back.
 pub var latest_move: Move? = none
+
+pub type Author = this_tab | another_tab | split_search
+
+// Who last changed the study. Only the last two can do that behind an open dialog.
+pub var changed_by = Author.this_tab
 
 pub live current = @store.value
 pub live setup = @current.setup
@@ -49,15 +53,22 @@ pub live is_unreadable = @store.is_unreadable
 pub live can_undo = @latest_move is not none or @history.can_undo()
 pub live can_redo = @latest_move is none and @history.can_redo()
 
-fn forget_history() {
+// Undoing after another tab has saved would erase that tab's work.
+fn note_outside_change() {
   @history.clear()
   @latest_move = none
+  @changed_by = :another_tab
 }
 
 // A tab that's frozen isn't told when another saves, so every change has to start from this.
 pub fn newest() -> Study {
   @store.read_again()
   @current
+}
+
+fn put(take changed: Study) {
+  @changed_by = :this_tab
+  @store.set(changed)
 }
 
 fn end_move() {
@@ -70,18 +81,18 @@ fn change<E>(make_change: fn(edit Study) fails E) fails E {
   var changed = newest()
   end_move()
   @history.change(edit changed, make_change)
-  @store.set(changed)
+  put(changed)
 }
 
 pub fn undo_change() {
   var restored = newest()
   end_move()
-  if @history.undo(edit restored) { @store.set(restored) }
+  if @history.undo(edit restored) { put(restored) }
 }
 
 pub fn redo_change() {
   var restored = newest()
-  if @can_redo and @history.redo(edit restored) { @store.set(restored) }
+  if @can_redo and @history.redo(edit restored) { put(restored) }
 }
 
 // Unless the study is replaced, this leaves the history and the latest move as they are.
@@ -155,7 +166,7 @@ pub fn move_share(part: Part, wanted: Int) {
   to = from.moved(part, wanted)
   if from == now.split { return set_split(to, :slider(part)) }
   if to == from { @latest_move = none }
-  @store.set(Study { ..now, split: to })
+  put(Study { ..now, split: to })
 }
 
 // Returns false if that share no longer chooses the instrument, as another tab has changed the
@@ -173,7 +184,11 @@ pub fn even_out() { set_split(newest().split.evened(), :evening) }
 pub fn take_split_answer(answer: SplitAnswer) -> SplitOutcome {
   now = newest()
   outcome = answer.outcome(now.setup, now.split)
-  if outcome is :improved(cheapest) { set_split(cheapest, :cheapest_split) }
+  if outcome is :improved(cheapest) {
+    set_split(cheapest, :cheapest_split)
+    @changed_by = :split_search
+  }
+
   outcome
 }
 
@@ -182,5 +197,5 @@ fn set_split(to: Split, cause: Cause) {
   if to == now.split { return }
   end_move()
   @latest_move = Move { cause, from: now.split }
-  @store.set(Study { ..now, split: to })
+  put(Study { ..now, split: to })
 }

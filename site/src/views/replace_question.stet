@@ -31,11 +31,7 @@ pub view ReplaceQuestion(question: Question, on.download, on.agree: Study, on.cl
     }
     <p>"Undo brings it back only until the page is reloaded. To keep a copy, download it first."</p>
     if workspace.current != question.first_seen {
-      culprit = if workspace.latest_move?.cause == :cheapest_split {
-        "The search"
-      } else {
-        "Another tab"
-      }
+      culprit = if workspace.changed_by == :split_search { "The search" } else { "Another tab" }
       <p class="alert warning" role="alert">
         "{culprit} has changed the study since you were asked. An earlier download won't have that change."
       </p>

@@ -20,7 +20,7 @@ pub view SaveKit(kit: KitToSave, ...button) {
     run while @is_naming and kit == :budgets
 
     seen = workspace.current_split
-    await until workspace.current_split != seen and workspace.latest_move?.cause == :cheapest_split
+    await until workspace.current_split != seen and workspace.changed_by == :split_search
     toasts.show("The search has changed the budget's kit, so nothing was saved.", kind: :warning)
     @is_naming = false
   }
