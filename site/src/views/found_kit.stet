@@ -51,13 +51,7 @@ pub view FoundKit(request: KitRequest, dot: Tenths) {
     </div>
     if kit_finder.found_kit is some(lineup) {
       <ul>
-        <KitCard
-          class="kit-found"
-          name="The cheapest kit"
-          instrument_ids={lineup.map(it => it.id)}
-          lineup={lineup}
-          dot={dot}
-        >
+        <KitCard kit={:found(lineup)} dot={dot}>
           <SaveFoundKit request={request} lineup={lineup}/>
         </KitCard>
       </ul>

@@ -1,32 +1,26 @@
 // One kit's instruments, and a strip that shows the speeds at which it's good enough.
 import ../rules/covering { Coverage }
 import ../rules/instrument { distinct, total_cost }
-import ../rules/measurement { Measurement }
 import ../rules/speeds { Fitness, Lineup, Stretch, Sweep, Trial, trial }
 import ../rules/tenths { Tenths }
 import ../rules/usage { usage_at }
 import ../workspace
 import ./kit_shares { KitShares }
 import ./shared_warning { SharedWarning }
+import ./shown_kit { ShownKit }
 import ./wording { marked_name, money, percent, speed_text }
 
-// `lineup` is none if one of the instruments has been lost, but the others may still need a
-// warning.
-pub view KitCard(
-  name: Str,
-  instrument_ids: [Int],
-  lineup: Lineup?,
-  dot: Tenths,
-  children: view(),
-  ...li,
-) {
+pub view KitCard(kit: ShownKit, dot: Tenths, children: view()) {
+  live lineup = kit.lineup(workspace.setup)
   live coverage =
-    workspace.goal.map(goal => lineup.map(it => goal.coverage(it)) else Coverage.falls_short)
+    workspace.goal.map(goal => @lineup.map(it => goal.coverage(it)) else Coverage.falls_short)
 
-  <li ...>
+  <li class={kit.look()}>
     <header>
       <h3>
-        {name} if lineup is some(found) { <span class="cost">" {money(total_cost(found))}"</span> }
+        {kit.name()} if @lineup is some(found) {
+          <span class="cost">" {money(total_cost(found))}"</span>
+        }
       </h3>
       if @coverage is some(judged) {
         <div class="judgment">
@@ -41,11 +35,8 @@ pub view KitCard(
       }
       <div class="buttons">children()</div>
     </header>
-    <SharedWarning
-      chord_id={instrument_ids[Int(Measurement.chord)]}
-      span_id={instrument_ids[Int(Measurement.span)]}
-    />
-    if lineup is some(found) {
+    <SharedWarning chord_id={kit.instrument_id(:chord)} span_id={kit.instrument_id(:span)}/>
+    if @lineup is some(found) {
       <Speeds lineup={found} dot={dot}/>
     } else {
       <p class="danger summary">

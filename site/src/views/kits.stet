@@ -10,10 +10,9 @@ import ./found_kit { FoundKit }
 import ./kit_card { KitCard }
 import ./kit_naming { KitNaming }
 import ./pin_fields { PinFields }
-import ./speed_chart { Curve, SpeedChart }
+import ./shown_kit { ShownKit }
+import ./speed_chart { SpeedChart }
 import ./speed_fields { SpeedFields }
-
-const color_count = 6
 
 pub view Kits(on.load) {
   // Until it's moved, the dot follows the readings' speed.
@@ -27,26 +26,12 @@ pub view Kits(on.load) {
   }
 
   <div class="requirements"><SpeedFields/><PinFields/></div>
-  <SpeedChart curves={curves(@unsaved)} dot={@dot} on.probe={@picked_speed = value}/>
+  <SpeedChart kits={charted(@unsaved)} dot={@dot} on.probe={@picked_speed = value}/>
   if workspace.kit_request is some(request) { <FoundKit request={request} dot={@dot}/> }
   <ul class="kits">
-    if @unsaved is some(lineup) {
-      <KitCard
-        class="kit-unsaved"
-        name="The budget's kit, not yet saved"
-        instrument_ids={lineup.map(it => it.id)}
-        lineup={lineup}
-        dot={@dot}
-      ></KitCard>
-    }
+    if @unsaved is some(lineup) { <KitCard kit={:unsaved(lineup)} dot={@dot}></KitCard> }
     for saved in workspace.current.kits {
-      <KitCard
-        class="kit-{color(saved)}"
-        name={saved.name}
-        instrument_ids={saved.instrument_ids}
-        lineup={saved.lineup(workspace.setup)}
-        dot={@dot}
-      >
+      <KitCard kit={:saved(saved)} dot={@dot}>
         <KitButtons saved={saved} on.load={on.load()}/>
       </KitCard>
     }
@@ -58,16 +43,12 @@ pub view Kits(on.load) {
   }
 }
 
-fn color(saved: Kit) -> Int { saved.id.floor_mod(color_count) }
-
-fn curves(unsaved: Lineup?) -> List<Curve> {
-  var found = workspace.current.kits.filter_map(saved => {
-    saved.lineup(workspace.setup).map(lineup => Curve { look: :saved(color(saved)), lineup })
-  })
-
-  if unsaved is some(lineup) { found.push(Curve { look: :unsaved, lineup }) }
-  if kit_finder.found_kit is some(lineup) { found.push(Curve { look: :found, lineup }) }
-  found
+// Later lines are drawn over earlier ones.
+fn charted(unsaved: Lineup?) -> List<ShownKit> {
+  var kits = workspace.current.kits.map(saved => ShownKit.saved(saved))
+  if unsaved is some(lineup) { kits.push(:unsaved(lineup)) }
+  if kit_finder.found_kit is some(lineup) { kits.push(:found(lineup)) }
+  kits
 }
 
 view KitButtons(saved: Kit, on.load) {

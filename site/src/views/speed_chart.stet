@@ -2,13 +2,9 @@
 import ../rules/speeds { Lineup, Sweep }
 import ../rules/tenths { Tenths, slowest_tried }
 import ../workspace
+import ./shown_kit { ShownKit }
 import ./slider { Slider }
 import ./wording { percent, plain }
-
-// This picks the class that the kit's card has too.
-pub type Look = saved(color: Int) | unsaved | found
-
-pub data Curve { look: Look, lineup: Lineup }
 
 // The drawing is 100 by 100 and is stretched to fit, so its labels are HTML. It goes up to this
 // many times the allowed error.
@@ -21,7 +17,7 @@ fn x(speed: F64) -> F64 { speed / @top_speed * 100.0 }
 
 fn y(multiple_of_allowed: F64) -> F64 { 100.0 - multiple_of_allowed / headroom * 100.0 }
 
-pub view SpeedChart(curves: [Curve], dot: Tenths, on.probe: F64) {
+pub view SpeedChart(kits: [ShownKit], dot: Tenths, on.probe: F64) {
   live speed = dot.meters_per_second()
   live band = workspace.goal.map(
     it => (x(it.speeds.slowest.meters_per_second()), x(it.speeds.fastest.meters_per_second()))
@@ -53,7 +49,7 @@ pub view SpeedChart(curves: [Curve], dot: Tenths, on.probe: F64) {
         }
         <line class="grid" x1="0" x2="100" y1={y(2.0)} y2={y(2.0)}/>
         <line class="limit-line" x1="0" x2="100" y1={y(1.0)} y2={y(1.0)}/>
-        for i, curve in curves key i { <ErrorLine curve={curve}/> }
+        for i, kit in kits key i { <ErrorLine kit={kit}/> }
         <line class="probe" x1={x(@speed)} x2={x(@speed)} y1="0" y2="100"/>
       </svg>
       <span class="level" style.top="{y(2.0)}%">"±{percent(@allowed * 2.0)}"</span>
@@ -77,12 +73,11 @@ pub view SpeedChart(curves: [Curve], dot: Tenths, on.probe: F64) {
   </figure>
 }
 
-view ErrorLine(curve: Curve) {
-  match curve.look {
-    :saved(color) => <polyline class="kit-{color}" points={points(curve.lineup)}/>
-    :unsaved => <polyline class="kit-unsaved" points={points(curve.lineup)}/>
-    :found => <polyline class="kit-found" points={points(curve.lineup)}/>
-  }
+view ErrorLine(kit: ShownKit) {
+  live lineup = kit.lineup(workspace.setup)
+  live drawn = @lineup.map(it => points(it))
+
+  if @drawn is some(drawn) { <polyline class={kit.look()} points={drawn}/> }
 }
 
 fn points(lineup: Lineup) -> Text {
