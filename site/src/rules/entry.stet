@@ -12,7 +12,12 @@ pub table Entry    | label: Str         | unit: Str | limits: (F64, F64) {
   span             | "Span"             | "mm"      | readings.length_limits
 }
 
-pub fn Entry.accepts(self, number: F64) -> Bool { @limits.0 <= number <= @limits.1 }
+fn Entry.accepts(self, number: F64) -> Bool { @limits.0 <= number <= @limits.1 }
+
+pub fn Entry.read(self, text: Str) -> F64? {
+  number = try text.trim().to_float()
+  if @accepts(number) { number } else { none }
+}
 
 pub fn Entry.get(self, entered: Readings) -> F64 {
   match self {

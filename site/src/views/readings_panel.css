@@ -28,7 +28,6 @@ aside :global(label) {
   font-weight: 500;
 }
 
-input,
 select {
   width: 100%;
   min-width: 0;

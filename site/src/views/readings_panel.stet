@@ -3,7 +3,7 @@ import icons { Icon }
 import ../rules/entry { Entry }
 import ../rules/readings { Flow }
 import ../workspace
-import ./unit_field { UnitField }
+import ./study_field { StudyField }
 import ./wording { plain }
 
 pub view ReadingsPanel() {
@@ -50,36 +50,15 @@ pub view ReadingsPanel() {
   </aside>
 }
 
-// A half-typed number stays here, and reaches the study only when it's entered and makes sense.
 view EntryField(entry: Entry) {
-  live saved = entry.get(workspace.setup.readings)
-  var typed = ""
-  var is_refused = false
-
-  task follow_study {
-    restart on @saved
-
-    (@typed, @is_refused) = (plain(@saved), false)
-  }
-
-  fn commit() {
-    @is_refused = true
-    number = @typed.trim().to_float() else return
-    if not entry.accepts(number) { return }
-    @is_refused = false
-    workspace.enter(entry, number)
-  }
-
-  <div>
-    <UnitField label={entry.label} unit={entry.unit}>
-      <input value={edit @typed} aria-invalid={@is_refused} on.change={commit()}/>
-    </UnitField>
-    if @is_refused {
-      <small class="danger" role="alert">
-        "Enter a number from {plain(entry.limits.0)} to {plain(entry.limits.1)}. Still using {plain(@saved)}."
-      </small>
-    }
-  </div>
+  <StudyField
+    label={entry.label}
+    unit={entry.unit}
+    saved={plain(entry.get(workspace.setup.readings))}
+    advice="Enter a number from {plain(entry.limits.0)} to {plain(entry.limits.1)}."
+    accepts={text => entry.read(text) is not none}
+    on.enter={if entry.read(value) is some(number) { workspace.enter(entry, number) }}
+  />
 }
 
 view Airfoil() {

@@ -1,7 +1,7 @@
 // The fields for the slowest and the fastest speed that the group tests at.
 import ../rules/test_speeds { End, read_speed }
 import ../workspace
-import ./unit_field { UnitField }
+import ./study_field { StudyField }
 import ./wording { plain }
 
 pub view SpeedFields() {
@@ -21,38 +21,15 @@ pub view SpeedFields() {
   </fieldset>
 }
 
-// As with a reading, what's typed reaches the study only when it's entered and makes sense.
+// A blank field takes the speed away.
 view SpeedField(end: End) {
-  live saved = workspace.current.test_speeds.get(end).map(speed => "{speed}") else ""
-  var typed = ""
-  var is_refused = false
-
-  task follow_study {
-    restart on @saved
-
-    (@typed, @is_refused) = (@saved, false)
-  }
-
-  fn commit() {
-    speed = read_speed(@typed)
-    @is_refused = speed is none and not @typed.is_blank()
-    if not @is_refused { workspace.set_test_speed(end, speed) }
-  }
-
-  <div>
-    <UnitField label={end.label} unit="m/s">
-      <input
-        inputmode="decimal"
-        value={edit @typed}
-        aria-invalid={@is_refused}
-        on.change={commit()}
-      />
-    </UnitField>
-    if @is_refused {
-      <small class="danger" role="alert">
-        "Enter a speed in whole tenths, from 0.1 up."
-        if not @saved.is_empty() { " Still using {@saved}." }
-      </small>
-    }
-  </div>
+  <StudyField
+    label={end.label}
+    unit="m/s"
+    inputmode="decimal"
+    saved={workspace.current.test_speeds.get(end).map(speed => "{speed}") else ""}
+    advice="Enter a speed in whole tenths, from 0.1 up."
+    accepts={text => text.is_blank() or read_speed(text) is not none}
+    on.enter={workspace.set_test_speed(end, read_speed(value))}
+  />
 }

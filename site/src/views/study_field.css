@@ -1,0 +1,5 @@
+input {
+  width: 100%;
+  min-width: 0;
+  color: var(--foreground);
+}
