@@ -198,14 +198,10 @@ fn least_shares(setup: Setup, start: Split, errors: [Int]) -> List<Int>? {
     }
   }
 
-  allowed = setup.allowed()
+  to_share = setup.square_to_share()
   squares = contributions(errors, setup.sources)
   var shares = List.filled_by(part_count, part => {
-    if start.is_free(part) {
-      squares[part] * whole / max(allowed * allowed, 1)
-    } else {
-      start.shares[part]
-    }
+    if start.is_free(part) { squares[part] * whole / to_share } else { start.shares[part] }
   })
 
   proof rivals_cover_the_squares(setup, start, errors, squares, shares)

@@ -29,9 +29,7 @@ pub spec fn Goal.is_covered_by(self, lineup: Lineup) -> Bool {
 }
 
 // The largest square of a combined error that leaves the reserve untouched.
-pub fn Goal.room(self) -> Int {
-  @setup.allowed() * @setup.allowed() * (whole - @reserve) / whole
-}
+pub fn Goal.room(self) -> Int { @setup.allowed_square() * (whole - @reserve) / whole }
 
 pub table Coverage | label: Str {
   covers           | "Covers the test speeds"

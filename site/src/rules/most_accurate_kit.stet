@@ -88,7 +88,7 @@ pub fn hopeless_error(setup: Setup) -> F64? {
     larger_errors_combine_to_more(errors, errors_of(setup, kit), setup.sources)
   }
 
-  if contributions(errors, setup.sources).sum() <= setup.allowed() * setup.allowed() { return none }
+  if contributions(errors, setup.sources).sum() <= setup.allowed_square() { return none }
   error = combined_error(errors, setup.sources)
   if error > setup.readings.allowed_error() { error } else { none }
 }

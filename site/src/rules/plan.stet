@@ -93,7 +93,7 @@ pub fn Plan.new(setup: Setup, split: Split) -> Plan {
   lines = List.filled_by(measurement_count, i => line_for(setup, split, Measurement.all[i]))
   errors: List<Int> = lines.map(line => line.error)
   proof allowances_suffice(setup.allowed(), split.shares, setup.sources, errors)
-  used = used_shares(setup.allowed(), contributions(errors, setup.sources))
+  used = used_shares(setup, contributions(errors, setup.sources))
   Plan { lines, used, error: combined_error(errors, setup.sources) }
 }
 
@@ -127,18 +127,18 @@ proof fn squares_keep_order(small: F64, large: F64) {
   claim small <= large + 1e-3
 }
 
-fn used_shares(allowed: Ppm, squares: [Int]) -> List<Int> {
-  proved require squares.size == measurement_count and squares.sum() <= allowed * allowed
+fn used_shares(setup: Setup, squares: [Int]) -> List<Int> {
+  spec budget = setup.allowed() * setup.allowed()
+  proved require squares.size == measurement_count and squares.sum() <= budget
   proved require every square in squares { square >= 0 }
 
-  spec full = max(allowed * allowed, 1)
+  spec full = max(budget, 1)
   claim result.size == part_count and result.sum() == whole
   claim every i, square in squares { result[i] >= 0 and is_share_of(result[i], square, full) }
   claim is_share_of(result[reserve], full - squares.sum(), full)
 
-  // With nothing allowed nothing can be used, so all of it is shown as unused.
-  budget = max(allowed * allowed, 1)
-  apportion(whole, squares + [budget - squares.sum()])
+  unused = setup.square_to_share() - squares.sum()
+  apportion(whole, squares + [unused])
 }
 
 pub spec fn Plan.is_whole(self) -> Bool {

@@ -49,6 +49,23 @@ pub fn Setup.allowed(self) -> Ppm {
   ppm_rounded_down(@readings.allowed_error())
 }
 
+// Errors add as squares, so this is what a kit's are held to. Claims multiply it out themselves, so
+// that a slip here can't change them too.
+pub fn Setup.allowed_square(self) -> Int {
+  claim result == @allowed() * @allowed()
+
+  ppm = @allowed()
+  ppm * ppm
+}
+
+// What a share is a fraction of. Wings with the same drag allow no error at all, and then 1 stands
+// in, so that it can still be divided by: no error takes no share, and any other takes it all.
+pub fn Setup.square_to_share(self) -> Int {
+  claim result == max(@allowed() * @allowed(), 1)
+
+  max(@allowed_square(), 1)
+}
+
 // Whether an instrument is on offer and can take a reading at all, however roughly.
 pub fn Setup.can_read(self, instrument: Instrument, measurement: Measurement) -> Bool {
   instrument.kind == measurement.kind

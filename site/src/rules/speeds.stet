@@ -70,8 +70,7 @@ pub fn trial(setup: Setup, lineup: Lineup, speed: F64) -> Trial {
   }
 
   square = contributions(errors_at(setup, lineup, speed), setup.sources).sum()
-  is_good = square <= setup.allowed() * setup.allowed()
-  Trial { fitness: if is_good { :good } else { :too_coarse }, square }
+  Trial { fitness: if square <= setup.allowed_square() { :good } else { :too_coarse }, square }
 }
 
 // How a kit does at every speed that's tried.

@@ -45,12 +45,10 @@ pub fn usage_at(setup: Setup, lineup: Lineup, speed: F64) -> Usage? {
     setup.allowed(),
   )
   squares = contributions(errors, setup.sources)
-  budget = setup.allowed() * setup.allowed()
-  is_too_coarse = squares.sum() > budget
+  is_too_coarse = squares.sum() > setup.allowed_square()
   largest = squares.find_max_by(square => square) else panic("there are no measurements")
-
-  // With nothing allowed nothing can be used, so all of it is shown as unused.
-  weights = if is_too_coarse { squares } else { squares + [max(budget, 1) - squares.sum()] }
+  unused = setup.square_to_share() - squares.sum()
+  weights = if is_too_coarse { squares } else { squares + [unused] }
   Usage { is_too_coarse, percents: whole_percents(weights), largest }
 }
 
