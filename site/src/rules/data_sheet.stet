@@ -46,25 +46,22 @@ pub fn DataSheet.instrument(self, id: Int) -> Instrument {
 
   name = Name.of(@name.trim()) else fail Mistake.name
   (low, high) = @range()
-
-  percent_of_reading = read_percent(@percent_of_reading) else fail Mistake.percent
-  percent_of_scale = read_percent(@percent_of_scale) else fail Mistake.percent
-  fixed_error = read_offset(@fixed_error) else fail Mistake.fixed_error
-  if percent_of_reading + percent_of_scale + fixed_error == 0.0 { fail Mistake.no_accuracy }
-
-  cost = read_price(@cost) else fail Mistake.cost
-  Instrument {
+  unpriced = Instrument {
     id,
     name,
     kind: @kind,
     low,
     high,
-    percent_of_reading,
-    percent_of_scale,
-    fixed_error,
+    percent_of_reading: read_percent(@percent_of_reading) else fail Mistake.percent,
+    percent_of_scale: read_percent(@percent_of_scale) else fail Mistake.percent,
+    fixed_error: read_offset(@fixed_error) else fail Mistake.fixed_error,
     terms: @terms,
-    cost,
+    cost: 0,
   }
+
+  // Mistakes are named in the form's order, and the cost comes last.
+  if unpriced.is_perfect() { fail Mistake.no_accuracy }
+  Instrument { ..unpriced, cost: read_price(@cost) else fail Mistake.cost }
 }
 
 fn DataSheet.range(self) -> (RangeEnd, RangeEnd) {

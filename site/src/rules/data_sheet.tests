@@ -29,3 +29,7 @@ test "each mistake is named" {
   expect DataSheet { ..filled, fixed_error: "0" }.instrument(1) fails Mistake.no_accuracy
   expect DataSheet { ..filled, cost: each("", "-1", "1.005") }.instrument(1) fails Mistake.cost
 }
+
+test "a missing accuracy is named before a missing cost" {
+  expect DataSheet { ..filled, fixed_error: "", cost: "" }.instrument(1) fails Mistake.no_accuracy
+}

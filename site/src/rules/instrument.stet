@@ -40,6 +40,13 @@ pub spec fn Instrument.has_some_error(self) -> Bool {
   @percent_of_reading > 0.0 or @percent_of_scale > 0.0 or @fixed_error > 0.0
 }
 
+// Whether its data sheet gives it no error at all.
+pub fn Instrument.is_perfect(self) -> Bool {
+  claim result == not @has_some_error()
+
+  @percent_of_reading + @percent_of_scale + @fixed_error == 0.0
+}
+
 pub fn Instrument.covers(self, reading: Reading) -> Bool {
   @low <= reading.lowest and reading.highest <= @high
 }

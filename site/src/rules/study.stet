@@ -46,9 +46,7 @@ pub fn Study.from_file(text: Str) -> Study {
   // A misspelled field mustn't be skipped, since an accuracy that's missing counts as no error.
   opened = json.decode_strict<Study>(text)
   for it in opened.setup.instruments {
-    if it.percent_of_reading + it.percent_of_scale + it.fixed_error == 0.0 {
-      fail PerfectInstrument { name: it.name }
-    }
+    if it.is_perfect() { fail PerfectInstrument { name: it.name } }
   }
 
   opened
