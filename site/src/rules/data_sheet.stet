@@ -24,7 +24,6 @@ pub table Mistake | advice: Str {
   fixed_error     | "The fixed error has to be a number from 0 to a billion, or blank."
   no_accuracy     | "Enter at least one part of the accuracy, since no instrument is perfect."
   cost            | "Enter a cost from 0 to 100,000,000, with at most two decimals. A free loan costs 0."
-  outdated        | "This instrument has been changed or removed in another tab. Cancel, to see how it is now."
 }
 
 pub fn DataSheet.of(offered: Instrument) -> DataSheet {

@@ -2,7 +2,6 @@
 import json { Json }
 import ./cheapest_kit { KitRequest }
 import ./covering { Goal }
-import ./data_sheet { Mistake }
 import ./example { example_kits, example_setup, example_speeds, example_split }
 import ./instrument { Instrument, Name, has_distinct_ids }
 import ./kit { Kit }
@@ -80,6 +79,9 @@ pub fn Study.unused_instrument_id(self) -> Int {
   unused_id(@setup.instruments.map(it => it.id) + @kits.flat_map(it => it.instrument_ids))
 }
 
+// The instrument has been changed or removed since the person saw it.
+pub data OutdatedInstrument {}
+
 // Replaces the instrument that has this one's id, or adds it if there's none. `seen` is the version
 // that the person started from, and is none for a new instrument.
 pub fn Study.put_instrument(edit self, take offered: Instrument, seen: Instrument?) {
@@ -94,7 +96,7 @@ pub fn Study.put_instrument(edit self, take offered: Instrument, seen: Instrumen
     @pins[i] == if is_dropped { none } else { pin }
   }
 
-  if @setup.instrument(offered.id) != seen { fail Mistake.outdated }
+  if @setup.instrument(offered.id) != seen { fail OutdatedInstrument {} }
   if seen?.kind != offered.kind { @pins = without(@pins, offered.id) }
   match @setup.instruments.find_where(it => it.id == offered.id) {
     some(at) => @setup.instruments[at] = offered

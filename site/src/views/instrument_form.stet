@@ -3,6 +3,7 @@ import widgets/dialog
 import ../rules/data_sheet { DataSheet, Mistake }
 import ../rules/instrument { Instrument, Terms }
 import ../rules/measurement { Kind }
+import ../rules/study { OutdatedInstrument }
 import ../workspace
 import ./unit_field { UnitField }
 import ./wording { full_scale_meaning, plain, whole_width_advice }
@@ -11,19 +12,28 @@ import ./wording { full_scale_meaning, plain, whole_width_advice }
 // typed.
 pub view InstrumentForm(original: Instrument?, on.close) {
   var sheet = original.map(it => DataSheet.of(it)) else DataSheet {}
-  var mistake: Mistake? = none
+  var refusal: Text? = none
   live title = if original is none { "Add an instrument" } else { "Edit the instrument" }
   live unit = @sheet.kind.unit
 
-  fn submit() {
+  fn save() {
     checked = @sheet.instrument(original?.id else workspace.newest().unused_instrument_id())
     offered = Instrument { ..checked, is_available: original?.is_available else true }
     workspace.put_instrument(offered, original)
     on.close()
   }
 
+  fn submit() {
+    save() catch e {
+      @refusal = match e {
+        Mistake(found) => found.advice
+        OutdatedInstrument(_) => "This instrument has been changed or removed in another tab. Cancel, to see how it is now."
+      }
+    }
+  }
+
   <dialog.AlertDialog aria-label={@title} on.close={on.close()}>
-    <form on.submit={submit() catch found { @mistake = found }} on.input={@mistake = none}>
+    <form on.submit={submit()} on.input={@refusal = none}>
       <h2>{@title}</h2>
       <div class="fields">
         <label>"Name" <input value={edit @sheet.name} autofocus/></label>
@@ -68,7 +78,7 @@ pub view InstrumentForm(original: Instrument?, on.close) {
           <input inputmode="decimal" value={edit @sheet.cost}/>
         </UnitField>
       </div>
-      if @mistake is some(found) { <p class="alert danger" role="alert">{found.advice}</p> }
+      if @refusal is some(advice) { <p class="alert danger" role="alert">{advice}</p> }
       <footer>
         <button type="button" on.click={on.close()}>"Cancel"</button>
         <button class="primary">"Save"</button>
