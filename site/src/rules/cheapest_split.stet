@@ -234,7 +234,7 @@ fn SplitSearch.hand_out_slack(edit self, taken: [Rung], needed: [Int]) {
 
   claim @improves_on(old self) and @beats_all_with(taken)
 
-  @consider(@start.refilled(needed, _ => true))
+  @consider(@start.refilled(needed))
   if @has_matched(taken) { return }
   windows = taken.map(rung => rung.window)
   fitting = Fitting(@setup.allowed(), @setup.sources, @start, windows, needed)

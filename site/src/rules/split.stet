@@ -201,9 +201,9 @@ pub spec fn keeps_what_is_held(start: Split, suggested: Split) -> Bool {
     }
 }
 
-// Gives each free part what it needs, and shares what's left equally among the free ones that
-// `takes_spare` picks. If that can't be done, nothing changes.
-pub fn Split.refilled(self, needs: [Int], takes_spare: fn(Part) -> Bool) -> Split {
+// Gives each free part what it needs, and shares what's left equally among them. If that can't be
+// done, nothing changes.
+pub fn Split.refilled(self, needs: [Int]) -> Split {
   require needs.size == part_count
   require every need in needs { 0 <= need <= whole }
 
@@ -212,8 +212,7 @@ pub fn Split.refilled(self, needs: [Int], takes_spare: fn(Part) -> Bool) -> Spli
 
   kept =
     List.filled_by(part_count, part => if @is_free(part) { needs[part] } else { @shares[part] })
-  weights =
-    List.filled_by(part_count, part => if @is_free(part) and takes_spare(part) { 1 } else { 0 })
+  weights = List.filled_by(part_count, part => if @is_free(part) { 1 } else { 0 })
   if weights.sum() == 0 or kept.sum() > whole { return self }
   Split { shares: topped_up(kept, weights), locked: @locked }
 }
@@ -222,7 +221,7 @@ pub fn Split.refilled(self, needs: [Int], takes_spare: fn(Part) -> Bool) -> Spli
 pub fn Split.evened(self) -> Split {
   claim keeps_what_is_held(self, result)
 
-  @refilled(List.filled(part_count, 0), _ => true)
+  @refilled(List.filled(part_count, 0))
 }
 
 // Adds whatever `kept` lacks of the whole, in proportion to the weights.
