@@ -58,8 +58,8 @@ pub fn Setup.allowed_square(self) -> Int {
   ppm * ppm
 }
 
-// What a share is a fraction of. Wings with the same drag allow no error at all, and then 1 stands
-// in, so that it can still be divided by: no error takes no share, and any other takes it all.
+// What a share is a fraction of. Wings with the same drag allow no error at all, so 1 stands in, to
+// have something to divide by. An error of zero then takes no share, and any other takes it all.
 pub fn Setup.square_to_share(self) -> Int {
   claim result == max(@allowed() * @allowed(), 1)
 
