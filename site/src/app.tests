@@ -1,5 +1,7 @@
 import test_tabs { BrowserTab, css, open_tab, role, wait }
-import ./helpers { enter, headline, slide, store_study, stored_study }
+import ./helpers {
+  enter, find_cheapest_split, headline, hint, kit_answer, limits, slide, store_study, stored_study,
+}
 
 with test_tabs
 
@@ -9,6 +11,27 @@ test "the first visit shows the example's kit, speed and coefficients" {
   expect tab.has_text(css(".verdict p"), "to ±1.36%. The error bars would touch at ±1.67%,")
   expect tab.texts(css(".speed")) == ["These readings are at 30.0 m/s."]
   expect tab.texts(css(".verdict text")) == ["Wing A: Cd 0.01177", "Wing B: Cd 0.01138"]
+}
+
+test "README.md's example runs as it's shown" {
+  tab = open_tab("/")
+  expect headline(tab) == "A $900 kit tells the wings apart" and limits(tab)[0] == "±0.0135 N"
+  enter(tab, "Percent for Drag force", "62.5")
+  expect headline(tab) == "A $1,325 kit tells the wings apart" and limits(tab)[0] == "±0.0194 N"
+  expect tab.has_text(css(".part-0 .choice small"), "Buy for $45")
+  find_cheapest_split(tab)
+  expect headline(tab) == "A $565 kit tells the wings apart"
+  expect hint(tab) == "This is the cheapest split. The kit costs $760 less."
+  tab.click("Wind speeds")
+  expect tab.is_visible("Budget's kit saved")
+  expect tab.texts(css(".kit-1 :is(h3, .summary)"))
+    == ["Shoestring $565", "Good from 29.2 to 40.8 m/s"]
+  expect kit_answer(tab)
+    == ["The cheapest kit for 20.0 to 45.0 m/s is $1,660, with ±1.62% at 20.0 m/s."]
+  expect tab.texts(css(".found .names, .totals")) == [
+    "Bending beam cell · Betz micromanometer · Digital barometer · Type K thermocouple · Steel rule",
+    "$560 to buy and $1,100 to borrow",
+  ]
 }
 
 test "the error bars are drawn to scale, and don't overlap" {
