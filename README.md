@@ -7,8 +7,9 @@ temperature, chord and span. It then picks the cheapest instrument for each, and
 loosening one measurement demands of the others and what that costs. It has no server, and saves in
 the browser.
 
-- A **share** is the percentage of the allowed error that one measurement may use. It sets that
-  measurement's **limit**, which is the ± that its instrument has to meet.
+- A **share** is how much of the allowed error one measurement may use. Errors add as squares, so a
+  share of 25% allows half of that error. It sets the measurement's **limit**, which is the ± that
+  its instrument has to meet.
 - The **reserve** is a share that no measurement may use. It's kept for errors that nobody foresaw.
 - A **split** is the six shares and the reserve, which total 100. A share that's **locked** stays
   put while the others move.
